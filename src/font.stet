@@ -1,0 +1,27 @@
+// A table of letter widths, and how text is measured with it.
+
+pub type Pixels = u32
+
+pub data Font { widths: Map<Char, Pixels> }
+
+pub data NoWidth { letter: Char }
+
+// Whether the table has every letter of the text.
+pub spec fn Font.covers(self, text: Str) -> Bool {
+  every letter in text.chars.remaining() { @widths.has(letter) }
+}
+
+// The width of a text that the table covers.
+pub spec fn Font.width_of(self, text: Str) -> Int {
+  text.chars.remaining().sum(letter => Int(@widths.get(letter) else 0))
+}
+
+// Fails at a letter that the table lacks, since a guess could overflow a slot.
+pub fn Font.measure(self, text: Str) -> Int {
+  claim succeeds == @covers(text)
+  claim if succeeds { result == @width_of(text) and result >= 0 }
+
+  var width = 0
+  for letter in text.char_list() { width += @widths.get(letter) else fail NoWidth { letter } }
+  width
+}

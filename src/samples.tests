@@ -1,0 +1,17 @@
+// Slots for tests, with widths that are easy to add up.
+import ./font { Font, Pixels }
+import ./slot { LineCount, Slot, Width }
+
+// Printable ASCII is 10 pixels wide, except that i and the space are 5, and W is 20.
+pub fn sample_font() -> Font {
+  var widths = Map<Char, Pixels>()
+  for byte in u8(' ')..=u8('~') { widths[Char(byte)] = 10 }
+  widths['i'] = 5
+  widths[' '] = 5
+  widths['W'] = 20
+  Font { widths }
+}
+
+pub fn sample_slot(width: Width, max_lines: LineCount = 1, name: Str = "Slot") -> Slot {
+  Slot { name, width, max_lines, font: sample_font() }
+}
