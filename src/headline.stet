@@ -1,0 +1,100 @@
+// A headline with its brackets, and the wording that a set of picks gives.
+
+// `options` is in order of preference, and an empty one drops the words. `choice` says which of the
+// headline's choices decides this bracket. Tied brackets share one, so they can't disagree.
+pub data Bracket { options: List<Text>, tie: Text?, choice: Size }
+
+pub type Piece = fixed(Text) | bracket(Bracket)
+
+pub type Headline {
+  pub readonly pieces: List<Piece> = [],
+  // How many options each choice has. The choices are in the order of their first brackets.
+  pub readonly option_counts: List<Size> = [],
+}
+  claim every piece in @pieces {
+    if piece is :bracket(bracket) {
+      bracket.choice < @option_counts.size
+        and bracket.options.size == @option_counts[bracket.choice]
+    }
+  }
+  claim every first in @pieces {
+    every second in @pieces {
+      if first is :bracket(a) and second is :bracket(b) and a.is_tied_to(b) { a.choice == b.choice }
+    }
+  }
+
+spec fn Bracket.is_tied_to(self, other: Bracket) -> Bool { @tie is not none and @tie == other.tie }
+
+// The earlier brackets of the tie have `expected` options, and this one doesn't.
+pub data UnevenTie { expected: Size }
+
+pub fn Headline.new() -> Headline { Headline {} }
+
+pub fn Headline.add_fixed(edit self, take text: Text) { @pieces.push(:fixed(text)) }
+
+pub fn Headline.add_bracket(edit self, take options: List<Text>, take tie: Text?) {
+  var choice = @option_counts.size
+  if tie is some(name) and @choice_tied_as(name) is some(earlier) {
+    expected = @option_counts[earlier]
+    if options.size != expected { fail UnevenTie { expected } }
+    choice = earlier
+  } else {
+    @option_counts.push(options.size)
+  }
+
+  @pieces.push(:bracket(Bracket { options, tie, choice }))
+}
+
+fn Headline.choice_tied_as(self, name: Str) -> Size? {
+  for piece in @pieces {
+    if piece is :bracket(bracket) and bracket.tie == name { return bracket.choice }
+  }
+
+  none
+}
+
+// Whether the parts are a wording that the editor allowed, with one part for each piece.
+pub spec fn Headline.allows(self, parts: [Text]) -> Bool {
+  parts.size == @pieces.size and @keeps_fixed_text(parts) and @keeps_ties(parts)
+}
+
+// Whatever is outside the brackets is there, unchanged and in its place.
+spec fn Headline.keeps_fixed_text(self, parts: [Text]) -> Bool {
+  every at, piece in @pieces {
+    if piece is :fixed(text) { parts.get(at) == text }
+  }
+}
+
+// Each bracket shows one of its options, and those tied to it show theirs of the same rank.
+spec fn Headline.keeps_ties(self, parts: [Text]) -> Bool {
+  every at, piece in @pieces {
+    if piece is :bracket(bracket) {
+      any rank, option in bracket.options {
+        parts.get(at) == option and @tie_shows(bracket, rank, parts)
+      }
+    }
+  }
+}
+
+spec fn Headline.tie_shows(self, bracket: Bracket, rank: Int, parts: [Text]) -> Bool {
+  every at, piece in @pieces {
+    if piece is :bracket(other) and other.is_tied_to(bracket) {
+      parts.get(at) == other.options.get(rank)
+    }
+  }
+}
+
+// Returns the text of each piece. `picks` has the rank of an option for each choice, from 0.
+pub fn Headline.parts(self, picks: [Size]) -> List<Text> {
+  require picks.size == @option_counts.size
+  require every choice, pick in picks { pick < @option_counts[choice] }
+  claim @allows(result)
+
+  @pieces.map(piece => match piece {
+    :fixed(text) => copy text
+    :bracket(bracket) => copy bracket.options[picks[bracket.choice]]
+  })
+}
+
+// Joins the parts and splits them at spaces, so that a dropped word leaves no gap.
+pub fn words_of(parts: [Text]) -> List<Text> { parts.join("").words().map(word => copy word) }

@@ -1,0 +1,35 @@
+fn Headline.wording(self, picks: [Size]) -> Text { words_of(@parts(picks)).join(" ") }
+
+fn officers() -> Headline {
+  var headline = Headline.new()
+  headline.add_bracket(["Officers", "Force"], "who")
+  headline.add_fixed(" ")
+  headline.add_bracket(["now", ""], none)
+  headline.add_fixed(" face")
+  headline.add_bracket(["", "s"], "who")
+  headline.add_fixed(" alleged leak")
+  headline
+}
+
+test "tied brackets are one choice" {
+  expect officers().option_counts == [2, 2]
+  expect officers().wording([0, 0]) == "Officers now face alleged leak"
+  expect officers().wording([1, 0]) == "Force now faces alleged leak"
+}
+
+test "a dropped word leaves no gap" {
+  expect officers().wording([0, 1]) == "Officers face alleged leak"
+}
+
+test "brackets in different ties, or in none, are separate choices" {
+  var headline = officers()
+  headline.add_bracket(["a", "b", "c"], "other")
+  headline.add_bracket(["d", "e"], none)
+  expect headline.option_counts == [2, 2, 3, 2]
+}
+
+test "a bracket can't join a tie that has another number of options" {
+  var headline = officers()
+  expect headline.add_bracket(["a", "b", "c"], "who") fails UnevenTie { expected: 2 }
+  expect headline == officers()
+}
