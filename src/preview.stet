@@ -1,0 +1,68 @@
+// What a slot shows for a headline.
+import ./font { NoWidth }
+import ./headline { Headline, words_of }
+import ./search
+import ./slot { Line, Overflow, Slot }
+
+// `parts` has the chosen text of each of the headline's pieces.
+pub data Fit { parts: List<Text>, lines: List<Line> }
+
+pub type Preview =
+  | fits(Fit)
+  | no_fit(Overflow)  // This says why the last resort overflows.
+  | no_width(Char)
+  | blank
+
+pub fn Fit.text(self) -> Text { @lines.map(line => line.text).join(" ") }
+
+// Whether the lines are within the slot, and are the words of a wording that the editor allowed.
+pub spec fn Fit.is_sound(self, headline: Headline, slot: Slot) -> Bool {
+  @lines.size <= slot.max_lines
+    and (every line in @lines { slot.has_room_for(line) })
+    and headline.allows(@parts)
+    and @lines.map(line => line.text).join(" ") == words_of(@parts).join(" ")
+}
+
+pub fn of(headline: Headline, slot: Slot) -> Preview {
+  claim if result is :fits(fit) { fit.is_sound(headline, slot) }
+
+  best = search.best_picks(headline, slot) catch missing { return :no_width(missing.letter) }
+  picks = best else return why_nothing_fits(headline, slot)
+  parts = headline.parts(picks)
+  lines = slot.wrap(words_of(parts)) catch _ {
+    panic("the search proposed a wording that overflows")
+  }
+
+  :fits(Fit { parts, lines })
+}
+
+fn why_nothing_fits(headline: Headline, slot: Slot) -> Preview {
+  claim result is not :fits(_)
+
+  words = last_resort(headline)
+  if words.is_empty() { return :blank }
+  _ = slot.wrap(words) catch e {
+    return match e {
+      Overflow(overflow) => :no_fit(overflow)
+      NoWidth(_) => panic("the search has measured every option")
+    }
+  }
+
+  panic("the search missed a wording that fits")
+}
+
+// Takes the last option of every bracket, which is normally the shortest wording. If that leaves no
+// words, one bracket takes its last option that has some.
+fn last_resort(headline: Headline) -> List<Text> {
+  var picks = headline.option_counts.map(count => Size(count - 1))
+  words = words_of(headline.parts(picks))
+  if not words.is_empty() { return words }
+  for piece in headline.pieces {
+    :bracket(bracket) = piece else continue
+    picks[bracket.choice] =
+      bracket.options.find_last_where(option => not option.is_blank()) else continue
+    break
+  }
+
+  words_of(headline.parts(picks))
+}

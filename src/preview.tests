@@ -1,0 +1,46 @@
+import ./markup
+import ./samples { sample_slot }
+import ./slot { LineCount, Width }
+
+fn previewed(source: Str, width: Width, max_lines: LineCount = 1) -> Preview {
+  of(markup.parse(source), sample_slot(width, max_lines))
+}
+
+fn lines_of(source: Str, width: Width, max_lines: LineCount = 1) -> List<Text> {
+  :fits(fit) = previewed(source, width, max_lines) else return []
+  fit.lines.map(line => copy line.text)
+}
+
+const story = "[=a Officers|Force] face[=a |s] [new] alleged [corruption|fraud] case"
+
+test "each slot gets its own wording and line breaks" {
+  expect lines_of(story, 400) == ["Officers face new alleged corruption case"]
+  expect lines_of(story, 170, 2) == ["Officers face new", "alleged fraud case"]
+  expect lines_of(story, 125, 3) == ["Officers face", "new alleged", "fraud case"]
+  expect lines_of(story, 280) == ["Force faces alleged fraud case"]
+}
+
+test "a slot with no fitting version says why" {
+  expect previewed(story, 100, 2) == :no_fit(:lines_needed(4))
+  expect previewed(story, 69, 9) == :no_fit(:wide_word(Line { text: "alleged", width: 70 }))
+}
+
+test "a headline that's all brackets doesn't fit by vanishing" {
+  expect previewed("[aaa|aa|] [bbb]", 19) == :no_fit(:wide_word(Line { text: "aa", width: 20 }))
+}
+
+test "nothing is shown to fit if a width is missing, or there are no words" {
+  expect previewed("café", 1000) == :no_width('é')
+  expect previewed("", 1000) == :blank and previewed(" \t ", 1000) == :blank
+}
+
+test "at every size, the unbracketed words stay and the verb agrees with its subject" {
+  for max_lines in 1..=4 {
+    for width in 1..=400 {
+      :fits(fit) = previewed(story, Width(width), LineCount(max_lines)) else continue
+      text = fit.text()
+      expect text.contains(" alleged ") and text.ends_with(" case")
+      expect text.starts_with("Officers face ") or text.starts_with("Force faces ")
+    }
+  }
+}
