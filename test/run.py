@@ -1,0 +1,42 @@
+#!/usr/bin/env python3
+"""Types into the built program, $PROGRAM, on a pseudo-terminal."""
+import fcntl
+import json
+import os
+import pty
+import select
+import struct
+import subprocess
+import termios
+
+
+def edit(slots, steps):
+    """Runs the program. Each step is some keys, and the text to wait for after them."""
+    widths = {chr(code): 10 for code in range(32, 127)} | {" ": 5, "i": 5, "W": 20}
+    with open("homepage.json", "w") as file:
+        json.dump({"slots": [slot | {"font": "f"} for slot in slots], "fonts": {"f": widths}}, file)
+
+    keyboard, terminal = pty.openpty()
+    fcntl.ioctl(terminal, termios.TIOCSWINSZ, struct.pack("4H", 24, 100, 0, 0))
+    command = [os.environ["PROGRAM"], "homepage.json"]
+    program = subprocess.Popen(command, stdin=terminal, stdout=terminal)
+    os.close(terminal)
+    try:
+        for keys, expected in [("", "Headline")] + steps:
+            os.write(keyboard, keys.encode())
+            screen = b""
+            while expected.encode() not in screen:
+                assert select.select([keyboard], [], [], 60)[0], f"it didn't show {expected}"
+                screen += os.read(keyboard, 4096)
+
+        os.write(keyboard, b"\x1b")
+        assert program.wait(10) == 0
+    finally:
+        program.kill()
+        os.close(keyboard)
+
+
+edit(
+    [{"name": "Card", "width": 280, "lines": 1}],
+    [("[=a Officers|Force] face[=a |s] [new] alleged [corruption|fraud] case", "Force faces alleged fraud case")],
+)
