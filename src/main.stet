@@ -1,12 +1,14 @@
-// headline HOMEPAGE
+// headline HOMEPAGE EXPORT
 //
-// Edits one headline, and previews it in every slot that HOMEPAGE describes.
+// Edits one headline, and previews it in every slot that HOMEPAGE describes. The chosen wordings
+// are exported to EXPORT. If that's already there, editing carries on from its headline.
 import cli
 import io
 import screen_io { ScreenIo }
 import system
 import terminal
 import extra/term_ui as ui
+import ./export
 import ./homepage
 import ./slot { Slot }
 import ./view { App }
@@ -14,9 +16,10 @@ import ./view { App }
 // Fits one headline to every slot of a homepage.
 data Options {
   homepage: cli.File,  // the slots and the letter widths, as JSON
+  export: cli.File,    // where to export to, and to resume from
 }
 
-Options is cli.Cli { homepage as "HOMEPAGE" }
+Options is cli.Cli { homepage as "HOMEPAGE", export as "EXPORT" }
 
 // How long the program has to finish after a signal such as SIGTERM.
 const time_to_stop = 5s
@@ -31,10 +34,10 @@ fn load_slots(file: cli.File) -> List<Slot> {
 }
 
 // Takes over the terminal, runs the view until it ends, and then puts the terminal back.
-fn run_on_screen(edit app: App, slots: [Slot]) -> ui.Ending {
+fn run_on_screen(edit app: App, slots: [Slot], export_path: Path) -> ui.Ending {
   (ending, received) = terminal.full_screen(time_to_stop, screen => with ScreenIo = screen.io() {
     ui.run(edit app, (edit current, edit provider) => with ui.View = edit provider {
-      view.show(edit current, slots)
+      view.show(edit current, slots, export_path)
     })
   }) catch e {
     fail Failure { message: "can't use the terminal: {e}" }
@@ -47,8 +50,13 @@ fn run_on_screen(edit app: App, slots: [Slot]) -> ui.Ending {
 
 fn run(options: Options) -> ui.Ending {
   slots = load_slots(options.homepage)
-  var app = App.new("", slots)
-  run_on_screen(edit app, slots)
+  export_path = options.export.path()
+  source = export.load_source(export_path) catch e {
+    fail Failure { message: "can't export to {options.export.text()}: {e}" }
+  }
+
+  var app = App.new(source, slots)
+  run_on_screen(edit app, slots, export_path)
 }
 
 fn main() -> u8 {

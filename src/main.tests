@@ -4,6 +4,7 @@ import system { FakeDisk, FakeEnv, FakeLog, FakeStdin, FakeStdout }
 import unix { FakeTerminal }
 
 const example: [u8] = embed "../examples/homepage.json"
+const ctrl_s = "\x13"
 const escape = "\x1b"
 
 fn disk_with_homepage() -> FakeDisk {
@@ -12,7 +13,7 @@ fn disk_with_homepage() -> FakeDisk {
   disk
 }
 
-with Env = FakeEnv { vars: Map(), arguments: ["homepage.json"] },
+with Env = FakeEnv { vars: Map(), arguments: ["homepage.json", "out.json"] },
   Fs, Disk, FileInfo, FileControl = disk_with_homepage(),
   Log = FakeLog.new(),
   Signals = FakeSignals.new(),
@@ -57,4 +58,21 @@ test "it says what's wrong with a homepage" {
   run_as_written()
   Fs.files["homepage.json"] = copy `{"slots": [], "fonts": {}}`.bytes
   expect main() == 1 and has_logged("homepage.json isn't a valid homepage: it has no slots")
+}
+
+test "a headline is exported, and carried on with at the next start" {
+  run_as_written()
+  Stdin.after(1s, "[Big] storm{ctrl_s}")
+  Stdin.after(2s, escape)
+  expect main() == 0
+
+  Stdin.after(1s, " nears{ctrl_s}")
+  Stdin.after(2s, escape)
+  expect main() == 0 and export.load_source("out.json") == "[Big] storm nears"
+}
+
+test "it won't start if the export would replace some other file" {
+  run_as_written()
+  Env.arguments = ["homepage.json", "homepage.json"]
+  expect main() == 1 and has_logged("can't export to homepage.json: the file is already there")
 }

@@ -15,6 +15,20 @@ pub type Preview =
 
 pub fn Fit.text(self) -> Text { @lines.map(line => line.text).join(" ") }
 
+// Returns why the slot has no headline, or none if it has one.
+pub fn Preview.complaint(self) -> Text? {
+  match self {
+    :fits(_) => none
+    :no_fit(:wide_word(word)) => "No version fits. “{word.text}” is {word.width} px wide by itself."
+    :no_fit(:lines_needed(count)) => "No version fits. The last resort needs {count} lines."
+    :no_width(letter) => {
+      code = Int(letter).hex(4).upper_ascii()
+      "Can't be measured. The table has no width for “{letter}” (U+{code})."
+    }
+    :blank => "There are no words yet."
+  }
+}
+
 // Whether the lines are within the slot, and are the words of a wording that the editor allowed.
 pub spec fn Fit.is_sound(self, headline: Headline, slot: Slot) -> Bool {
   @lines.size <= slot.max_lines

@@ -1,4 +1,5 @@
 // A space on the homepage, and how a headline's words break into its lines.
+import json { Json }
 import ./font { Font, Pixels }
 
 pub type Width = Pixels where it >= 1, "must be at least 1"
@@ -6,7 +7,7 @@ pub type LineCount = u32 where it >= 1, "must be at least 1"
 
 pub data Slot { name: Text, width: Width, max_lines: LineCount, font: Font }
 
-pub data Line { text: Text, width: Int }
+pub data Line is Json { text: Text, width: Int }
 
 // Whether the line has the width that it says, by the slot's table, and that's within the slot.
 pub spec fn Slot.has_room_for(self, line: Line) -> Bool {

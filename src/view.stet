@@ -2,10 +2,14 @@
 import extra/term_ui as ui
 import extra/tui { Editor, Style }
 import ./draft { Draft }
+import ./export
 import ./preview { Preview }
 import ./slot { Line, Slot }
 
-pub data App { editor: Editor, draft: Draft }
+// What came of the last export. It's shown until the headline is changed.
+data Notice { text: Text, style: Style }
+
+pub type App { editor: Editor, draft: Draft, notice: Notice? = none }
 
 pub fn App.new(source: Str, slots: [Slot]) -> App {
   App { editor: Editor.with_text(source, []), draft: Draft.new(source, slots) }
@@ -18,16 +22,24 @@ const bad = Style { color: :red, bold: true }
 // Room for four digits, so that the gauges of ordinary slots line up.
 const pixels_column = "1000 px".size
 
+const key_help = "Ctrl-S export   PgUp/PgDn scroll the slots   Esc quit"
 const syntax_help = "[may be dropped]   [best|shorter|shortest]   [=a tied|…] … [=a together|…]"
 
 // This runs again after every key, so the state changes only inside a handler.
-pub fn show(edit app: App, slots: [Slot]) {
+pub fn show(edit app: App, slots: [Slot], export_path: Path) {
+  // The input would take Ctrl-S for a search of its history.
+  ui.intercept_keys(event => {
+    if event is not :key(:char('s'), :ctrl) { return false }
+    app.notice = export_draft(app.draft, slots, export_path)
+    true
+  })
+
   ui.panel("Headline", padding: (1, 0), () => {
     _ = ui.command_input("headline", edit app.editor, placeholder: "Type it once", max_rows: 4)
   })
 
   source = app.editor.text()
-  if source != app.draft.source { app.draft = Draft.new(source, slots) }
+  if source != app.draft.source { (app.draft, app.notice) = (Draft.new(source, slots), none) }
 
   match app.draft.reading {
     :mistaken(mistake) => ui.text(" {mistake.problem.message()}", style: bad)
@@ -39,32 +51,42 @@ pub fn show(edit app: App, slots: [Slot]) {
     slot_panel(slots[at], shown)
   })
 
-  if ui.is_pressed(:escape, help: "quit") { ui.quit() }
-  ui.key_help()
+  if app.notice is some(notice) { ui.text(" {notice.text}", style: notice.style) }
+  ui.label(" {key_help}", style: muted)
+  if ui.is_pressed(:escape) { ui.quit() }
+}
+
+fn export_draft(current: Draft, slots: [Slot], path: Path) -> Notice {
+  :read(_, previews) = current.reading
+    else return Notice { text: "Not exported: mend the brackets first.", style: bad }
+
+  if previews.has(:blank) {
+    return Notice { text: "Not exported: there are no words yet.", style: bad }
+  }
+
+  exported = export.of(current.source, slots, previews)
+  export.save(path, exported) catch e { return Notice { text: "Not exported: {e}", style: bad } }
+
+  unfilled = exported.slots.filter(entry => not entry.fits).map(entry => copy entry.name)
+  if unfilled.is_empty() {
+    return Notice { text: "Exported a headline for every slot.", style: good }
+  }
+
+  Notice { text: "Exported, but with no headline for: {unfilled.join(", ")}.", style: bad }
 }
 
 fn slot_panel(slot: Slot, shown: Preview) {
   title = "{slot.name} · {slot.width} px × {Int(slot.max_lines).with_noun("line", "lines")}"
-  border_style = match shown {
+  style = match shown {
     :fits(_) => good
     :no_fit(_) | :no_width(_) => bad
     :blank => muted
   }
 
-  ui.panel(title, padding: (1, 0), border_style: border_style, () => match shown {
-    :fits(fit) => for at, line in fit.lines { line_row(at + 1, line, slot) }
-    :no_fit(overflow) => {
-      ui.text("No version fits.", style: bad)
-      ui.text(match overflow {
-        :wide_word(word) => "“{word.text}” is {word.width} px wide by itself."
-        :lines_needed(count) => "The last resort needs {count} lines."
-      })
-    }
-    :no_width(letter) => {
-      ui.text("Can't be measured.", style: bad)
-      ui.text("The table has no width for “{letter}” (U+{Int(letter).hex(4).upper_ascii()}).")
-    }
-    :blank => ui.label("—", style: muted)
+  ui.panel(title, padding: (1, 0), border_style: style, () => {
+    if shown.complaint() is some(complaint) { ui.text(complaint, style: style) }
+    :fits(fit) = shown else return
+    for at, line in fit.lines { line_row(at + 1, line, slot) }
   })
 }
 

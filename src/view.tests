@@ -1,7 +1,11 @@
 // A Session runs the view with no terminal.
+import system { FakeDisk }
 import ./samples { sample_slot }
 
+with Fs, Disk, FileInfo, FileControl = FakeDisk.new()
+
 const story = "[=a Officers|Force] face[=a |s] [new] alleged [corruption|fraud] case"
+const ctrl_s = "\x13"
 const page_down = "\x1b[6~"
 
 fn two_slots() -> List<Slot> {
@@ -12,7 +16,10 @@ fn two_slots() -> List<Slot> {
 fn screen_after(keys: Str, slots: [Slot] = two_slots(), size: (Int, Int) = (80, 16)) -> Text {
   var app = App.new("", slots), session = ui.Session.new(size)
   session.send_keys(keys)
-  frame = session.render((edit provider) => with ui.View = edit provider { show(edit app, slots) })
+  frame = session.render((edit provider) => with ui.View = edit provider {
+    show(edit app, slots, "out.json")
+  })
+
   frame.text()
 }
 
@@ -61,4 +68,25 @@ test "slots that don't fit on the screen can be scrolled to" {
 
 test "a tiny terminal is survived" {
   expect screen_after(story, size: (each(0, 1, 12), each(0, 1, 5))) succeeds
+}
+
+test "Ctrl-S exports the headline as it is at that key" {
+  expect screen_after("ab{ctrl_s}").contains("Exported a headline for every slot.")
+  expect not screen_after("cd{ctrl_s}e").contains("Exported")
+  expect export.load_source("out.json") == "cd"
+}
+
+test "an export names the slots that got no headline" {
+  expect screen_after("WWWWWWW{ctrl_s}").contains("Exported, but with no headline for: Sidebar.")
+}
+
+test "a broken or empty headline doesn't replace an export" {
+  _ = screen_after("kept{ctrl_s}")
+  expect screen_after("{each("a [b", " ")}{ctrl_s}").contains("Not exported")
+  expect export.load_source("out.json") == "kept"
+}
+
+test "an export that fails says so" {
+  Fs.free_bytes = 0
+  expect screen_after("ab{ctrl_s}").contains("Not exported")
 }

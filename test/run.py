@@ -11,18 +11,21 @@ import termios
 
 
 def edit(slots, steps):
-    """Runs the program. Each step is some keys, and the text to wait for after them."""
+    """Runs the program. Each step is some keys, and the text to wait for after them.
+
+    Then it exports, quits and returns the exported slots.
+    """
     widths = {chr(code): 10 for code in range(32, 127)} | {" ": 5, "i": 5, "W": 20}
     with open("homepage.json", "w") as file:
         json.dump({"slots": [slot | {"font": "f"} for slot in slots], "fonts": {"f": widths}}, file)
 
     keyboard, terminal = pty.openpty()
     fcntl.ioctl(terminal, termios.TIOCSWINSZ, struct.pack("4H", 24, 100, 0, 0))
-    command = [os.environ["PROGRAM"], "homepage.json"]
+    command = [os.environ["PROGRAM"], "homepage.json", "export.json"]
     program = subprocess.Popen(command, stdin=terminal, stdout=terminal)
     os.close(terminal)
     try:
-        for keys, expected in [("", "Headline")] + steps:
+        for keys, expected in [("", "Headline")] + steps + [("\x13", "Exported")]:
             os.write(keyboard, keys.encode())
             screen = b""
             while expected.encode() not in screen:
@@ -35,8 +38,14 @@ def edit(slots, steps):
         program.kill()
         os.close(keyboard)
 
+    with open("export.json") as file:
+        exported = json.load(file)
+    os.remove("export.json")
+    return exported["slots"]
 
-edit(
+
+[card] = edit(
     [{"name": "Card", "width": 280, "lines": 1}],
     [("[=a Officers|Force] face[=a |s] [new] alleged [corruption|fraud] case", "Force faces alleged fraud case")],
 )
+assert card["lines"] == [{"text": "Force faces alleged fraud case", "width": 280}], card

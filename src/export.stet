@@ -1,0 +1,76 @@
+// The file that holds the chosen headline for every slot.
+import io
+import json { Json }
+import ./preview { Preview }
+import ./slot { Line, Slot }
+
+// The screen is frozen while an export waits for another copy of the program to finish its own.
+const lock_wait = 5s
+
+// A slot has either a headline and its lines, or a problem.
+pub data Entry is Json {
+  name: Text,
+  fits: Bool,
+  headline: Text? = none,
+  lines: List<Line> = [],
+  problem: Text? = none,
+}
+
+// `source` is the headline as it was typed, so that it can be edited again.
+pub data Export { source: Text, slots: List<Entry> }
+
+pub Export is Json { is_saved = true }
+
+pub data NotAnExport {}
+
+pub NotAnExport is Shown {
+  fn text(self) -> LogLine { "the file is already there, and isn't an export" }
+}
+
+spec fn Entry.matches(self, shown: Preview) -> Bool {
+  if shown is :fits(fit) {
+    @fits and @lines == fit.lines and @headline == fit.lines.map(line => line.text).join(" ")
+  } else {
+    not @fits and @lines.is_empty() and @headline is none and @problem is not none
+  }
+}
+
+pub fn of(source: Str, slots: [Slot], previews: [Preview]) -> Export {
+  require previews.size == slots.size
+  claim result.source == source and result.slots.size == slots.size
+  claim every at, entry in result.slots {
+    entry.name == slots[at].name and entry.matches(previews[at])
+  }
+
+  Export {
+    source,
+    slots: List.filled_by(slots.size, at => entry_for(slots[at].name, previews[at])),
+  }
+}
+
+fn entry_for(name: Str, shown: Preview) -> Entry {
+  :fits(fit) = shown else return Entry { name, fits: false, problem: shown.complaint() }
+  Entry { name, fits: true, headline: fit.text(), lines: fit.lines }
+}
+
+// An empty file has nothing to lose, so it counts as an export of nothing.
+fn source_in(contents: [u8]) -> Text {
+  if contents.is_empty() { return "" }
+  earlier = json.decode_strict<Export>(contents) catch _ { fail NotAnExport {} }
+  earlier.source
+}
+
+// Returns the headline that was last exported here, or "" if none was.
+pub fn load_source(path: Path) -> Text {
+  contents = io.read(path) catch io.Error { reason: :missing, .. } { return "" }
+  source_in(contents)
+}
+
+// Replaces the file whole, or else leaves it as it was.
+pub fn save(path: Path, exported: Export) {
+  io.update(path, wait: lock_wait, before => {
+    // Something else may have taken the name since the program started.
+    if before is some(contents) { _ = source_in(contents) }
+    "{json.pretty(json.encode(exported))}\n".into_bytes()
+  })
+}

@@ -1,0 +1,73 @@
+import system { FakeDisk }
+import ./markup
+import ./samples { sample_slot }
+
+with Fs, Disk, FileInfo, FileControl = FakeDisk.new()
+
+fn export_of(source: Str) -> Export {
+  slots = [sample_slot(80, 2, "Card"), sample_slot(40, 1, "Ticker")]
+  parsed = markup.parse(source)
+  of(source, slots, slots.map(slot => preview.of(parsed, slot)))
+}
+
+test "every slot is exported, with its headline or its problem" {
+  save("out.json", export_of("[Alarm over] alleged leak"))
+  expect io.read_text("out.json") == """
+    \{
+      "source": "[Alarm over] alleged leak",
+      "slots": [
+        \{
+          "name": "Card",
+          "fits": true,
+          "headline": "alleged leak",
+          "lines": [
+            \{
+              "text": "alleged",
+              "width": 70
+            },
+            \{
+              "text": "leak",
+              "width": 40
+            }
+          ]
+        },
+        \{
+          "name": "Ticker",
+          "fits": false,
+          "lines": [],
+          "problem": "No version fits. “alleged” is 70 px wide by itself."
+        }
+      ]
+    }
+
+    """
+}
+
+test "what was typed is read back" (source: Text) {
+  run_as_written()
+  save("out.json", Export { source, slots: [] })
+  expect load_source("out.json") == source
+}
+
+test "a missing or empty file is a fresh start" {
+  expect load_source("out.json") == ""
+  Fs.files["out.json"] = []
+  expect load_source("out.json") == ""
+}
+
+test "a file that isn't an export is left alone" {
+  other = each("shopping list", `{"source": "wire", "slots": [], "editor": "Ann"}`)
+  Fs.files["out.json"] = copy other.bytes
+  expect save("out.json", export_of("new")) fails NotAnExport {}
+  expect io.read_text("out.json") == other
+}
+
+test "a power cut leaves the old export or the new one" {
+  save("out.json", export_of("old"))
+  Disk.power_loss_after = each(0..10)
+  var is_saved = true
+  save("out.json", export_of("new")) catch _ { is_saved = false }
+  Disk.restart(each(0..10))
+  found = load_source("out.json")
+  expect found == "new" or (found == "old" and not is_saved)
+}
