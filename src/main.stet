@@ -56,7 +56,11 @@ fn run(options: Options) -> ui.Ending {
   }
 
   var app = App.new(source, slots)
-  run_on_screen(edit app, slots, export_path)
+  ending = run_on_screen(edit app, slots, export_path)
+
+  // Ctrl-C and signals don't ask first, so the headline is left where it can be copied.
+  if app.unexported_source() is some(lost) { io.print_error("Not exported: {lost}") }
+  ending
 }
 
 fn main() -> u8 {

@@ -1,7 +1,7 @@
 // These tests run the real main on a fake terminal. Time is simulated, so waiting takes no time.
 import sockets { FakeSignals }
 import system { FakeDisk, FakeEnv, FakeLog, FakeStdin, FakeStdout }
-import unix { FakeTerminal }
+import unix { FakeStderr, FakeTerminal }
 
 const example: [u8] = embed "../examples/homepage.json"
 const ctrl_s = "\x13"
@@ -17,6 +17,7 @@ with Env = FakeEnv { vars: Map(), arguments: ["homepage.json", "out.json"] },
   Fs, Disk, FileInfo, FileControl = disk_with_homepage(),
   Log = FakeLog.new(),
   Signals = FakeSignals.new(),
+  Stderr = FakeStderr {},
   Stdin = FakeStdin { input: [], stays_open: true },
   Stdout, Console = FakeStdout.new(),
   Terminal = FakeTerminal.new()
@@ -30,10 +31,10 @@ test "Esc quits, and the terminal is put back" {
   expect Stdout.out.contains("Phone card")
 }
 
-test "Ctrl-C isn't a success" {
+test "Ctrl-C isn't a success, and prints what wasn't exported" {
   run_as_written()
-  Stdin.after(1s, "\x03")
-  expect main() == 130
+  Stdin.after(1s, "[Big] storm\x03")
+  expect main() == 130 and Stderr.bytes == "Not exported: [Big] storm\n"
 }
 
 test "the terminal is put back after SIGTERM" {

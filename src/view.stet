@@ -9,10 +9,27 @@ import ./slot { Line, Slot }
 // What came of the last export. It's shown until the headline is changed.
 data Notice { text: Text, style: Style }
 
-pub type App { editor: Editor, draft: Draft, notice: Notice? = none }
+pub type App {
+  editor: Editor,
+  draft: Draft,
+  // The headline that the export file holds.
+  exported_source: Text,
+  notice: Notice? = none,
+  is_confirming_quit: Bool = false,
+}
 
 pub fn App.new(source: Str, slots: [Slot]) -> App {
-  App { editor: Editor.with_text(source, []), draft: Draft.new(source, slots) }
+  App {
+    editor: Editor.with_text(source, []),
+    draft: Draft.new(source, slots),
+    exported_source: source,
+  }
+}
+
+// Returns what's typed, if quitting would lose it.
+pub fn App.unexported_source(self) -> Text? {
+  source = @editor.text()
+  if source == @exported_source or source.is_blank() { none } else { source }
 }
 
 const muted = Style { dim: true }
@@ -30,7 +47,8 @@ pub fn show(edit app: App, slots: [Slot], export_path: Path) {
   // The input would take Ctrl-S for a search of its history.
   ui.intercept_keys(event => {
     if event is not :key(:char('s'), :ctrl) { return false }
-    app.notice = export_draft(app.draft, slots, export_path)
+    app.is_confirming_quit = false
+    app.notice = app.export_to(export_path, slots)
     true
   })
 
@@ -53,19 +71,32 @@ pub fn show(edit app: App, slots: [Slot], export_path: Path) {
 
   if app.notice is some(notice) { ui.text(" {notice.text}", style: notice.style) }
   ui.label(" {key_help}", style: muted)
-  if ui.is_pressed(:escape) { ui.quit() }
+  if ui.is_pressed(:escape) {
+    if app.unexported_source() is none { ui.quit() } else { app.is_confirming_quit = true }
+  }
+
+  if app.is_confirming_quit { quit_dialog(edit app) }
 }
 
-fn export_draft(current: Draft, slots: [Slot], path: Path) -> Notice {
-  :read(_, previews) = current.reading
+fn quit_dialog(edit app: App) {
+  ui.dialog("quit", "Quit without exporting?", () => {
+    ui.label("y quit   n keep editing   Ctrl-S export")
+    if ui.is_pressed(:char('y')) { ui.quit() }
+    if ui.is_pressed(:char('n')) or ui.is_pressed(:escape) { app.is_confirming_quit = false }
+  })
+}
+
+fn App.export_to(edit self, path: Path, slots: [Slot]) -> Notice {
+  :read(_, previews) = @draft.reading
     else return Notice { text: "Not exported: mend the brackets first.", style: bad }
 
   if previews.has(:blank) {
     return Notice { text: "Not exported: there are no words yet.", style: bad }
   }
 
-  exported = export.of(current.source, slots, previews)
+  exported = export.of(@draft.source, slots, previews)
   export.save(path, exported) catch e { return Notice { text: "Not exported: {e}", style: bad } }
+  @exported_source = exported.source
 
   unfilled = exported.slots.filter(entry => not entry.fits).map(entry => copy entry.name)
   if unfilled.is_empty() {

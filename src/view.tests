@@ -6,6 +6,7 @@ with Fs, Disk, FileInfo, FileControl = FakeDisk.new()
 
 const story = "[=a Officers|Force] face[=a |s] [new] alleged [corruption|fraud] case"
 const ctrl_s = "\x13"
+const escape = "\x1b"
 const page_down = "\x1b[6~"
 
 fn two_slots() -> List<Slot> {
@@ -89,4 +90,33 @@ test "a broken or empty headline doesn't replace an export" {
 test "an export that fails says so" {
   Fs.free_bytes = 0
   expect screen_after("ab{ctrl_s}").contains("Not exported")
+}
+
+// Sends each group of keys in turn, and returns whether the view has quit.
+fn quits_after(groups: [Str]) -> Bool {
+  var app = App.new("resumed", two_slots()), session = ui.Session.new((80, 16))
+  for keys in groups {
+    session.send_keys(keys)
+    _ = session.render((edit provider) => with ui.View = edit provider {
+      show(edit app, two_slots(), "out.json")
+    })
+  }
+
+  session.has_quit()
+}
+
+test "Esc quits at once if nothing would be lost" {
+  expect quits_after([escape])
+  expect quits_after(["s", ctrl_s, escape])
+}
+
+test "otherwise it asks" {
+  expect screen_after("a{escape}").contains("Quit without exporting?")
+  expect quits_after(["s", escape, "y"])
+  expect not quits_after(["s", escape, each("n", escape, ctrl_s), "y"])
+}
+
+test "a failed export doesn't count" {
+  Fs.free_bytes = 0
+  expect not quits_after(["s", ctrl_s, escape])
 }
