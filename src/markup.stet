@@ -5,6 +5,9 @@
 //     [in north London|in London|] an empty alternative drops the words
 //     [=a Officers|Force]          switches together with every other [=a …]
 //     \[sic\]                      real brackets
+part punctuation
+
+import unicode
 import ./headline { Headline }
 
 // A range of bytes in what was typed.
@@ -78,7 +81,7 @@ data Group { options: List<Text>, tie: Text?, span: Span }
 type Run = plain(Text) | group(Group)
 
 pub fn parse(source: Str) -> Headline {
-  runs = read_runs(source)
+  runs = close_up_punctuation(read_runs(source))
   check_ties_have_partners(runs)
 
   var parsed = Headline.new()

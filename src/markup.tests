@@ -84,3 +84,56 @@ test "text is read back as it was written, inside brackets and out" (
   ]
   expect parsed.pieces == expected
 }
+
+test "punctuation closes up when the words beside it are dropped" {
+  expect wording("Man held [in Leeds], police say", [0]) == "Man held in Leeds, police say"
+  expect wording("Man held [in Leeds], police say", [1]) == "Man held, police say"
+  expect wording("Is it over [at last]?", [1]) == "Is it over?"
+  expect wording("Plan is ‘[very] risky [indeed]’", [0, 0]) == "Plan is ‘very risky indeed’"
+  expect wording("Plan is ‘[very] risky [indeed]’", [1, 1]) == "Plan is ‘risky’"
+}
+
+test "it closes up across several brackets" {
+  source = "Man [held] [in Leeds], jailed [again]."
+  expect wording(source, [1, 1, 1]) == "Man, jailed."
+  expect wording(source, [1, 0, 0]) == "Man in Leeds, jailed again."
+  expect wording(source, [0, 1, 0]) == "Man held, jailed again."
+}
+
+test "a mark inside a word stays where it is" {
+  expect wording("up [0].5%", [1]) == "up .5%"
+  expect wording("the [=a MPs|MP]'[=a |s] plan", [0]) == "the MPs' plan"
+  expect wording("an [un][lawful], act", [1, 0]) == "an lawful, act"
+}
+
+// Each has the text that's typed, and the text that it stands for when it's kept.
+table Fragment  | typed: Str | kept: Str {
+  word          | "a"        | "a"
+  gap           | " "        | " "
+  comma         | ","        | ","
+  quote         | "'"        | "'"
+  optional      | "[b]"      | "b"
+  spaced_before | "[ c]"     | " c"
+  spaced_after  | "[d ]"     | "d "
+}
+
+fn words_without_marks(text: Str) -> List<Text> {
+  text.words().map(word => copy word.replace(",", "").replace("'", "")).filter(word => word != "")
+}
+
+test "closing up never joins or splits words, or loses a mark" (fragments: List<(Fragment, Bool)>) {
+  var source = "", literal = "", picks = List<Size>()
+  for (fragment, is_dropped) in fragments {
+    source.add(fragment.typed)
+    is_bracket = fragment.typed != fragment.kept
+    if is_bracket {
+      picks.push(if is_dropped { 1 } else { 0 })
+    }
+
+    if not (is_bracket and is_dropped) { literal.add(fragment.kept) }
+  }
+
+  found = wording(source, picks)
+  expect found.replace(" ", "") == literal.replace(" ", "")
+  expect words_without_marks(found) == words_without_marks(literal)
+}

@@ -1,0 +1,65 @@
+// Keeps punctuation next to its word when the bracket between them is dropped.
+//
+// In `Man held [in Leeds], police say`, a plain drop would leave "Man held , police say". So the
+// space is moved inside the bracket, as if `Man held[ in Leeds], police say` had been typed.
+part of markup
+
+const closing_marks = ",.:;!?…)’”'\""
+const opening_marks = "(‘“'\""
+
+// Only spaces move, and no two words are ever joined or split.
+fn close_up_punctuation(runs: [Run]) -> List<Run> {
+  closed = move_spaces_before(runs, closing_marks)
+
+  // An opening mark is a closing one, read backward.
+  mirrored(move_spaces_before(mirrored(closed), opening_marks))
+}
+
+fn move_spaces_before(runs: [Run], marks: Str) -> List<Run> {
+  var moved = copy runs
+
+  // Whether all that can come between here and a mark is whole words, each with its space in front.
+  var reaches_mark = false
+  for at, run in reverse runs {
+    match run {
+      // A space that has just moved into the next bracket is no longer in the way.
+      :plain(text) => if moved[at] != :plain("") {
+        reaches_mark = starts_with_marks(text, marks, is_last: at == runs.size - 1)
+      }
+      :group(group) => if reaches_mark {
+        if at > 0 and runs[at - 1] is :plain(before) and before.trim_end() != before {
+          moved[at - 1] = :plain(copy before.trim_end())
+          moved[at] = :group(Group { ..group, options: group.options.map(with_space_in_front) })
+        } else {
+          reaches_mark = group.options.all(option => option.is_empty() or option.starts_with(" "))
+        }
+      }
+    }
+  }
+
+  moved
+}
+
+// Whether the text starts with marks that end a word, unlike the one in ".5" or "'s".
+fn starts_with_marks(text: Str, marks: Str, is_last: Bool) -> Bool {
+  (found, rest) = unicode.split_prefix_where(text, letter => marks.char_list().has(letter))
+  not found.is_empty() and if rest.is_empty() { is_last } else { rest.trim_start() != rest }
+}
+
+fn with_space_in_front(option: Text) -> Text {
+  if option.is_blank() { "" } else { " {option}" }
+}
+
+fn mirrored(runs: [Run]) -> List<Run> {
+  runs.reversed().map(run => match run {
+    :plain(text) => Run.plain(backward(text))
+    :group(group) =>
+      Run.group(Group { ..group, options: group.options.map(option => backward(option)) })
+  })
+}
+
+fn backward(text: Str) -> Text {
+  var reversed = ""
+  for letter in text.char_list().reversed() { reversed.push_char(letter) }
+  reversed
+}
