@@ -3,6 +3,7 @@ import extra/term_ui as ui
 import extra/tui { Editor, Style }
 import ./draft { Draft }
 import ./export
+import ./highlight
 import ./preview { Preview }
 import ./slot { Line, Slot }
 
@@ -53,7 +54,13 @@ pub fn show(edit app: App, slots: [Slot], export_path: Path) {
   })
 
   ui.panel("Headline", padding: (1, 0), () => {
-    _ = ui.command_input("headline", edit app.editor, placeholder: "Type it once", max_rows: 4)
+    _ = ui.command_input(
+      "headline",
+      edit app.editor,
+      placeholder: "Type it once",
+      max_rows: 4,
+      highlight: (before, after) => highlight.styles("{before}{after}"),
+    )
   })
 
   source = app.editor.text()
