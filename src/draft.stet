@@ -1,11 +1,10 @@
 // What the editor has typed, and what every slot makes of it.
-import ./headline { Headline }
 import ./markup { Mistake }
 import ./preview { Preview }
 import ./slot { Slot }
 
 pub type Reading =
-  | read(Headline, previews: List<Preview>)  // There's a preview for each slot, in order.
+  | read(List<Preview>)  // There's a preview for each slot, in order.
   | mistaken(Mistake)
 
 // A draft never changes. Each edit makes a new one, so its previews can't go stale.
@@ -17,5 +16,5 @@ pub fn Draft.new(source: Str, slots: [Slot]) -> Draft {
   }
 
   previews = slots.map(slot => preview.of(parsed, slot))
-  Draft { source, reading: :read(parsed, previews) }
+  Draft { source, reading: :read(previews) }
 }

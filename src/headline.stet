@@ -96,5 +96,29 @@ pub fn Headline.parts(self, picks: [Size]) -> List<Text> {
   })
 }
 
+// Says what these parts give up, compared with the first option of every bracket.
+pub fn Headline.changes(self, parts: [Text]) -> List<Text> {
+  require parts.size == @pieces.size
+
+  var changes = List<Text>()
+  for at, piece in @pieces {
+    :bracket(bracket) = piece else continue
+    preferred = words_of([bracket.options[0]]).join(" ")
+    chosen = words_of([parts[at]]).join(" ")
+    if chosen == preferred { continue }
+    changes.push(
+      if chosen.is_empty() {
+        "−{preferred}"
+      } else if preferred.is_empty() {
+        "+{chosen}"
+      } else {
+        "{preferred} → {chosen}"
+      }
+    )
+  }
+
+  changes
+}
+
 // Joins the parts and splits them at spaces, so that a dropped word leaves no gap.
 pub fn words_of(parts: [Text]) -> List<Text> { parts.join("").words().map(word => copy word) }

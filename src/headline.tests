@@ -33,3 +33,8 @@ test "a bracket can't join a tie that has another number of options" {
   expect headline.add_bracket(["a", "b", "c"], "who") fails UnevenTie { expected: 2 }
   expect headline == officers()
 }
+
+test "each drop and swap is listed" {
+  expect officers().changes(officers().parts([0, 0])).is_empty()
+  expect officers().changes(officers().parts([1, 1])) == ["Officers → Force", "−now", "+s"]
+}

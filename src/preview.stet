@@ -4,8 +4,9 @@ import ./headline { Headline, words_of }
 import ./search
 import ./slot { Line, Overflow, Slot }
 
-// `parts` has the chosen text of each of the headline's pieces.
-pub data Fit { parts: List<Text>, lines: List<Line> }
+// `parts` has the chosen text of each of the headline's pieces, and `changes` says how they differ
+// from the preferred wording.
+pub data Fit { parts: List<Text>, lines: List<Line>, changes: List<Text> }
 
 pub type Preview =
   | fits(Fit)
@@ -47,7 +48,7 @@ pub fn of(headline: Headline, slot: Slot) -> Preview {
     panic("the search proposed a wording that overflows")
   }
 
-  :fits(Fit { parts, lines })
+  :fits(Fit { parts, lines, changes: headline.changes(parts) })
 }
 
 fn why_nothing_fits(headline: Headline, slot: Slot) -> Preview {

@@ -68,11 +68,11 @@ pub fn show(edit app: App, slots: [Slot], export_path: Path) {
 
   match app.draft.reading {
     :mistaken(mistake) => ui.text(" {mistake.problem.message()}", style: bad)
-    :read(..) => ui.label(" {syntax_help}", style: muted)
+    :read(_) => ui.label(" {syntax_help}", style: muted)
   }
 
   ui.scroll_list("slots", slots.size, takes_focus: false, at => {
-    shown: Preview = if app.draft.reading is :read(_, previews) { previews[at] } else { :blank }
+    shown: Preview = if app.draft.reading is :read(previews) { previews[at] } else { :blank }
     slot_panel(slots[at], shown)
   })
 
@@ -94,7 +94,7 @@ fn quit_dialog(edit app: App) {
 }
 
 fn App.export_to(edit self, path: Path, slots: [Slot]) -> Notice {
-  :read(_, previews) = @draft.reading
+  :read(previews) = @draft.reading
     else return Notice { text: "Not exported: mend the brackets first.", style: bad }
 
   if previews.has(:blank) {
@@ -125,6 +125,7 @@ fn slot_panel(slot: Slot, shown: Preview) {
     if shown.complaint() is some(complaint) { ui.text(complaint, style: style) }
     :fits(fit) = shown else return
     for at, line in fit.lines { line_row(at + 1, line, slot) }
+    if not fit.changes.is_empty() { ui.text(fit.changes.join(" · "), style: muted) }
   })
 }
 

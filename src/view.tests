@@ -33,6 +33,7 @@ test "the screen shows each slot's wording, line by line" {
     │ 1 Officers face                                            ███████░  120 px │
     │ 2 new alleged                                              ██████░░  105 px │
     │ 3 fraud case                                               ██████░░   95 px │
+    │ corruption → fraud                                                          │
     ╰─────────────────────────────────────────────────────────────────────────────╯
     """)
 }
