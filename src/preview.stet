@@ -21,7 +21,8 @@ pub fn Preview.complaint(self) -> Text? {
   match self {
     :fits(_) => none
     :no_fit(:wide_word(word)) => "No version fits. “{word.text}” is {word.width} px wide by itself."
-    :no_fit(:lines_needed(count)) => "No version fits. The last resort needs {count} lines."
+    :no_fit(:lines_needed(count)) =>
+      "No version fits. With every last option, it needs {count} lines."
     :no_width(letter) => {
       code = Int(letter).hex(4).upper_ascii()
       "Can't be measured. The table has no width for “{letter}” (U+{code})."

@@ -43,7 +43,8 @@ const pixels_column = "1000 px".size
 const key_help = "Ctrl-S export   PgUp/PgDn scroll the slots   Esc quit"
 const syntax_help = "[may be dropped]   [best|shorter|shortest]   [=a tied|…] … [=a together|…]"
 
-// This runs again after every key, so the state changes only inside a handler.
+// This runs several times for every key, so it changes the state only in a handler, or when the
+// input's text has changed.
 pub fn show(edit app: App, slots: [Slot], export_path: Path) {
   // The input would take Ctrl-S for a search of its history.
   ui.intercept_keys(event => {

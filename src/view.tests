@@ -49,7 +49,7 @@ test "a pasted line break is a space" {
 
 test "a slot with no fitting version says so, and why" {
   crowded = screen_after(story, [sample_slot(100, 2)])
-  expect crowded.contains("No version fits.") and crowded.contains("The last resort needs 4 lines.")
+  expect crowded.contains("No version fits.") and crowded.contains("it needs 4 lines.")
   expect screen_after(story, [sample_slot(69, 9)]).contains("“alleged” is 70 px wide by itself.")
 }
 
