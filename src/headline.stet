@@ -121,4 +121,10 @@ pub fn Headline.changes(self, parts: [Text]) -> List<Text> {
 }
 
 // Joins the parts and splits them at spaces, so that a dropped word leaves no gap.
-pub fn words_of(parts: [Text]) -> List<Text> { parts.join("").words().map(word => copy word) }
+pub fn words_of(parts: [Text]) -> List<Text> {
+  // Only spaces are taken out.
+  tested claim result.flat_map(word => word.bytes)
+    == parts.join("").bytes.filter(byte => not byte.is_space())
+
+  parts.join("").words().map(word => copy word)
+}

@@ -44,8 +44,19 @@ def edit(slots, steps):
     return exported["slots"]
 
 
+story = "[=a Officers|Force] face[=a |s] [new] alleged [corruption|fraud] case"
 [card] = edit(
     [{"name": "Card", "width": 280, "lines": 1}],
-    [("[=a Officers|Force] face[=a |s] [new] alleged [corruption|fraud] case", "Force faces alleged fraud case")],
+    [(story, "Force faces alleged fraud case")],
 )
 assert card["lines"] == [{"text": "Force faces alleged fraud case", "width": 280}], card
+
+# Far more than a real headline has: 100 brackets, of which 24 are in 12 ties that all overlap. Each
+# yy that's kept saves two steps, which is the best use of the room.
+ties = " ".join(f"[=t{number} x]" for number in range(12))
+crowded = f"{ties} {ties} {'[yy|y|] ' * 76}alleged"
+[card] = edit(
+    [{"name": "Card", "width": 580, "lines": 1}],
+    [(f"\x1b[200~{crowded}\x1b[201~", "alleged")],
+)
+assert card["headline"] == "yy " * 20 + "alleged", card
