@@ -18,3 +18,18 @@
 4. Each slot gets the best wording that fits, and says that nothing fits exactly when nothing does.
 5. What's exported is what the preview shows.
 6. An export never overwrites a file that isn't an earlier export.
+
+## Other rules
+- Lines break only at spaces, never at a hyphen or a no-break space. Each takes as many words as fit.
+- A run of spaces, tabs or pasted line breaks counts as one space, and none is measured at a line's end.
+- A wording with no words doesn't count as fitting.
+- If a slot's table lacks any character of the headline, even in an alternative that wouldn't be
+  used, that slot can't be measured and gets no headline. An accent that's typed as a separate
+  character needs its own width.
+- A tie's name that's used only once is a mistake, since it's probably misspelled.
+- A `|` outside brackets is ordinary text, and so is a backslash that isn't before one of `[]|=\`.
+- A headline with a mistake in its brackets, or with no words, can't be exported.
+- An empty file may be exported over.
+- If the program ends with a headline that isn't exported, it prints that headline on standard error.
+- The exit code is 0 after Esc, 130 after Ctrl-C, 1 if a file or the terminal can't be used, and 2
+  for a wrong command line.

@@ -1,6 +1,6 @@
 {
   "slots": [
-    { "name": "Banner", "width": 1180, "lines": 1, "font": "bold 26" },
+    { "name": "Banner", "width": 960, "lines": 1, "font": "bold 26" },
     { "name": "Phone card", "width": 343, "lines": 2, "font": "bold 18" },
     { "name": "Sidebar", "width": 150, "lines": 3, "font": "bold 14" }
   ],
