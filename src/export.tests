@@ -1,4 +1,5 @@
 import system { FakeDisk }
+import tasks
 import ./markup
 import ./samples { sample_slot }
 
@@ -70,4 +71,10 @@ test "a power cut leaves the old export or the new one" {
   Disk.restart(each(0..10))
   found = load_source("out.json")
   expect found == "new" or (found == "old" and not is_saved)
+}
+
+test "two exports at once leave one of them whole" {
+  sources: List<Text> = ["first", "[a much longer] second"]
+  _ = tasks.map(sources, source => save("out.json", export_of(source)))
+  expect sources.has(load_source("out.json"))
 }
