@@ -47,7 +47,8 @@ Letters are never changed, so to keep a capital, write `[Senior minister|Ministe
 nest.
 
 A hundred brackets take a few hundredths of a second. Ties cost more if they overlap, by all starting
-before any of them ends. Each such tie doubles the work, so 16 take about a second, and 20 take 20.
+before any of them ends. Each such tie doubles the work, so 16 take about a second for each key,
+and 20 take about twenty seconds.
 
 ## The files
 The homepage file gives each slot's width in pixels, its number of lines and its table of widths. A
@@ -79,4 +80,4 @@ homepage and writing the file.
 
 That the wording is the best one, and that "No version fits" appears only when none does, is tested
 against trying every wording. The search only proposes. The proved code lays out each proposal, and
-stops with an error if it overflows.
+panics rather than show one that overflows.
