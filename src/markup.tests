@@ -100,6 +100,16 @@ test "it closes up across several brackets" {
   expect wording(source, [0, 1, 0]) == "Man held, jailed again."
 }
 
+test "it closes up after an opening mark when the next bracket comes before a closing one" {
+  expect wording("Plan is ‘[very] [risky|bad]’", [1, 0]) == "Plan is ‘risky’"
+  expect wording("Plan is ‘[very] [risky|bad]’", [0, 1]) == "Plan is ‘very bad’"
+  expect wording("Plan is ‘[very] [risky|bad] [indeed]’", [1, 1, 1]) == "Plan is ‘bad’"
+}
+
+test "a no-break space is an option like any other, and not a drop" {
+  expect wording("a [b|\u{a0}], c", [1]) == "a \u{a0}, c"
+}
+
 test "a mark inside a word stays where it is" {
   expect wording("up [0].5%", [1]) == "up .5%"
   expect wording("the [=a MPs|MP]'[=a |s] plan", [0]) == "the MPs' plan"

@@ -27,7 +27,11 @@ fn move_spaces_before(runs: [Run], marks: Str) -> List<Run> {
         reaches_mark = starts_with_marks(text, marks, is_last: at == runs.size - 1)
       }
       :group(group) => if reaches_mark {
-        if at > 0 and runs[at - 1] is :plain(before) and before.trim_end() != before {
+        // A bracket that's never dropped leaves the space, which the one before it may need.
+        if group.may_be_dropped()
+            and at > 0
+            and runs[at - 1] is :plain(before)
+            and before.trim_end() != before {
           moved[at - 1] = :plain(copy before.trim_end())
           moved[at] = :group(Group { ..group, options: group.options.map(with_space_in_front) })
         } else {
@@ -46,8 +50,12 @@ fn starts_with_marks(text: Str, marks: Str, is_last: Bool) -> Bool {
   not found.is_empty() and if rest.is_empty() { is_last } else { rest.trim_start() != rest }
 }
 
+fn Group.may_be_dropped(self) -> Bool { @options.any(is_drop) }
+
+fn is_drop(option: Text) -> Bool { option.trim().is_empty() }
+
 fn with_space_in_front(option: Text) -> Text {
-  if option.is_blank() { "" } else { " {option}" }
+  if is_drop(option) { "" } else { " {option}" }
 }
 
 fn mirrored(runs: [Run]) -> List<Run> {
