@@ -120,11 +120,32 @@ pub fn Headline.changes(self, parts: [Text]) -> List<Text> {
   changes
 }
 
+// The runs of letters between the spaces of the joined parts.
+pub spec fn words_in(parts: [Text]) -> List<List<u8>> { parts.join("").word_list() }
+
 // Joins the parts and splits them at spaces, so that a dropped word leaves no gap.
 pub fn words_of(parts: [Text]) -> List<Text> {
+  // No two words are run together, and none is split.
+  claim result.map(word => word.bytes) == words_in(parts)
+  claim every word in result { not word.is_empty() and not word.has(' ') }
+
   // Only spaces are taken out.
-  tested claim result.flat_map(word => word.bytes)
+  claim result.flat_map(word => word.bytes)
     == parts.join("").bytes.filter(byte => not byte.is_space())
 
+  proof words_keep_every_letter(parts.join(""))
   parts.join("").words().map(word => copy word)
+}
+
+proof fn words_keep_every_letter(text: [u8]) {
+  decreases text.size
+  claim text.word_list().flat_map(word => word) == text.filter(byte => not byte.is_space())
+
+  start = text.word_start(0)
+  filter_none(text[..start], byte => not byte.is_space())
+  if start == text.size { return }
+  end = text.word_end(start + 1)
+  words_keep_every_letter(text[end..])
+  prove text == text[..start] + text[start..end] + text[end..]
+  prove text[start..end].filter(byte => not byte.is_space()) == text[start..end]
 }

@@ -38,3 +38,9 @@ test "each drop and swap is listed" {
   expect officers().changes(officers().parts([0, 0])).is_empty()
   expect officers().changes(officers().parts([1, 1])) == ["Officers → Force", "−now", "+s"]
 }
+
+test "words part at every ASCII space, and nowhere else" {
+  expect words_of(["alleged{each(" ", "\t", "\n", "\r\n", "\x0c", "  ")}", "fraud"])
+    == ["alleged", "fraud"]
+  expect words_of([" re-", "", "run\u{a0}2 "]) == ["re-run\u{a0}2"]
+}
