@@ -25,3 +25,10 @@ pub fn Font.measure(self, text: Str) -> Int {
   for letter in text.char_list() { width += @widths.get(letter) else fail NoWidth { letter } }
   width
 }
+
+// There's no kerning, so a text is as wide as its two halves.
+pub proof fn widths_add_up(font: Font, first: Str, second: Str, whole: Str) {
+  require whole == first + second
+  claim whole.chars.remaining() == first.chars.remaining() + second.chars.remaining()
+  claim font.width_of(whole) == font.width_of(first) + font.width_of(second)
+}

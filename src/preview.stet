@@ -1,6 +1,6 @@
 // What a slot shows for a headline.
 import ./font { NoWidth }
-import ./headline { Headline, words_of }
+import ./headline { Headline, words_in, words_of }
 import ./search
 import ./slot { Line, Overflow, Slot }
 
@@ -31,12 +31,14 @@ pub fn Preview.complaint(self) -> Text? {
   }
 }
 
-// Whether the lines are within the slot, and are the words of a wording that the editor allowed.
+// Whether the lines are within the slot and full, and are the words of a wording that the editor
+// allowed.
 pub spec fn Fit.is_sound(self, headline: Headline, slot: Slot) -> Bool {
   @lines.size <= slot.max_lines
     and (every line in @lines { slot.has_room_for(line) })
+    and slot.is_filled_by(@lines)
     and headline.allows(@parts)
-    and @lines.map(line => line.text).join(" ") == words_of(@parts).join(" ")
+    and @lines.map(line => line.text).join(" ") == words_in(@parts).join(" ")
 }
 
 pub fn of(headline: Headline, slot: Slot) -> Preview {
@@ -70,6 +72,8 @@ fn why_nothing_fits(headline: Headline, slot: Slot) -> Preview {
 // Takes the last option of every bracket, which is normally the shortest wording. If that leaves no
 // words, one bracket takes its last option that has some.
 fn last_resort(headline: Headline) -> List<Text> {
+  claim every word in result { not word.has(' ') }
+
   var picks = headline.option_counts.map(count => Size(count - 1))
   words = words_of(headline.parts(picks))
   if not words.is_empty() { return words }

@@ -1,6 +1,6 @@
 // A space on the homepage, and how a headline's words break into its lines.
 import json { Json }
-import ./font { Font, Pixels }
+import ./font { Font, Pixels, widths_add_up }
 
 pub type Width = Pixels where it >= 1, "must be at least 1"
 pub type LineCount = u32 where it >= 1, "must be at least 1"
@@ -14,13 +14,23 @@ pub spec fn Slot.has_room_for(self, line: Line) -> Bool {
   @font.covers(line.text) and line.width == @font.width_of(line.text) and line.width <= @width
 }
 
+// Whether each line ends only because the next word would make it too wide.
+pub spec fn Slot.is_filled_by(self, lines: [Line]) -> Bool {
+  every at in 1..lines.size {
+    lines[at - 1].width + @font.width_of(" ") + @font.width_of(first_word(lines[at].text)) > @width
+  }
+}
+
+fn first_word(text: Str) -> Str { text.cut(' ').0 }
+
 pub type Overflow =
   | wide_word(Line)  // This word is wider than the slot even on a line of its own.
   | lines_needed(Size)
 
 // Breaks the words into lines as a browser does, putting as many as will fit on each.
 pub fn Slot.wrap(self, words: [Text]) -> List<Line> {
-  claim if succeeds { result.size <= @max_lines }
+  proved require every word in words { not word.has(' ') }
+  claim if succeeds { result.size <= @max_lines and @is_filled_by(result) }
   claim if succeeds {
     every line in result { @has_room_for(line) }
   }
@@ -30,11 +40,15 @@ pub fn Slot.wrap(self, words: [Text]) -> List<Line> {
   var lines = List<Line>()
   for at, word in words {
     invariant every line in lines { @has_room_for(line) }
+    invariant @is_filled_by(lines)
     invariant lines.is_empty() == (at == 0)
     invariant lines.map(line => line.text).join(" ") == words[..at].join(" ")
 
     if lines.last() is some(last) {
       longer = @measured("{last.text} {word}")
+      proof widths_add_up(@font, last.text, " ", "{last.text} ")
+      proof widths_add_up(@font, "{last.text} ", word, longer.text)
+      prove first_word(longer.text) == first_word(last.text)
       if longer.width <= @width {
         lines[lines.size - 1] = longer
         continue
