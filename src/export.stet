@@ -1,6 +1,8 @@
 // The file that holds the chosen headline for every slot.
 import io
 import json { Json }
+import ./draft { Draft }
+import ./markup
 import ./preview { Preview }
 import ./slot { Line, Slot }
 
@@ -31,20 +33,35 @@ spec fn Entry.matches(self, shown: Preview) -> Bool {
   if shown is :fits(fit) {
     @fits and @lines == fit.lines and @headline == fit.lines.map(line => line.text).join(" ")
   } else {
-    not @fits and @lines.is_empty() and @headline is none and @problem is not none
+    not @fits
+      and @lines.is_empty()
+      and @headline is none
+      and @problem is not none
+      and @problem == shown.complaint()
   }
 }
 
-pub fn of(source: Str, slots: [Slot], previews: [Preview]) -> Export {
-  require previews.size == slots.size
-  claim result.source == source and result.slots.size == slots.size
-  claim every at, entry in result.slots {
-    entry.name == slots[at].name and entry.matches(previews[at])
+// Whether each slot's entry is its preview of the very source that's exported with it.
+pub spec fn Export.is_right_for(self, slots: [Slot]) -> Bool {
+  @slots.size == slots.size and markup.parse(@source) returns parsed and every at, entry in @slots {
+    entry.name == slots[at].name and entry.matches(preview.of(parsed, slots[at]))
+  }
+}
+
+pub type Refusal = has_mistake | has_no_words
+
+pub fn of(draft: Draft) -> Export {
+  claim if succeeds {
+    result.source == draft.source and result.is_right_for(draft.slots)
   }
 
+  claim succeeds == (draft.reading is :read(previews) and not previews.has(:blank))
+
+  :read(previews) = draft.reading else fail Refusal.has_mistake
+  if previews.has(:blank) { fail Refusal.has_no_words }
   Export {
-    source,
-    slots: List.filled_by(slots.size, at => entry_for(slots[at].name, previews[at])),
+    source: draft.source,
+    slots: List.filled_by(previews.size, at => entry_for(draft.slots[at].name, previews[at])),
   }
 }
 

@@ -1,14 +1,11 @@
 import system { FakeDisk }
 import tasks
-import ./markup
 import ./samples { sample_slot }
 
 with Fs, Disk, FileInfo, FileControl = FakeDisk.new()
 
 fn export_of(source: Str) -> Export {
-  slots = [sample_slot(80, 2, "Card"), sample_slot(40, 1, "Ticker")]
-  parsed = markup.parse(source)
-  of(source, slots, slots.map(slot => preview.of(parsed, slot)))
+  of(Draft.new(source, [sample_slot(80, 2, "Card"), sample_slot(40, 1, "Ticker")]))
 }
 
 test "every slot is exported, with its headline or its problem" {

@@ -34,10 +34,10 @@ fn load_slots(file: cli.File) -> List<Slot> {
 }
 
 // Takes over the terminal, runs the view until it ends, and then puts the terminal back.
-fn run_on_screen(edit app: App, slots: [Slot], export_path: Path) -> ui.Ending {
+fn run_on_screen(edit app: App, export_path: Path) -> ui.Ending {
   (ending, received) = terminal.full_screen(time_to_stop, screen => with ScreenIo = screen.io() {
     ui.run(edit app, (edit current, edit provider) => with ui.View = edit provider {
-      view.show(edit current, slots, export_path)
+      view.show(edit current, export_path)
     })
   }) catch e {
     fail Failure { message: "can't use the terminal: {e}" }
@@ -56,7 +56,7 @@ fn run(options: Options) -> ui.Ending {
   }
 
   var app = App.new(source, slots)
-  ending = run_on_screen(edit app, slots, export_path)
+  ending = run_on_screen(edit app, export_path)
 
   // Ctrl-C and signals don't ask first, so the headline is left where it can be copied.
   if app.unexported_source() is some(lost) { io.print_error("Not exported: {lost}") }

@@ -45,12 +45,12 @@ const syntax_help = "[may be dropped]   [best|shorter|shortest]   [=a tied|…] 
 
 // This runs several times for every key, so it changes the state only in a handler, or when the
 // input's text has changed.
-pub fn show(edit app: App, slots: [Slot], export_path: Path) {
+pub fn show(edit app: App, export_path: Path) {
   // The input would take Ctrl-S for a search of its history.
   ui.intercept_keys(event => {
     if event is not :key(:char('s'), :ctrl) { return false }
     app.is_confirming_quit = false
-    app.notice = app.export_to(export_path, slots)
+    app.notice = app.export_to(export_path)
     true
   })
 
@@ -65,16 +65,16 @@ pub fn show(edit app: App, slots: [Slot], export_path: Path) {
   })
 
   source = app.editor.text()
-  if source != app.draft.source { (app.draft, app.notice) = (Draft.new(source, slots), none) }
+  if source != app.draft.source { (app.draft, app.notice) = (app.draft.retyped(source), none) }
 
   match app.draft.reading {
     :mistaken(mistake) => ui.text(" {mistake.problem.message()}", style: bad)
     :read(_) => ui.label(" {syntax_help}", style: muted)
   }
 
-  ui.scroll_list("slots", slots.size, takes_focus: false, at => {
+  ui.scroll_list("slots", app.draft.slots.size, takes_focus: false, at => {
     shown: Preview = if app.draft.reading is :read(previews) { previews[at] } else { :blank }
-    slot_panel(slots[at], shown)
+    slot_panel(app.draft.slots[at], shown)
   })
 
   if app.notice is some(notice) { ui.text(" {notice.text}", style: notice.style) }
@@ -94,15 +94,21 @@ fn quit_dialog(edit app: App) {
   })
 }
 
-fn App.export_to(edit self, path: Path, slots: [Slot]) -> Notice {
-  :read(previews) = @draft.reading
-    else return Notice { text: "Not exported: mend the brackets first.", style: bad }
-
-  if previews.has(:blank) {
-    return Notice { text: "Not exported: there are no words yet.", style: bad }
+fn App.export_to(edit self, path: Path) -> Notice {
+  // What's saved is the draft that's on the screen.
+  claim before export.save(_, exported) {
+    exported.source == old @draft.source and exported.is_right_for(old @draft.slots)
   }
 
-  exported = export.of(@draft.source, slots, previews)
+  exported = export.of(@draft) catch refusal {
+    reason = match refusal {
+      :has_mistake => "mend the brackets first"
+      :has_no_words => "there are no words yet"
+    }
+
+    return Notice { text: "Not exported: {reason}.", style: bad }
+  }
+
   export.save(path, exported) catch e { return Notice { text: "Not exported: {e}", style: bad } }
   @exported_source = exported.source
 

@@ -17,9 +17,8 @@ fn two_slots() -> List<Slot> {
 fn screen_after(keys: Str, slots: [Slot] = two_slots(), size: (Int, Int) = (80, 16)) -> Text {
   var app = App.new("", slots), session = ui.Session.new(size)
   session.send_keys(keys)
-  frame = session.render((edit provider) => with ui.View = edit provider {
-    show(edit app, slots, "out.json")
-  })
+  frame =
+    session.render((edit provider) => with ui.View = edit provider { show(edit app, "out.json") })
 
   frame.text()
 }
@@ -99,7 +98,7 @@ fn quits_after(groups: [Str]) -> Bool {
   for keys in groups {
     session.send_keys(keys)
     _ = session.render((edit provider) => with ui.View = edit provider {
-      show(edit app, two_slots(), "out.json")
+      show(edit app, "out.json")
     })
   }
 
