@@ -12,8 +12,10 @@ pub spec fn Font.covers(self, text: Str) -> Bool {
 }
 
 // The width of a text that the table covers.
-pub spec fn Font.width_of(self, text: Str) -> Int {
-  text.chars.remaining().sum(letter => Int(@widths.get(letter) else 0))
+pub spec fn Font.width_of(self, text: Str) -> Int { @total_width(text.chars.remaining()) }
+
+pub spec fn Font.total_width(self, letters: [Char]) -> Int {
+  letters.sum(letter => Int(@widths.get(letter) else 0))
 }
 
 // Fails at a letter that the table lacks, since a guess could overflow a slot.

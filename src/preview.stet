@@ -34,11 +34,7 @@ pub fn Preview.complaint(self) -> Text? {
 // Whether the lines are within the slot and full, and are the words of a wording that the editor
 // allowed.
 pub spec fn Fit.is_sound(self, headline: Headline, slot: Slot) -> Bool {
-  @lines.size <= slot.max_lines
-    and (every line in @lines { slot.has_room_for(line) })
-    and slot.is_filled_by(@lines)
-    and headline.allows(@parts)
-    and @lines.map(line => line.text).join(" ") == words_in(@parts).join(" ")
+  headline.allows(@parts) and slot.holds(@lines, words_in(@parts)) and slot.is_filled_by(@lines)
 }
 
 pub fn of(headline: Headline, slot: Slot) -> Preview {

@@ -14,6 +14,13 @@ pub spec fn Slot.has_room_for(self, line: Line) -> Bool {
   @font.covers(line.text) and line.width == @font.width_of(line.text) and line.width <= @width
 }
 
+// Whether the lines show just these words, within the slot, wherever they were broken.
+pub spec fn Slot.holds(self, lines: [Line], words: [[u8]]) -> Bool {
+  lines.size <= @max_lines
+    and (every line in lines { @has_room_for(line) })
+    and lines.map(line => line.text).join(" ") == words.join(" ")
+}
+
 // Whether each line ends only because the next word would make it too wide.
 pub spec fn Slot.is_filled_by(self, lines: [Line]) -> Bool {
   every at in 1..lines.size {
