@@ -3,21 +3,56 @@
 // Thirty brackets allow a billion wordings, so this doesn't try each. It goes through the headline
 // once, keeping only those beginnings that could still win. It works on widths alone, and only
 // proposes: `Slot.wrap` lays out the text that's shown.
-import ./font { Font }
+import ./font { NoWidth }
 import ./headline { Headline }
+import ./place { Place, after_gap, after_letters, after_width, letters_are_chars, letters_in }
 import ./slot { Slot }
 
 // A stretch of text, reduced to what matters for breaking lines.
 type Stroke = space | letters(width: Int)
 
-// The characters that `words_of` splits at.
-const spaces = ascii_set(" \t\n\r\x0c")
+spec fn after_strokes(slot: Slot, start: Place?, text: [Stroke]) -> Place? {
+  last = text.last() else return start
+  before = after_strokes(slot, start, text[..text.size - 1])
+  match last {
+    :space => after_gap(slot, before)
+    :letters(width) => after_width(slot, before, width)
+  }
+}
 
-fn strokes(text: Str, font: Font) -> List<Stroke> {
+// Whether the strokes get as far as the letters do, from anywhere in the slot.
+spec fn stands_for(slot: Slot, text: [Stroke], letters: [Char]) -> Bool {
+  every pen: Pen {
+    after_strokes(slot, pen.place(), text) == after_letters(slot, pen.place(), letters)
+  }
+}
+
+fn strokes(text: Str, slot: Slot) -> List<Stroke> {
+  claim if succeeds { stands_for(slot, result, letters_in(text)) }
+  claim if fails NoWidth { letter } {
+    text.chars.remaining().has(letter) and not slot.font.widths.has(letter)
+  }
+
+  proof letters_are_chars(text)
   var found = List<Stroke>()
-  for at, letters in text.split_in(spaces).list() {
-    if at > 0 { found.push(:space) }
-    if not letters.is_empty() { found.push(:letters(font.measure(letters))) }
+  letters = text.char_list()
+  for at, letter in letters {
+    invariant stands_for(slot, found, letters[..at])
+
+    spec before = found
+    if letter is ' ' | '\t' | '\n' | '\r' | '\x0c' {
+      found.push(:space)
+    } else {
+      width = slot.font.widths.get(letter) else fail NoWidth { letter }
+      if found.last() is some(:letters(earlier)) {
+        found[found.size - 1] = :letters(earlier + width)
+        prove found[..found.size - 1] == before[..before.size - 1]
+      } else {
+        found.push(:letters(width))
+      }
+    }
+
+    prove letters[..at + 1][..at] == letters[..at]
   }
 
   found
@@ -27,10 +62,21 @@ fn strokes(text: Str, font: Font) -> List<Stroke> {
 // the width of one that isn't placed yet, since the next piece may add to it, as in arrest[s].
 data Pen { line: Int = 1, x: Int = 0, word: Int? = none, has_written: Bool = false }
 
+spec fn Pen.place(self) -> Place {
+  Place { line: @line, x: @x, word: @word, has_written: @has_written }
+}
+
 // Returns none if the text overflows the slot.
 fn Pen.after(self, text: [Stroke], slot: Slot, space_width: Int) -> Pen? {
+  proved require slot.font.widths.get(' ') is some(width) and space_width == width
+  claim result?.place() == after_strokes(slot, @place(), text)
+
   var pen = self
-  for stroke in text {
+  for at, stroke in text {
+    invariant after_strokes(slot, @place(), text[..at]) == pen.place()
+
+    proof overflow_is_final(slot, @place(), text, at + 1)
+    prove text[..at + 1][..at] == text[..at]
     match stroke {
       :letters(width) => {
         word = (pen.word else 0) + width
@@ -44,6 +90,16 @@ fn Pen.after(self, text: [Stroke], slot: Slot, space_width: Int) -> Pen? {
   }
 
   pen
+}
+
+proof fn overflow_is_final(slot: Slot, start: Place?, text: [Stroke], at: Int) {
+  require 0 <= at <= text.size
+  decreases text.size
+  claim if after_strokes(slot, start, text[..at]) is none {
+    after_strokes(slot, start, text) is none
+  }
+
+  if at < text.size { overflow_is_final(slot, start, text[..text.size - 1], at) }
 }
 
 // The beginning of a wording. `steps` is the sum of its picks.
@@ -60,14 +116,14 @@ pub fn best_picks(headline: Headline, slot: Slot) -> List<Size>? {
     var longer = List<Start>()
     match piece {
       :fixed(text) => {
-        measured = strokes(text, slot.font)
+        measured = strokes(text, slot)
         for start in take starts {
           pen = start.pen.after(measured, slot, space_width) else continue
           longer.push(Start { ..start, pen })
         }
       }
       :bracket(bracket) => for rank, option in bracket.options {
-        measured = strokes(option, slot.font)
+        measured = strokes(option, slot)
         for start in starts {
           pen = start.pen.after(measured, slot, space_width) else continue
           longer.push(start.picking(bracket.choice, rank, pen) else continue)
