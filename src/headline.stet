@@ -8,7 +8,7 @@ pub type Piece = fixed(Text) | bracket(Bracket)
 
 pub type Headline {
   pub readonly pieces: List<Piece> = [],
-  // How many options each choice has. The choices are in the order of their first brackets.
+  // How many options each choice has.
   pub readonly option_counts: List<Size> = [],
 }
   claim every piece in @pieces {
@@ -22,6 +22,25 @@ pub type Headline {
       if first is :bracket(a) and second is :bracket(b) and a.is_tied_to(b) { a.choice == b.choice }
     }
   }
+  // Only a tie makes two brackets switch together.
+  claim every at, second in @pieces {
+    every first in @pieces[..at] {
+      if first is :bracket(a) and second is :bracket(b) and a.choice == b.choice { a.is_tied_to(b) }
+    }
+  }
+  // The choices are numbered in the order of their first brackets, and none is skipped.
+  claim every at, piece in @pieces {
+    if piece is :bracket(bracket) { bracket.choice <= choice_count(@pieces[..at]) }
+  }
+  claim @option_counts.size == choice_count(@pieces)
+
+pub spec fn choice_count(pieces: [Piece]) -> Int {
+  claim result >= 0
+
+  last = pieces.last() else return 0
+  earlier = choice_count(pieces[..pieces.size - 1])
+  if last is :bracket(bracket) { max(earlier, bracket.choice + 1) } else { earlier }
+}
 
 spec fn Bracket.is_tied_to(self, other: Bracket) -> Bool { @tie is not none and @tie == other.tie }
 
@@ -84,16 +103,54 @@ spec fn Headline.tie_shows(self, bracket: Bracket, rank: Int, parts: [Text]) -> 
   }
 }
 
+// Whether `picks` has the rank of an option for each choice.
+pub spec fn Headline.offers(self, picks: [Size]) -> Bool {
+  picks.size == @option_counts.size
+    and every choice, pick in picks { pick < @option_counts[choice] }
+}
+
+pub spec fn Piece.text_for(self, picks: [Size]) -> List<u8> {
+  claim is_utf8(result)
+
+  match self {
+    :fixed(text) => text.bytes
+    :bracket(bracket) => (bracket.options.get(picks.get(bracket.choice) else 0) else "").bytes
+  }
+}
+
+// What the pieces say with these picks, spaces and all.
+pub spec fn text_for(pieces: [Piece], picks: [Size]) -> List<u8> {
+  claim is_utf8(result)
+
+  last = pieces.last() else return []
+  text_for(pieces[..pieces.size - 1], picks) + last.text_for(picks)
+}
+
+proof fn parts_spell_the_text(pieces: [Piece], picks: [Size], parts: [Text]) {
+  require parts.size == pieces.size,
+    every at, piece in pieces { parts[at] == piece.text_for(picks) }
+  decreases pieces.size
+  claim parts.join("") == text_for(pieces, picks)
+
+  if pieces.size > 0 {
+    parts_spell_the_text(pieces[..pieces.size - 1], picks, parts[..parts.size - 1])
+  }
+}
+
 // Returns the text of each piece. `picks` has the rank of an option for each choice, from 0.
 pub fn Headline.parts(self, picks: [Size]) -> List<Text> {
   require picks.size == @option_counts.size
   require every choice, pick in picks { pick < @option_counts[choice] }
   claim @allows(result)
+  claim result.join("") == text_for(@pieces, picks)
 
-  @pieces.map(piece => match piece {
+  parts: List<Text> = @pieces.map(piece => match piece {
     :fixed(text) => copy text
     :bracket(bracket) => copy bracket.options[picks[bracket.choice]]
   })
+
+  proof parts_spell_the_text(@pieces, picks, parts)
+  parts
 }
 
 // Says what these parts give up, compared with the first option of every bracket.
