@@ -3,29 +3,18 @@
 // Thirty brackets allow a billion wordings, so this doesn't try each. It goes through the headline
 // once, keeping only those beginnings that could still win. It works on widths alone, and only
 // proposes: `Slot.wrap` lays out the text that's shown.
+part proofs/search
+
 import ./font { NoWidth }
-import ./headline { Headline }
-import ./place { Place, after_gap, after_letters, after_width, letters_are_chars, letters_in }
+import ./headline { Bracket, Headline, Piece, choice_count, text_for }
+import ./place {
+  Place, after_gap, after_letters, after_text, after_width, fits, has_as_much_room,
+  letters_are_chars, letters_in, top_left,
+}
 import ./slot { Slot }
 
 // A stretch of text, reduced to what matters for breaking lines.
 type Stroke = space | letters(width: Int)
-
-spec fn after_strokes(slot: Slot, start: Place?, text: [Stroke]) -> Place? {
-  last = text.last() else return start
-  before = after_strokes(slot, start, text[..text.size - 1])
-  match last {
-    :space => after_gap(slot, before)
-    :letters(width) => after_width(slot, before, width)
-  }
-}
-
-// Whether the strokes get as far as the letters do, from anywhere in the slot.
-spec fn stands_for(slot: Slot, text: [Stroke], letters: [Char]) -> Bool {
-  every pen: Pen {
-    after_strokes(slot, pen.place(), text) == after_letters(slot, pen.place(), letters)
-  }
-}
 
 fn strokes(text: Str, slot: Slot) -> List<Stroke> {
   claim if succeeds { stands_for(slot, result, letters_in(text)) }
@@ -62,13 +51,9 @@ fn strokes(text: Str, slot: Slot) -> List<Stroke> {
 // the width of one that isn't placed yet, since the next piece may add to it, as in arrest[s].
 data Pen { line: Int = 1, x: Int = 0, word: Int? = none, has_written: Bool = false }
 
-spec fn Pen.place(self) -> Place {
-  Place { line: @line, x: @x, word: @word, has_written: @has_written }
-}
-
 // Returns none if the text overflows the slot.
 fn Pen.after(self, text: [Stroke], slot: Slot, space_width: Int) -> Pen? {
-  proved require slot.font.widths.get(' ') is some(width) and space_width == width
+  proved require is_space_width(slot, space_width)
   claim result?.place() == after_strokes(slot, @place(), text)
 
   var pen = self
@@ -92,59 +77,130 @@ fn Pen.after(self, text: [Stroke], slot: Slot, space_width: Int) -> Pen? {
   pen
 }
 
-proof fn overflow_is_final(slot: Slot, start: Place?, text: [Stroke], at: Int) {
-  require 0 <= at <= text.size
-  decreases text.size
-  claim if after_strokes(slot, start, text[..at]) is none {
-    after_strokes(slot, start, text) is none
-  }
+// The beginning of a wording.
+type Start { picks: List<Size> = [], steps: Int = 0, pen: Pen = Pen {} }
+  claim @steps == @picks.sum()
 
-  if at < text.size { overflow_is_final(slot, start, text[..text.size - 1], at) }
+// The better picks take fewer steps down the lists of options. Between equals, they favor the
+// earlier choices.
+pub spec fn is_no_worse(picks: [Size], others: [Size]) -> Bool {
+  picks.sum() < others.sum() or (picks.sum() == others.sum() and picks <= others)
 }
 
-// The beginning of a wording. `steps` is the sum of its picks.
-data Start { picks: List<Size> = [], steps: Int = 0, pen: Pen = Pen {} }
-
-// Returns the picks with the fewest steps down the lists of options, and of those, the ones that
-// favor the earlier choices. A wording with no words doesn't count. Fails if the slot's table lacks
-// a letter of any option.
+// Returns the best picks that fit. A wording with no words doesn't count. Fails if the slot's table
+// lacks a letter of any option.
 pub fn best_picks(headline: Headline, slot: Slot) -> List<Size>? {
-  space_width = slot.font.measure(" ")
+  claim if succeeds and result is some(best) {
+    headline.offers(best) and fits(slot, text_for(headline.pieces, best))
+  }
+
+  claim every rival: List<Size> {
+    if succeeds and headline.offers(rival) and fits(slot, text_for(headline.pieces, rival)) {
+      result is some(best) and is_no_worse(best, rival)
+    }
+  }
+
+  space_width = slot.font.widths.get(' ') else fail NoWidth { letter: ' ' }
   last_brackets = last_bracket_of_each_choice(headline)
   var starts: List<Start> = [Start {}]
+  prove every rival: List<Size> { keeps_up_with(starts, rival, headline, slot, 0) } by {
+    nothing_is_ahead_at_first(starts, rival, headline, slot)
+  }
+
   for at, piece in headline.pieces {
-    var longer = List<Start>()
-    match piece {
-      :fixed(text) => {
-        measured = strokes(text, slot)
-        for start in take starts {
-          pen = start.pen.after(measured, slot, space_width) else continue
-          longer.push(Start { ..start, pen })
-        }
-      }
-      :bracket(bracket) => for rank, option in bracket.options {
-        measured = strokes(option, slot)
-        for start in starts {
-          pen = start.pen.after(measured, slot, space_width) else continue
-          longer.push(start.picking(bracket.choice, rank, pen) else continue)
-        }
-      }
+    invariant every start in starts { start.is_true_to(headline, slot, at) }
+    invariant is_best_first(starts)
+    invariant every rival: List<Size> {
+      if headline.offers(rival) { keeps_up_with(starts, rival, headline, slot, at) }
     }
 
-    starts = contenders(longer, choice => last_brackets[choice] > at)
+    spec earlier = starts
+    longer = match piece {
+      :fixed(text) => after_fixed_text(starts, text, slot, space_width)
+      :bracket(bracket) => after_bracket(starts, bracket, slot, space_width)
+    }
+
+    spec all_longer = longer
+    prove every start in longer { start.is_true_to(headline, slot, at + 1) } by {
+      longer_start_is_true(earlier, all_longer, start, headline, slot, at)
+    }
+
+    // Every start has made the same choices.
+    made = longer.first()?.picks.size else 0
+    open = open_choices(last_brackets[..made], at)
+    starts = contenders(longer, open)
+    prove every rival: List<Size> {
+      if headline.offers(rival) { keeps_up_with(starts, rival, headline, slot, at + 1) }
+    } by {
+      some_start_keeps_up(earlier, all_longer, rival, headline, slot, at)
+      some_contender_keeps_up(all_longer, starts, open, rival, headline, slot, at + 1)
+    }
+  }
+
+  prove headline.pieces[..headline.pieces.size] == headline.pieces
+  prove every rival: List<Size> {
+    if headline.offers(rival) and fits(slot, text_for(headline.pieces, rival)) {
+      starts.first_where(start => start.pen.has_written) is some(best)
+        and is_no_worse(best.picks, rival)
+    }
+  } by {
+    first_start_wins(starts, rival, headline, slot)
   }
 
   best = try starts.first_where(start => start.pen.has_written)
   best.picks
 }
 
-fn last_bracket_of_each_choice(headline: Headline) -> List<Size> {
-  var positions = List.filled(headline.option_counts.size, Size(0))
-  for at, piece in headline.pieces {
-    if piece is :bracket(bracket) { positions[bracket.choice] = at }
+fn after_fixed_text(
+  take starts: List<Start>,
+  text: Str,
+  slot: Slot,
+  space_width: Int,
+) -> List<Start> {
+  proved require is_space_width(slot, space_width)
+  claim if succeeds { are_all_after_text(result, old starts, text, slot) }
+
+  measured = strokes(text, slot)
+  var longer = List<Start>()
+  for at, start in take starts {
+    invariant are_all_after_text(longer, (old starts)[..at], text, slot)
+
+    pen = start.pen.after(measured, slot, space_width) else continue
+    longer.push(Start { ..start, pen })
   }
 
-  positions
+  longer
+}
+
+fn after_bracket(starts: [Start], bracket: Bracket, slot: Slot, space_width: Int) -> List<Start> {
+  proved require is_space_width(slot, space_width)
+  claim if succeeds {
+    every next in result { next.follows_one_of(starts, bracket, slot) }
+  }
+
+  claim if succeeds {
+    every rank in 0..bracket.options.size {
+      has_all_after_option(result, starts, bracket, rank, slot)
+    }
+  }
+
+  var longer = List<Start>()
+  for rank, option in bracket.options {
+    invariant every next in longer { next.follows_one_of(starts, bracket, slot) }
+    invariant every done in 0..rank { has_all_after_option(longer, starts, bracket, done, slot) }
+
+    measured = strokes(option, slot)
+    for at, start in starts {
+      invariant every next in longer { next.follows_one_of(starts, bracket, slot) }
+      invariant every done in 0..rank { has_all_after_option(longer, starts, bracket, done, slot) }
+      invariant has_all_after_option(longer, starts[..at], bracket, rank, slot)
+
+      pen = start.pen.after(measured, slot, space_width) else continue
+      longer.push(start.picking(bracket.choice, rank, pen) else continue)
+    }
+  }
+
+  longer
 }
 
 // Returns none if an earlier bracket of the same tie has picked another rank.
@@ -155,21 +211,70 @@ fn Start.picking(self, choice: Size, rank: Size, pen: Pen) -> Start? {
   }
 }
 
+fn last_bracket_of_each_choice(headline: Headline) -> List<Size> {
+  claim result.size == headline.option_counts.size
+  claim every at, piece in headline.pieces {
+    if piece is :bracket(bracket) { result[bracket.choice] >= at }
+  }
+
+  var positions = List.filled(headline.option_counts.size, Size(0))
+  for at, piece in headline.pieces {
+    if piece is :bracket(bracket) { positions[bracket.choice] = at }
+  }
+
+  positions
+}
+
+// Returns the choices that have a bracket after the piece at `at`.
+fn open_choices(last_brackets: [Size], at: Size) -> List<Size> {
+  claim every choice, last in last_brackets { last <= at or result.has(Size(choice)) }
+
+  var open = List<Size>()
+  for choice, last in last_brackets {
+    if last > at { open.push(choice) }
+  }
+
+  open
+}
+
 // Starts that agree on these can be finished in the same ways, given the room.
 data Outlook { tied_picks: List<Size>, word: Int?, has_written: Bool }
 
+fn Start.outlook(self, open: [Size]) -> Outlook {
+  claim @has_outlook(result, open)
+
+  tied_picks = open.map(choice => @picks[choice])
+  Outlook { tied_picks, word: @pen.word, has_written: @pen.has_written }
+}
+
 // Sorts the starts, best first, and drops each that has used as much room as a better one with the
 // same outlook. Whatever ending fits after it would fit after the better one too.
-fn contenders(take starts: List<Start>, has_brackets_left: fn(Size) -> Bool) -> List<Start> {
+fn contenders(take starts: List<Start>, open: [Size]) -> List<Start> {
+  claim is_best_first(result)
+  claim every start in result { (old starts).has(start) }
+  claim every start in old starts {
+    any better in result { better.outdoes(start, open) }
+  }
+
   starts.sort_by(start => (start.steps, start.picks[..]))
+  spec sorted = starts
+  prove is_best_first(sorted)
   var kept = List<Start>(), least_used = Map<Outlook, (Int, Int)>()
-  for start in take starts {
-    var tied_picks = List<Size>()
-    for choice, pick in start.picks {
-      if has_brackets_left(choice) { tied_picks.push(pick) }
+  for at, start in take starts {
+    invariant is_best_first(kept)
+    invariant every earlier in kept { sorted[..at].has(earlier) }
+    invariant every done in sorted[..at] {
+      any better in kept { better.outdoes(done, open) }
     }
 
-    outlook = Outlook { tied_picks, word: start.pen.word, has_written: start.pen.has_written }
+    invariant every outlook, least in least_used {
+      any earlier in kept {
+        earlier.has_outlook(outlook, open) and (earlier.pen.line, earlier.pen.x) == least
+      }
+    }
+
+    prove every earlier in kept { is_no_worse(earlier.picks, start.picks) }
+    outlook = start.outlook(open)
     used = (start.pen.line, start.pen.x)
     if least_used.get(outlook) is some(least) and least <= used { continue }
     least_used[outlook] = used
