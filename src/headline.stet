@@ -72,6 +72,23 @@ fn Headline.choice_tied_as(self, name: Str) -> Size? {
   none
 }
 
+// Whether the text has anything but the spaces that words are split at.
+pub fn has_a_word(text: Text) -> Bool { text.bytes.any(byte => not byte.is_space()) }
+
+// The texts that the piece may show.
+pub spec fn Piece.texts(self) -> List<Text> {
+  match self {
+    :fixed(text) => [text]
+    :bracket(bracket) => bracket.options
+  }
+}
+
+pub spec fn Headline.has_words(self) -> Bool {
+  any piece in @pieces {
+    any text in piece.texts() { has_a_word(text) }
+  }
+}
+
 // Whether the parts are a wording that the editor allowed, with one part for each piece.
 pub spec fn Headline.allows(self, parts: [Text]) -> Bool {
   parts.size == @pieces.size and @keeps_fixed_text(parts) and @keeps_ties(parts)
@@ -143,6 +160,7 @@ pub fn Headline.parts(self, picks: [Size]) -> List<Text> {
   require every choice, pick in picks { pick < @option_counts[choice] }
   claim @allows(result)
   claim result.join("") == text_for(@pieces, picks)
+  claim every at, piece in @pieces { result[at] == piece.text_for(picks) }
 
   parts: List<Text> = @pieces.map(piece => match piece {
     :fixed(text) => copy text
@@ -190,8 +208,18 @@ pub fn words_of(parts: [Text]) -> List<Text> {
   claim result.flat_map(word => word.bytes)
     == parts.join("").bytes.filter(byte => not byte.is_space())
 
+  claim if parts.any(has_a_word) { not result.is_empty() }
+
   proof words_keep_every_letter(parts.join(""))
+  proof joining_keeps_a_word(parts)
   parts.join("").words().map(word => copy word)
+}
+
+proof fn joining_keeps_a_word(parts: [Text]) {
+  decreases parts.size
+  claim if parts.any(has_a_word) { parts.join("").any(byte => not byte.is_space()) }
+
+  if parts.size > 0 { joining_keeps_a_word(parts[..parts.size - 1]) }
 }
 
 proof fn words_keep_every_letter(text: [u8]) {

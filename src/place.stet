@@ -88,6 +88,14 @@ pub proof fn text_in_two(slot: Slot, start: Place?, first: [u8], second: [u8]) {
   letters_in_two(slot, start, letters_in(first), letters_in(second))
 }
 
+pub proof fn what_fits_has_words(slot: Slot, text: [u8]) {
+  require is_utf8(text), fits(slot, text)
+  claim text.word_list().size > 0
+
+  only_words_matter(slot, top_left(), text)
+  gaps_are_space_bytes([])
+}
+
 // No way of breaking the lines does better than taking as many words as fit.
 pub proof fn fits_if_any_lines_hold_it(slot: Slot, text: [u8], lines: [Line]) {
   require is_utf8(text), text.word_list().size > 0, slot.holds(lines, text.word_list())

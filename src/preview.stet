@@ -1,12 +1,13 @@
 // What a slot shows for a headline.
 import ./font { NoWidth }
-import ./headline { Headline, words_in, words_of }
+import ./headline { Headline, has_a_word, text_for, words_in, words_of }
+import ./place
 import ./search
 import ./slot { Line, Overflow, Slot }
 
-// `parts` has the chosen text of each of the headline's pieces, and `changes` says how they differ
-// from the preferred wording.
-pub data Fit { parts: List<Text>, lines: List<Line>, changes: List<Text> }
+// `parts` has the text that `picks` gives each of the headline's pieces, and `changes` says how
+// they differ from the preferred wording.
+pub data Fit { picks: List<Size>, parts: List<Text>, lines: List<Line>, changes: List<Text> }
 
 pub type Preview =
   | fits(Fit)
@@ -34,24 +35,65 @@ pub fn Preview.complaint(self) -> Text? {
 // Whether the lines are within the slot and full, and are the words of a wording that the editor
 // allowed.
 pub spec fn Fit.is_sound(self, headline: Headline, slot: Slot) -> Bool {
-  headline.allows(@parts) and slot.holds(@lines, words_in(@parts)) and slot.is_filled_by(@lines)
+  headline.allows(@parts)
+    and @parts.join("") == text_for(headline.pieces, @picks)
+    and slot.holds(@lines, words_in(@parts))
+    and slot.is_filled_by(@lines)
+}
+
+// Whether the picks give a wording that has words, and these lines show it within the slot.
+pub spec fn is_layout(headline: Headline, slot: Slot, picks: [Size], lines: [Line]) -> Bool {
+  words = text_for(headline.pieces, picks).word_list()
+  headline.offers(picks) and words.size > 0 and slot.holds(lines, words)
 }
 
 pub fn of(headline: Headline, slot: Slot) -> Preview {
-  claim if result is :fits(fit) { fit.is_sound(headline, slot) }
+  claim if result is :fits(fit) {
+    fit.is_sound(headline, slot) and is_layout(headline, slot, fit.picks, fit.lines)
+  }
+
+  // If any wording fits, however its lines are broken, the slot shows one that's no worse. So it
+  // says "No version fits" only when none does.
+  claim every picks: List<Size> {
+    every lines: List<Line> {
+      if is_layout(headline, slot, picks, lines) and result is not :no_width(_) {
+        result is :fits(fit) and search.is_no_worse(fit.picks, picks)
+      }
+    }
+  }
+
+  // The other two answers aren't a way out.
+  claim if result is :no_width(letter) {
+    search.needs_missing(headline, slot, letter)
+  } else {
+    search.can_measure_all(headline, slot)
+  }
+
+  claim if result is :blank { not headline.has_words() }
+
+  prove every picks: List<Size> {
+    every lines: List<Line> {
+      if is_layout(headline, slot, picks, lines) {
+        place.fits(slot, text_for(headline.pieces, picks))
+      }
+    }
+  } by {
+    place.fits_if_any_lines_hold_it(slot, text_for(headline.pieces, picks), lines)
+  }
 
   best = search.best_picks(headline, slot) catch missing { return :no_width(missing.letter) }
   picks = best else return why_nothing_fits(headline, slot)
+  proof place.what_fits_has_words(slot, text_for(headline.pieces, picks))
   parts = headline.parts(picks)
   lines = slot.wrap(words_of(parts)) catch _ {
     panic("the search proposed a wording that overflows")
   }
 
-  :fits(Fit { parts, lines, changes: headline.changes(parts) })
+  :fits(Fit { picks, parts, lines, changes: headline.changes(parts) })
 }
 
 fn why_nothing_fits(headline: Headline, slot: Slot) -> Preview {
-  claim result is not :fits(_)
+  claim result is :no_fit(_) or (result is :blank and not headline.has_words())
 
   words = last_resort(headline)
   if words.is_empty() { return :blank }
@@ -69,14 +111,14 @@ fn why_nothing_fits(headline: Headline, slot: Slot) -> Preview {
 // words, one bracket takes its last option that has some.
 fn last_resort(headline: Headline) -> List<Text> {
   claim every word in result { not word.has(' ') }
+  claim if headline.has_words() { not result.is_empty() }
 
   var picks = headline.option_counts.map(count => Size(count - 1))
   words = words_of(headline.parts(picks))
   if not words.is_empty() { return words }
   for piece in headline.pieces {
     :bracket(bracket) = piece else continue
-    picks[bracket.choice] =
-      bracket.options.find_last_where(option => not option.is_blank()) else continue
+    picks[bracket.choice] = bracket.options.find_last_where(has_a_word) else continue
     break
   }
 

@@ -8,7 +8,7 @@ part proofs/search
 import ./font { NoWidth }
 import ./headline { Bracket, Headline, Piece, choice_count, text_for }
 import ./place {
-  Place, after_gap, after_letters, after_text, after_width, fits, has_as_much_room,
+  Place, after_gap, after_letters, after_text, after_width, fits, has_as_much_room, is_gap,
   letters_are_chars, letters_in, top_left,
 }
 import ./slot { Slot }
@@ -16,11 +16,19 @@ import ./slot { Slot }
 // A stretch of text, reduced to what matters for breaking lines.
 type Stroke = space | letters(width: Int)
 
+// Tabs and line breaks are measured as spaces, so they need no width of their own.
+spec fn lacks(slot: Slot, text: Str, letter: Char) -> Bool {
+  letters_in(text).has(letter) and not is_gap(letter) and not slot.font.widths.has(letter)
+}
+
+spec fn can_measure(slot: Slot, text: Str) -> Bool {
+  every letter in letters_in(text) { is_gap(letter) or slot.font.widths.has(letter) }
+}
+
 fn strokes(text: Str, slot: Slot) -> List<Stroke> {
   claim if succeeds { stands_for(slot, result, letters_in(text)) }
-  claim if fails NoWidth { letter } {
-    text.chars.remaining().has(letter) and not slot.font.widths.has(letter)
-  }
+  claim if fails NoWidth { letter } { lacks(slot, text, letter) }
+  claim if succeeds { can_measure(slot, text) }
 
   proof letters_are_chars(text)
   var found = List<Stroke>()
@@ -87,6 +95,20 @@ pub spec fn is_no_worse(picks: [Size], others: [Size]) -> Bool {
   picks.sum() < others.sum() or (picks.sum() == others.sum() and picks <= others)
 }
 
+// Whether the table lacks the letter, and it's the space or is somewhere in the headline.
+pub spec fn needs_missing(headline: Headline, slot: Slot, letter: Char) -> Bool {
+  (letter == ' ' and not slot.font.widths.has(' ')) or any piece in headline.pieces {
+    any text in piece.texts() { lacks(slot, text, letter) }
+  }
+}
+
+// Whether the table has the space, and every letter of every option.
+pub spec fn can_measure_all(headline: Headline, slot: Slot) -> Bool {
+  slot.font.widths.has(' ') and every piece in headline.pieces {
+    every text in piece.texts() { can_measure(slot, text) }
+  }
+}
+
 // Returns the best picks that fit. A wording with no words doesn't count. Fails if the slot's table
 // lacks a letter of any option.
 pub fn best_picks(headline: Headline, slot: Slot) -> List<Size>? {
@@ -100,6 +122,9 @@ pub fn best_picks(headline: Headline, slot: Slot) -> List<Size>? {
     }
   }
 
+  claim if fails NoWidth { letter } { needs_missing(headline, slot, letter) }
+  claim if succeeds { can_measure_all(headline, slot) }
+
   space_width = slot.font.widths.get(' ') else fail NoWidth { letter: ' ' }
   last_brackets = last_bracket_of_each_choice(headline)
   var starts: List<Start> = [Start {}]
@@ -110,6 +135,10 @@ pub fn best_picks(headline: Headline, slot: Slot) -> List<Size>? {
   for at, piece in headline.pieces {
     invariant every start in starts { start.is_true_to(headline, slot, at) }
     invariant is_best_first(starts)
+    invariant every done in headline.pieces[..at] {
+      every text in done.texts() { can_measure(slot, text) }
+    }
+
     invariant every rival: List<Size> {
       if headline.offers(rival) { keeps_up_with(starts, rival, headline, slot, at) }
     }
@@ -159,6 +188,8 @@ fn after_fixed_text(
 ) -> List<Start> {
   proved require is_space_width(slot, space_width)
   claim if succeeds { are_all_after_text(result, old starts, text, slot) }
+  claim if succeeds { can_measure(slot, text) }
+  claim if fails NoWidth { letter } { lacks(slot, text, letter) }
 
   measured = strokes(text, slot)
   var longer = List<Start>()
@@ -182,6 +213,14 @@ fn after_bracket(starts: [Start], bracket: Bracket, slot: Slot, space_width: Int
     every rank in 0..bracket.options.size {
       has_all_after_option(result, starts, bracket, rank, slot)
     }
+  }
+
+  claim if succeeds {
+    every option in bracket.options { can_measure(slot, option) }
+  }
+
+  claim if fails NoWidth { letter } {
+    any option in bracket.options { lacks(slot, option, letter) }
   }
 
   var longer = List<Start>()
