@@ -33,6 +33,7 @@ pub type Headline {
     if piece is :bracket(bracket) { bracket.choice <= choice_count(@pieces[..at]) }
   }
   claim @option_counts.size == choice_count(@pieces)
+  claim every count in @option_counts { count > 0 }
 
 pub spec fn choice_count(pieces: [Piece]) -> Int {
   claim result >= 0
@@ -52,6 +53,8 @@ pub fn Headline.new() -> Headline { Headline {} }
 pub fn Headline.add_fixed(edit self, take text: Text) { @pieces.push(:fixed(text)) }
 
 pub fn Headline.add_bracket(edit self, take options: List<Text>, take tie: Text?) {
+  require not options.is_empty()
+
   var choice = @option_counts.size
   if tie is some(name) and @choice_tied_as(name) is some(earlier) {
     expected = @option_counts[earlier]

@@ -7,7 +7,7 @@ part proofs/place
 import ./slot { Line, Slot }
 
 // The next word would start `x` pixels along `line`. `word` is the width of one that isn't placed
-// yet. Where a Place is optional, none means that the text has overflowed.
+// yet. Where a Place is optional, none means that the text has overflowed, or can't be measured.
 pub spec data Place { line: Int, x: Int, word: Int?, has_written: Bool }
 
 pub spec fn top_left() -> Place { Place { line: 1, x: 0, word: none, has_written: false } }
@@ -32,7 +32,7 @@ pub spec fn after_letters(slot: Slot, start: Place?, letters: [Char]) -> Place? 
   last = letters.last() else return start
   before = after_letters(slot, start, letters[..letters.size - 1])
   if is_gap(last) { return after_gap(slot, before) }
-  after_width(slot, before, slot.font.widths.get(last) else 0)
+  after_width(slot, before, try slot.font.widths.get(last))
 }
 
 // This is `text.chars`, for a text of any size.
@@ -88,9 +88,91 @@ pub proof fn text_in_two(slot: Slot, start: Place?, first: [u8], second: [u8]) {
   letters_in_two(slot, start, letters_in(first), letters_in(second))
 }
 
+// The texts, each with a space after it.
+pub spec fn spaced(texts: [[u8]]) -> List<u8> { texts.flat_map(text => text + " ") }
+
+pub spec fn is_word(text: [u8]) -> Bool {
+  text.size > 0 and is_utf8(text) and every byte in text { not byte.is_space() }
+}
+
+pub proof fn overflow_stays(slot: Slot, letters: [Char]) {
+  decreases letters.size
+  claim after_letters(slot, none, letters) is none
+
+  if letters.size > 0 { overflow_stays(slot, letters[..letters.size - 1]) }
+}
+
+// Tabs and line breaks are measured as spaces, so they need no width of their own.
+pub spec fn can_measure(slot: Slot, text: [u8]) -> Bool {
+  every letter in letters_in(text) { is_gap(letter) or slot.font.widths.has(letter) }
+}
+
+pub proof fn words_can_be_measured(slot: Slot, text: [u8]) {
+  require is_utf8(text), can_measure(slot, text)
+  decreases text.size
+  claim every word in text.word_list() { is_word(word) and can_measure(slot, word) }
+
+  only_words_matter(slot, none, text)
+  from = text.word_start(0)
+  if from == text.size { return }
+  to = text.word_end(from + 1)
+  (gaps, word, rest) = (text[..from], text[from..to], text[to..])
+  prove is_utf8(gaps) and is_utf8(word) and is_utf8(rest)
+  prove text == gaps + (word + rest)
+  letters_add_up(word, rest)
+  letters_add_up(gaps, word + rest)
+  prove can_measure(slot, word + rest)
+  words_can_be_measured(slot, rest)
+}
+
+pub proof fn word_is_covered(slot: Slot, word: Str) {
+  require word.size <= Size.max_items(), is_word(word), can_measure(slot, word)
+  claim slot.font.covers(word)
+
+  letters_are_chars(word)
+  gaps_are_space_bytes(word)
+}
+
+// Whether the words, with a space after each, don't overflow.
+pub spec fn has_room_for_words(slot: Slot, words: [[u8]]) -> Bool {
+  after_text(slot, top_left(), spaced(words)) is not none
+}
+
+// What the word at `at` does to the place, for a loop that lays out one word at a time.
+pub proof fn one_more_word(slot: Slot, words: [[u8]], at: Int, word: Str) {
+  spec start = after_text(slot, top_left(), spaced(words[..at]))
+  spec end = after_text(slot, top_left(), spaced(words[..at + 1]))
+
+  require 0 <= at < words.size, words[at] == word, word.size <= Size.max_items()
+  require every each in words { is_word(each) }
+
+  claim if slot.font.covers(word) {
+    end == after_gap(slot, after_width(slot, start, slot.font.width_of(word)))
+  } else {
+    end is none
+  }
+
+  claim if end is none { not has_room_for_words(slot, words) }
+
+  words_have_plain_gaps(words[..at])
+  words_have_plain_gaps(words[..at + 1])
+  words_have_plain_gaps(words[at + 1..])
+  letters_are_chars(word)
+  gaps_are_space_bytes(word)
+  a_word_is_one_stroke(slot, start, letters_in(word))
+  a_space_is_a_gap(slot, after_text(slot, start, word))
+  text_in_two(slot, start, word, " ")
+  prove spaced(words[..at + 1]) == spaced(words[..at]) + (word.bytes + " ")
+  text_in_two(slot, top_left(), spaced(words[..at]), word.bytes + " ")
+  prove spaced(words) == spaced(words[..at + 1]) + spaced(words[at + 1..])
+  text_in_two(slot, top_left(), spaced(words[..at + 1]), spaced(words[at + 1..]))
+  overflow_stays(slot, letters_in(spaced(words[at + 1..])))
+}
+
 pub proof fn what_fits_has_words(slot: Slot, text: [u8]) {
   require is_utf8(text), fits(slot, text)
-  claim text.word_list().size > 0
+  claim text.word_list().size > 0 and has_room_for_words(slot, text.word_list())
+  claim every word in text.word_list() { is_word(word) }
 
   only_words_matter(slot, top_left(), text)
   gaps_are_space_bytes([])

@@ -62,6 +62,14 @@ pub fn of(headline: Headline, slot: Slot) -> Preview {
     }
   }
 
+  // The search and the layout never disagree. Only sums beyond 64 bits are left to guards.
+  claim never panics except [
+    font.Font.measure,
+    search.strokes,
+    search.Pen.after,
+    search.Start.picking,
+  ]
+
   // The other two answers aren't a way out.
   claim if result is :no_width(letter) {
     search.needs_missing(headline, slot, letter)
@@ -93,34 +101,47 @@ pub fn of(headline: Headline, slot: Slot) -> Preview {
 }
 
 fn why_nothing_fits(headline: Headline, slot: Slot) -> Preview {
+  proved require search.can_measure_all(headline, slot)
+  proved require every picks: List<Size> {
+    if headline.offers(picks) { not place.fits(slot, text_for(headline.pieces, picks)) }
+  }
+
   claim result is :no_fit(_) or (result is :blank and not headline.has_words())
 
-  words = last_resort(headline)
+  picks = last_resort(headline)
+  words = words_of(headline.parts(picks))
   if words.is_empty() { return :blank }
-  _ = slot.wrap(words) catch e {
+
+  spec text = text_for(headline.pieces, picks)
+  proof search.every_wording_can_be_measured(headline.pieces, picks, slot)
+  proof place.words_can_be_measured(slot, text)
+  prove every word in words { slot.font.covers(word) } by { place.word_is_covered(slot, word) }
+  lines = slot.wrap(words) catch e {
     return match e {
       Overflow(overflow) => :no_fit(overflow)
       NoWidth(_) => panic("the search has measured every option")
     }
   }
 
+  proof place.fits_if_any_lines_hold_it(slot, text, lines)
   panic("the search missed a wording that fits")
 }
 
-// Takes the last option of every bracket, which is normally the shortest wording. If that leaves no
+// Picks the last option of every bracket, which is normally the shortest wording. If that leaves no
 // words, one bracket takes its last option that has some.
-fn last_resort(headline: Headline) -> List<Text> {
-  claim every word in result { not word.has(' ') }
-  claim if headline.has_words() { not result.is_empty() }
+fn last_resort(headline: Headline) -> List<Size> {
+  claim headline.offers(result)
+  claim if headline.has_words() {
+    any piece in headline.pieces { piece.text_for(result).any(byte => not byte.is_space()) }
+  }
 
   var picks = headline.option_counts.map(count => Size(count - 1))
-  words = words_of(headline.parts(picks))
-  if not words.is_empty() { return words }
+  if headline.parts(picks).any(has_a_word) { return picks }
   for piece in headline.pieces {
     :bracket(bracket) = piece else continue
     picks[bracket.choice] = bracket.options.find_last_where(has_a_word) else continue
     break
   }
 
-  words_of(headline.parts(picks))
+  picks
 }

@@ -8,21 +8,16 @@ part proofs/search
 import ./font { NoWidth }
 import ./headline { Bracket, Headline, Piece, choice_count, text_for }
 import ./place {
-  Place, after_gap, after_letters, after_text, after_width, fits, has_as_much_room, is_gap,
-  letters_are_chars, letters_in, top_left,
+  Place, after_gap, after_letters, after_text, after_width, fits, can_measure, has_as_much_room,
+  is_gap, letters_are_chars, letters_in, top_left,
 }
 import ./slot { Slot }
 
 // A stretch of text, reduced to what matters for breaking lines.
 type Stroke = space | letters(width: Int)
 
-// Tabs and line breaks are measured as spaces, so they need no width of their own.
 spec fn lacks(slot: Slot, text: Str, letter: Char) -> Bool {
   letters_in(text).has(letter) and not is_gap(letter) and not slot.font.widths.has(letter)
-}
-
-spec fn can_measure(slot: Slot, text: Str) -> Bool {
-  every letter in letters_in(text) { is_gap(letter) or slot.font.widths.has(letter) }
 }
 
 fn strokes(text: Str, slot: Slot) -> List<Stroke> {
@@ -107,6 +102,21 @@ pub spec fn can_measure_all(headline: Headline, slot: Slot) -> Bool {
   slot.font.widths.has(' ') and every piece in headline.pieces {
     every text in piece.texts() { can_measure(slot, text) }
   }
+}
+
+pub proof fn every_wording_can_be_measured(pieces: [Piece], picks: [Size], slot: Slot) {
+  require every piece in pieces {
+    every text in piece.texts() { can_measure(slot, text) }
+  }
+
+  decreases pieces.size
+  claim can_measure(slot, text_for(pieces, picks))
+
+  last = pieces.last() else return
+  earlier = pieces[..pieces.size - 1]
+  every_wording_can_be_measured(earlier, picks, slot)
+  prove can_measure(slot, last.text_for(picks))
+  place.text_in_two(slot, none, text_for(earlier, picks), last.text_for(picks))
 }
 
 // Returns the best picks that fit. A wording with no words doesn't count. Fails if the slot's table
@@ -266,6 +276,7 @@ fn last_bracket_of_each_choice(headline: Headline) -> List<Size> {
 
 // Returns the choices that have a bracket after the piece at `at`.
 fn open_choices(last_brackets: [Size], at: Size) -> List<Size> {
+  claim every choice in result { choice < last_brackets.size }
   claim every choice, last in last_brackets { last <= at or result.has(Size(choice)) }
 
   var open = List<Size>()
@@ -280,6 +291,7 @@ fn open_choices(last_brackets: [Size], at: Size) -> List<Size> {
 data Outlook { tied_picks: List<Size>, word: Int?, has_written: Bool }
 
 fn Start.outlook(self, open: [Size]) -> Outlook {
+  proved require every choice in open { choice < @picks.size }
   claim @has_outlook(result, open)
 
   tied_picks = open.map(choice => @picks[choice])
@@ -289,6 +301,10 @@ fn Start.outlook(self, open: [Size]) -> Outlook {
 // Sorts the starts, best first, and drops each that has used as much room as a better one with the
 // same outlook. Whatever ending fits after it would fit after the better one too.
 fn contenders(take starts: List<Start>, open: [Size]) -> List<Start> {
+  proved require every start in starts {
+    every choice in open { choice < start.picks.size }
+  }
+
   claim is_best_first(result)
   claim every start in result { (old starts).has(start) }
   claim every start in old starts {

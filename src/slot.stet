@@ -1,6 +1,7 @@
 // A space on the homepage, and how a headline's words break into its lines.
 import json { Json }
-import ./font { Font, Pixels, widths_add_up }
+import ./font { Font, NoWidth, Pixels, widths_add_up }
+import ./place { Place, after_text, has_room_for_words, is_word, spaced, top_left }
 
 pub type Width = Pixels where it >= 1, "must be at least 1"
 pub type LineCount = u32 where it >= 1, "must be at least 1"
@@ -44,17 +45,29 @@ pub fn Slot.wrap(self, words: [Text]) -> List<Line> {
 
   claim if succeeds { result.map(line => line.text).join(" ") == words.join(" ") }
 
+  // It accepts whatever the search finds room for.
+  spec texts = words.map(word => word.bytes)
+  spec is_measurable = @font.widths.has(' ') and every text in texts { is_word(text) }
+  claim if is_measurable and has_room_for_words(self, texts) { succeeds }
+  claim if is_measurable and (every word in words { @font.covers(word) }) { never fails NoWidth }
+
   var lines = List<Line>()
   for at, word in words {
+    invariant if is_measurable and has_room_for_words(self, texts) {
+      @ends_at(lines, after_text(self, top_left(), spaced(texts[..at])))
+    }
+
     invariant every line in lines { @has_room_for(line) }
     invariant @is_filled_by(lines)
     invariant lines.is_empty() == (at == 0)
     invariant lines.map(line => line.text).join(" ") == words[..at].join(" ")
 
+    proof if is_measurable { place.one_more_word(self, texts, at, word) }
     if lines.last() is some(last) {
-      longer = @measured("{last.text} {word}")
+      joined = "{last.text} {word}"
       proof widths_add_up(@font, last.text, " ", "{last.text} ")
-      proof widths_add_up(@font, "{last.text} ", word, longer.text)
+      proof widths_add_up(@font, "{last.text} ", word, joined)
+      longer = @measured(joined)
       prove first_word(longer.text) == first_word(last.text)
       if longer.width <= @width {
         lines[lines.size - 1] = longer
@@ -69,6 +82,16 @@ pub fn Slot.wrap(self, words: [Text]) -> List<Line> {
 
   if lines.size > @max_lines { fail Overflow.lines_needed(lines.size) }
   lines
+}
+
+// Whether the place is just after the last line, and a space.
+spec fn Slot.ends_at(self, lines: [Line], end: Place?) -> Bool {
+  reached = end else return false
+  last = lines.last() else return reached == top_left()
+  reached.line == lines.size
+    and lines.size <= @max_lines
+    and reached.x == last.width + (@font.widths.get(' ') else 0)
+    and reached.word is none
 }
 
 fn Slot.measured(self, take text: Text) -> Line {

@@ -53,19 +53,12 @@ proof fn a_space_is_a_gap(slot: Slot, start: Place?) {
   gaps_count_once(slot, start, [' '])
 }
 
-// The texts, each with a space after it.
-spec fn spaced(texts: [[u8]]) -> List<u8> { texts.flat_map(text => text + " ") }
-
 proof fn spaced_is_joined(texts: [[u8]]) {
   require texts.size > 0
   decreases texts.size
   claim spaced(texts) == texts.join(" ") + " "
 
   if texts.size > 1 { spaced_is_joined(texts[..texts.size - 1]) }
-}
-
-spec fn is_word(text: [u8]) -> Bool {
-  text.size > 0 and is_utf8(text) and every byte in text { not byte.is_space() }
 }
 
 proof fn only_words_matter(slot: Slot, start: Place?, text: [u8]) {
@@ -149,6 +142,7 @@ spec fn is_within(place: Place?, line: Int, x: Int) -> Bool {
 
 proof fn a_line_doesnt_overflow(slot: Slot, start: Place?, line: Int, letters: [Char]) {
   require is_within(start, line, 0), line <= slot.max_lines
+  require every letter in letters { slot.font.widths.has(letter) }
   require has_plain_gaps(letters), slot.font.total_width(letters) <= slot.width
   decreases letters.size
   claim is_within(after_letters(slot, start, letters), line, slot.font.total_width(letters))
@@ -193,5 +187,20 @@ proof fn a_letter_is_written(slot: Slot, start: Place?, letters: [Char]) {
 
   if is_gap(letters[letters.size - 1]) {
     a_letter_is_written(slot, start, letters[..letters.size - 1])
+  }
+}
+
+proof fn a_word_is_one_stroke(slot: Slot, start: Place?, letters: [Char]) {
+  require letters.size > 0, every letter in letters { not is_gap(letter) }
+  decreases letters.size
+  claim after_letters(slot, start, letters)
+    == if every letter in letters { slot.font.widths.has(letter) } {
+      after_width(slot, start, slot.font.total_width(letters))
+    } else {
+      none
+    }
+
+  if letters.size > 1 {
+    a_word_is_one_stroke(slot, start, letters[..letters.size - 1])
   }
 }

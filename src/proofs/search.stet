@@ -225,13 +225,6 @@ proof fn longer_start_is_true(
   }
 }
 
-proof fn overflow_stays(slot: Slot, letters: [Char]) {
-  decreases letters.size
-  claim after_letters(slot, none, letters) is none
-
-  if letters.size > 0 { overflow_stays(slot, letters[..letters.size - 1]) }
-}
-
 proof fn some_start_keeps_up(
   starts: [Start],
   longer: [Start],
@@ -250,7 +243,7 @@ proof fn some_start_keeps_up(
   reached = place_after(headline.pieces[..at], rival, slot)
   letters = letters_in(piece.text_for(rival))
   one_more_piece(headline.pieces, rival, slot, at)
-  overflow_stays(slot, letters)
+  place.overflow_stays(slot, letters)
   if place_after(headline.pieces[..at + 1], rival, slot) is none { return }
   start = starts.first_where(start => start.keeps_up_with(rival, headline, slot, at)) else return
   place.room_is_kept(slot, start.pen.place(), reached, letters)
