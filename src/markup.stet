@@ -5,10 +5,10 @@
 //     [in north London|in London|] an empty alternative drops the words
 //     [=a Officers|Force]          switches together with every other [=a …]
 //     \[sic\]                      real brackets
-part punctuation
+part punctuation, proofs/markup
 
 import unicode
-import ./headline { Headline }
+import ./headline { Headline, Piece }
 
 // A range of bytes in what was typed.
 pub data Span { start: Size, end: Size }
@@ -44,10 +44,39 @@ pub data Token { symbol: Symbol, span: Span }
 const escapable = ascii_set(`[]|=\`)
 const ends_tie_name = ascii_set(" \t\n[]|")
 
+// Whether the symbol is what this text stands for.
+spec fn Symbol.is_typed_as(self, typed: [u8]) -> Bool {
+  match self {
+    :letter(letter) => (typed == utf8_of(Int(letter)) and letter is not '[' | ']')
+      or (typed.size == 2
+        and typed[0] == '\\'
+        and escapable.has(typed[1])
+        and typed[1] == Int(letter))
+    :open(none) => typed == "["
+    :open(some(name)) => (typed == "[=" + name or typed == "[=" + name + " ")
+      and every byte in name.bytes { not ends_tie_name.has(byte) }
+    :bar => typed == "|"
+    :close => typed == "]"
+  }
+}
+
+// Whether the tokens stand for the source up to `end`, one after another, with nothing skipped.
+spec fn stand_for(found: [Token], source: Str, end: Int) -> Bool {
+  (found.last()?.span.end else 0) == end and every at, token in found {
+    token.span.start == (if at == 0 { 0 } else { found[at - 1].span.end })
+      and token.span.start < token.span.end <= source.size
+      and token.symbol.is_typed_as(source.bytes[token.span.start..token.span.end])
+  }
+}
+
 // Accepts any text, so that a half-typed headline can be colored too.
 pub fn tokens(source: Str) -> List<Token> {
+  claim stand_for(result, source, source.size)
+
   var found = List<Token>(), start: Size = 0, is_inside = false
   while start < source.size {
+    invariant start <= source.size and stand_for(found, source, start)
+
     (symbol, size) = first_symbol(source[start..], is_inside)
     if symbol is :open(_) | :close { is_inside = symbol is :open(_) }
     found.push(Token { symbol, span: Span { start, end: start + size } })
@@ -59,6 +88,8 @@ pub fn tokens(source: Str) -> List<Token> {
 
 // Returns the symbol that the text starts with, and its size in bytes.
 fn first_symbol(text: Str, is_inside: Bool) -> (Symbol, Size) {
+  claim 0 < result.1 <= text.size and result.0.is_typed_as(text.bytes[..result.1])
+
   if text.strip_prefix("[=") is some(rest) {
     name = rest[..(rest.find_in(ends_tie_name) else rest.size)]
     separator = if rest[name.size..].starts_with(" ") { 1 } else { 0 }
@@ -80,12 +111,67 @@ data Group { options: List<Text>, tie: Text?, span: Span }
 
 type Run = plain(Text) | group(Group)
 
+// What a headline says, leaving out its spaces.
+spec type Mark = ink(Int) | opening(tie: Text?) | end_of_option | closing
+
+spec fn ink_of(text: [u8]) -> List<Int> { utf8_chars(text).filter(code => is_ink(code)) }
+
+spec fn is_ink(code: Int) -> Bool { code is not 9 | 10 | 12 | 13 | 32 }
+
+spec fn text_marks(text: [u8]) -> List<Mark> { ink_of(text).map(code => Mark.ink(code)) }
+
+spec fn option_marks(options: [Text]) -> List<Mark> {
+  options.flat_map(option => text_marks(option) + [Mark.end_of_option])
+}
+
+spec fn piece_marks(piece: Piece) -> List<Mark> {
+  match piece {
+    :fixed(text) => text_marks(text)
+    :bracket(bracket) =>
+      [Mark.opening(bracket.tie)] + option_marks(bracket.options) + [Mark.closing]
+  }
+}
+
+spec fn typed_marks(typed: [Token]) -> List<Mark> {
+  last = typed.last() else return []
+  earlier = typed[..typed.size - 1]
+  added: List<Mark> = match last.symbol {
+    :letter(letter) => if is_ink(Int(letter)) { [:ink(Int(letter))] } else { [] }
+    :open(tie) => [:opening(tie)]
+    :bar => [:end_of_option]
+    // [senior] is short for [senior|].
+    :close if is_in_first_option(earlier) => [:end_of_option, :end_of_option, :closing]
+    :close => [:end_of_option, :closing]
+  }
+
+  typed_marks(earlier) + added
+}
+
+spec fn is_in_first_option(typed: [Token]) -> Bool {
+  last = typed.last() else return false
+  if last.symbol is :letter(_) {
+    is_in_first_option(typed[..typed.size - 1])
+  } else {
+    last.symbol is :open(_)
+  }
+}
+
 pub fn parse(source: Str) -> Headline {
-  runs = close_up_punctuation(read_runs(source))
+  // Apart from its spaces, the headline is what was typed. Each letter is in its place, outside the
+  // brackets or in its own option, and each bracket has the tie that it was given.
+  claim if succeeds {
+    result.pieces.flat_map(piece => piece_marks(piece)) == typed_marks(tokens(source))
+  }
+
+  as_typed = read_runs(source)
+  runs = close_up_punctuation(as_typed)
+  proof same_ink_has_same_marks(runs, as_typed)
   check_ties_have_partners(runs)
 
   var parsed = Headline.new()
-  for run in runs {
+  for at, run in runs {
+    invariant parsed.pieces.flat_map(piece => piece_marks(piece)) == run_marks(runs[..at])
+
     match run {
       :plain(text) => parsed.add_fixed(text)
       :group(group) => parsed.add_bracket(group.options, group.tie) catch uneven {
@@ -99,11 +185,21 @@ pub fn parse(source: Str) -> Headline {
 }
 
 fn read_runs(source: Str) -> List<Run> {
+  claim if succeeds { run_marks(result) == typed_marks(tokens(source)) }
+
+  typed = tokens(source)
   var runs = List<Run>(), text = "", open: Group? = none
-  for token in tokens(source) {
+  for at, token in typed {
+    invariant run_marks(runs) + open_marks(open) + text_marks(text) == typed_marks(typed[..at])
+    invariant is_in_first_option(typed[..at]) == (open is some(group) and group.options.is_empty())
+
+    prove typed[..at + 1][..at] == typed[..at]
     span = token.span
     match token.symbol {
-      :letter(letter) => text.push_char(letter)
+      :letter(letter) => {
+        proof utf8_push(text, Int(letter))
+        text.push_char(letter)
+      }
       :open(tie) => {
         if open is not none { fail Mistake { problem: :nested, span } }
         if tie == "" { fail Mistake { problem: :unnamed_tie, span } }
@@ -127,6 +223,16 @@ fn read_runs(source: Str) -> List<Run> {
 }
 
 fn Group.closed(take self, take last_option: Text, end: Size) -> Group {
+  claim if succeeds {
+    ends: List<Mark> = if (old @options).is_empty() {
+      [:end_of_option, :end_of_option]
+    } else {
+      [:end_of_option]
+    }
+
+    open_marks(result) == open_marks(old self) + text_marks(old last_option) + ends
+  }
+
   @span.end = end
   @options.push(last_option)
   if @options.all(option => option.is_blank()) { fail Mistake { problem: :no_words, span: @span } }

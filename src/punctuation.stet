@@ -9,18 +9,36 @@ const opening_marks = "(‘“'\""
 
 // Only spaces move, and no two words are ever joined or split.
 fn close_up_punctuation(runs: [Run]) -> List<Run> {
+  claim have_same_ink(result, runs)
+
   closed = move_spaces_before(runs, closing_marks)
 
   // An opening mark is a closing one, read backward.
-  mirrored(move_spaces_before(mirrored(closed), opening_marks))
+  flipped = mirrored(closed)
+  opened = move_spaces_before(flipped, opening_marks)
+  restored = mirrored(opened)
+  prove every at in 0..runs.size { restored[at].has_ink_of(closed[at]) } by {
+    mirrored_twice(
+      closed[at],
+      flipped[runs.size - 1 - at],
+      opened[runs.size - 1 - at],
+      restored[at],
+    )
+  }
+
+  restored
 }
 
 fn move_spaces_before(runs: [Run], marks: Str) -> List<Run> {
+  claim have_same_ink(result, runs)
+
   var moved = copy runs
 
   // Whether all that can come between here and a mark is whole words, each with its space in front.
   var reaches_mark = false
   for at, run in reverse runs {
+    invariant have_same_ink(moved, runs)
+
     match run {
       // A space that has just moved into the next bracket is no longer in the way.
       :plain(text) => if moved[at] != :plain("") {
@@ -32,6 +50,7 @@ fn move_spaces_before(runs: [Run], marks: Str) -> List<Run> {
             and at > 0
             and runs[at - 1] is :plain(before)
             and before.trim_end() != before {
+          proof trimming_keeps_ink(before)
           moved[at - 1] = :plain(copy before.trim_end())
           moved[at] = :group(Group { ..group, options: group.options.map(with_space_in_front) })
         } else {
@@ -55,10 +74,17 @@ fn Group.may_be_dropped(self) -> Bool { @options.any(is_drop) }
 fn is_drop(option: Text) -> Bool { option.trim().is_empty() }
 
 fn with_space_in_front(option: Text) -> Text {
+  claim ink_of(result) == ink_of(option)
+
+  proof utf8_chars_trimmed(option, code => is_ink(code))
+  proof utf8_chars_join(" ", option)
   if is_drop(option) { "" } else { " {option}" }
 }
 
 fn mirrored(runs: [Run]) -> List<Run> {
+  claim result.size == runs.size
+  claim every at, run in result { run.mirrors(runs[runs.size - 1 - at]) }
+
   runs.reversed().map(run => match run {
     :plain(text) => Run.plain(backward(text))
     :group(group) =>
@@ -67,7 +93,18 @@ fn mirrored(runs: [Run]) -> List<Run> {
 }
 
 fn backward(text: Str) -> Text {
+  claim ink_of(result) == ink_of(text).reversed()
+
   var reversed = ""
-  for letter in text.char_list().reversed() { reversed.push_char(letter) }
+  letters = text.char_list().reversed()
+  for at, letter in letters {
+    invariant utf8_chars(reversed) == letters[..at].map(done => Int(done))
+
+    proof utf8_push(reversed, Int(letter))
+    reversed.push_char(letter)
+  }
+
+  prove utf8_chars(reversed) == utf8_chars(text).reversed()
+  proof reversing_keeps_ink(utf8_chars(text))
   reversed
 }
