@@ -85,8 +85,15 @@ pub fn load_source(path: Path) -> Text {
 
 // Replaces the file whole, or else leaves it as it was.
 pub fn save(path: Path, exported: Export) {
+  claim never uses files except [io.update]
+
   io.update(path, wait: lock_wait, before => {
-    // Something else may have taken the name since the program started.
+    // Only an empty file or an earlier export is replaced. Something else may have taken the name
+    // since the program started.
+    claim if succeeds and before is some(contents) {
+      contents.is_empty() or json.decode_strict<Export>(contents) succeeds
+    }
+
     if before is some(contents) { _ = source_in(contents) }
     "{json.pretty(json.encode(exported))}\n".into_bytes()
   })

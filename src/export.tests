@@ -75,3 +75,8 @@ test "two exports at once leave one of them whole" {
   _ = tasks.map(sources, source => save("out.json", export_of(source)))
   expect sources.has(load_source("out.json"))
 }
+
+test "an export is refused for a mistake, or for having no words" {
+  expect export_of("a [b") fails Refusal.has_mistake
+  expect export_of(" ") fails Refusal.has_no_words
+}

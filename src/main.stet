@@ -13,6 +13,10 @@ import ./homepage
 import ./slot { Slot }
 import ./view { App }
 
+// The only file that's written is the export, and only from the draft that's on the screen.
+claim never uses files except [files.read, export.save]
+claim never uses export.save except [view.App.export_to]
+
 // Fits one headline to every slot of a homepage.
 data Options {
   homepage: cli.File,  // the slots and the letter widths, as JSON

@@ -77,3 +77,9 @@ test "it won't start if the export would replace some other file" {
   Env.arguments = ["homepage.json", "homepage.json"]
   expect main() == 1 and has_logged("can't export to homepage.json: the file is already there")
 }
+
+test "a wrong command line exits with 2" {
+  run_as_written()
+  Env.arguments = ["homepage.json"]
+  expect main() == 2
+}
