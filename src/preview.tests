@@ -44,3 +44,15 @@ test "at every size, the unbracketed words stay and the verb agrees with its sub
     }
   }
 }
+
+test "a no-break space and a separate accent need widths of their own" {
+  expect previewed("a\u{a0}b", 1000) == :no_width('\u{a0}')
+  expect previewed("cafe\u{301}", 1000) == :no_width('\u{301}')
+}
+
+test "a line never breaks at a no-break space" {
+  var slot = sample_slot(30, 2)
+  slot.font.widths['\u{a0}'] = 5
+  expect of(markup.parse("aa\u{a0}b"), slot)
+    == :no_fit(:wide_word(Line { text: "aa\u{a0}b", width: 35 }))
+}

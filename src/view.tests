@@ -1,4 +1,6 @@
 // A Session runs the view with no terminal.
+import io
+import json
 import system { FakeDisk }
 import ./samples { sample_slot }
 
@@ -61,6 +63,19 @@ test "a mistake is explained, and the last preview is taken down" {
   expect screen.contains("This [ has no ] yet.") and not screen.contains("1 a")
 }
 
+test "every kind of mistake has its own explanation" {
+  (keys, explanation) = each(
+    ("a]", "This ] has no [."),
+    ("[a [b]]", "Brackets can't nest."),
+    ("a [ ]", "These brackets have no words."),
+    ("[= a]", "A tie needs a name"),
+    ("[=who a]", "Nothing else is tied to =who yet."),
+    ("[=t a|b|c] [=t d]", "Each bracket tied by =t needs 3 options"),
+  )
+
+  expect screen_after(keys).contains(explanation)
+}
+
 test "slots that don't fit on the screen can be scrolled to" {
   slots = List.filled_by(6, at => sample_slot(100, 1, "Slot {at + 1}"))
   expect not screen_after("a", slots).contains("Slot 6")
@@ -75,6 +90,52 @@ test "Ctrl-S exports the headline as it is at that key" {
   expect screen_after("ab{ctrl_s}").contains("Exported a headline for every slot.")
   expect not screen_after("cd{ctrl_s}e").contains("Exported")
   expect export.load_source("out.json") == "cd"
+}
+
+table Stroke | keys: Str {
+  word       | "alleged "
+  wide_word  | "WWWWWWW"
+  optional   | "[new] "
+  tie        | "[=a Officers|Force] face[=a |s] "
+  pasted     | "\x1b[200~[fraud|con]\n\x1b[201~"
+  comma      | ","
+  backspace  | "\x7f"
+  left       | "\x1b[D"
+  enter      | "\r"
+  clear      | "\x15"
+  save       | ctrl_s
+}
+
+type Strokes = List<Stroke> where it.size <= 6
+
+// Returns the numbered rows of a slot's panel, without their gauges.
+fn rows_on(screen: Str, slot_name: Str) -> List<Text> {
+  (_, some(below)) = screen.cut_text("╭ {slot_name} ·") else panic("the slot isn't on the screen")
+  rows = below.cut_text("╰").0.lines().filter(row => row.ends_with(" px │"))
+  rows.map(
+    row => row.words()
+      .filter(word => not word.char_list().any(letter => letter is '│' | '█' | '░'))
+      .join(" ")
+  )
+}
+
+test "after any editing, the file has just the lines that are on the screen" (strokes: Strokes) {
+  run_as_written()
+  keys = strokes.map(stroke => stroke.keys).join("")
+  screen = screen_after("{keys}{ctrl_s}", size: (100, 30))
+  if screen.contains("Not exported") {
+    expect rows_on(screen, each("Banner", "Sidebar")).is_empty()
+    return
+  }
+
+  exported = json.decode<export.Export>(io.read("out.json"))
+  expect exported.slots.map(entry => copy entry.name) == ["Banner", "Sidebar"]
+  for entry in exported.slots {
+    lines = entry.lines
+    expect rows_on(screen, entry.name)
+      == List.filled_by(lines.size, at => "{at + 1} {lines[at].text} {lines[at].width} px")
+    expect entry.fits == not lines.is_empty()
+  }
 }
 
 test "an export names the slots that got no headline" {
