@@ -234,6 +234,5 @@ proof fn words_keep_every_letter(text: [u8]) {
   if start == text.size { return }
   end = text.word_end(start + 1)
   words_keep_every_letter(text[end..])
-  prove text == text[..start] + text[start..end] + text[end..]
   prove text[start..end].filter(byte => not byte.is_space()) == text[start..end]
 }

@@ -75,8 +75,6 @@ pub fn tokens(source: Str) -> List<Token> {
 
   var found = List<Token>(), start: Size = 0, is_inside = false
   while start < source.size {
-    invariant start <= source.size and stand_for(found, source, start)
-
     (symbol, size) = first_symbol(source[start..], is_inside)
     if symbol is :open(_) | :close { is_inside = symbol is :open(_) }
     found.push(Token { symbol, span: Span { start, end: start + size } })

@@ -84,7 +84,6 @@ pub proof fn text_in_two(slot: Slot, start: Place?, first: [u8], second: [u8]) {
   claim after_text(slot, start, first + second)
     == after_text(slot, after_text(slot, start, first), second)
 
-  letters_add_up(first, second)
   letters_in_two(slot, start, letters_in(first), letters_in(second))
 }
 
@@ -112,16 +111,12 @@ pub proof fn words_can_be_measured(slot: Slot, text: [u8]) {
   decreases text.size
   claim every word in text.word_list() { is_word(word) and can_measure(slot, word) }
 
-  only_words_matter(slot, none, text)
   from = text.word_start(0)
   if from == text.size { return }
   to = text.word_end(from + 1)
   (gaps, word, rest) = (text[..from], text[from..to], text[to..])
-  prove is_utf8(gaps) and is_utf8(word) and is_utf8(rest)
-  prove text == gaps + (word + rest)
   letters_add_up(word, rest)
   letters_add_up(gaps, word + rest)
-  prove can_measure(slot, word + rest)
   words_can_be_measured(slot, rest)
 }
 
@@ -155,16 +150,13 @@ pub proof fn one_more_word(slot: Slot, words: [[u8]], at: Int, word: Str) {
   claim if end is none { not has_room_for_words(slot, words) }
 
   words_have_plain_gaps(words[..at])
-  words_have_plain_gaps(words[..at + 1])
   words_have_plain_gaps(words[at + 1..])
   letters_are_chars(word)
   gaps_are_space_bytes(word)
   a_word_is_one_stroke(slot, start, letters_in(word))
   a_space_is_a_gap(slot, after_text(slot, start, word))
   text_in_two(slot, start, word, " ")
-  prove spaced(words[..at + 1]) == spaced(words[..at]) + (word.bytes + " ")
   text_in_two(slot, top_left(), spaced(words[..at]), word.bytes + " ")
-  prove spaced(words) == spaced(words[..at + 1]) + spaced(words[at + 1..])
   text_in_two(slot, top_left(), spaced(words[..at + 1]), spaced(words[at + 1..]))
   overflow_stays(slot, letters_in(spaced(words[at + 1..])))
 }
@@ -175,7 +167,6 @@ pub proof fn what_fits_has_words(slot: Slot, text: [u8]) {
   claim every word in text.word_list() { is_word(word) }
 
   only_words_matter(slot, top_left(), text)
-  gaps_are_space_bytes([])
 }
 
 // No way of breaking the lines does better than taking as many words as fit.
@@ -187,12 +178,8 @@ pub proof fn fits_if_any_lines_hold_it(slot: Slot, text: [u8], lines: [Line]) {
   texts = lines.map(line => line.text.bytes)
   only_words_matter(slot, top_left(), text)
   spaced_is_joined(words)
-  prove words[words.size - 1].size > 0
   prove texts.size > 0
-  spaced_is_joined(texts)
-  prove spaced(texts) == spaced(words)
   words_have_plain_gaps(words)
   lines_dont_overflow(slot, lines)
-  prove any letter in letters_in(spaced(words)) { not is_gap(letter) }
   a_letter_is_written(slot, top_left(), letters_in(spaced(words)))
 }

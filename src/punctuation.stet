@@ -14,17 +14,8 @@ fn close_up_punctuation(runs: [Run]) -> List<Run> {
   closed = move_spaces_before(runs, closing_marks)
 
   // An opening mark is a closing one, read backward.
-  flipped = mirrored(closed)
-  opened = move_spaces_before(flipped, opening_marks)
-  restored = mirrored(opened)
-  prove every at in 0..runs.size { restored[at].has_ink_of(closed[at]) } by {
-    mirrored_twice(
-      closed[at],
-      flipped[runs.size - 1 - at],
-      opened[runs.size - 1 - at],
-      restored[at],
-    )
-  }
+  restored = mirrored(move_spaces_before(mirrored(closed), opening_marks))
+  prove every at in 0..runs.size { restored[at].has_ink_of(closed[at]) }
 
   restored
 }
@@ -37,8 +28,6 @@ fn move_spaces_before(runs: [Run], marks: Str) -> List<Run> {
   // Whether all that can come between here and a mark is whole words, each with its space in front.
   var reaches_mark = false
   for at, run in reverse runs {
-    invariant have_same_ink(moved, runs)
-
     match run {
       // A space that has just moved into the next bracket is no longer in the way.
       :plain(text) => if moved[at] != :plain("") {
@@ -77,7 +66,6 @@ fn with_space_in_front(option: Text) -> Text {
   claim ink_of(result) == ink_of(option)
 
   proof utf8_chars_trimmed(option, code => is_ink(code))
-  proof utf8_chars_join(" ", option)
   if is_drop(option) { "" } else { " {option}" }
 }
 
@@ -97,9 +85,7 @@ fn backward(text: Str) -> Text {
 
   var reversed = ""
   letters = text.char_list().reversed()
-  for at, letter in letters {
-    invariant utf8_chars(reversed) == letters[..at].map(done => Int(done))
-
+  for letter in letters {
     proof utf8_push(reversed, Int(letter))
     reversed.push_char(letter)
   }

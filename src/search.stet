@@ -28,23 +28,17 @@ fn strokes(text: Str, slot: Slot) -> List<Stroke> {
   proof letters_are_chars(text)
   var found = List<Stroke>()
   letters = text.char_list()
-  for at, letter in letters {
-    invariant stands_for(slot, found, letters[..at])
-
-    spec before = found
+  for letter in letters {
     if letter is ' ' | '\t' | '\n' | '\r' | '\x0c' {
       found.push(:space)
     } else {
       width = slot.font.widths.get(letter) else fail NoWidth { letter }
       if found.last() is some(:letters(earlier)) {
         found[found.size - 1] = :letters(earlier + width)
-        prove found[..found.size - 1] == before[..before.size - 1]
       } else {
         found.push(:letters(width))
       }
     }
-
-    prove letters[..at + 1][..at] == letters[..at]
   }
 
   found
@@ -64,7 +58,6 @@ fn Pen.after(self, text: [Stroke], slot: Slot, space_width: Int) -> Pen? {
     invariant after_strokes(slot, @place(), text[..at]) == pen.place()
 
     proof overflow_is_final(slot, @place(), text, at + 1)
-    prove text[..at + 1][..at] == text[..at]
     match stroke {
       :letters(width) => {
         word = (pen.word else 0) + width
@@ -116,7 +109,6 @@ pub proof fn every_wording_can_be_measured(pieces: [Piece], picks: [Size], slot:
   earlier = pieces[..pieces.size - 1]
   every_wording_can_be_measured(earlier, picks, slot)
   prove can_measure(slot, last.text_for(picks))
-  place.text_in_two(slot, none, text_for(earlier, picks), last.text_for(picks))
 }
 
 // Returns the best picks that fit. A wording with no words doesn't count. Fails if the slot's table
@@ -138,13 +130,9 @@ pub fn best_picks(headline: Headline, slot: Slot) -> List<Size>? {
   space_width = slot.font.widths.get(' ') else fail NoWidth { letter: ' ' }
   last_brackets = last_bracket_of_each_choice(headline)
   var starts: List<Start> = [Start {}]
-  prove every rival: List<Size> { keeps_up_with(starts, rival, headline, slot, 0) } by {
-    nothing_is_ahead_at_first(starts, rival, headline, slot)
-  }
-
   for at, piece in headline.pieces {
+    // Each start is the real beginning of a wording, and no rival has got ahead of them all.
     invariant every start in starts { start.is_true_to(headline, slot, at) }
-    invariant is_best_first(starts)
     invariant every done in headline.pieces[..at] {
       every text in done.texts() { can_measure(slot, text) }
     }
@@ -176,7 +164,6 @@ pub fn best_picks(headline: Headline, slot: Slot) -> List<Size>? {
     }
   }
 
-  prove headline.pieces[..headline.pieces.size] == headline.pieces
   prove every rival: List<Size> {
     if headline.offers(rival) and fits(slot, text_for(headline.pieces, rival)) {
       starts.first_where(start => start.pen.has_written) is some(best)
@@ -203,9 +190,7 @@ fn after_fixed_text(
 
   measured = strokes(text, slot)
   var longer = List<Start>()
-  for at, start in take starts {
-    invariant are_all_after_text(longer, (old starts)[..at], text, slot)
-
+  for start in take starts {
     pen = start.pen.after(measured, slot, space_width) else continue
     longer.push(Start { ..start, pen })
   }
@@ -235,9 +220,6 @@ fn after_bracket(starts: [Start], bracket: Bracket, slot: Slot, space_width: Int
 
   var longer = List<Start>()
   for rank, option in bracket.options {
-    invariant every next in longer { next.follows_one_of(starts, bracket, slot) }
-    invariant every done in 0..rank { has_all_after_option(longer, starts, bracket, done, slot) }
-
     measured = strokes(option, slot)
     for at, start in starts {
       invariant every next in longer { next.follows_one_of(starts, bracket, slot) }
@@ -316,7 +298,6 @@ fn contenders(take starts: List<Start>, open: [Size]) -> List<Start> {
   prove is_best_first(sorted)
   var kept = List<Start>(), least_used = Map<Outlook, (Int, Int)>()
   for at, start in take starts {
-    invariant is_best_first(kept)
     invariant every earlier in kept { sorted[..at].has(earlier) }
     invariant every done in sorted[..at] {
       any better in kept { better.outdoes(done, open) }

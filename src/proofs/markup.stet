@@ -44,11 +44,6 @@ spec fn Run.mirrors(self, other: Run) -> Bool {
   }
 }
 
-proof fn mirrored_twice(first: Run, flipped: Run, moved: Run, restored: Run) {
-  require flipped.mirrors(first), moved.has_ink_of(flipped), restored.mirrors(moved)
-  claim restored.has_ink_of(first)
-}
-
 proof fn reversing_keeps_ink(codes: [Int]) {
   decreases codes.size
   claim codes.reversed().filter(code => is_ink(code))
@@ -57,9 +52,7 @@ proof fn reversing_keeps_ink(codes: [Int]) {
   last = codes.last() else return
   earlier = codes[..codes.size - 1]
   reversing_keeps_ink(earlier)
-  prove codes == earlier + [last]
   reversed_join(earlier, [last])
-  reversed_join(earlier.filter(code => is_ink(code)), [last].filter(code => is_ink(code)))
 }
 
 proof fn trimming_keeps_ink(text: Text) {

@@ -7,19 +7,6 @@ proof fn letters_in_two(slot: Slot, start: Place?, first: [Char], second: [Char]
 
   if second.size == 0 { return }
   letters_in_two(slot, start, first, second[..second.size - 1])
-  prove (first + second)[..first.size + second.size - 1] == first + second[..second.size - 1]
-}
-
-// An ASCII character only comes from that byte, and a text of ASCII bytes has no other characters.
-proof fn ascii_is_itself(text: [u8]) {
-  decreases text.size
-  claim every code in utf8_chars(text) {
-    if code < 128 or (every byte in text { byte < 128 }) {
-      any byte in text { byte == code }
-    }
-  }
-
-  if text.size > 0 and utf8_whole(text, 0) { ascii_is_itself(text[utf8_width(text[0])..]) }
 }
 
 proof fn gaps_are_space_bytes(text: [u8]) {
@@ -33,8 +20,6 @@ proof fn gaps_are_space_bytes(text: [u8]) {
   }
 
   claim (letters_in(text).size == 0) == (text.size == 0)
-
-  ascii_is_itself(text)
 }
 
 proof fn gaps_count_once(slot: Slot, start: Place?, letters: [Char]) {
@@ -49,8 +34,6 @@ proof fn gaps_count_once(slot: Slot, start: Place?, letters: [Char]) {
 proof fn a_space_is_a_gap(slot: Slot, start: Place?) {
   claim is_utf8(" ") and letters_in(" ") == [' ']
   claim after_text(slot, start, " ") == after_gap(slot, start)
-
-  gaps_count_once(slot, start, [' '])
 }
 
 proof fn spaced_is_joined(texts: [[u8]]) {
@@ -74,22 +57,13 @@ proof fn only_words_matter(slot: Slot, start: Place?, text: [u8]) {
   }
 
   from = text.word_start(0)
-  prove text.is_boundary(from)
-  utf8_chars_cut(text, from)
   gaps = text[..from]
   gaps_are_space_bytes(gaps)
-  gaps_are_space_bytes([])
   gaps_count_once(slot, start, letters_in(gaps))
-  if from == text.size {
-    prove gaps == text
-    return
-  }
+  if from == text.size { return }
 
   to = text.word_end(from + 1)
   (word, rest) = (text[from..to], text[to..])
-  prove is_utf8(word) and is_utf8(rest)
-  prove is_word(word)
-  prove text == gaps + (word + rest)
   text_in_two(slot, after_text(slot, start, gaps), word, rest)
   text_in_two(slot, start, gaps, word + rest)
   after_word = after_text(slot, after_gap(slot, start), word)
@@ -118,19 +92,14 @@ proof fn words_have_plain_gaps(words: [[u8]]) {
   words_have_plain_gaps(earlier)
   gaps_are_space_bytes(word)
   prove letters_in(" ") == [' ']
-  prove spaced(words) == spaced(earlier) + (word + " ")
   letters_add_up(word, " ")
   letters_add_up(spaced(earlier), word + " ")
-  prove letters_in(spaced(words))[letters_in(spaced(earlier)).size] == letters_in(word)[0]
 }
 
 proof fn letters_add_up(first: [u8], second: [u8]) {
   require is_utf8(first), is_utf8(second)
   claim is_utf8(first + second)
   claim letters_in(first + second) == letters_in(first) + letters_in(second)
-
-  utf8_join(first, second)
-  utf8_chars_join(first, second)
 }
 
 // Whether the text has got no further than `x` pixels along `line`.
@@ -163,7 +132,6 @@ proof fn lines_dont_overflow(slot: Slot, lines: [Line]) {
     is_within(after_text(slot, top_left(), text), lines.size + 1, 0)
   }
 
-  gaps_are_space_bytes([])
   last = lines.last() else return
   earlier = spaced(lines[..lines.size - 1].map(line => line.text.bytes))
   lines_dont_overflow(slot, lines[..lines.size - 1])
@@ -174,8 +142,6 @@ proof fn lines_dont_overflow(slot: Slot, lines: [Line]) {
   text_in_two(slot, start, last.text, " ")
   text_in_two(slot, top_left(), earlier, last.text.bytes + " ")
   if has_plain_gaps(letters_in(text)) {
-    prove has_plain_gaps(letters_in(earlier))
-    prove has_plain_gaps(letters_in(last.text))
     a_line_doesnt_overflow(slot, start, lines.size, letters_in(last.text))
   }
 }

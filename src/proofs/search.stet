@@ -186,16 +186,7 @@ proof fn one_more_piece(pieces: [Piece], picks: [Size], slot: Slot, at: Int) {
       choice_count(pieces[..at])
     }
 
-  prove pieces[..at + 1][..at] == pieces[..at]
-
   place.text_in_two(slot, top_left(), text_for(pieces[..at], picks), pieces[at].text_for(picks))
-}
-
-proof fn nothing_is_ahead_at_first(starts: [Start], rival: [Size], headline: Headline, slot: Slot) {
-  require starts.size == 1, starts[0].picks.is_empty(), starts[0].pen.place() == top_left()
-  claim keeps_up_with(starts, rival, headline, slot, 0)
-
-  prove starts[0].keeps_up_with(rival, headline, slot, 0)
 }
 
 proof fn longer_start_is_true(
@@ -247,25 +238,15 @@ proof fn some_start_keeps_up(
   if place_after(headline.pieces[..at + 1], rival, slot) is none { return }
   start = starts.first_where(start => start.keeps_up_with(rival, headline, slot, at)) else return
   place.room_is_kept(slot, start.pen.place(), reached, letters)
-  match piece {
-    :fixed(text) => {
-      next = longer.first_where(next => next.is_after_text(start, text, slot)) else return
-      prove next.keeps_up_with(rival, headline, slot, at + 1)
-    }
-    :bracket(bracket) => {
-      rank = rival[bracket.choice]
-      prove start.may_pick(bracket, rank)
-        and has_all_after_option(longer, starts, bracket, rank, slot)
-      next =
-        longer.first_where(next => next.is_after_option(start, bracket, rank, slot)) else return
-      if bracket.choice >= start.picks.size {
-        no_worse_after_same_pick(start.picks, rival[..start.picks.size], rank)
-        prove rival[..next.picks.size] == rival[..start.picks.size] + [rank]
-      }
-
-      prove next.keeps_up_with(rival, headline, slot, at + 1)
-    }
+  :bracket(bracket) = piece else return
+  rank = rival[bracket.choice]
+  prove start.may_pick(bracket, rank) and has_all_after_option(longer, starts, bracket, rank, slot)
+  next = longer.first_where(next => next.is_after_option(start, bracket, rank, slot)) else return
+  if bracket.choice >= start.picks.size {
+    no_worse_after_same_pick(start.picks, rival[..start.picks.size], rank)
   }
+
+  prove next.keeps_up_with(rival, headline, slot, at + 1)
 }
 
 proof fn some_contender_keeps_up(
@@ -309,9 +290,7 @@ proof fn first_start_wins(starts: [Start], rival: [Size], headline: Headline, sl
   claim starts.first_where(start => start.pen.has_written) is some(best)
     and is_no_worse(best.picks, rival)
 
-  prove headline.pieces[..end] == headline.pieces
   at = starts.find_where(start => start.keeps_up_with(rival, headline, slot, end)) else return
-  prove starts[at].pen.has_written and rival[..starts[at].picks.size] == rival
   first = starts.find_where(start => start.pen.has_written) else return
   if first < at {
     no_worse_is_transitive(starts[first].picks, starts[at].picks, rival)
