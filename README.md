@@ -43,6 +43,7 @@ The best wording is the one that takes the fewest steps down your lists, where a
 Between equals, the earlier bracket keeps its words.
 
 Punctuation closes up after a drop, so `held [in Leeds], police say` can become "held, police say".
+A space may stay after an opening mark if all that follows it, up to a closing one, can be dropped.
 Letters are never changed, so to keep a capital, write `[Senior minister|Minister]`. Brackets don't
 nest.
 
@@ -66,18 +67,39 @@ and whether it `fits`. One that fits has its `headline` and its `lines`, each wi
 A file that isn't an export is never overwritten.
 
 ## What's proved
-For any wording that a slot's preview gives as fitting:
+**Reading what you type.** Apart from its spaces, a headline that's accepted is what you typed. No
+letter or mark is lost, added or moved, none crosses a bracket or into another option, and each
+bracket keeps its tie's name. That holds after punctuation has closed up.
+
+**A wording that's shown as fitting:**
 - Every letter has a width in the table, each line's width is their exact sum, no line is wider than
-  the slot, and there are no more lines than it has.
-- All the unbracketed text is in it, in order, and breaking it into lines loses no word.
+  the slot, and there are no more lines than it has. Each line takes as many words as fit.
+- All the unbracketed text is in it, in order, and it has at least one word.
 - Each bracket shows one of its own options, and tied brackets show options of the same rank.
+- Its words are exactly the runs of letters between the spaces of that text. Breaking it into lines
+  never loses a word, splits one or runs two together.
 
-The record that's exported has each slot's previewed lines, and no headline for a slot that has no fit.
+**The choice of wording,** once the brackets have no mistake. If any wording fits a slot whose table
+has all the headline's letters, however its lines might be broken, the slot shows one, and none that
+fits is better. So "No version fits" appears only when none does. "Can't be measured" appears
+exactly when the table lacks the space or a letter of the headline, and a slot's preview is blank
+only if the headline has no words. Working out a preview never panics, except that four functions
+keep run-time guards, for sums that would pass 64 bits.
 
-These proofs start from a headline whose brackets have been read. Reading the brackets, closing up
-punctuation and splitting the text at its spaces are only tested. So are the screen, reading the
-homepage and writing the file.
+**Previews and the export.** A draft's previews are those of its own text, slot for slot. The record
+that's exported has that text, each slot's previewed lines, and no headline for a slot that has no
+fit. The program writes no file but the export, and only goes ahead with replacing one that it has
+read as empty or as an earlier export.
 
-That the wording is the best one, and that "No version fits" appears only when none does, is tested
-against trying every wording. The search only proposes. The proved code lays out each proposal, and
-panics rather than show one that overflows.
+## What's only tested
+- **Where the spaces go** as the brackets are read and punctuation closes up, and so that this step
+  joins or splits no words.
+- **Which `|`, `=` and `\` count as syntax,** and which headlines are refused as mistakes.
+- **The reason given** after "No version fits", and the list of what a wording gives up.
+- **The screen:** that each key makes a new draft, and that its previews are what's drawn.
+- **The files:** reading the homepage, turning the record into JSON, and surviving a power cut or two
+  exports at once.
+
+Two tests go from end to end. In one, generated headlines, with ties, punctuation and escapes, are
+typed out, and each slot's preview is compared with trying every wording. The other makes generated
+edits, and compares the exported file with the screen.
