@@ -106,6 +106,23 @@ test "it closes up after an opening mark when the next bracket comes before a cl
   expect wording("Plan is ‘[very] [risky|bad] [indeed]’", [1, 1, 1]) == "Plan is ‘bad’"
 }
 
+test "it closes up when the mark is in another bracket, or touches one" {
+  expect wording("Man held [in Leeds][, police say]", [1, 0]) == "Man held, police say"
+  expect wording("Man held [in Leeds],[ police say]", [1, 0]) == "Man held, police say"
+  expect wording("Plan ‘risky [for now]’[, says MP]", [1, 1]) == "Plan ‘risky’"
+  expect wording("[Minister: ]‘[Very] risky plan’", [0, 1]) == "Minister: ‘risky plan’"
+}
+
+test "it closes up when all that's between two marks may be dropped" {
+  expect wording("Plan is ‘[very] [risky]’", [1, 0]) == "Plan is ‘risky’"
+  expect wording("Plan is ‘[very] [risky]’", [0, 1]) == "Plan is ‘very’"
+}
+
+test "a possessive and a real bracket close up too" {
+  expect wording("PM [Keir Starmer]’s plan fails", [1]) == "PM’s plan fails"
+  expect wording(`Man \[[now] held [again]\]`, [1, 1]) == "Man [held]"
+}
+
 test "a no-break space is an option like any other, and not a drop" {
   expect wording("a [b|\u{a0}], c", [1]) == "a \u{a0}, c"
 }
