@@ -169,28 +169,11 @@ fn without_lone_ties(drawn: [Spot]) -> List<Spot> {
   spots
 }
 
-// Whether all that's between an opening mark and the next closing one may be dropped.
-fn may_empty_a_quote(spots: [Spot]) -> Bool {
-  var is_empty_so_far = false
-  for spot in spots {
-    is_empty_so_far = (is_empty_so_far or spot.opening is not none) and spot.item.may_vanish()
-    if is_empty_so_far and spot.closing is not none { return true }
-  }
-
-  false
-}
-
 fn expect_same_as_model(drawn: [Spot], slots: [Slot]) {
   spots = without_lone_ties(drawn)
   :read(previews) = Draft.new(typed_out(spots), slots).reading else panic("it has no mistake")
   all_wordings = wordings(spots)
   for at, slot in slots {
-    if previews[at] is :fits(fit) {
-      expect all_wordings.any(text => text.replace(" ", "") == fit.text().replace(" ", ""))
-    }
-
-    // NOTES.md lets a space stay after the opening mark here, so the widths may differ.
-    if may_empty_a_quote(spots) { continue }
     best = all_wordings.filter_map(text => model_lines(text, slot.width, slot.max_lines)).first()
     match previews[at] {
       :fits(fit) => expect best == fit.lines.map(line => (copy line.text, line.width))

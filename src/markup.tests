@@ -164,3 +164,44 @@ test "closing up never joins or splits words, or loses a mark" (fragments: List<
   expect found.replace(" ", "") == literal.replace(" ", "")
   expect words_without_marks(found) == words_without_marks(literal)
 }
+
+// The ways to carry on a well-spaced sentence, with what each says when its brackets take their
+// first options, and their second. A _ marks the side on which a mark touches its neighbor.
+table Sequel      | typed: Str       | first: Str | second: Str {
+  word            | " a"             | "a"        | "a"
+  optional        | " [b]"           | "b"        | ""
+  with_its_space  | "[ b]"           | "b"        | ""
+  blank_option    | " [b| ]"         | "b"        | ""
+  alternatives    | " [b|c]"         | "b"        | "c"
+  comma           | ","              | "_,"       | "_,"
+  optional_comma  | "[,]"            | "_,"       | ""
+  aside           | "[, c]"          | "_, c"     | ""
+  either_mark     | "[: c|?]"        | "_: c"     | "_?"
+  closing_quote   | "’"              | "_’"       | "_’"
+  plain_closing   | "'"              | "_'"       | "_'"
+  closing_bracket | `\]`             | "_]"       | "_]"
+  possessive      | "’s"             | "_’s"      | "_’s"
+  opening_quote   | " ‘[b]"          | "‘_ b"     | "‘_"
+  plain_opening   | " '[b]"          | "'_ b"     | "'_"
+  opening_bracket | ` \[[b]`         | "[_ b"     | "[_"
+  either_opening  | " [(|‘][b]"      | "(_ b"     | "‘_"
+  after_a_lead    | " [c: ]'[b]"     | "c: '_ b"  | "'_"
+  after_any_lead  | " [c: |d: ]‘[b]" | "c: ‘_ b"  | "d: ‘_"
+  fraction        | " [0].5"         | "0.5"      | ".5"
+  either_fraction | " [0].[5|7]"     | "0.5"      | ".7"
+}
+
+test "whatever is dropped from a well-spaced sentence, it stays well spaced" (
+  sequels: List<(Sequel, Bool)>,
+) {
+  var source = "a", said = "a", picks = List<Size>()
+  for (sequel, takes_second) in sequels {
+    source.add(sequel.typed)
+    said.add(" {if takes_second { sequel.second } else { sequel.first }}")
+    brackets = sequel.typed.count("[") - sequel.typed.count(`\[`)
+    picks.grow_by(brackets, if takes_second { 1 } else { 0 })
+  }
+
+  expected = said.words().list().join(" ").replace("_ ", "").replace(" _", "").replace("_", "")
+  expect wording(source, picks) == expected
+}
