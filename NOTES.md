@@ -22,8 +22,9 @@
 ## Other rules
 - Lines break only at spaces, never at a hyphen or a no-break space. Each takes as many words as fit.
 - A run of spaces, tabs or pasted line breaks counts as one space, and none is measured at a line's end.
-- If all that's between an opening mark and the next closing one may be dropped, as in `‘[a] [b]’`,
-  dropping just the first bracket leaves a space after the opening mark. Write `‘[a b|a|b]’` instead.
+- A drop closes up to a closing mark or a possessive ’s that ends a word, and to an opening mark that
+  starts one. So `up [0].5%` keeps its space, as does a mark that some option could run on from.
+  Dashes and no-break spaces don't close up. With nothing dropped, the spaces are as they were typed.
 - A wording with no words doesn't count as fitting.
 - If a slot's table lacks any character of the headline, even in an alternative that wouldn't be
   used, that slot can't be measured and gets no headline. An accent that's typed as a separate

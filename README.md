@@ -43,7 +43,6 @@ The best wording is the one that takes the fewest steps down your lists, where a
 Between equals, the earlier bracket keeps its words.
 
 Punctuation closes up after a drop, so `held [in Leeds], police say` can become "held, police say".
-A space may stay after an opening mark if all that follows it, up to a closing one, can be dropped.
 Letters are never changed, so to keep a capital, write `[Senior minister|Minister]`. Brackets don't
 nest.
 
@@ -67,17 +66,17 @@ and whether it `fits`. One that fits has its `headline` and its `lines`, each wi
 A file that isn't an export is never overwritten.
 
 ## What's proved
-**Reading what you type.** Apart from its spaces, a headline that's accepted is what you typed. No
-letter or mark is lost, added or moved, none crosses a bracket or into another option, and each
-bracket keeps its tie's name. That holds after punctuation has closed up.
+**Reading what you type.** A headline that's accepted is what you typed. No letter, mark or space is
+lost, added or moved, none crosses a bracket or into another option, and each bracket keeps its
+tie's name.
 
 **A wording that's shown as fitting:**
 - Every letter has a width in the table, each line's width is their exact sum, no line is wider than
   the slot, and there are no more lines than it has. Each line takes as many words as fit.
 - All the unbracketed text is in it, in order, and it has at least one word.
 - Each bracket shows one of its own options, and tied brackets show options of the same rank.
-- Its words are exactly the runs of letters between the spaces of that text. Breaking it into lines
-  never loses a word, splits one or runs two together.
+- Closing up its punctuation changes nothing but spaces. After that, breaking it into lines never
+  loses a word, splits one or runs two together.
 
 **The choice of wording,** once the brackets have no mistake. If any wording fits a slot whose table
 has all the headline's letters, however its lines might be broken, the slot shows one, and none that
@@ -92,8 +91,7 @@ fit. The program writes no file but the export, and only goes ahead with replaci
 read as empty or as an earlier export.
 
 ## What's only tested
-- **Where the spaces go** as the brackets are read and punctuation closes up, and so that this step
-  joins or splits no words.
+- **Which spaces go** as punctuation closes up, and so that this step joins or splits no words.
 - **Which `|`, `=` and `\` count as syntax,** and which headlines are refused as mistakes.
 - **The reason given** after "No version fits", and the list of what a wording gives up.
 - **The screen:** that each key makes a new draft, and that its previews are what's drawn.

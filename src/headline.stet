@@ -1,4 +1,5 @@
 // A headline with its brackets, and the wording that a set of picks gives.
+import ./punctuation { Ahead, Phrase, Seam, ends_word, starts_with_closing_mark }
 
 // `options` is in order of preference, and an empty one drops the words. `choice` says which of the
 // headline's choices decides this bracket. Tied brackets share one, so they can't disagree.
@@ -79,7 +80,7 @@ fn Headline.choice_tied_as(self, name: Str) -> Size? {
 pub fn has_a_word(text: Text) -> Bool { text.bytes.any(byte => not byte.is_space()) }
 
 // The texts that the piece may show.
-pub spec fn Piece.texts(self) -> List<Text> {
+pub fn Piece.texts(self) -> List<Text> {
   match self {
     :fixed(text) => [text]
     :bracket(bracket) => bracket.options
@@ -129,32 +130,9 @@ pub spec fn Headline.offers(self, picks: [Size]) -> Bool {
     and every choice, pick in picks { pick < @option_counts[choice] }
 }
 
-pub spec fn Piece.text_for(self, picks: [Size]) -> List<u8> {
-  claim is_utf8(result)
-
-  match self {
-    :fixed(text) => text.bytes
-    :bracket(bracket) => (bracket.options.get(picks.get(bracket.choice) else 0) else "").bytes
-  }
-}
-
-// What the pieces say with these picks, spaces and all.
-pub spec fn text_for(pieces: [Piece], picks: [Size]) -> List<u8> {
-  claim is_utf8(result)
-
-  last = pieces.last() else return []
-  text_for(pieces[..pieces.size - 1], picks) + last.text_for(picks)
-}
-
-proof fn parts_spell_the_text(pieces: [Piece], picks: [Size], parts: [Text]) {
-  require parts.size == pieces.size,
-    every at, piece in pieces { parts[at] == piece.text_for(picks) }
-  decreases pieces.size
-  claim parts.join("") == text_for(pieces, picks)
-
-  if pieces.size > 0 {
-    parts_spell_the_text(pieces[..pieces.size - 1], picks, parts[..parts.size - 1])
-  }
+// Which of its texts the piece shows.
+pub spec fn Piece.rank_in(self, picks: [Size]) -> Int {
+  if self is :bracket(bracket) { picks.get(bracket.choice) else 0 } else { 0 }
 }
 
 // Returns the text of each piece. `picks` has the rank of an option for each choice, from 0.
@@ -162,16 +140,144 @@ pub fn Headline.parts(self, picks: [Size]) -> List<Text> {
   require picks.size == @option_counts.size
   require every choice, pick in picks { pick < @option_counts[choice] }
   claim @allows(result)
-  claim result.join("") == text_for(@pieces, picks)
-  claim every at, piece in @pieces { result[at] == piece.text_for(picks) }
+  claim @has_parts(picks, result)
 
-  parts: List<Text> = @pieces.map(piece => match piece {
+  @pieces.map(piece => match piece {
     :fixed(text) => copy text
     :bracket(bracket) => copy bracket.options[picks[bracket.choice]]
   })
+}
 
-  proof parts_spell_the_text(@pieces, picks, parts)
-  parts
+// Returns a phrase for each text that the piece at `at` may show.
+pub fn Headline.phrases(self, at: Size) -> List<Phrase> {
+  require at < @pieces.size
+  claim result.size == @pieces[at].texts().size
+  claim every rank, text in @pieces[at].texts() { result[rank].text == text.trim() }
+
+  piece = @pieces[at]
+  later = @pieces[at + 1..]
+  ahead = Ahead { ends_word: always_end_word(later), may_be_closing_mark: may_start_closing(later) }
+  piece.texts().map(text => Phrase.new(text, is_option: piece is :bracket(_), ahead))
+}
+
+// Whether, whatever is picked, these pieces can add only closing marks to the word before them.
+fn always_end_word(pieces: [Piece]) -> Bool {
+  for piece in pieces {
+    answers = piece.texts().map(text => ends_word(text))
+    if answers.has(false) { return false }
+    if not answers.has(none) { return true }
+  }
+
+  true
+}
+
+// Whether some picks put a closing mark first in these pieces, apart from spaces.
+fn may_start_closing(pieces: [Piece]) -> Bool {
+  for piece in pieces {
+    texts = piece.texts()
+    if texts.any(text => starts_with_closing_mark(text)) { return true }
+    if not texts.any(text => text.trim().is_empty()) { return false }
+  }
+
+  false
+}
+
+pub spec fn Headline.phrase_for(self, picks: [Size], at: Int) -> Phrase? {
+  if not (0 <= at < @pieces.size) { return none }
+  @phrases(Size(at)).get(@pieces[at].rank_in(picks))
+}
+
+// How the first `count` pieces end, with these picks.
+pub spec fn Headline.seam_after(self, picks: [Size], count: Int) -> Seam {
+  decreases count
+
+  if count <= 0 { return :space }
+  earlier = @seam_after(picks, count - 1)
+  if @phrase_for(picks, count - 1) is some(phrase) { earlier.after(phrase) } else { earlier }
+}
+
+// What the first `count` pieces say with these picks, once their punctuation has closed up.
+pub spec fn Headline.text_up_to(self, picks: [Size], count: Int) -> List<u8> {
+  decreases count
+  claim is_utf8(result)
+
+  if count <= 0 { return [] }
+  earlier = @text_up_to(picks, count - 1)
+  phrase = @phrase_for(picks, count - 1) else return earlier
+  earlier + @seam_after(picks, count - 1).text_of(phrase)
+}
+
+pub spec fn Headline.text_for(self, picks: [Size]) -> List<u8> { @text_up_to(picks, @pieces.size) }
+
+// The text of each piece, as `parts` gives it.
+pub spec fn Headline.has_parts(self, picks: [Size], parts: [Text]) -> Bool {
+  parts.size == @pieces.size
+    and every at, piece in @pieces { piece.texts().get(piece.rank_in(picks)) == parts[at] }
+}
+
+// Closing up takes out nothing but spaces.
+pub proof fn Headline.keeps_every_letter(self, picks: [Size], parts: [Text]) {
+  require @has_parts(picks, parts)
+  claim @text_for(picks).word_list().flat_map(word => word) == without_spaces(parts.join(""))
+
+  @keeps_letters_up_to(picks, parts, parts.size)
+  words_keep_every_letter(@text_for(picks))
+}
+
+proof fn Headline.keeps_letters_up_to(self, picks: [Size], parts: [Text], count: Int) {
+  require @has_parts(picks, parts), 0 <= count <= parts.size
+  decreases count
+  claim without_spaces(@text_up_to(picks, count)) == without_spaces(parts[..count].join(""))
+
+  if count == 0 { return }
+  @keeps_letters_up_to(picks, parts, count - 1)
+  trimming_keeps_letters(parts[count - 1])
+  phrase = @phrase_for(picks, count - 1) else return
+  prove phrase.text == parts[count - 1].trim()
+  prove without_spaces(@seam_after(picks, count - 1).text_of(phrase)) == without_spaces(phrase.text)
+  prove parts[..count].join("") == parts[..count - 1].join("") + parts[count - 1].bytes
+}
+
+proof fn trimming_keeps_letters(text: [u8]) {
+  claim without_spaces(text.trim()) == without_spaces(text)
+
+  start = spaces_from(text, 0)
+  end = spaces_back(text, start, text.size)
+  filter_none(text[..start], byte => not byte.is_space())
+  filter_none(text[end..], byte => not byte.is_space())
+  prove text == text[..start] + text[start..end] + text[end..]
+}
+
+pub proof fn joining_keeps_a_word(parts: [Text]) {
+  decreases parts.size
+  claim if parts.any(has_a_word) { without_spaces(parts.join("")).size > 0 }
+
+  if parts.size > 0 { joining_keeps_a_word(parts[..parts.size - 1]) }
+}
+
+pub spec fn without_spaces(text: [u8]) -> List<u8> { text.filter(byte => not byte.is_space()) }
+
+// Returns the words that the picks give, once their punctuation has closed up.
+pub fn Headline.words(self, picks: [Size]) -> List<Text> {
+  require picks.size == @option_counts.size
+  require every choice, pick in picks { pick < @option_counts[choice] }
+  claim result.map(word => word.bytes) == @text_for(picks).word_list()
+  claim every word in result { not word.is_empty() and not word.has(' ') }
+
+  var text = "", seam = Seam.space
+  for at, piece in @pieces {
+    invariant text == @text_up_to(picks, at) and seam == @seam_after(picks, at)
+
+    rank = if piece is :bracket(bracket) { picks[bracket.choice] } else { 0 }
+    phrase = @phrases(at)[rank]
+    prove @phrase_for(picks, at) == phrase
+    if seam.puts_space_before(phrase) { text.push(' ') }
+    text.add(phrase.text)
+    if seam.puts_space_after(phrase) { text.push(' ') }
+    seam = seam.after(phrase)
+  }
+
+  words_of(text)
 }
 
 // Says what these parts give up, compared with the first option of every bracket.
@@ -181,8 +287,8 @@ pub fn Headline.changes(self, parts: [Text]) -> List<Text> {
   var changes = List<Text>()
   for at, piece in @pieces {
     :bracket(bracket) = piece else continue
-    preferred = words_of([bracket.options[0]]).join(" ")
-    chosen = words_of([parts[at]]).join(" ")
+    preferred = words_of(bracket.options[0]).join(" ")
+    chosen = words_of(parts[at]).join(" ")
     if chosen == preferred { continue }
     changes.push(
       if chosen.is_empty() {
@@ -198,36 +304,18 @@ pub fn Headline.changes(self, parts: [Text]) -> List<Text> {
   changes
 }
 
-// The runs of letters between the spaces of the joined parts.
-pub spec fn words_in(parts: [Text]) -> List<List<u8>> { parts.join("").word_list() }
-
-// Joins the parts and splits them at spaces, so that a dropped word leaves no gap.
-pub fn words_of(parts: [Text]) -> List<Text> {
+// Splits the text at its spaces.
+fn words_of(text: Str) -> List<Text> {
   // No two words are run together, and none is split.
-  claim result.map(word => word.bytes) == words_in(parts)
+  claim result.map(word => word.bytes) == text.bytes.word_list()
   claim every word in result { not word.is_empty() and not word.has(' ') }
 
-  // Only spaces are taken out.
-  claim result.flat_map(word => word.bytes)
-    == parts.join("").bytes.filter(byte => not byte.is_space())
-
-  claim if parts.any(has_a_word) { not result.is_empty() }
-
-  proof words_keep_every_letter(parts.join(""))
-  proof joining_keeps_a_word(parts)
-  parts.join("").words().map(word => copy word)
-}
-
-proof fn joining_keeps_a_word(parts: [Text]) {
-  decreases parts.size
-  claim if parts.any(has_a_word) { parts.join("").any(byte => not byte.is_space()) }
-
-  if parts.size > 0 { joining_keeps_a_word(parts[..parts.size - 1]) }
+  text.words().map(word => copy word)
 }
 
 proof fn words_keep_every_letter(text: [u8]) {
   decreases text.size
-  claim text.word_list().flat_map(word => word) == text.filter(byte => not byte.is_space())
+  claim text.word_list().flat_map(word => word) == without_spaces(text)
 
   start = text.word_start(0)
   filter_none(text[..start], byte => not byte.is_space())

@@ -1,4 +1,4 @@
-fn Headline.wording(self, picks: [Size]) -> Text { words_of(@parts(picks)).join(" ") }
+fn Headline.wording(self, picks: [Size]) -> Text { @words(picks).join(" ") }
 
 fn officers() -> Headline {
   var headline = Headline.new()
@@ -39,8 +39,15 @@ test "each drop and swap is listed" {
   expect officers().changes(officers().parts([1, 1])) == ["Officers → Force", "−now", "+s"]
 }
 
+fn words_of_texts(texts: [Str]) -> List<Text> {
+  var headline = Headline.new()
+  for text in texts { headline.add_fixed(text) }
+  headline.words([])
+}
+
 test "words part at every ASCII space, and nowhere else" {
-  expect words_of(["alleged{each(" ", "\t", "\n", "\r\n", "\x0c", "  ")}", "fraud"])
-    == ["alleged", "fraud"]
-  expect words_of([" re-", "", "run\u{a0}2 "]) == ["re-run\u{a0}2"]
+  space = each(" ", "\t", "\n", "\r\n", "\x0c", "  ")
+  expect words_of_texts(["alleged{space}", "fraud"]) == ["alleged", "fraud"]
+  expect words_of_texts(["alleged{space}fraud"]) == ["alleged", "fraud"]
+  expect words_of_texts([" re-", "", "run\u{a0}2 "]) == ["re-run\u{a0}2"]
 }

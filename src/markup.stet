@@ -5,9 +5,6 @@
 //     [in north London|in London|] an empty alternative drops the words
 //     [=a Officers|Force]          switches together with every other [=a …]
 //     \[sic\]                      real brackets
-part punctuation, proofs/markup
-
-import unicode
 import ./headline { Headline, Piece }
 
 // A range of bytes in what was typed.
@@ -109,14 +106,10 @@ data Group { options: List<Text>, tie: Text?, span: Span }
 
 type Run = plain(Text) | group(Group)
 
-// What a headline says, leaving out its spaces.
-spec type Mark = ink(Int) | opening(tie: Text?) | end_of_option | closing
+// What a headline says, with its letters as their codes.
+spec type Mark = letter(Int) | opening(tie: Text?) | end_of_option | closing
 
-spec fn ink_of(text: [u8]) -> List<Int> { utf8_chars(text).filter(code => is_ink(code)) }
-
-spec fn is_ink(code: Int) -> Bool { code is not 9 | 10 | 12 | 13 | 32 }
-
-spec fn text_marks(text: [u8]) -> List<Mark> { ink_of(text).map(code => Mark.ink(code)) }
+spec fn text_marks(text: [u8]) -> List<Mark> { utf8_chars(text).map(code => Mark.letter(code)) }
 
 spec fn option_marks(options: [Text]) -> List<Mark> {
   options.flat_map(option => text_marks(option) + [Mark.end_of_option])
@@ -130,11 +123,26 @@ spec fn piece_marks(piece: Piece) -> List<Mark> {
   }
 }
 
+spec fn Run.marks(self) -> List<Mark> {
+  match self {
+    :plain(text) => text_marks(text)
+    :group(group) => open_marks(group) + [Mark.closing]
+  }
+}
+
+spec fn run_marks(runs: [Run]) -> List<Mark> { runs.flat_map(run => run.marks()) }
+
+// The marks of a bracket that isn't closed yet.
+spec fn open_marks(open: Group?) -> List<Mark> {
+  group = open else return []
+  [Mark.opening(group.tie)] + option_marks(group.options)
+}
+
 spec fn typed_marks(typed: [Token]) -> List<Mark> {
   last = typed.last() else return []
   earlier = typed[..typed.size - 1]
   added: List<Mark> = match last.symbol {
-    :letter(letter) => if is_ink(Int(letter)) { [:ink(Int(letter))] } else { [] }
+    :letter(letter) => [:letter(Int(letter))]
     :open(tie) => [:opening(tie)]
     :bar => [:end_of_option]
     // [senior] is short for [senior|].
@@ -155,15 +163,13 @@ spec fn is_in_first_option(typed: [Token]) -> Bool {
 }
 
 pub fn parse(source: Str) -> Headline {
-  // Apart from its spaces, the headline is what was typed. Each letter is in its place, outside the
-  // brackets or in its own option, and each bracket has the tie that it was given.
+  // The headline is what was typed. Each letter and space is in its place, outside the brackets or
+  // in its own option, and each bracket has the tie that it was given.
   claim if succeeds {
     result.pieces.flat_map(piece => piece_marks(piece)) == typed_marks(tokens(source))
   }
 
-  as_typed = read_runs(source)
-  runs = close_up_punctuation(as_typed)
-  proof same_ink_has_same_marks(runs, as_typed)
+  runs = read_runs(source)
   check_ties_have_partners(runs)
 
   var parsed = Headline.new()

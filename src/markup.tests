@@ -1,6 +1,6 @@
-import ./headline { Bracket, Piece, words_of }
+import ./headline { Bracket, Piece }
 
-fn wording(source: Str, picks: [Size]) -> Text { words_of(parse(source).parts(picks)).join(" ") }
+fn wording(source: Str, picks: [Size]) -> Text { parse(source).words(picks).join(" ") }
 
 // Returns the problem and the text that it points at.
 fn mistake_in(source: Str) -> (Problem, Text)? {
@@ -163,6 +163,7 @@ test "closing up never joins or splits words, or loses a mark" (fragments: List<
   found = wording(source, picks)
   expect found.replace(" ", "") == literal.replace(" ", "")
   expect words_without_marks(found) == words_without_marks(literal)
+  if not picks.has(1) { expect found == literal.words().list().join(" ") }
 }
 
 // The ways to carry on a well-spaced sentence, with what each says when its brackets take their

@@ -106,6 +106,21 @@ pub spec fn can_measure(slot: Slot, text: [u8]) -> Bool {
   every letter in letters_in(text) { is_gap(letter) or slot.font.widths.has(letter) }
 }
 
+pub proof fn trimming_keeps_letters(text: [u8]) {
+  require is_utf8(text)
+  claim every letter: Char {
+    is_gap(letter) or letters_in(text.trim()).has(letter) == letters_in(text).has(letter)
+  }
+
+  start = spaces_from(text, 0)
+  end = spaces_back(text, start, text.size)
+  prove text == text[..start] + (text.trim() + text[end..])
+  gaps_are_space_bytes(text[..start])
+  gaps_are_space_bytes(text[end..])
+  letters_add_up(text.trim(), text[end..])
+  letters_add_up(text[..start], text.trim() + text[end..])
+}
+
 pub proof fn words_can_be_measured(slot: Slot, text: [u8]) {
   require is_utf8(text), can_measure(slot, text)
   decreases text.size

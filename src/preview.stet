@@ -1,6 +1,6 @@
 // What a slot shows for a headline.
 import ./font { NoWidth }
-import ./headline { Headline, has_a_word, text_for, words_in, words_of }
+import ./headline { Headline, has_a_word, joining_keeps_a_word, without_spaces }
 import ./place
 import ./search
 import ./slot { Line, Overflow, Slot }
@@ -35,15 +35,17 @@ pub fn Preview.complaint(self) -> Text? {
 // Whether the lines are within the slot and full, and are the words of a wording that the editor
 // allowed.
 pub spec fn Fit.is_sound(self, headline: Headline, slot: Slot) -> Bool {
+  words = headline.text_for(@picks).word_list()
   headline.allows(@parts)
-    and @parts.join("") == text_for(headline.pieces, @picks)
-    and slot.holds(@lines, words_in(@parts))
+    and headline.has_parts(@picks, @parts)
+    and words.flat_map(word => word) == without_spaces(@parts.join(""))
+    and slot.holds(@lines, words)
     and slot.is_filled_by(@lines)
 }
 
 // Whether the picks give a wording that has words, and these lines show it within the slot.
 pub spec fn is_layout(headline: Headline, slot: Slot, picks: [Size], lines: [Line]) -> Bool {
-  words = text_for(headline.pieces, picks).word_list()
+  words = headline.text_for(picks).word_list()
   headline.offers(picks) and words.size > 0 and slot.holds(lines, words)
 }
 
@@ -81,19 +83,18 @@ pub fn of(headline: Headline, slot: Slot) -> Preview {
 
   prove every picks: List<Size> {
     every lines: List<Line> {
-      if is_layout(headline, slot, picks, lines) {
-        place.fits(slot, text_for(headline.pieces, picks))
-      }
+      if is_layout(headline, slot, picks, lines) { place.fits(slot, headline.text_for(picks)) }
     }
   } by {
-    place.fits_if_any_lines_hold_it(slot, text_for(headline.pieces, picks), lines)
+    place.fits_if_any_lines_hold_it(slot, headline.text_for(picks), lines)
   }
 
   best = search.best_picks(headline, slot) catch missing { return :no_width(missing.letter) }
   picks = best else return why_nothing_fits(headline, slot)
-  proof place.what_fits_has_words(slot, text_for(headline.pieces, picks))
+  proof place.what_fits_has_words(slot, headline.text_for(picks))
   parts = headline.parts(picks)
-  lines = slot.wrap(words_of(parts)) catch _ {
+  proof headline.keeps_every_letter(picks, parts)
+  lines = slot.wrap(headline.words(picks)) catch _ {
     panic("the search proposed a wording that overflows")
   }
 
@@ -103,17 +104,20 @@ pub fn of(headline: Headline, slot: Slot) -> Preview {
 fn why_nothing_fits(headline: Headline, slot: Slot) -> Preview {
   proved require search.can_measure_all(headline, slot)
   proved require every picks: List<Size> {
-    if headline.offers(picks) { not place.fits(slot, text_for(headline.pieces, picks)) }
+    if headline.offers(picks) { not place.fits(slot, headline.text_for(picks)) }
   }
 
   claim result is :no_fit(_) or (result is :blank and not headline.has_words())
 
   picks = last_resort(headline)
-  words = words_of(headline.parts(picks))
+  words = headline.words(picks)
+  spec parts = headline.parts(picks)
+  proof headline.keeps_every_letter(picks, parts)
+  proof joining_keeps_a_word(parts)
   if words.is_empty() { return :blank }
 
-  spec text = text_for(headline.pieces, picks)
-  proof search.every_wording_can_be_measured(headline.pieces, picks, slot)
+  spec text = headline.text_for(picks)
+  proof search.every_wording_can_be_measured(headline, picks, headline.pieces.size, slot)
   proof place.words_can_be_measured(slot, text)
   prove every word in words { slot.font.covers(word) } by { place.word_is_covered(slot, word) }
   lines = slot.wrap(words) catch e {
@@ -131,9 +135,7 @@ fn why_nothing_fits(headline: Headline, slot: Slot) -> Preview {
 // words, one bracket takes its last option that has some.
 fn last_resort(headline: Headline) -> List<Size> {
   claim headline.offers(result)
-  claim if headline.has_words() {
-    any piece in headline.pieces { piece.text_for(result).any(byte => not byte.is_space()) }
-  }
+  claim if headline.has_words() { headline.parts(result).any(has_a_word) }
 
   var picks = headline.option_counts.map(count => Size(count - 1))
   if headline.parts(picks).any(has_a_word) { return picks }

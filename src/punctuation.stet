@@ -1,96 +1,139 @@
 // Keeps punctuation next to its word when the bracket between them is dropped.
 //
-// In `Man held [in Leeds], police say`, a plain drop would leave "Man held , police say". So the
-// space is moved inside the bracket, as if `Man held[ in Leeds], police say` had been typed.
-part of markup
+// In `Man held [in Leeds], police say`, a plain drop would leave "Man held , police say". Whether a
+// space is wanted can depend on several brackets, as in `‘[very] [risky]’`. So a wording is put
+// together phrase by phrase, and the space after each is held back until the next one is known.
 
-const closing_marks = ",.:;!?…)’”'\""
-const opening_marks = "(‘“'\""
-
-// Only spaces move, and no two words are ever joined or split.
-fn close_up_punctuation(runs: [Run]) -> List<Run> {
-  claim have_same_ink(result, runs)
-
-  closed = move_spaces_before(runs, closing_marks)
-
-  // An opening mark is a closing one, read backward.
-  restored = mirrored(move_spaces_before(mirrored(closed), opening_marks))
-  prove every at in 0..runs.size { restored[at].has_ink_of(closed[at]) }
-
-  restored
+// One of the texts that a piece may show. `text` leaves out the spaces at its two ends.
+pub data Phrase {
+  text: Text,
+  has_space_before: Bool,
+  has_space_after: Bool,
+  is_drop: Bool,
+  is_one_word: Bool,
+  // It starts with marks that end a word, unlike the one in ".5".
+  starts_closing: Bool,
+  // Its last word is nothing but opening marks.
+  ends_opening: Bool,
+  // A closing mark may be the next thing after it.
+  may_precede_mark: Bool,
 }
 
-fn move_spaces_before(runs: [Run], marks: Str) -> List<Run> {
-  claim have_same_ink(result, runs)
+// What can come after a piece, whatever is picked.
+pub data Ahead {
+  // Nothing but closing marks can be added to the piece's last word.
+  ends_word: Bool,
+  may_be_closing_mark: Bool,
+}
 
-  var moved = copy runs
+pub fn Phrase.new(typed: Str, is_option: Bool, ahead: Ahead) -> Phrase {
+  claim result.text == typed.trim()
 
-  // Whether all that can come between here and a mark is whole words, each with its space in front.
-  var reaches_mark = false
-  for at, run in reverse runs {
-    match run {
-      // A space that has just moved into the next bracket is no longer in the way.
-      :plain(text) => if moved[at] != :plain("") {
-        reaches_mark = starts_with_marks(text, marks, is_last: at == runs.size - 1)
-      }
-      :group(group) => if reaches_mark {
-        // A bracket that's never dropped leaves the space, which the one before it may need.
-        if group.may_be_dropped()
-            and at > 0
-            and runs[at - 1] is :plain(before)
-            and before.trim_end() != before {
-          proof trimming_keeps_ink(before)
-          moved[at - 1] = :plain(copy before.trim_end())
-          moved[at] = :group(Group { ..group, options: group.options.map(with_space_in_front) })
-        } else {
-          reaches_mark = group.options.all(option => option.is_empty() or option.starts_with(" "))
-        }
-      }
+  text = typed.trim()
+  has_space_before = typed.trim_start() != typed
+  last_word = text.words().last() else ""
+  Phrase {
+    text,
+    has_space_before,
+    has_space_after: typed.trim_end() != typed,
+    is_drop: is_option and text.is_empty(),
+    is_one_word: last_word == text,
+    starts_closing: not has_space_before and (ends_word(typed) else ahead.ends_word),
+    ends_opening: last_word.char_list().all(is_opening_mark),
+    may_precede_mark: ahead.may_be_closing_mark,
+  }
+}
+
+fn is_opening_mark(letter: Char) -> Bool { letter is '(' | '[' | '‘' | '“' | '\'' | '"' }
+
+fn is_closing_mark(letter: Char) -> Bool {
+  letter is ',' | '.' | ':' | ';' | '!' | '?' | '…' | ')' | ']' | '’' | '”' | '\'' | '"'
+}
+
+pub fn starts_with_closing_mark(text: Str) -> Bool {
+  text.bytes.decode_char(0) is some((letter, _)) and is_closing_mark(letter)
+}
+
+// Whether the text has only closing marks, or a possessive, before its first space. Returns none if
+// it runs out before that's settled.
+pub fn ends_word(text: Str) -> Bool? {
+  var follows_apostrophe = false
+  for letter in text.chars {
+    if letter is ' ' | '\t' | '\n' | '\r' | '\x0c' { return true }
+    if not (is_closing_mark(letter) or (follows_apostrophe and letter is 's' | 'S')) {
+      return false
     }
+
+    follows_apostrophe = letter is '\'' | '’'
   }
 
-  moved
+  none
 }
 
-// Whether the text starts with marks that end a word, unlike the one in ".5" or "'s".
-fn starts_with_marks(text: Str, marks: Str, is_last: Bool) -> Bool {
-  (found, rest) = unicode.split_prefix_where(text, letter => marks.char_list().has(letter))
-  not found.is_empty() and if rest.is_empty() { is_last } else { rest.trim_start() != rest }
+// How a wording ends so far, which decides whether its next phrase gets a space.
+pub type Seam =
+  | space            // A space is being held back. A wording starts here too.
+  | space_then_drop  // That space goes if a closing mark comes next.
+  | word
+  | opening            // The word so far is nothing but opening marks.
+  | opening_then_drop  // Any spaces that come next go.
+
+table past_space(seam: Seam) -> Seam {
+  :opening_then_drop => :opening_then_drop
+  else               => :space
 }
 
-fn Group.may_be_dropped(self) -> Bool { @options.any(is_drop) }
-
-fn is_drop(option: Text) -> Bool { option.trim().is_empty() }
-
-fn with_space_in_front(option: Text) -> Text {
-  claim ink_of(result) == ink_of(option)
-
-  proof utf8_chars_trimmed(option, code => is_ink(code))
-  if is_drop(option) { "" } else { " {option}" }
+table past_drop(seam: Seam) -> Seam {
+  :space or :space_then_drop     => :space_then_drop
+  :opening or :opening_then_drop => :opening_then_drop
+  :word                          => :word
 }
 
-fn mirrored(runs: [Run]) -> List<Run> {
-  claim result.size == runs.size
-  claim every at, run in result { run.mirrors(runs[runs.size - 1 - at]) }
-
-  runs.reversed().map(run => match run {
-    :plain(text) => Run.plain(backward(text))
-    :group(group) =>
-      Run.group(Group { ..group, options: group.options.map(option => backward(option)) })
-  })
-}
-
-fn backward(text: Str) -> Text {
-  claim ink_of(result) == ink_of(text).reversed()
-
-  var reversed = ""
-  letters = text.char_list().reversed()
-  for letter in letters {
-    proof utf8_push(reversed, Int(letter))
-    reversed.push_char(letter)
+// Returns the seam that the phrase's own text meets.
+fn Seam.up_to(self, phrase: Phrase) -> Seam {
+  if phrase.is_drop {
+    return past_drop(if phrase.has_space_before { past_space(past_drop(self)) } else { self })
   }
 
-  prove utf8_chars(reversed) == utf8_chars(text).reversed()
-  proof reversing_keeps_ink(utf8_chars(text))
-  reversed
+  if phrase.has_space_before { past_space(self) } else { self }
+}
+
+pub fn Seam.puts_space_before(self, phrase: Phrase) -> Bool {
+  not phrase.text.is_empty() and match @up_to(phrase) {
+    :space => true
+    :space_then_drop => not phrase.starts_closing
+    :word | :opening | :opening_then_drop => false
+  }
+}
+
+pub fn Seam.after(self, phrase: Phrase) -> Seam {
+  met = @up_to(phrase)
+  if phrase.text.is_empty() { return met }
+
+  // A plain quote can open or close, and only opens if no word is just before it.
+  extends_a_word = match met {
+    :word => true
+    :space_then_drop | :opening_then_drop => phrase.starts_closing
+    :space | :opening => false
+  }
+
+  is_opening = phrase.ends_opening and not (phrase.is_one_word and extends_a_word)
+  if phrase.has_space_after { :space } else if is_opening { :opening } else { :word }
+}
+
+// A space that no mark can take away is also written at once, which changes no word. The search
+// can then forget the width of the word before it, and is far quicker on a long run of brackets.
+pub fn Seam.puts_space_after(self, phrase: Phrase) -> Bool {
+  not phrase.may_precede_mark and @after(phrase) is :space | :space_then_drop
+}
+
+// What the phrase adds to a wording.
+pub spec fn Seam.text_of(self, phrase: Phrase) -> List<u8> {
+  claim is_utf8(result)
+
+  space_if(@puts_space_before(phrase)) + phrase.text.bytes + space_if(@puts_space_after(phrase))
+}
+
+pub spec fn space_if(is_wanted: Bool) -> List<u8> {
+  if is_wanted { [' '] } else { [] }
 }

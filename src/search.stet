@@ -6,11 +6,12 @@
 part proofs/search
 
 import ./font { NoWidth }
-import ./headline { Bracket, Headline, Piece, choice_count, text_for }
+import ./headline { Headline, choice_count }
 import ./place {
   Place, after_gap, after_letters, after_text, after_width, fits, can_measure, has_as_much_room,
   is_gap, letters_are_chars, letters_in, top_left,
 }
+import ./punctuation { Phrase, Seam, space_if }
 import ./slot { Slot }
 
 // A stretch of text, reduced to what matters for breaking lines.
@@ -74,8 +75,21 @@ fn Pen.after(self, text: [Stroke], slot: Slot, space_width: Int) -> Pen? {
 }
 
 // The beginning of a wording.
-type Start { picks: List<Size> = [], steps: Int = 0, pen: Pen = Pen {} }
+type Start { picks: List<Size> = [], steps: Int = 0, pen: Pen = Pen {}, seam: Seam = :space }
   claim @steps == @picks.sum()
+
+// Returns the pen after the phrase, whose text has these strokes, or none if that overflows.
+fn Start.pen_after(self, phrase: Phrase, text: [Stroke], slot: Slot, space_width: Int) -> Pen? {
+  proved require is_space_width(slot, space_width), stands_for(slot, text, letters_in(phrase.text))
+  claim result?.place() == @place_after(phrase, slot)
+
+  proof spaces_are_strokes(self, phrase, slot)
+  var pen = @pen
+  if @seam.puts_space_before(phrase) { pen = try pen.after([:space], slot, space_width) }
+  pen = try pen.after(text, slot, space_width)
+  if @seam.puts_space_after(phrase) { pen = try pen.after([:space], slot, space_width) }
+  pen
+}
 
 // The better picks take fewer steps down the lists of options. Between equals, they favor the
 // earlier choices.
@@ -97,29 +111,29 @@ pub spec fn can_measure_all(headline: Headline, slot: Slot) -> Bool {
   }
 }
 
-pub proof fn every_wording_can_be_measured(pieces: [Piece], picks: [Size], slot: Slot) {
-  require every piece in pieces {
-    every text in piece.texts() { can_measure(slot, text) }
-  }
+pub proof fn every_wording_can_be_measured(
+  headline: Headline,
+  picks: [Size],
+  count: Int,
+  slot: Slot,
+) {
+  require can_measure_all(headline, slot)
+  decreases count
+  claim can_measure(slot, headline.text_up_to(picks, count))
 
-  decreases pieces.size
-  claim can_measure(slot, text_for(pieces, picks))
-
-  last = pieces.last() else return
-  earlier = pieces[..pieces.size - 1]
-  every_wording_can_be_measured(earlier, picks, slot)
-  prove can_measure(slot, last.text_for(picks))
+  if count <= 0 { return }
+  every_wording_can_be_measured(headline, picks, count - 1, slot)
 }
 
 // Returns the best picks that fit. A wording with no words doesn't count. Fails if the slot's table
 // lacks a letter of any option.
 pub fn best_picks(headline: Headline, slot: Slot) -> List<Size>? {
   claim if succeeds and result is some(best) {
-    headline.offers(best) and fits(slot, text_for(headline.pieces, best))
+    headline.offers(best) and fits(slot, headline.text_for(best))
   }
 
   claim every rival: List<Size> {
-    if succeeds and headline.offers(rival) and fits(slot, text_for(headline.pieces, rival)) {
+    if succeeds and headline.offers(rival) and fits(slot, headline.text_for(rival)) {
       result is some(best) and is_no_worse(best, rival)
     }
   }
@@ -142,9 +156,11 @@ pub fn best_picks(headline: Headline, slot: Slot) -> List<Size>? {
     }
 
     spec earlier = starts
+    phrases = headline.phrases(at)
+    proof phrases_need_the_same_widths(piece.texts(), phrases, slot)
     longer = match piece {
-      :fixed(text) => after_fixed_text(starts, text, slot, space_width)
-      :bracket(bracket) => after_bracket(starts, bracket, slot, space_width)
+      :fixed(_) => after_fixed_text(starts, phrases[0], slot, space_width)
+      :bracket(bracket) => after_bracket(starts, bracket.choice, phrases, slot, space_width)
     }
 
     spec all_longer = longer
@@ -165,7 +181,7 @@ pub fn best_picks(headline: Headline, slot: Slot) -> List<Size>? {
   }
 
   prove every rival: List<Size> {
-    if headline.offers(rival) and fits(slot, text_for(headline.pieces, rival)) {
+    if headline.offers(rival) and fits(slot, headline.text_for(rival)) {
       starts.first_where(start => start.pen.has_written) is some(best)
         and is_no_worse(best.picks, rival)
     }
@@ -179,55 +195,65 @@ pub fn best_picks(headline: Headline, slot: Slot) -> List<Size>? {
 
 fn after_fixed_text(
   take starts: List<Start>,
-  text: Str,
+  phrase: Phrase,
   slot: Slot,
   space_width: Int,
 ) -> List<Start> {
   proved require is_space_width(slot, space_width)
-  claim if succeeds { are_all_after_text(result, old starts, text, slot) }
-  claim if succeeds { can_measure(slot, text) }
-  claim if fails NoWidth { letter } { lacks(slot, text, letter) }
+  claim if succeeds { are_all_after_text(result, old starts, phrase, slot) }
+  claim if succeeds { can_measure(slot, phrase.text) }
+  claim if fails NoWidth { letter } { lacks(slot, phrase.text, letter) }
 
-  measured = strokes(text, slot)
+  measured = strokes(phrase.text, slot)
   var longer = List<Start>()
   for start in take starts {
-    pen = start.pen.after(measured, slot, space_width) else continue
-    longer.push(Start { ..start, pen })
+    pen = start.pen_after(phrase, measured, slot, space_width) else continue
+    seam = start.seam.after(phrase)
+    longer.push(Start { ..start, pen, seam })
   }
 
   longer
 }
 
-fn after_bracket(starts: [Start], bracket: Bracket, slot: Slot, space_width: Int) -> List<Start> {
+fn after_bracket(
+  starts: [Start],
+  choice: Size,
+  options: [Phrase],
+  slot: Slot,
+  space_width: Int,
+) -> List<Start> {
   proved require is_space_width(slot, space_width)
   claim if succeeds {
-    every next in result { next.follows_one_of(starts, bracket, slot) }
+    every next in result { next.follows_one_of(starts, choice, options, slot) }
   }
 
   claim if succeeds {
-    every rank in 0..bracket.options.size {
-      has_all_after_option(result, starts, bracket, rank, slot)
+    every rank in 0..options.size {
+      has_all_after_option(result, starts, choice, options, rank, slot)
     }
   }
 
   claim if succeeds {
-    every option in bracket.options { can_measure(slot, option) }
+    every option in options { can_measure(slot, option.text) }
   }
 
   claim if fails NoWidth { letter } {
-    any option in bracket.options { lacks(slot, option, letter) }
+    any option in options { lacks(slot, option.text, letter) }
   }
 
   var longer = List<Start>()
-  for rank, option in bracket.options {
-    measured = strokes(option, slot)
+  for rank, option in options {
+    measured = strokes(option.text, slot)
     for at, start in starts {
-      invariant every next in longer { next.follows_one_of(starts, bracket, slot) }
-      invariant every done in 0..rank { has_all_after_option(longer, starts, bracket, done, slot) }
-      invariant has_all_after_option(longer, starts[..at], bracket, rank, slot)
+      invariant every next in longer { next.follows_one_of(starts, choice, options, slot) }
+      invariant every done in 0..rank {
+        has_all_after_option(longer, starts, choice, options, done, slot)
+      }
 
-      pen = start.pen.after(measured, slot, space_width) else continue
-      longer.push(start.picking(bracket.choice, rank, pen) else continue)
+      invariant has_all_after_option(longer, starts[..at], choice, options, rank, slot)
+
+      pen = start.pen_after(option, measured, slot, space_width) else continue
+      longer.push(start.picking(choice, rank, pen, start.seam.after(option)) else continue)
     }
   }
 
@@ -235,10 +261,10 @@ fn after_bracket(starts: [Start], bracket: Bracket, slot: Slot, space_width: Int
 }
 
 // Returns none if an earlier bracket of the same tie has picked another rank.
-fn Start.picking(self, choice: Size, rank: Size, pen: Pen) -> Start? {
+fn Start.picking(self, choice: Size, rank: Size, pen: Pen, seam: Seam) -> Start? {
   match @picks.get(choice) {
-    none => Start { picks: @picks + [rank], steps: @steps + rank, pen }
-    some(picked) => if picked == rank { Start { ..self, pen } } else { none }
+    none => Start { picks: @picks + [rank], steps: @steps + rank, pen, seam }
+    some(picked) => if picked == rank { Start { ..self, pen, seam } } else { none }
   }
 }
 
@@ -270,14 +296,14 @@ fn open_choices(last_brackets: [Size], at: Size) -> List<Size> {
 }
 
 // Starts that agree on these can be finished in the same ways, given the room.
-data Outlook { tied_picks: List<Size>, word: Int?, has_written: Bool }
+data Outlook { tied_picks: List<Size>, word: Int?, has_written: Bool, seam: Seam }
 
 fn Start.outlook(self, open: [Size]) -> Outlook {
   proved require every choice in open { choice < @picks.size }
   claim @has_outlook(result, open)
 
   tied_picks = open.map(choice => @picks[choice])
-  Outlook { tied_picks, word: @pen.word, has_written: @pen.has_written }
+  Outlook { tied_picks, word: @pen.word, has_written: @pen.has_written, seam: @seam }
 }
 
 // Sorts the starts, best first, and drops each that has used as much room as a better one with the

@@ -1,6 +1,5 @@
 import random
 import ./font { NoWidth }
-import ./headline { words_of }
 import ./markup
 import ./samples { sample_slot }
 import ./slot { LineCount, Width }
@@ -8,7 +7,7 @@ import ./slot { LineCount, Width }
 fn best(source: Str, width: Width, max_lines: LineCount = 1) -> Text? {
   parsed = markup.parse(source)
   picks = try best_picks(parsed, sample_slot(width, max_lines))
-  words_of(parsed.parts(picks)).join(" ")
+  parsed.words(picks).join(" ")
 }
 
 test "the first alternative that fits is taken" {
@@ -55,16 +54,16 @@ test "a hundred brackets are searched in good time" {
 
 // The rest compares the search with trying every wording. It uses none of the program's own code to
 // say what's right.
-table Phrase | text: Str {
-  dropped    | ""
-  narrow     | "i"
-  wide       | "WW"
-  two_words  | "a bb"
-  spaced     | " a\t"
+table Snippet | text: Str {
+  dropped     | ""
+  narrow      | "i"
+  wide        | "WW"
+  two_words   | "a bb"
+  spaced      | " a\t"
 }
 
 type TieName = p | q
-data Typed { lead: Phrase, has_space: Bool, options: [Phrase; 3], has_third: Bool, tie: TieName? }
+data Typed { lead: Snippet, has_space: Bool, options: [Snippet; 3], has_third: Bool, tie: TieName? }
 type TypedLine = List<Typed> where it.size <= 6
 type SmallWidth = Width where it <= 200
 type FewLines = LineCount where it <= 4
@@ -124,8 +123,7 @@ fn expect_same_as_model(typed: [Typed], width: Width, max_lines: LineCount) {
   }
 
   found = best_picks(built, sample_slot(width, max_lines))
-  expect found.map(picks => words_of(built.parts(picks)).join(" "))
-    == model_best(typed, width, max_lines)
+  expect found.map(picks => built.words(picks).join(" ")) == model_best(typed, width, max_lines)
 }
 
 test "the search agrees with trying every wording" (
@@ -143,9 +141,9 @@ test "it also agrees on full-length headlines in tight slots" {
     var typed = List<Typed>()
     for _ in 0..5 {
       typed.push(Typed {
-        lead: Phrase.all[rng.below(2)],
+        lead: Snippet.all[rng.below(2)],
         has_space: rng.below(4) > 0,
-        options: [Phrase.all[rng.below(5)], Phrase.all[rng.below(5)], Phrase.all[rng.below(5)]],
+        options: [Snippet.all[rng.below(5)], Snippet.all[rng.below(5)], Snippet.all[rng.below(5)]],
         has_third: rng.below(2) == 0,
         tie: TieName.all.get(rng.below(4)),
       })

@@ -31,7 +31,7 @@ proof fn gaps_count_once(slot: Slot, start: Place?, letters: [Char]) {
   if letters.size > 0 { gaps_count_once(slot, start, letters[..letters.size - 1]) }
 }
 
-proof fn a_space_is_a_gap(slot: Slot, start: Place?) {
+pub proof fn a_space_is_a_gap(slot: Slot, start: Place?) {
   claim is_utf8(" ") and letters_in(" ") == [' ']
   claim after_text(slot, start, " ") == after_gap(slot, start)
 }

@@ -39,8 +39,40 @@ proof fn overflow_is_final(slot: Slot, start: Place?, text: [Stroke], at: Int) {
   if at < text.size { overflow_is_final(slot, start, text[..text.size - 1], at) }
 }
 
-spec fn place_after(pieces: [Piece], picks: [Size], slot: Slot) -> Place? {
-  after_text(slot, top_left(), text_for(pieces, picks))
+spec fn place_after(headline: Headline, picks: [Size], count: Int, slot: Slot) -> Place? {
+  after_text(slot, top_left(), headline.text_up_to(picks, count))
+}
+
+spec fn Start.place_after(self, phrase: Phrase, slot: Slot) -> Place? {
+  after_text(slot, @pen.place(), @seam.text_of(phrase))
+}
+
+proof fn spaces_are_strokes(start: Start, phrase: Phrase, slot: Slot) {
+  spec pen = start.pen.place()
+  spec before = if start.seam.puts_space_before(phrase) { after_gap(slot, pen) } else { pen }
+  spec end = after_text(slot, before, phrase.text)
+
+  claim start.place_after(phrase, slot)
+    == if start.seam.puts_space_after(phrase) { after_gap(slot, end) } else { end }
+
+  first = space_if(start.seam.puts_space_before(phrase))
+  last = space_if(start.seam.puts_space_after(phrase))
+  place.a_space_is_a_gap(slot, pen)
+  place.a_space_is_a_gap(slot, end)
+  place.text_in_two(slot, pen, first, phrase.text)
+  place.text_in_two(slot, pen, first + phrase.text.bytes, last)
+}
+
+proof fn phrases_need_the_same_widths(texts: [Text], phrases: [Phrase], slot: Slot) {
+  require phrases.size == texts.size,
+    every rank, text in texts { phrases[rank].text == text.trim() }
+  claim every rank, text in texts {
+    can_measure(slot, phrases[rank].text) == can_measure(slot, text) and every letter: Char {
+      lacks(slot, phrases[rank].text, letter) == lacks(slot, text, letter)
+    }
+  } by {
+    place.trimming_keeps_letters(text)
+  }
 }
 
 // Whether it has an option for each choice of the first `at` pieces, and its pen is where they end.
@@ -49,14 +81,16 @@ spec fn Start.is_true_to(self, headline: Headline, slot: Slot, at: Int) -> Bool 
     and @picks.size == choice_count(headline.pieces[..at])
     and @picks.size <= headline.option_counts.size
     and (every choice, pick in @picks { pick < headline.option_counts[choice] })
-    and place_after(headline.pieces[..at], @picks, slot) == @pen.place()
+    and place_after(headline, @picks, at, slot) == @pen.place()
+    and headline.seam_after(@picks, at) == @seam
 }
 
 spec fn Start.keeps_up_with(self, rival: [Size], headline: Headline, slot: Slot, at: Int) -> Bool {
   0 <= at <= headline.pieces.size
     and @picks.size <= rival.size
     and is_no_worse(@picks, rival[..@picks.size])
-    and has_as_much_room(@pen.place(), place_after(headline.pieces[..at], rival, slot))
+    and has_as_much_room(@pen.place(), place_after(headline, rival, at, slot))
+    and @seam == headline.seam_after(rival, at)
     and every later in at..headline.pieces.size {
       if headline.pieces[later] is :bracket(bracket) and bracket.choice < @picks.size {
         @picks[bracket.choice] == rival[bracket.choice]
@@ -72,7 +106,7 @@ spec fn keeps_up_with(
   at: Int,
 ) -> Bool {
   0 <= at <= headline.pieces.size
-    and (place_after(headline.pieces[..at], rival, slot) is none
+    and (place_after(headline, rival, at, slot) is none
       or any start in starts { start.keeps_up_with(rival, headline, slot, at) })
 }
 
@@ -82,60 +116,87 @@ spec fn is_best_first(starts: [Start]) -> Bool {
   }
 }
 
-spec fn Start.is_after_text(self, start: Start, text: [u8], slot: Slot) -> Bool {
-  @picks == start.picks and after_text(slot, start.pen.place(), text) == @pen.place()
+spec fn Start.ends_after(self, start: Start, phrase: Phrase, slot: Slot) -> Bool {
+  @pen.place() == start.place_after(phrase, slot) and @seam == start.seam.after(phrase)
 }
 
-// Whether `longer` has each start that doesn't overflow with the text added, and nothing else.
-spec fn are_all_after_text(longer: [Start], starts: [Start], text: [u8], slot: Slot) -> Bool {
+spec fn Start.is_after_text(self, start: Start, phrase: Phrase, slot: Slot) -> Bool {
+  @picks == start.picks and @ends_after(start, phrase, slot)
+}
+
+// Whether `longer` has each start that doesn't overflow with the phrase added, and nothing else.
+spec fn are_all_after_text(longer: [Start], starts: [Start], phrase: Phrase, slot: Slot) -> Bool {
   (every next in longer {
-    any start in starts { next.is_after_text(start, text, slot) }
+    any start in starts { next.is_after_text(start, phrase, slot) }
   })
     and every start in starts {
-      after_text(slot, start.pen.place(), text) is none
-        or any next in longer { next.is_after_text(start, text, slot) }
+      start.place_after(phrase, slot) is none
+        or any next in longer { next.is_after_text(start, phrase, slot) }
     }
 }
 
-spec fn Start.may_pick(self, bracket: Bracket, rank: Int) -> Bool {
-  0 <= rank < bracket.options.size
-    and (bracket.choice >= @picks.size or @picks[bracket.choice] == rank)
+spec fn Start.may_pick(self, choice: Size, options: [Phrase], rank: Int) -> Bool {
+  0 <= rank < options.size and (choice >= @picks.size or @picks[choice] == rank)
 }
 
-spec fn Start.is_after_option(self, start: Start, bracket: Bracket, rank: Int, slot: Slot) -> Bool {
-  start.may_pick(bracket, rank)
-    and @picks
-      == (if bracket.choice < start.picks.size { start.picks } else { start.picks + [Size(rank)] })
-    and after_text(slot, start.pen.place(), bracket.options[rank]) == @pen.place()
+spec fn Start.is_after_option(
+  self,
+  start: Start,
+  choice: Size,
+  options: [Phrase],
+  rank: Int,
+  slot: Slot,
+) -> Bool {
+  start.may_pick(choice, options, rank)
+    and @picks == (if choice < start.picks.size { start.picks } else { start.picks + [Size(rank)] })
+    and @ends_after(start, options[rank], slot)
 }
 
-spec fn Start.follows_one_of(self, starts: [Start], bracket: Bracket, slot: Slot) -> Bool {
+spec fn Start.follows_one_of(
+  self,
+  starts: [Start],
+  choice: Size,
+  options: [Phrase],
+  slot: Slot,
+) -> Bool {
   any start in starts {
-    any rank in 0..bracket.options.size { @is_after_option(start, bracket, rank, slot) }
+    any rank in 0..options.size { @is_after_option(start, choice, options, rank, slot) }
   }
 }
 
 spec fn has_all_after_option(
   longer: [Start],
   starts: [Start],
-  bracket: Bracket,
+  choice: Size,
+  options: [Phrase],
   rank: Int,
   slot: Slot,
 ) -> Bool {
   every start in starts {
-    if start.may_pick(bracket, rank)
-        and after_text(slot, start.pen.place(), bracket.options[rank]) is not none {
-      any next in longer { next.is_after_option(start, bracket, rank, slot) }
+    if start.may_pick(choice, options, rank)
+        and start.place_after(options[rank], slot) is not none {
+      any next in longer { next.is_after_option(start, choice, options, rank, slot) }
     }
   }
 }
 
-spec fn are_all_after(longer: [Start], starts: [Start], piece: Piece, slot: Slot) -> Bool {
-  match piece {
-    :fixed(text) => are_all_after_text(longer, starts, text, slot)
-    :bracket(bracket) => (every next in longer { next.follows_one_of(starts, bracket, slot) })
-      and every rank in 0..bracket.options.size {
-        has_all_after_option(longer, starts, bracket, rank, slot)
+// Whether `longer` has the ways to carry the starts on through the piece at `at`.
+spec fn are_all_after(
+  longer: [Start],
+  starts: [Start],
+  headline: Headline,
+  at: Int,
+  slot: Slot,
+) -> Bool {
+  if not (0 <= at < headline.pieces.size) { return false }
+  phrases = headline.phrases(Size(at))
+  match headline.pieces[at] {
+    :fixed(_) => phrases.size == 1 and are_all_after_text(longer, starts, phrases[0], slot)
+    :bracket(bracket) => (every next in longer {
+      next.follows_one_of(starts, bracket.choice, phrases, slot)
+    })
+      and every rank in 0..phrases.size {
+        has_all_after_option(longer, starts, bracket.choice, phrases, rank, slot)
       }
   }
 }
@@ -143,6 +204,7 @@ spec fn are_all_after(longer: [Start], starts: [Start], piece: Piece, slot: Slot
 spec fn Start.has_outlook(self, outlook: Outlook, open: [Size]) -> Bool {
   outlook.word == @pen.word
     and outlook.has_written == @pen.has_written
+    and outlook.seam == @seam
     and outlook.tied_picks.size == open.size
     and every at, choice in open { @picks.get(choice) == outlook.tied_picks[at] }
 }
@@ -151,6 +213,7 @@ spec fn Start.outdoes(self, other: Start, open: [Size]) -> Bool {
   is_no_worse(@picks, other.picks)
     and @pen.word == other.pen.word
     and @pen.has_written == other.pen.has_written
+    and @seam == other.seam
     and (@pen.line, @pen.x) <= (other.pen.line, other.pen.x)
     and every choice in open { @picks.get(choice) == other.picks.get(choice) }
 }
@@ -165,20 +228,27 @@ proof fn no_worse_after_same_pick(picks: [Size], others: [Size], rank: Size) {
   claim is_no_worse(picks + [rank], others + [rank])
 }
 
-proof fn later_picks_are_unused(pieces: [Piece], picks: [Size], rank: Size) {
-  require choice_count(pieces) <= picks.size
-  decreases pieces.size
-  claim text_for(pieces, picks + [rank]) == text_for(pieces, picks)
+proof fn later_picks_are_unused(headline: Headline, picks: [Size], rank: Size, count: Int) {
+  require 0 <= count <= headline.pieces.size, choice_count(headline.pieces[..count]) <= picks.size
+  decreases count
+  claim headline.text_up_to(picks + [rank], count) == headline.text_up_to(picks, count)
+  claim headline.seam_after(picks + [rank], count) == headline.seam_after(picks, count)
 
-  if pieces.size > 0 {
-    later_picks_are_unused(pieces[..pieces.size - 1], picks, rank)
-  }
+  if count > 0 { later_picks_are_unused(headline, picks, rank, count - 1) }
 }
 
-proof fn one_more_piece(pieces: [Piece], picks: [Size], slot: Slot, at: Int) {
+proof fn one_more_piece(headline: Headline, picks: [Size], slot: Slot, at: Int) {
+  spec pieces = headline.pieces
+  spec seam = headline.seam_after(picks, at)
+
   require 0 <= at < pieces.size
-  claim place_after(pieces[..at + 1], picks, slot)
-    == after_text(slot, place_after(pieces[..at], picks, slot), pieces[at].text_for(picks))
+
+  claim if headline.phrase_for(picks, at) is some(phrase) {
+    headline.seam_after(picks, at + 1) == seam.after(phrase)
+      and place_after(headline, picks, at + 1, slot)
+        == after_text(slot, place_after(headline, picks, at, slot), seam.text_of(phrase))
+  }
+
   claim choice_count(pieces[..at + 1])
     == if pieces[at] is :bracket(bracket) {
       max(choice_count(pieces[..at]), bracket.choice + 1)
@@ -186,7 +256,8 @@ proof fn one_more_piece(pieces: [Piece], picks: [Size], slot: Slot, at: Int) {
       choice_count(pieces[..at])
     }
 
-  place.text_in_two(slot, top_left(), text_for(pieces[..at], picks), pieces[at].text_for(picks))
+  phrase = headline.phrase_for(picks, at) else return
+  place.text_in_two(slot, top_left(), headline.text_up_to(picks, at), seam.text_of(phrase))
 }
 
 proof fn longer_start_is_true(
@@ -199,19 +270,19 @@ proof fn longer_start_is_true(
 ) {
   require 0 <= at < headline.pieces.size,
     every start in starts { start.is_true_to(headline, slot, at) }
-  require are_all_after(longer, starts, headline.pieces[at], slot), longer.has(next)
+  require are_all_after(longer, starts, headline, at, slot), longer.has(next)
   claim next.is_true_to(headline, slot, at + 1)
 
-  one_more_piece(headline.pieces, next.picks, slot, at)
+  one_more_piece(headline, next.picks, slot, at)
   if headline.pieces[at] is :bracket(bracket) {
     prove every start in starts {
       every rank in 0..bracket.options.size {
-        if next.is_after_option(start, bracket, rank, slot) {
+        if next.is_after_option(start, bracket.choice, headline.phrases(Size(at)), rank, slot) {
           next.is_true_to(headline, slot, at + 1)
         }
       }
     } by {
-      later_picks_are_unused(headline.pieces[..at], start.picks, Size(rank))
+      later_picks_are_unused(headline, start.picks, Size(rank), at)
     }
   }
 }
@@ -226,22 +297,26 @@ proof fn some_start_keeps_up(
 ) {
   require 0 <= at < headline.pieces.size,
     every start in starts { start.is_true_to(headline, slot, at) }
-  require are_all_after(longer, starts, headline.pieces[at], slot)
+  require are_all_after(longer, starts, headline, at, slot)
   require headline.offers(rival), keeps_up_with(starts, rival, headline, slot, at)
   claim keeps_up_with(longer, rival, headline, slot, at + 1)
 
   piece = headline.pieces[at]
-  reached = place_after(headline.pieces[..at], rival, slot)
-  letters = letters_in(piece.text_for(rival))
-  one_more_piece(headline.pieces, rival, slot, at)
+  reached = place_after(headline, rival, at, slot)
+  phrases = headline.phrases(Size(at))
+  letters = letters_in(headline.seam_after(rival, at).text_of(phrases[piece.rank_in(rival)]))
+  one_more_piece(headline, rival, slot, at)
   place.overflow_stays(slot, letters)
-  if place_after(headline.pieces[..at + 1], rival, slot) is none { return }
+  if place_after(headline, rival, at + 1, slot) is none { return }
   start = starts.first_where(start => start.keeps_up_with(rival, headline, slot, at)) else return
   place.room_is_kept(slot, start.pen.place(), reached, letters)
   :bracket(bracket) = piece else return
   rank = rival[bracket.choice]
-  prove start.may_pick(bracket, rank) and has_all_after_option(longer, starts, bracket, rank, slot)
-  next = longer.first_where(next => next.is_after_option(start, bracket, rank, slot)) else return
+  prove start.may_pick(bracket.choice, phrases, rank)
+  prove has_all_after_option(longer, starts, bracket.choice, phrases, rank, slot)
+  next = longer.first_where(
+    next => next.is_after_option(start, bracket.choice, phrases, rank, slot)
+  ) else return
   if bracket.choice >= start.picks.size {
     no_worse_after_same_pick(start.picks, rival[..start.picks.size], rank)
   }
@@ -285,7 +360,7 @@ proof fn first_start_wins(starts: [Start], rival: [Size], headline: Headline, sl
 
   require every start in starts { start.is_true_to(headline, slot, end) }
   require is_best_first(starts), keeps_up_with(starts, rival, headline, slot, end)
-  require headline.offers(rival), fits(slot, text_for(headline.pieces, rival))
+  require headline.offers(rival), fits(slot, headline.text_for(rival))
 
   claim starts.first_where(start => start.pen.has_written) is some(best)
     and is_no_worse(best.picks, rival)
