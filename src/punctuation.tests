@@ -1,0 +1,125 @@
+import ./markup
+
+fn wording(source: Str, picks: [Size]) -> Text { markup.parse(source).words(picks).join(" ") }
+
+test "punctuation closes up when the words beside it are dropped" {
+  expect wording("Man held [in Leeds], police say", [0]) == "Man held in Leeds, police say"
+  expect wording("Man held [in Leeds], police say", [1]) == "Man held, police say"
+  expect wording("Is it over [at last]?", [1]) == "Is it over?"
+  expect wording("Plan is ‘[very] risky [indeed]’", [0, 0]) == "Plan is ‘very risky indeed’"
+  expect wording("Plan is ‘[very] risky [indeed]’", [1, 1]) == "Plan is ‘risky’"
+}
+
+test "it closes up across several brackets" {
+  source = "Man [held] [in Leeds], jailed [again]."
+  expect wording(source, [1, 1, 1]) == "Man, jailed."
+  expect wording(source, [1, 0, 0]) == "Man in Leeds, jailed again."
+  expect wording(source, [0, 1, 0]) == "Man held, jailed again."
+}
+
+test "it closes up after an opening mark when the next bracket comes before a closing one" {
+  expect wording("Plan is ‘[very] [risky|bad]’", [1, 0]) == "Plan is ‘risky’"
+  expect wording("Plan is ‘[very] [risky|bad]’", [0, 1]) == "Plan is ‘very bad’"
+  expect wording("Plan is ‘[very] [risky|bad] [indeed]’", [1, 1, 1]) == "Plan is ‘bad’"
+}
+
+test "it closes up when the mark is in another bracket, or touches one" {
+  expect wording("Man held [in Leeds][, police say]", [1, 0]) == "Man held, police say"
+  expect wording("Man held [in Leeds],[ police say]", [1, 0]) == "Man held, police say"
+  expect wording("Plan ‘risky [for now]’[, says MP]", [1, 1]) == "Plan ‘risky’"
+  expect wording("[Minister: ]‘[Very] risky plan’", [0, 1]) == "Minister: ‘risky plan’"
+}
+
+test "it closes up when all that's between two marks may be dropped" {
+  expect wording("Plan is ‘[very] [risky]’", [1, 0]) == "Plan is ‘risky’"
+  expect wording("Plan is ‘[very] [risky]’", [0, 1]) == "Plan is ‘very’"
+}
+
+test "a possessive and a real bracket close up too" {
+  expect wording("PM [Keir Starmer]’s plan fails", [1]) == "PM’s plan fails"
+  expect wording(`Man \[[now] held [again]\]`, [1, 1]) == "Man [held]"
+}
+
+test "a no-break space is an option like any other, and not a drop" {
+  expect wording("a [b|\u{a0}], c", [1]) == "a \u{a0}, c"
+}
+
+test "a mark inside a word stays where it is" {
+  expect wording("up [0].5%", [1]) == "up .5%"
+  expect wording("the [=a MPs|MP]'[=a |s] plan", [0]) == "the MPs' plan"
+  expect wording("an [un][lawful], act", [1, 0]) == "an lawful, act"
+}
+
+// Each has the text that's typed, and the text that it stands for when it's kept.
+table Fragment  | typed: Str | kept: Str {
+  word          | "a"        | "a"
+  gap           | " "        | " "
+  comma         | ","        | ","
+  quote         | "'"        | "'"
+  optional      | "[b]"      | "b"
+  spaced_before | "[ c]"     | " c"
+  spaced_after  | "[d ]"     | "d "
+}
+
+fn words_without_marks(text: Str) -> List<Text> {
+  text.words().map(word => copy word.replace(",", "").replace("'", "")).filter(word => word != "")
+}
+
+test "closing up never joins or splits words, or loses a mark" (fragments: List<(Fragment, Bool)>) {
+  var source = "", literal = "", picks = List<Size>()
+  for (fragment, is_dropped) in fragments {
+    source.add(fragment.typed)
+    is_bracket = fragment.typed != fragment.kept
+    if is_bracket {
+      picks.push(if is_dropped { 1 } else { 0 })
+    }
+
+    if not (is_bracket and is_dropped) { literal.add(fragment.kept) }
+  }
+
+  found = wording(source, picks)
+  expect found.replace(" ", "") == literal.replace(" ", "")
+  expect words_without_marks(found) == words_without_marks(literal)
+  if not picks.has(1) { expect found == literal.words().list().join(" ") }
+}
+
+// The ways to carry on a well-spaced sentence, with what each says when its brackets take their
+// first options, and their second. A _ marks the side on which a mark touches its neighbor.
+table Sequel      | typed: Str       | first: Str | second: Str {
+  word            | " a"             | "a"        | "a"
+  optional        | " [b]"           | "b"        | ""
+  with_its_space  | "[ b]"           | "b"        | ""
+  blank_option    | " [b| ]"         | "b"        | ""
+  alternatives    | " [b|c]"         | "b"        | "c"
+  comma           | ","              | "_,"       | "_,"
+  optional_comma  | "[,]"            | "_,"       | ""
+  aside           | "[, c]"          | "_, c"     | ""
+  either_mark     | "[: c|?]"        | "_: c"     | "_?"
+  closing_quote   | "’"              | "_’"       | "_’"
+  plain_closing   | "'"              | "_'"       | "_'"
+  closing_bracket | `\]`             | "_]"       | "_]"
+  possessive      | "’s"             | "_’s"      | "_’s"
+  opening_quote   | " ‘[b]"          | "‘_ b"     | "‘_"
+  plain_opening   | " '[b]"          | "'_ b"     | "'_"
+  opening_bracket | ` \[[b]`         | "[_ b"     | "[_"
+  either_opening  | " [(|‘][b]"      | "(_ b"     | "‘_"
+  after_a_lead    | " [c: ]'[b]"     | "c: '_ b"  | "'_"
+  after_any_lead  | " [c: |d: ]‘[b]" | "c: ‘_ b"  | "d: ‘_"
+  fraction        | " [0].5"         | "0.5"      | ".5"
+  either_fraction | " [0].[5|7]"     | "0.5"      | ".7"
+}
+
+test "whatever is dropped from a well-spaced sentence, it stays well spaced" (
+  sequels: List<(Sequel, Bool)>,
+) {
+  var source = "a", said = "a", picks = List<Size>()
+  for (sequel, takes_second) in sequels {
+    source.add(sequel.typed)
+    said.add(" {if takes_second { sequel.second } else { sequel.first }}")
+    brackets = sequel.typed.count("[") - sequel.typed.count(`\[`)
+    picks.grow_by(brackets, if takes_second { 1 } else { 0 })
+  }
+
+  expected = said.words().list().join(" ").replace("_ ", "").replace(" _", "").replace("_", "")
+  expect wording(source, picks) == expected
+}
