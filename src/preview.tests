@@ -56,3 +56,13 @@ test "a line never breaks at a no-break space" {
   expect of(markup.parse("aa\u{a0}b"), slot)
     == :no_fit(:wide_word(Line { text: "aa\u{a0}b", width: 35 }))
 }
+
+test "a headline doesn't fit by dropping all but its punctuation" {
+  expect previewed("[Is the drought] [over]?", 50) is :fits(_)
+  expect previewed("[Is the drought] [over]?", 49) is :no_fit(_)
+  expect previewed("'[Unprecedented] [floods]'", 60) is :no_fit(_)
+}
+
+test "what's left of a headline's punctuation isn't preferred to a word that fits" {
+  expect lines_of("[Breaking news]: [|Floods]", 80) == [": Floods"]
+}
