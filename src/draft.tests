@@ -101,7 +101,7 @@ fn wording(spots: [Spot], ranks: [Size]) -> Text {
   text
 }
 
-// Every wording that keeps the ties, best first.
+// Every wording that keeps the ties and is more than marks, best first.
 fn wordings(spots: [Spot]) -> List<Text> {
   var found: List<(Int, List<Size>)> = [(0, [])]
   for at, spot in spots {
@@ -121,7 +121,8 @@ fn wordings(spots: [Spot]) -> List<Text> {
     found = longer
   }
 
-  found.sorted().map(((_, ranks)) => wording(spots, ranks))
+  texts = found.sorted().map(((_, ranks)) => wording(spots, ranks))
+  texts.filter(text => text.bytes.any(byte => byte.is_letter()))
 }
 
 table model_width(letter: Char) -> Int {

@@ -2,6 +2,7 @@
 import ./font { NoWidth }
 import ./headline { Headline, has_a_word, joining_keeps_a_word, without_spaces }
 import ./place
+import ./punctuation
 import ./search
 import ./slot { Line, Overflow, Slot }
 
@@ -53,6 +54,9 @@ pub fn of(headline: Headline, slot: Slot) -> Preview {
   claim if result is :fits(fit) {
     fit.is_sound(headline, slot) and is_layout(headline, slot, fit.picks, fit.lines)
   }
+
+  // A reader is never shown mere punctuation.
+  claim if result is :fits(fit) { fit.parts.any(part => punctuation.has_a_word(part)) }
 
   // If any wording fits, however its lines are broken, the slot shows one that's no worse. So it
   // says "No version fits" only when none does.

@@ -3,6 +3,7 @@
 // In `Man held [in Leeds], police say`, a plain drop would leave "Man held , police say". Whether a
 // space is wanted can depend on several brackets, as in `‘[very] [risky]’`. So a wording is put
 // together phrase by phrase, and the space after each is held back until the next one is known.
+import unicode
 
 // One of the texts that a piece may show. `text` leaves out the spaces at its two ends.
 pub data Phrase {
@@ -42,6 +43,16 @@ pub fn Phrase.new(typed: Str, is_option: Bool, ahead: Ahead) -> Phrase {
     ends_opening: last_word.char_list().all(is_opening_mark),
     may_precede_mark: ahead.may_be_closing_mark,
   }
+}
+
+// Whether the text has more than punctuation and spaces, of whatever kind.
+pub fn has_a_word(text: Str) -> Bool { text.char_list().any(makes_a_word) }
+
+fn makes_a_word(letter: Char) -> Bool {
+  not letter.is_space()
+    and unicode.category(letter) is not :connector_punctuation | :dash_punctuation
+      | :open_punctuation | :close_punctuation | :initial_punctuation | :final_punctuation
+      | :other_punctuation | :format
 }
 
 fn is_opening_mark(letter: Char) -> Bool { letter is '(' | '[' | '‘' | '“' | '\'' | '"' }
