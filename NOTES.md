@@ -25,7 +25,8 @@
 - A drop closes up to a closing mark or a possessive ’s that ends a word, and to an opening mark that
   starts one. So `up [0].5%` keeps its space, as does a mark that some option could run on from.
   Dashes and no-break spaces don't close up. With nothing dropped, the spaces are as they were typed.
-- A wording with no words doesn't count as fitting.
+- A wording with no words doesn't count as fitting. Punctuation and spaces alone aren't words, but a
+  number or a symbol is.
 - If a slot's table lacks any character of the headline, even in an alternative that wouldn't be
   used, that slot can't be measured and gets no headline. An accent that's typed as a separate
   character needs its own width.

@@ -73,16 +73,16 @@ tie's name.
 **A wording that's shown as fitting:**
 - Every letter has a width in the table, each line's width is their exact sum, no line is wider than
   the slot, and there are no more lines than it has. Each line takes as many words as fit.
-- All the unbracketed text is in it, in order, and it has at least one word.
+- All the unbracketed text is in it, in order, and it's more than just punctuation.
 - Each bracket shows one of its own options, and tied brackets show options of the same rank.
 - Closing up its punctuation changes nothing but spaces. After that, breaking it into lines never
   loses a word, splits one or runs two together.
 
 **The choice of wording,** once the brackets have no mistake. If any wording fits a slot whose table
 has all the headline's letters, however its lines might be broken, the slot shows one, and none that
-fits is better. So "No version fits" appears only when none does. "Can't be measured" appears
-exactly when the table lacks the space or a letter of the headline, and a slot's preview is blank
-only if the headline has no words. Working out a preview never panics, except that four functions
+fits is better. So "No version fits" appears only when none does. A slot's preview is blank
+exactly when the headline has no words. Otherwise "Can't be measured" appears exactly when the table
+lacks the space or a letter of the headline. Working out a preview never panics, except that four functions
 keep run-time guards, for sums that would pass 64 bits.
 
 **Previews and the export.** A draft's previews are those of its own text, slot for slot. The record
@@ -92,6 +92,7 @@ read as empty or as an earlier export.
 
 ## What's only tested
 - **Which spaces go** as punctuation closes up, and so that this step joins or splits no words.
+- **Which characters count as punctuation,** and so don't make a word.
 - **Which `|`, `=` and `\` count as syntax,** and which headlines are refused as mistakes.
 - **The reason given** after "No version fits", and the list of what a wording gives up.
 - **The screen:** that each key makes a new draft, and that its previews are what's drawn.

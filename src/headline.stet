@@ -1,5 +1,5 @@
 // A headline with its brackets, and the wording that a set of picks gives.
-import ./punctuation { Ahead, Phrase, Seam, ends_word, starts_with_closing_mark }
+import ./punctuation { Ahead, Phrase, Seam, ends_word, has_a_word, starts_with_closing_mark }
 
 // `options` is in order of preference, and an empty one drops the words. `choice` says which of the
 // headline's choices decides this bracket. Tied brackets share one, so they can't disagree.
@@ -76,9 +76,6 @@ fn Headline.choice_tied_as(self, name: Str) -> Size? {
   none
 }
 
-// Whether the text has anything but the spaces that words are split at.
-pub fn has_a_word(text: Text) -> Bool { text.bytes.any(byte => not byte.is_space()) }
-
 // The texts that the piece may show.
 pub fn Piece.texts(self) -> List<Text> {
   match self {
@@ -87,10 +84,8 @@ pub fn Piece.texts(self) -> List<Text> {
   }
 }
 
-pub spec fn Headline.has_words(self) -> Bool {
-  any piece in @pieces {
-    any text in piece.texts() { has_a_word(text) }
-  }
+pub fn Headline.has_words(self) -> Bool {
+  @pieces.any(piece => piece.texts().any(text => has_a_word(text)))
 }
 
 // Whether the parts are a wording that the editor allowed, with one part for each piece.
@@ -135,6 +130,13 @@ pub spec fn Piece.rank_in(self, picks: [Size]) -> Int {
   if self is :bracket(bracket) { picks.get(bracket.choice) else 0 } else { 0 }
 }
 
+// Whether any of the first `count` pieces shows a word, with these picks.
+pub spec fn Headline.shows_a_word(self, picks: [Size], count: Int) -> Bool {
+  any at, piece in @pieces {
+    at < count and piece.texts().get(piece.rank_in(picks)) is some(text) and has_a_word(text)
+  }
+}
+
 // Returns the text of each piece. `picks` has the rank of an option for each choice, from 0.
 pub fn Headline.parts(self, picks: [Size]) -> List<Text> {
   require picks.size == @option_counts.size
@@ -152,7 +154,9 @@ pub fn Headline.parts(self, picks: [Size]) -> List<Text> {
 pub fn Headline.phrases(self, at: Size) -> List<Phrase> {
   require at < @pieces.size
   claim result.size == @pieces[at].texts().size
-  claim every rank, text in @pieces[at].texts() { result[rank].text == text.trim() }
+  claim every rank, text in @pieces[at].texts() {
+    result[rank].text == text.trim() and result[rank].has_a_word == has_a_word(text)
+  }
 
   piece = @pieces[at]
   later = @pieces[at + 1..]
@@ -246,13 +250,6 @@ proof fn trimming_keeps_letters(text: [u8]) {
   filter_none(text[..start], byte => not byte.is_space())
   filter_none(text[end..], byte => not byte.is_space())
   prove text == text[..start] + text[start..end] + text[end..]
-}
-
-pub proof fn joining_keeps_a_word(parts: [Text]) {
-  decreases parts.size
-  claim if parts.any(has_a_word) { without_spaces(parts.join("")).size > 0 }
-
-  if parts.size > 0 { joining_keeps_a_word(parts[..parts.size - 1]) }
 }
 
 pub spec fn without_spaces(text: [u8]) -> List<u8> { text.filter(byte => not byte.is_space()) }

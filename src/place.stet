@@ -8,9 +8,9 @@ import ./slot { Line, Slot }
 
 // The next word would start `x` pixels along `line`. `word` is the width of one that isn't placed
 // yet. Where a Place is optional, none means that the text has overflowed, or can't be measured.
-pub spec data Place { line: Int, x: Int, word: Int?, has_written: Bool }
+pub spec data Place { line: Int, x: Int, word: Int? }
 
-pub spec fn top_left() -> Place { Place { line: 1, x: 0, word: none, has_written: false } }
+pub spec fn top_left() -> Place { Place { line: 1, x: 0, word: none } }
 
 pub spec fn is_gap(letter: Char) -> Bool { letter is ' ' | '\t' | '\n' | '\r' | '\x0c' }
 
@@ -19,7 +19,7 @@ pub spec fn after_width(slot: Slot, start: Place?, width: Int) -> Place? {
   word = (place.word else 0) + width
   (line, x) = if place.x + word > slot.width { (place.line + 1, 0) } else { (place.line, place.x) }
   if word > slot.width or line > slot.max_lines { return none }
-  Place { line, x, word, has_written: true }
+  Place { line, x, word }
 }
 
 pub spec fn after_gap(slot: Slot, start: Place?) -> Place? {
@@ -51,17 +51,14 @@ pub spec fn after_text(slot: Slot, start: Place?, text: [u8]) -> Place? {
   after_letters(slot, start, letters_in(text))
 }
 
-// Whether the text has some words, and doesn't overflow.
-pub spec fn fits(slot: Slot, text: [u8]) -> Bool {
-  after_text(slot, top_left(), text) is some(end) and end.has_written
-}
+// Whether the text doesn't overflow.
+pub spec fn fits(slot: Slot, text: [u8]) -> Bool { after_text(slot, top_left(), text) is not none }
 
 // Whether `first` has as much room left as `second`, with the same word under way.
 pub spec fn has_as_much_room(first: Place?, second: Place?) -> Bool {
   other = second else return true
   place = first else return false
   place.word == other.word
-    and place.has_written == other.has_written
     and (place.line < other.line or (place.line == other.line and place.x <= other.x))
     and other.x >= 0
     and (other.word else 0) >= 0
@@ -176,9 +173,9 @@ pub proof fn one_more_word(slot: Slot, words: [[u8]], at: Int, word: Str) {
   overflow_stays(slot, letters_in(spaced(words[at + 1..])))
 }
 
-pub proof fn what_fits_has_words(slot: Slot, text: [u8]) {
+pub proof fn words_of_a_fit_have_room(slot: Slot, text: [u8]) {
   require is_utf8(text), fits(slot, text)
-  claim text.word_list().size > 0 and has_room_for_words(slot, text.word_list())
+  claim has_room_for_words(slot, text.word_list())
   claim every word in text.word_list() { is_word(word) }
 
   only_words_matter(slot, top_left(), text)
@@ -186,15 +183,15 @@ pub proof fn what_fits_has_words(slot: Slot, text: [u8]) {
 
 // No way of breaking the lines does better than taking as many words as fit.
 pub proof fn fits_if_any_lines_hold_it(slot: Slot, text: [u8], lines: [Line]) {
-  require is_utf8(text), text.word_list().size > 0, slot.holds(lines, text.word_list())
+  require is_utf8(text), slot.holds(lines, text.word_list())
   claim fits(slot, text)
 
   words = text.word_list()
   texts = lines.map(line => line.text.bytes)
   only_words_matter(slot, top_left(), text)
+  if words.size == 0 { return }
   spaced_is_joined(words)
   prove texts.size > 0
   words_have_plain_gaps(words)
   lines_dont_overflow(slot, lines)
-  a_letter_is_written(slot, top_left(), letters_in(spaced(words)))
 }

@@ -1,8 +1,8 @@
 // What a slot shows for a headline.
 import ./font { NoWidth }
-import ./headline { Headline, has_a_word, joining_keeps_a_word, without_spaces }
+import ./headline { Headline, without_spaces }
 import ./place
-import ./punctuation
+import ./punctuation { has_a_word }
 import ./search
 import ./slot { Line, Overflow, Slot }
 
@@ -47,7 +47,9 @@ pub spec fn Fit.is_sound(self, headline: Headline, slot: Slot) -> Bool {
 // Whether the picks give a wording that has words, and these lines show it within the slot.
 pub spec fn is_layout(headline: Headline, slot: Slot, picks: [Size], lines: [Line]) -> Bool {
   words = headline.text_for(picks).word_list()
-  headline.offers(picks) and words.size > 0 and slot.holds(lines, words)
+  headline.offers(picks)
+    and headline.shows_a_word(picks, headline.pieces.size)
+    and slot.holds(lines, words)
 }
 
 pub fn of(headline: Headline, slot: Slot) -> Preview {
@@ -56,7 +58,7 @@ pub fn of(headline: Headline, slot: Slot) -> Preview {
   }
 
   // A reader is never shown mere punctuation.
-  claim if result is :fits(fit) { fit.parts.any(part => punctuation.has_a_word(part)) }
+  claim if result is :fits(fit) { fit.parts.any(part => has_a_word(part)) }
 
   // If any wording fits, however its lines are broken, the slot shows one that's no worse. So it
   // says "No version fits" only when none does.
@@ -77,25 +79,26 @@ pub fn of(headline: Headline, slot: Slot) -> Preview {
   ]
 
   // The other two answers aren't a way out.
+  claim (result is :blank) == not headline.has_words()
   claim if result is :no_width(letter) {
     search.needs_missing(headline, slot, letter)
   } else {
-    search.can_measure_all(headline, slot)
+    result is :blank or search.can_measure_all(headline, slot)
   }
 
-  claim if result is :blank { not headline.has_words() }
+  if not headline.has_words() { return :blank }
 
   prove every picks: List<Size> {
     every lines: List<Line> {
-      if is_layout(headline, slot, picks, lines) { place.fits(slot, headline.text_for(picks)) }
+      if is_layout(headline, slot, picks, lines) { search.is_candidate(headline, slot, picks) }
     }
   } by {
     place.fits_if_any_lines_hold_it(slot, headline.text_for(picks), lines)
   }
 
   best = search.best_picks(headline, slot) catch missing { return :no_width(missing.letter) }
-  picks = best else return why_nothing_fits(headline, slot)
-  proof place.what_fits_has_words(slot, headline.text_for(picks))
+  picks = best else return :no_fit(why_nothing_fits(headline, slot))
+  proof place.words_of_a_fit_have_room(slot, headline.text_for(picks))
   parts = headline.parts(picks)
   proof headline.keeps_every_letter(picks, parts)
   lines = slot.wrap(headline.words(picks)) catch _ {
@@ -105,33 +108,25 @@ pub fn of(headline: Headline, slot: Slot) -> Preview {
   :fits(Fit { picks, parts, lines, changes: headline.changes(parts) })
 }
 
-fn why_nothing_fits(headline: Headline, slot: Slot) -> Preview {
-  proved require search.can_measure_all(headline, slot)
-  proved require every picks: List<Size> {
-    if headline.offers(picks) { not place.fits(slot, headline.text_for(picks)) }
-  }
-
-  claim result is :no_fit(_) or (result is :blank and not headline.has_words())
+fn why_nothing_fits(headline: Headline, slot: Slot) -> Overflow {
+  proved require headline.has_words(), search.can_measure_all(headline, slot)
+  proved require every picks: List<Size> { not search.is_candidate(headline, slot, picks) }
 
   picks = last_resort(headline)
   words = headline.words(picks)
-  spec parts = headline.parts(picks)
-  proof headline.keeps_every_letter(picks, parts)
-  proof joining_keeps_a_word(parts)
-  if words.is_empty() { return :blank }
-
   spec text = headline.text_for(picks)
   proof search.every_wording_can_be_measured(headline, picks, headline.pieces.size, slot)
   proof place.words_can_be_measured(slot, text)
   prove every word in words { slot.font.covers(word) } by { place.word_is_covered(slot, word) }
   lines = slot.wrap(words) catch e {
     return match e {
-      Overflow(overflow) => :no_fit(overflow)
+      Overflow(overflow) => overflow
       NoWidth(_) => panic("the search has measured every option")
     }
   }
 
   proof place.fits_if_any_lines_hold_it(slot, text, lines)
+  prove search.is_candidate(headline, slot, picks)
   panic("the search missed a wording that fits")
 }
 
@@ -139,13 +134,14 @@ fn why_nothing_fits(headline: Headline, slot: Slot) -> Preview {
 // words, one bracket takes its last option that has some.
 fn last_resort(headline: Headline) -> List<Size> {
   claim headline.offers(result)
-  claim if headline.has_words() { headline.parts(result).any(has_a_word) }
+  claim if headline.has_words() { headline.shows_a_word(result, headline.pieces.size) }
 
   var picks = headline.option_counts.map(count => Size(count - 1))
-  if headline.parts(picks).any(has_a_word) { return picks }
+  if headline.parts(picks).any(part => has_a_word(part)) { return picks }
   for piece in headline.pieces {
     :bracket(bracket) = piece else continue
-    picks[bracket.choice] = bracket.options.find_last_where(has_a_word) else continue
+    picks[bracket.choice] =
+      bracket.options.find_last_where(option => has_a_word(option)) else continue
     break
   }
 

@@ -32,6 +32,7 @@ test "a headline that's all brackets doesn't fit by vanishing" {
 test "nothing is shown to fit if a width is missing, or there are no words" {
   expect previewed("café", 1000) == :no_width('é')
   expect previewed("", 1000) == :blank and previewed(" \t ", 1000) == :blank
+  expect previewed("?", 1000) == :blank and previewed("¿[?]", 1000) == :blank
 }
 
 test "at every size, the unbracketed words stay and the verb agrees with its subject" {

@@ -11,6 +11,7 @@ pub data Phrase {
   has_space_before: Bool,
   has_space_after: Bool,
   is_drop: Bool,
+  has_a_word: Bool,
   is_one_word: Bool,
   // It starts with marks that end a word, unlike the one in ".5".
   starts_closing: Bool,
@@ -28,7 +29,7 @@ pub data Ahead {
 }
 
 pub fn Phrase.new(typed: Str, is_option: Bool, ahead: Ahead) -> Phrase {
-  claim result.text == typed.trim()
+  claim result.text == typed.trim() and result.has_a_word == has_a_word(typed)
 
   text = typed.trim()
   has_space_before = typed.trim_start() != typed
@@ -38,6 +39,7 @@ pub fn Phrase.new(typed: Str, is_option: Bool, ahead: Ahead) -> Phrase {
     has_space_before,
     has_space_after: typed.trim_end() != typed,
     is_drop: is_option and text.is_empty(),
+    has_a_word: has_a_word(typed),
     is_one_word: last_word == text,
     starts_closing: not has_space_before and (ends_word(typed) else ahead.ends_word),
     ends_opening: last_word.char_list().all(is_opening_mark),

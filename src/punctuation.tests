@@ -123,3 +123,8 @@ test "whatever is dropped from a well-spaced sentence, it stays well spaced" (
   expected = said.words().list().join(" ").replace("_ ", "").replace(" _", "").replace("_", "")
   expect wording(source, picks) == expected
 }
+
+test "a word needs more than punctuation and spaces" {
+  expect has_a_word(each("a", "(é)", "7", "£", "中", "💔"))
+  expect not has_a_word(each("", " \t", "?!", "‘’", "[…] – «»", "\u{a0}", "\u{200b}"))
+}

@@ -47,7 +47,7 @@ fn strokes(text: Str, slot: Slot) -> List<Stroke> {
 
 // How far the text has got in a slot. The next word would start `x` pixels along `line`. `word` is
 // the width of one that isn't placed yet, since the next piece may add to it, as in arrest[s].
-data Pen { line: Int = 1, x: Int = 0, word: Int? = none, has_written: Bool = false }
+data Pen { line: Int = 1, x: Int = 0, word: Int? = none }
 
 // Returns none if the text overflows the slot.
 fn Pen.after(self, text: [Stroke], slot: Slot, space_width: Int) -> Pen? {
@@ -65,7 +65,7 @@ fn Pen.after(self, text: [Stroke], slot: Slot, space_width: Int) -> Pen? {
         if word > slot.width { return none }
         if pen.x + word > slot.width { (pen.line, pen.x) = (pen.line + 1, 0) }
         if pen.line > slot.max_lines { return none }
-        (pen.word, pen.has_written) = (word, true)
+        pen.word = word
       }
       :space => if pen.word.take() is some(word) { pen.x += word + space_width }
     }
@@ -75,7 +75,13 @@ fn Pen.after(self, text: [Stroke], slot: Slot, space_width: Int) -> Pen? {
 }
 
 // The beginning of a wording.
-type Start { picks: List<Size> = [], steps: Int = 0, pen: Pen = Pen {}, seam: Seam = :space }
+type Start {
+  picks: List<Size> = [],
+  steps: Int = 0,
+  pen: Pen = Pen {},
+  seam: Seam = :space,
+  has_a_word: Bool = false,
+}
   claim @steps == @picks.sum()
 
 // Returns the pen after the phrase, whose text has these strokes, or none if that overflows.
@@ -123,17 +129,29 @@ pub proof fn every_wording_can_be_measured(
 
   if count <= 0 { return }
   every_wording_can_be_measured(headline, picks, count - 1, slot)
+  phrase = headline.phrase_for(picks, count - 1) else return
+  seam = headline.seam_after(picks, count - 1)
+  texts = headline.pieces[count - 1].texts()
+  phrases_need_the_same_widths(texts, headline.phrases(Size(count - 1)), slot)
+  prove can_measure(slot, phrase.text)
+  spaces_need_no_width(seam, phrase, slot)
+  place.text_in_two(slot, none, headline.text_up_to(picks, count - 1), seam.text_of(phrase))
+}
+
+// Whether the picks give a wording that has a word, and doesn't overflow.
+pub spec fn is_candidate(headline: Headline, slot: Slot, picks: [Size]) -> Bool {
+  headline.offers(picks)
+    and headline.shows_a_word(picks, headline.pieces.size)
+    and fits(slot, headline.text_for(picks))
 }
 
 // Returns the best picks that fit. A wording with no words doesn't count. Fails if the slot's table
 // lacks a letter of any option.
 pub fn best_picks(headline: Headline, slot: Slot) -> List<Size>? {
-  claim if succeeds and result is some(best) {
-    headline.offers(best) and fits(slot, headline.text_for(best))
-  }
+  claim if succeeds and result is some(best) { is_candidate(headline, slot, best) }
 
   claim every rival: List<Size> {
-    if succeeds and headline.offers(rival) and fits(slot, headline.text_for(rival)) {
+    if succeeds and is_candidate(headline, slot, rival) {
       result is some(best) and is_no_worse(best, rival)
     }
   }
@@ -181,15 +199,14 @@ pub fn best_picks(headline: Headline, slot: Slot) -> List<Size>? {
   }
 
   prove every rival: List<Size> {
-    if headline.offers(rival) and fits(slot, headline.text_for(rival)) {
-      starts.first_where(start => start.pen.has_written) is some(best)
-        and is_no_worse(best.picks, rival)
+    if is_candidate(headline, slot, rival) {
+      starts.first_where(start => start.has_a_word) is some(best) and is_no_worse(best.picks, rival)
     }
   } by {
     first_start_wins(starts, rival, headline, slot)
   }
 
-  best = try starts.first_where(start => start.pen.has_written)
+  best = try starts.first_where(start => start.has_a_word)
   best.picks
 }
 
@@ -208,8 +225,7 @@ fn after_fixed_text(
   var longer = List<Start>()
   for start in take starts {
     pen = start.pen_after(phrase, measured, slot, space_width) else continue
-    seam = start.seam.after(phrase)
-    longer.push(Start { ..start, pen, seam })
+    longer.push(start.showing(phrase, pen))
   }
 
   longer
@@ -253,7 +269,8 @@ fn after_bracket(
       invariant has_all_after_option(longer, starts[..at], choice, options, rank, slot)
 
       pen = start.pen_after(option, measured, slot, space_width) else continue
-      longer.push(start.picking(choice, rank, pen, start.seam.after(option)) else continue)
+      picked = start.picking(choice, rank) else continue
+      longer.push(picked.showing(option, pen))
     }
   }
 
@@ -261,11 +278,16 @@ fn after_bracket(
 }
 
 // Returns none if an earlier bracket of the same tie has picked another rank.
-fn Start.picking(self, choice: Size, rank: Size, pen: Pen, seam: Seam) -> Start? {
+fn Start.picking(self, choice: Size, rank: Size) -> Start? {
   match @picks.get(choice) {
-    none => Start { picks: @picks + [rank], steps: @steps + rank, pen, seam }
-    some(picked) => if picked == rank { Start { ..self, pen, seam } } else { none }
+    none => Start { ..self, picks: @picks + [rank], steps: @steps + rank }
+    some(picked) => if picked == rank { self } else { none }
   }
+}
+
+// `pen` is where the phrase ends.
+fn Start.showing(take self, phrase: Phrase, pen: Pen) -> Start {
+  Start { ..self, pen, seam: @seam.after(phrase), has_a_word: @has_a_word or phrase.has_a_word }
 }
 
 fn last_bracket_of_each_choice(headline: Headline) -> List<Size> {
@@ -296,14 +318,14 @@ fn open_choices(last_brackets: [Size], at: Size) -> List<Size> {
 }
 
 // Starts that agree on these can be finished in the same ways, given the room.
-data Outlook { tied_picks: List<Size>, word: Int?, has_written: Bool, seam: Seam }
+data Outlook { tied_picks: List<Size>, word: Int?, has_a_word: Bool, seam: Seam }
 
 fn Start.outlook(self, open: [Size]) -> Outlook {
   proved require every choice in open { choice < @picks.size }
   claim @has_outlook(result, open)
 
   tied_picks = open.map(choice => @picks[choice])
-  Outlook { tied_picks, word: @pen.word, has_written: @pen.has_written, seam: @seam }
+  Outlook { tied_picks, word: @pen.word, has_a_word: @has_a_word, seam: @seam }
 }
 
 // Sorts the starts, best first, and drops each that has used as much room as a better one with the

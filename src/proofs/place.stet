@@ -84,7 +84,6 @@ proof fn words_have_plain_gaps(words: [[u8]]) {
   require every word in words { is_word(word) }
   decreases words.size
   claim is_utf8(spaced(words)) and has_plain_gaps(letters_in(spaced(words)))
-  claim words.size == 0 or any letter in letters_in(spaced(words)) { not is_gap(letter) }
 
   gaps_are_space_bytes([])
   word = words.last() else return
@@ -143,16 +142,6 @@ proof fn lines_dont_overflow(slot: Slot, lines: [Line]) {
   text_in_two(slot, top_left(), earlier, last.text.bytes + " ")
   if has_plain_gaps(letters_in(text)) {
     a_line_doesnt_overflow(slot, start, lines.size, letters_in(last.text))
-  }
-}
-
-proof fn a_letter_is_written(slot: Slot, start: Place?, letters: [Char]) {
-  require any letter in letters { not is_gap(letter) }
-  decreases letters.size
-  claim if after_letters(slot, start, letters) is some(end) { end.has_written }
-
-  if is_gap(letters[letters.size - 1]) {
-    a_letter_is_written(slot, start, letters[..letters.size - 1])
   }
 }
 

@@ -25,9 +25,7 @@ spec fn stands_for(slot: Slot, text: [Stroke], letters: [Char]) -> Bool {
   }
 }
 
-spec fn Pen.place(self) -> Place {
-  Place { line: @line, x: @x, word: @word, has_written: @has_written }
-}
+spec fn Pen.place(self) -> Place { Place { line: @line, x: @x, word: @word } }
 
 proof fn overflow_is_final(slot: Slot, start: Place?, text: [Stroke], at: Int) {
   require 0 <= at <= text.size
@@ -63,6 +61,16 @@ proof fn spaces_are_strokes(start: Start, phrase: Phrase, slot: Slot) {
   place.text_in_two(slot, pen, first + phrase.text.bytes, last)
 }
 
+proof fn spaces_need_no_width(seam: Seam, phrase: Phrase, slot: Slot) {
+  require can_measure(slot, phrase.text)
+  claim can_measure(slot, seam.text_of(phrase))
+
+  first = space_if(seam.puts_space_before(phrase))
+  place.a_space_is_a_gap(slot, none)
+  place.text_in_two(slot, none, first, phrase.text)
+  place.text_in_two(slot, none, first + phrase.text.bytes, space_if(seam.puts_space_after(phrase)))
+}
+
 proof fn phrases_need_the_same_widths(texts: [Text], phrases: [Phrase], slot: Slot) {
   require phrases.size == texts.size,
     every rank, text in texts { phrases[rank].text == text.trim() }
@@ -83,6 +91,7 @@ spec fn Start.is_true_to(self, headline: Headline, slot: Slot, at: Int) -> Bool 
     and (every choice, pick in @picks { pick < headline.option_counts[choice] })
     and place_after(headline, @picks, at, slot) == @pen.place()
     and headline.seam_after(@picks, at) == @seam
+    and headline.shows_a_word(@picks, at) == @has_a_word
 }
 
 spec fn Start.keeps_up_with(self, rival: [Size], headline: Headline, slot: Slot, at: Int) -> Bool {
@@ -91,6 +100,7 @@ spec fn Start.keeps_up_with(self, rival: [Size], headline: Headline, slot: Slot,
     and is_no_worse(@picks, rival[..@picks.size])
     and has_as_much_room(@pen.place(), place_after(headline, rival, at, slot))
     and @seam == headline.seam_after(rival, at)
+    and @has_a_word == headline.shows_a_word(rival, at)
     and every later in at..headline.pieces.size {
       if headline.pieces[later] is :bracket(bracket) and bracket.choice < @picks.size {
         @picks[bracket.choice] == rival[bracket.choice]
@@ -117,7 +127,9 @@ spec fn is_best_first(starts: [Start]) -> Bool {
 }
 
 spec fn Start.ends_after(self, start: Start, phrase: Phrase, slot: Slot) -> Bool {
-  @pen.place() == start.place_after(phrase, slot) and @seam == start.seam.after(phrase)
+  @pen.place() == start.place_after(phrase, slot)
+    and @seam == start.seam.after(phrase)
+    and @has_a_word == (start.has_a_word or phrase.has_a_word)
 }
 
 spec fn Start.is_after_text(self, start: Start, phrase: Phrase, slot: Slot) -> Bool {
@@ -203,7 +215,7 @@ spec fn are_all_after(
 
 spec fn Start.has_outlook(self, outlook: Outlook, open: [Size]) -> Bool {
   outlook.word == @pen.word
-    and outlook.has_written == @pen.has_written
+    and outlook.has_a_word == @has_a_word
     and outlook.seam == @seam
     and outlook.tied_picks.size == open.size
     and every at, choice in open { @picks.get(choice) == outlook.tied_picks[at] }
@@ -212,7 +224,7 @@ spec fn Start.has_outlook(self, outlook: Outlook, open: [Size]) -> Bool {
 spec fn Start.outdoes(self, other: Start, open: [Size]) -> Bool {
   is_no_worse(@picks, other.picks)
     and @pen.word == other.pen.word
-    and @pen.has_written == other.pen.has_written
+    and @has_a_word == other.has_a_word
     and @seam == other.seam
     and (@pen.line, @pen.x) <= (other.pen.line, other.pen.x)
     and every choice in open { @picks.get(choice) == other.picks.get(choice) }
@@ -233,6 +245,7 @@ proof fn later_picks_are_unused(headline: Headline, picks: [Size], rank: Size, c
   decreases count
   claim headline.text_up_to(picks + [rank], count) == headline.text_up_to(picks, count)
   claim headline.seam_after(picks + [rank], count) == headline.seam_after(picks, count)
+  claim headline.shows_a_word(picks + [rank], count) == headline.shows_a_word(picks, count)
 
   if count > 0 { later_picks_are_unused(headline, picks, rank, count - 1) }
 }
@@ -245,6 +258,8 @@ proof fn one_more_piece(headline: Headline, picks: [Size], slot: Slot, at: Int) 
 
   claim if headline.phrase_for(picks, at) is some(phrase) {
     headline.seam_after(picks, at + 1) == seam.after(phrase)
+      and headline.shows_a_word(picks, at + 1)
+        == (headline.shows_a_word(picks, at) or phrase.has_a_word)
       and place_after(headline, picks, at + 1, slot)
         == after_text(slot, place_after(headline, picks, at, slot), seam.text_of(phrase))
   }
@@ -360,13 +375,13 @@ proof fn first_start_wins(starts: [Start], rival: [Size], headline: Headline, sl
 
   require every start in starts { start.is_true_to(headline, slot, end) }
   require is_best_first(starts), keeps_up_with(starts, rival, headline, slot, end)
-  require headline.offers(rival), fits(slot, headline.text_for(rival))
+  require is_candidate(headline, slot, rival)
 
-  claim starts.first_where(start => start.pen.has_written) is some(best)
+  claim starts.first_where(start => start.has_a_word) is some(best)
     and is_no_worse(best.picks, rival)
 
   at = starts.find_where(start => start.keeps_up_with(rival, headline, slot, end)) else return
-  first = starts.find_where(start => start.pen.has_written) else return
+  first = starts.find_where(start => start.has_a_word) else return
   if first < at {
     no_worse_is_transitive(starts[first].picks, starts[at].picks, rival)
   }
