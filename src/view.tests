@@ -15,14 +15,19 @@ fn two_slots() -> List<Slot> {
   [sample_slot(400, 1, "Banner"), sample_slot(125, 3, "Sidebar")]
 }
 
-// Returns the text on the screen after these keys are typed.
-fn screen_after(keys: Str, slots: [Slot] = two_slots(), size: (Int, Int) = (80, 16)) -> Text {
-  var app = App.new("", slots), session = ui.Session.new(size)
+// Types the keys, and returns the text on the screen.
+fn press(edit app: App, edit session: ui.Session, keys: Str) -> Text {
   session.send_keys(keys)
   frame =
     session.render((edit provider) => with ui.View = edit provider { show(edit app, "out.json") })
 
   frame.text()
+}
+
+// The same, for a new headline.
+fn screen_after(keys: Str, slots: [Slot] = two_slots(), size: (Int, Int) = (80, 16)) -> Text {
+  var app = App.new("", slots), session = ui.Session.new(size)
+  press(edit app, edit session, keys)
 }
 
 test "the screen shows each slot's wording, line by line" {
@@ -156,13 +161,7 @@ test "an export that fails says so" {
 // Sends each group of keys in turn, and returns whether the view has quit.
 fn quits_after(groups: [Str]) -> Bool {
   var app = App.new("resumed", two_slots()), session = ui.Session.new((80, 16))
-  for keys in groups {
-    session.send_keys(keys)
-    _ = session.render((edit provider) => with ui.View = edit provider {
-      show(edit app, "out.json")
-    })
-  }
-
+  for keys in groups { _ = press(edit app, edit session, keys) }
   session.has_quit()
 }
 
@@ -180,4 +179,18 @@ test "otherwise it asks" {
 test "a failed export doesn't count" {
   Fs.free_bytes = 0
   expect not quits_after(["s", ctrl_s, escape])
+}
+
+test "it asks if another editor's export has replaced this one" {
+  var app = App.new("", two_slots()), session = ui.Session.new((80, 16))
+  _ = press(edit app, edit session, "mine{ctrl_s}")
+  _ = screen_after("theirs{ctrl_s}")
+  expect press(edit app, edit session, escape).contains("Quit without exporting?")
+}
+
+test "it asks if a slot has shrunk since the export" {
+  _ = screen_after("[new] alleged leak{ctrl_s}", [sample_slot(400)])
+  var app = App.new(export.load_source("out.json"), [sample_slot(120)])
+  var session = ui.Session.new((80, 16))
+  expect press(edit app, edit session, escape).contains("Quit without exporting?")
 }
