@@ -124,6 +124,12 @@ fn rows_on(screen: Str, slot_name: Str) -> List<Text> {
   )
 }
 
+// Returns the rows that an exported slot should have there.
+fn rows_of(entry: export.Entry) -> List<Text> {
+  lines = entry.lines
+  List.filled_by(lines.size, at => "{at + 1} {lines[at].text} {lines[at].width} px")
+}
+
 test "after any editing, the file has just the lines that are on the screen" (strokes: Strokes) {
   run_as_written()
   keys = strokes.map(stroke => stroke.keys).join("")
@@ -136,10 +142,8 @@ test "after any editing, the file has just the lines that are on the screen" (st
   exported = json.decode<export.Export>(io.read("out.json"))
   expect exported.slots.map(entry => copy entry.name) == ["Banner", "Sidebar"]
   for entry in exported.slots {
-    lines = entry.lines
-    expect rows_on(screen, entry.name)
-      == List.filled_by(lines.size, at => "{at + 1} {lines[at].text} {lines[at].width} px")
-    expect entry.fits == not lines.is_empty()
+    expect rows_on(screen, entry.name) == rows_of(entry)
+    expect entry.fits == not entry.lines.is_empty()
   }
 }
 
@@ -193,4 +197,42 @@ test "it asks if a slot has shrunk since the export" {
   var app = App.new(export.load_source("out.json"), [sample_slot(120)])
   var session = ui.Session.new((80, 16))
   expect press(edit app, edit session, escape).contains("Quit without exporting?")
+}
+
+type Happening = typing | exporting | rival_export | file_removed | restart(is_narrower: Bool)
+type Happenings = List<Happening> where it.size <= 5
+
+// Whether the file has this source, and the lines that are on the screen.
+fn file_matches(screen: Str, source: Str) -> Bool {
+  contents = Fs.files.get("out.json") else return false
+  exported = json.decode<export.Export>(contents)
+  exported.source == source
+    and exported.slots.all(entry => rows_on(screen, entry.name) == rows_of(entry))
+}
+
+test "whatever has happened, Esc quits at once exactly when the file matches the screen" (
+  happenings: Happenings,
+) {
+  run_as_written()
+  var app = App.new("", two_slots()), session = ui.Session.new((100, 30))
+  _ = press(edit app, edit session, story)
+  for happening in happenings {
+    match happening {
+      :typing => _ = press(edit app, edit session, " a")
+      :exporting => _ = press(edit app, edit session, ctrl_s)
+      :rival_export => _ = screen_after("theirs{ctrl_s}")
+      :file_removed => Fs.files.clear()
+      :restart(is_narrower) => {
+        var slots = two_slots()
+        if is_narrower { slots[0].width = 280 }
+        app = App.new(export.load_source("out.json"), slots)
+        session = ui.Session.new((100, 30))
+      }
+    }
+  }
+
+  screen = press(edit app, edit session, "")
+  source = app.editor.text()
+  _ = press(edit app, edit session, escape)
+  expect session.has_quit() == (source == "" or file_matches(screen, source))
 }
