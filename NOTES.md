@@ -34,6 +34,8 @@
 - A `|` outside brackets is ordinary text, and so is a backslash that isn't before one of `[]|=\`.
 - A headline with a mistake in its brackets, or with no words, can't be exported.
 - An empty file may be exported over.
-- If the program ends with a headline that isn't exported, it prints that headline on standard error.
+- A headline counts as exported only while the export file matches the screen. If it doesn't, Esc
+  asks first, and however the program ends, it prints the headline on standard error.
+- The homepage file is read once, at the start.
 - The exit code is 0 after Esc, 130 after Ctrl-C, 1 if a file or the terminal can't be used, and 2
   for a wrong command line.

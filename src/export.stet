@@ -83,6 +83,12 @@ pub fn load_source(path: Path) -> Text {
   source_in(contents)
 }
 
+// Whether the file holds just what exporting this draft would put there. One that can't be read
+// doesn't, as far as anyone can tell.
+pub fn is_up_to_date(path: Path, draft: Draft) -> Bool {
+  (json.decode_strict<Export>(io.read(path)) == of(draft)) catch _ { false }
+}
+
 // Replaces the file whole, or else leaves it as it was.
 pub fn save(path: Path, exported: Export) {
   claim never uses files except [io.update]

@@ -63,7 +63,7 @@ fn run(options: Options) -> ui.Ending {
   ending = run_on_screen(edit app, export_path)
 
   // Ctrl-C and signals don't ask first, so the headline is left where it can be copied.
-  if app.unexported_source() is some(lost) { io.print_error("Not exported: {lost}") }
+  if app.unexported_source(export_path) is some(lost) { io.print_error("Not exported: {lost}") }
   ending
 }
 

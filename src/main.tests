@@ -37,6 +37,15 @@ test "Ctrl-C isn't a success, and prints what wasn't exported" {
   expect main() == 130 and Stderr.bytes == "Not exported: [Big] storm\n"
 }
 
+test "a signal prints the headline only if it isn't exported" {
+  run_as_written()
+  (keys, printed) = each(("storm", "Not exported: storm\n"), ("storm{ctrl_s}", ""))
+  Stdin.after(1s, keys)
+  Signals.after(2s, :term)
+  _ = main()
+  expect Stderr.bytes == printed
+}
+
 test "the terminal is put back after SIGTERM" {
   run_as_written()  // If the signal were lost, the program would rightly keep running.
   Signals.after(1s, :term)

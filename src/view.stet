@@ -13,24 +13,19 @@ data Notice { text: Text, style: Style }
 pub type App {
   editor: Editor,
   draft: Draft,
-  // The headline that the export file holds.
-  exported_source: Text,
   notice: Notice? = none,
   is_confirming_quit: Bool = false,
 }
 
 pub fn App.new(source: Str, slots: [Slot]) -> App {
-  App {
-    editor: Editor.with_text(source, []),
-    draft: Draft.new(source, slots),
-    exported_source: source,
-  }
+  App { editor: Editor.with_text(source, []), draft: Draft.new(source, slots) }
 }
 
-// Returns what's typed, if quitting would lose it.
-pub fn App.unexported_source(self) -> Text? {
-  source = @editor.text()
-  if source == @exported_source or source.is_blank() { none } else { source }
+// Returns what's typed, unless the export file matches the screen. This reads the file, since it
+// may have been replaced since the last export, or have been made for other slots.
+pub fn App.unexported_source(self, export_path: Path) -> Text? {
+  if @draft.source.is_blank() or export.is_up_to_date(export_path, @draft) { return none }
+  @draft.source
 }
 
 const muted = Style { dim: true }
@@ -80,7 +75,11 @@ pub fn show(edit app: App, export_path: Path) {
   if app.notice is some(notice) { ui.text(" {notice.text}", style: notice.style) }
   ui.label(" {key_help}", style: muted)
   if ui.is_pressed(:escape) {
-    if app.unexported_source() is none { ui.quit() } else { app.is_confirming_quit = true }
+    if app.unexported_source(export_path) is none {
+      ui.quit()
+    } else {
+      app.is_confirming_quit = true
+    }
   }
 
   if app.is_confirming_quit { quit_dialog(edit app) }
@@ -88,16 +87,17 @@ pub fn show(edit app: App, export_path: Path) {
 
 fn quit_dialog(edit app: App) {
   ui.dialog("quit", "Quit without exporting?", () => {
+    ui.label("The export file doesn't match the screen.")
     ui.label("y quit   n keep editing   Ctrl-S export")
     if ui.is_pressed(:char('y')) { ui.quit() }
     if ui.is_pressed(:char('n')) or ui.is_pressed(:escape) { app.is_confirming_quit = false }
   })
 }
 
-fn App.export_to(edit self, path: Path) -> Notice {
+fn App.export_to(self, path: Path) -> Notice {
   // What's saved is the draft that's on the screen.
   claim before export.save(_, exported) {
-    exported.source == old @draft.source and exported.is_right_for(old @draft.slots)
+    exported.source == @draft.source and exported.is_right_for(@draft.slots)
   }
 
   exported = export.of(@draft) catch refusal {
@@ -110,7 +110,6 @@ fn App.export_to(edit self, path: Path) -> Notice {
   }
 
   export.save(path, exported) catch e { return Notice { text: "Not exported: {e}", style: bad } }
-  @exported_source = exported.source
 
   unfilled = exported.slots.filter(entry => not entry.fits).map(entry => copy entry.name)
   if unfilled.is_empty() {

@@ -162,6 +162,10 @@ test "an export that fails says so" {
   expect screen_after("ab{ctrl_s}").contains("Not exported")
 }
 
+fn export_resumed() {
+  export.save("out.json", export.of(Draft.new("resumed", two_slots())))
+}
+
 // Sends each group of keys in turn, and returns whether the view has quit.
 fn quits_after(groups: [Str]) -> Bool {
   var app = App.new("resumed", two_slots()), session = ui.Session.new((80, 16))
@@ -170,17 +174,20 @@ fn quits_after(groups: [Str]) -> Bool {
 }
 
 test "Esc quits at once if nothing would be lost" {
+  export_resumed()
   expect quits_after([escape])
   expect quits_after(["s", ctrl_s, escape])
 }
 
 test "otherwise it asks" {
+  export_resumed()
   expect screen_after("a{escape}").contains("Quit without exporting?")
   expect quits_after(["s", escape, "y"])
   expect not quits_after(["s", escape, each("n", escape, ctrl_s), "y"])
 }
 
 test "a failed export doesn't count" {
+  export_resumed()
   Fs.free_bytes = 0
   expect not quits_after(["s", ctrl_s, escape])
 }
