@@ -68,6 +68,10 @@ test "a mistake is explained, and the last preview is taken down" {
   expect screen.contains("This [ has no ] yet.") and not screen.contains("1 a")
 }
 
+test "a mistake doesn't make the slots say that there are no words" {
+  expect not screen_after("Man held [in").contains("There are no words yet.")
+}
+
 test "every kind of mistake has its own explanation" {
   (keys, explanation) = each(
     ("a]", "This ] has no [."),
