@@ -151,6 +151,25 @@ test "after any editing, the file has just the lines that are on the screen" (st
   }
 }
 
+table Fragment | keys: Str {
+  word         | "a"
+  gap          | " "
+  comma        | ","
+  open         | "["
+  close        | "]"
+}
+
+test "whatever is typed, a slot says that there are no words only if there are none" {
+  run_as_written()
+  keys = [each(Fragment.all), each(Fragment.all), each(Fragment.all)]
+    .map(fragment => fragment.keys)
+    .join("")
+  says_no_words =
+    screen_after(keys, [sample_slot(100)], (60, 9)).contains("There are no words yet.")
+  if keys.has('a') { expect not says_no_words }
+  if keys.trim_chars(ascii_set(" ,")).is_empty() { expect says_no_words }
+}
+
 test "an export names the slots that got no headline" {
   expect screen_after("WWWWWWW{ctrl_s}").contains("Exported, but with no headline for: Sidebar.")
 }
