@@ -68,7 +68,7 @@ pub fn show(edit app: App, export_path: Path) {
   }
 
   ui.scroll_list("slots", app.draft.slots.size, takes_focus: false, at => {
-    shown: Preview = if app.draft.reading is :read(previews) { previews[at] } else { :blank }
+    shown: Preview? = if app.draft.reading is :read(previews) { previews[at] } else { none }
     slot_panel(app.draft.slots[at], shown)
   })
 
@@ -119,17 +119,19 @@ fn App.export_to(self, path: Path) -> Notice {
   Notice { text: "Exported, but with no headline for: {unfilled.join(", ")}.", style: bad }
 }
 
-fn slot_panel(slot: Slot, shown: Preview) {
+// There's no preview while the brackets have a mistake.
+fn slot_panel(slot: Slot, shown: Preview?) {
   title = "{slot.name} · {slot.width} px × {Int(slot.max_lines).with_noun("line", "lines")}"
   style = match shown {
-    :fits(_) => good
-    :no_fit(_) | :no_width(_) => bad
-    :blank => muted
+    some(:fits(_)) => good
+    some(:no_fit(_) | :no_width(_)) => bad
+    some(:blank) | none => muted
   }
 
   ui.panel(title, padding: (1, 0), border_style: style, () => {
-    if shown.complaint() is some(complaint) { ui.text(complaint, style: style) }
-    :fits(fit) = shown else return
+    previewed = shown else return ui.text("Mend the brackets to see a preview.", style: style)
+    if previewed.complaint() is some(complaint) { ui.text(complaint, style: style) }
+    :fits(fit) = previewed else return
     for at, line in fit.lines { line_row(at + 1, line, slot) }
     if not fit.changes.is_empty() { ui.text(fit.changes.join(" · "), style: muted) }
   })
