@@ -9,6 +9,13 @@
   the same size, so each slot names its table. They may all name the same one.
 - **Should an export go ahead when a slot has no fitting version?** It does, since the other slots
   may be urgent. That slot is exported without a headline, and the editor is warned.
+- **Should Ctrl-S ask before it replaces an export that someone else has made since?** It doesn't:
+  the last export wins. The other editor is only told if her program is still open, when she quits.
+- **Should a drop take leftover marks with it?** It doesn't, since unbracketed text is never dropped.
+  So `Man, [35], held` can become "Man,, held", and `‘[very] [risky]’ plan` "‘’ plan". The editor
+  avoids that by bracketing the marks too, as in `Man[, 35,] held`.
+- **Should there be a limit on ties that overlap?** There's none, so a dozen or more can freeze the
+  screen for seconds at each key, as README.md says. A limit would refuse such headlines instead.
 
 ## Rules that must always hold
 1. A headline shown as fitting never exceeds its slot: no line is too wide, summed in whole pixels
@@ -37,5 +44,6 @@
 - A headline counts as exported only while the export file matches the screen. If it doesn't, Esc
   asks first, and however the program ends, it prints the headline on standard error.
 - The homepage file is read once, at the start.
+- Ctrl-R opens the input's history search, which is always empty. Esc goes back to the headline.
 - The exit code is 0 after Esc, 130 after Ctrl-C, 1 if a file or the terminal can't be used, and 2
   for a wrong command line.

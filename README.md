@@ -28,7 +28,8 @@ It shows:
     │ −fresh · investigation → inquiry · −expenses · −in north London                           │
     ╰───────────────────────────────────────────────────────────────────────────────────────────╯
 
-**Ctrl-S** exports, **Page Up** and **Page Down** scroll the slots, and **Esc** quits.
+**Ctrl-S** exports, **Page Up** and **Page Down** scroll the slots, and **Esc** quits. It asks
+first if the export file doesn't match the screen.
 
 ## Writing a headline
 | Type | To say |
@@ -46,9 +47,10 @@ Punctuation closes up after a drop, so `held [in Leeds], police say` can become 
 Letters are never changed, so to keep a capital, write `[Senior minister|Minister]`. Brackets don't
 nest.
 
-A hundred brackets take a few hundredths of a second. Ties cost more if they overlap, by all starting
-before any of them ends. Each such tie doubles the work, so 16 take about a second for each key,
-and 20 take about twenty seconds.
+A hundred brackets take about a tenth of a second for each key, or a few seconds if they can all be
+dropped and a closing mark comes straight after them. Ties cost more if they overlap, by all starting
+before any of them ends. Each such tie multiplies the work by its number of options. With two options
+each, 16 take about a second and 20 about twenty seconds. With three, 12 take about six seconds.
 
 ## The files
 The homepage file gives each slot's width in pixels, its number of lines and its table of widths. A
@@ -80,10 +82,10 @@ tie's name.
 
 **The choice of wording,** once the brackets have no mistake. If any wording fits a slot whose table
 has all the headline's letters, however its lines might be broken, the slot shows one, and none that
-fits is better. So "No version fits" appears only when none does. A slot's preview is blank
-exactly when the headline has no words. Otherwise "Can't be measured" appears exactly when the table
-lacks the space or a letter of the headline. Working out a preview never panics, except that four functions
-keep run-time guards, for sums that would pass 64 bits.
+fits is better. So "No version fits" appears only when none does. A slot's preview is blank exactly
+when the headline has no words. Otherwise "Can't be measured" appears exactly when the table lacks
+the space or a letter of the headline. Working out a preview never panics, except that four
+functions keep run-time guards, for sums that would pass 64 bits.
 
 **Previews and the export.** A draft's previews are those of its own text, slot for slot. The record
 that's exported has that text, each slot's previewed lines, and no headline for a slot that has no
@@ -96,8 +98,8 @@ read as empty or as an earlier export.
 - **Which `|`, `=` and `\` count as syntax,** and which headlines are refused as mistakes.
 - **The reason given** after "No version fits", and the list of what a wording gives up.
 - **The screen:** that each key makes a new draft, and that its previews are what's drawn.
-- **The files:** reading the homepage, turning the record into JSON, and surviving a power cut or two
-  exports at once.
+- **The files:** reading the homepage, turning the record into JSON, telling whether the export still
+  matches the screen, and surviving a power cut or two exports at once.
 
 Two tests go from end to end. In one, generated headlines, with ties, punctuation and escapes, are
 typed out, and each slot's preview is compared with trying every wording. The other makes generated
