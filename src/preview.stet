@@ -111,6 +111,7 @@ pub fn of(headline: Headline, slot: Slot) -> Preview {
 fn why_nothing_fits(headline: Headline, slot: Slot) -> Overflow {
   proved require headline.has_words(), search.can_measure_all(headline, slot)
   proved require every picks: List<Size> { not search.is_candidate(headline, slot, picks) }
+  claim never panics except [font.Font.measure]
 
   picks = last_resort(headline)
   words = headline.words(picks)
