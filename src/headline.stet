@@ -245,11 +245,10 @@ proof fn Headline.keeps_letters_up_to(self, picks: [Size], parts: [Text], count:
 proof fn trimming_keeps_letters(text: [u8]) {
   claim without_spaces(text.trim()) == without_spaces(text)
 
+  // What's trimmed from each end is all spaces.
   start = spaces_from(text, 0)
-  end = spaces_back(text, start, text.size)
   filter_none(text[..start], byte => not byte.is_space())
-  filter_none(text[end..], byte => not byte.is_space())
-  prove text == text[..start] + text[start..end] + text[end..]
+  filter_none(text[spaces_back(text, start, text.size)..], byte => not byte.is_space())
 }
 
 pub spec fn without_spaces(text: [u8]) -> List<u8> { text.filter(byte => not byte.is_space()) }
@@ -267,7 +266,6 @@ pub fn Headline.words(self, picks: [Size]) -> List<Text> {
 
     rank = if piece is :bracket(bracket) { picks[bracket.choice] } else { 0 }
     phrase = @phrases(at)[rank]
-    prove @phrase_for(picks, at) == phrase
     if seam.puts_space_before(phrase) { text.push(' ') }
     text.add(phrase.text)
     if seam.puts_space_after(phrase) { text.push(' ') }

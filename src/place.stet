@@ -111,7 +111,6 @@ pub proof fn trimming_keeps_letters(text: [u8]) {
 
   start = spaces_from(text, 0)
   end = spaces_back(text, start, text.size)
-  prove text == text[..start] + (text.trim() + text[end..])
   gaps_are_space_bytes(text[..start])
   gaps_are_space_bytes(text[end..])
   letters_add_up(text.trim(), text[end..])
@@ -162,7 +161,6 @@ pub proof fn one_more_word(slot: Slot, words: [[u8]], at: Int, word: Str) {
   claim if end is none { not has_room_for_words(slot, words) }
 
   words_have_plain_gaps(words[..at])
-  words_have_plain_gaps(words[at + 1..])
   letters_are_chars(word)
   gaps_are_space_bytes(word)
   a_word_is_one_stroke(slot, start, letters_in(word))

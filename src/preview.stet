@@ -127,7 +127,6 @@ fn why_nothing_fits(headline: Headline, slot: Slot) -> Overflow {
   }
 
   proof place.fits_if_any_lines_hold_it(slot, text, lines)
-  prove search.is_candidate(headline, slot, picks)
   panic("the search missed a wording that fits")
 }
 

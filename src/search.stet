@@ -133,7 +133,6 @@ pub proof fn every_wording_can_be_measured(
   seam = headline.seam_after(picks, count - 1)
   texts = headline.pieces[count - 1].texts()
   phrases_need_the_same_widths(texts, headline.phrases(Size(count - 1)), slot)
-  prove can_measure(slot, phrase.text)
   spaces_need_no_width(seam, phrase, slot)
   place.text_in_two(slot, none, headline.text_up_to(picks, count - 1), seam.text_of(phrase))
 }

@@ -68,7 +68,6 @@ proof fn only_words_matter(slot: Slot, start: Place?, text: [u8]) {
   text_in_two(slot, start, gaps, word + rest)
   after_word = after_text(slot, after_gap(slot, start), word)
   only_words_matter(slot, after_word, rest)
-  prove text.word_list() == [word] + rest.word_list()
   prove spaced(text.word_list()) == (word + " ") + spaced(rest.word_list())
   a_space_is_a_gap(slot, after_word)
   text_in_two(slot, after_gap(slot, start), word, " ")
@@ -90,8 +89,6 @@ proof fn words_have_plain_gaps(words: [[u8]]) {
   earlier = words[..words.size - 1]
   words_have_plain_gaps(earlier)
   gaps_are_space_bytes(word)
-  prove letters_in(" ") == [' ']
-  letters_add_up(word, " ")
   letters_add_up(spaced(earlier), word + " ")
 }
 
