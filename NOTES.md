@@ -1,21 +1,11 @@
 # Notes
 
 ## Open questions
-- **Which wording is "best"?** The spec orders the alternatives within one bracket, but not the
-  brackets themselves. We take the wording with the fewest steps down the editor's lists, where a
-  drop is a step and a tie steps as one. Between equals, the earlier bracket keeps its preferred
-  words, since readers see the start of a headline first.
-- **Is there one table of widths, or one for each font?** A banner and a sidebar are seldom set at
-  the same size, so each slot names its table. They may all name the same one.
-- **Should an export go ahead when a slot has no fitting version?** It does, since the other slots
-  may be urgent. That slot is exported without a headline, and the editor is warned.
 - **Should Ctrl-S ask before it replaces an export that someone else has made since?** It doesn't:
   the last export wins. The other editor is only told if her program is still open, when she quits.
 - **Should a drop take leftover marks with it?** It doesn't, since unbracketed text is never dropped.
   So `Man, [35], held` can become "Man,, held", and `‘[very] [risky]’ plan` "‘’ plan". The editor
   avoids that by bracketing the marks too, as in `Man[, 35,] held`.
-- **Should there be a limit on ties that overlap?** There's none, so a dozen or more can freeze the
-  screen for seconds at each key, as README.md says. A limit would refuse such headlines instead.
 
 ## Rules that must always hold
 1. A headline shown as fitting never exceeds its slot: no line is too wide, summed in whole pixels
@@ -27,6 +17,11 @@
 6. An export never overwrites a file that isn't an earlier export.
 
 ## Other rules
+- The wording with the fewest steps down the editor's lists is the best, and a drop is a step.
+- Each slot names its table of widths, and several may name the same one.
+- An export goes ahead when a slot has no fitting version, since the other slots may be urgent. That
+  slot is exported without a headline, and the editor is warned.
+- There's no limit on ties that overlap, however slow they make each key.
 - Lines break only at spaces, never at a hyphen or a no-break space. Each takes as many words as fit.
 - A run of spaces, tabs or pasted line breaks counts as one space, and none is measured at a line's end.
 - A drop closes up to a closing mark or a possessive ’s that ends a word, and to an opening mark that
