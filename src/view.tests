@@ -7,6 +7,7 @@ import ./samples { sample_slot }
 with Fs, Disk, FileInfo, FileControl = FakeDisk.new()
 
 const story = "[=a Officers|Force] face[=a |s] [new] alleged [corruption|fraud] case"
+const ctrl_r = "\x12"
 const ctrl_s = "\x13"
 const escape = "\x1b"
 const page_down = "\x1b[6~"
@@ -51,6 +52,13 @@ test "the preview follows each key" {
 
 test "a pasted line break is a space" {
   expect screen_after("\x1b[200~a\r\nb\x1b[201~").contains("1 a b ")
+}
+
+test "Ctrl-R does nothing" {
+  var app = App.new("", two_slots()), session = ui.Session.new((80, 16))
+  before = press(edit app, edit session, "Storm")
+  expect press(edit app, edit session, ctrl_r) == before
+  expect press(edit app, edit session, " hits") == screen_after("Storm hits")
 }
 
 test "a slot with no fitting version says so, and why" {
