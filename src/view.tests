@@ -2,6 +2,7 @@
 import io
 import json
 import system { FakeDisk }
+import extra/tui { Key, Mods }
 import ./samples { sample_slot }
 
 with Fs, Disk, FileInfo, FileControl = FakeDisk.new()
@@ -59,6 +60,41 @@ test "Ctrl-R does nothing" {
   before = press(edit app, edit session, "Storm")
   expect press(edit app, edit session, ctrl_r) == before
   expect press(edit app, edit session, " hits") == screen_after("Storm hits")
+}
+
+// These leave out Esc, which asks about quitting.
+fn editing_keys() -> List<Key> {
+  named: List<Key> = [
+    :enter,
+    :tab,
+    :backspace,
+    :insert,
+    :delete,
+    :function(1),
+    :up,
+    :down,
+    :left,
+    :right,
+    :home,
+    :end,
+    :page_up,
+    :page_down,
+  ]
+
+  named + "abcdefghijklmnopqrstuvwxyz_".char_list().map(letter => Key.char(letter))
+}
+
+test "no key hides the headline, or swallows what's typed next" {
+  run_as_written()
+  key = each(editing_keys())
+  mods = each(Mods.plain, :shift, :ctrl, :alt, :ctrl_alt, :ctrl_shift)
+  if key is :char('c' | 'z') and mods is :ctrl { return }  // These end or suspend the program.
+
+  var app = App.new("Storm", []), session = ui.Session.new((30, 7))
+  session.send_event(:key(key, mods))
+  screen = press(edit app, edit session, "7")
+  expect app.editor.text().has('7')
+  expect app.editor.text().lines().all(line => screen.contains(line))
 }
 
 test "a slot with no fitting version says so, and why" {
