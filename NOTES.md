@@ -39,6 +39,6 @@
 - A headline counts as exported only while the export file matches the screen. If it doesn't, Esc
   asks first, and however the program ends, it prints the headline on standard error.
 - The homepage file is read once, at the start.
-- Ctrl-R opens the input's history search, which is always empty. Esc goes back to the headline.
+- Ctrl-R does nothing.
 - The exit code is 0 after Esc, 130 after Ctrl-C, 1 if a file or the terminal can't be used, and 2
   for a wrong command line.

@@ -41,11 +41,17 @@ const syntax_help = "[may be dropped]   [best|shorter|shortest]   [=a tied|…] 
 // This runs several times for every key, so it changes the state only in a handler, or when the
 // input's text has changed.
 pub fn show(edit app: App, export_path: Path) {
-  // The input would take Ctrl-S for a search of its history.
+  // The input would take these keys for a search of its history.
   ui.intercept_keys(event => {
-    if event is not :key(:char('s'), :ctrl) { return false }
-    app.is_confirming_quit = false
-    app.notice = app.export_to(export_path)
+    match event {
+      :key(:char('r'), :ctrl) => {}
+      :key(:char('s'), :ctrl) => {
+        app.is_confirming_quit = false
+        app.notice = app.export_to(export_path)
+      }
+      else => return false
+    }
+
     true
   })
 
