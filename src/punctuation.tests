@@ -40,6 +40,18 @@ test "a possessive and a real bracket close up too" {
   expect wording(`Man \[[now] held [again]\]`, [1, 1]) == "Man [held]"
 }
 
+test "every closing mark closes up to the word before a drop" {
+  mark = each(",.:;!?…)]’”'\"".char_list())
+  typed = "{mark}".replace("]", `\]`)
+  expect wording("a [b]{typed} c", [1]) == "a{mark} c"
+}
+
+test "every opening mark closes up to the word after a drop" {
+  mark = each("([‘“'\"".char_list())
+  typed = "{mark}".replace("[", `\[`)
+  expect wording("a {typed}[b] c", [1]) == "a {mark}c"
+}
+
 test "a no-break space is an option like any other, and not a drop" {
   expect wording("a [b|\u{a0}], c", [1]) == "a \u{a0}, c"
 }
