@@ -3,6 +3,7 @@ import io
 import json
 import system { FakeDisk }
 import extra/tui { Key, Mods }
+import ./homepage
 import ./samples { sample_slot }
 
 with Fs, Disk, FileInfo, FileControl = FakeDisk.new()
@@ -309,4 +310,72 @@ test "whatever has happened, Esc quits at once exactly when the file matches the
   source = app.editor.text()
   _ = press(edit app, edit session, escape)
   expect session.has_quit() == (source == "" or file_matches(screen, source))
+}
+
+const example: [u8] = embed "../examples/homepage.json"
+const stray_warning = "A drop leaves stray marks. Put them inside its bracket."
+
+// Types the headline for the example homepage, presses Ctrl-S, and returns the screen.
+fn screen_after_exporting(source: Str) -> Text {
+  screen_after("\x1b[200~{source}\x1b[201~{ctrl_s}", homepage.read_slots(example), (100, 30))
+}
+
+fn exported_headlines() -> List<Text> {
+  json.decode<export.Export>(io.read("out.json")).slots.filter_map(entry => entry.headline)
+}
+
+test "a wording with stray marks is shown with a warning, and isn't exported" {
+  _ = screen_after("kept{ctrl_s}")
+  before = io.read("out.json")
+  screen = screen_after_exporting("Woman, [35], charged with murder after Leeds stabbing")
+  expect screen.contains("Not exported: stray marks in Sidebar.") and io.read("out.json") == before
+  expect screen.contains("1 Woman, 35, charged with murder after Leeds stabbing")
+  expect rows_on(screen, "Phone card")[0].starts_with("1 Woman, 35, charged")
+  expect rows_on(screen, "Sidebar")
+    == ["1 Woman,, charged 146 px", "2 with murder after 146 px", "3 Leeds stabbing 128 px"]
+
+  _ = screen_after_exporting("Woman[, 35,] charged with murder after Leeds stabbing")
+  expect exported_headlines()[2] == "Woman charged with murder after Leeds stabbing"
+}
+
+test "only the slot with stray marks is warned of" {
+  source = each(
+    "Woman, [35], charged with murder after Leeds stabbing",
+    "Man charged with murder after Leeds stabbing, [police confirm]",
+    "[Storm latest]: Schools shut across Northern Ireland",
+    "Schools shut across Northern Ireland – [live updates]",
+    "PM drops ‘[reckless]’ plan to sell off the nation’s forests",
+  )
+
+  screen = screen_after_exporting(source)
+  (above, some(sidebar)) = screen.cut_text("╭ Sidebar") else panic("it isn't on the screen")
+  expect sidebar.contains(stray_warning) and not above.contains(stray_warning)
+  expect screen.contains("Not exported: stray marks in Sidebar.") and not io.exists("out.json")
+}
+
+test "marks that no drop has left stray are exported with no warning" {
+  (source, sidebar) = each(
+    ("Man, [35], held", "Man, 35, held"),
+    ("Man,, held", "Man,, held"),
+    (
+      "Schools shut across Northern Ireland [at] –5C today",
+      "Schools shut across Northern Ireland –5C today",
+    ),
+    (
+      "PM drops 'risky' [and] 'rash' plan to sell off the forests",
+      "PM drops 'risky' 'rash' plan to sell off the forests",
+    ),
+    (
+      "[Inflation slows down to 0].5% as food prices fall in Northern Ireland",
+      ".5% as food prices fall in Northern Ireland",
+    ),
+    (
+      "PM says “[very] sorry [indeed]”; Labour members cheer [loudly]!",
+      "PM says “very sorry”; Labour members cheer!",
+    ),
+  )
+
+  screen = screen_after_exporting(source)
+  expect screen.contains("Exported a headline for every slot.")
+  expect not screen.contains(stray_warning) and exported_headlines()[2] == sidebar
 }
