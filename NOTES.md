@@ -3,18 +3,16 @@
 ## Open questions
 - **Should Ctrl-S ask before it replaces an export that someone else has made since?** It doesn't:
   the last export wins. The other editor is only told if her program is still open, when she quits.
-- **Should a drop take leftover marks with it?** It doesn't, since unbracketed text is never dropped.
-  So `Man, [35], held` can become "Man,, held", and `‘[very] [risky]’ plan` "‘’ plan". The editor
-  avoids that by bracketing the marks too, as in `Man[, 35,] held`.
 
 ## Rules that must always hold
 1. A headline shown as fitting never exceeds its slot: no line is too wide, summed in whole pixels
    from the table, and there are never too many lines. A missing width is never guessed.
-2. Words that I didn't bracket, such as "alleged", are never dropped.
+2. Nothing that I left unbracketed is ever dropped: not a word such as "alleged", nor even a mark.
 3. Choices that I tied together always switch together.
 4. Each slot gets the best wording that fits, and says that nothing fits exactly when nothing does.
 5. What's exported is what the preview shows.
 6. An export never overwrites a file that isn't an earlier export.
+7. A wording with stray marks, as README.md defines them, is never exported.
 
 ## Other rules
 - The wording with the fewest steps down the editor's lists is the best, and a drop is a step.
@@ -27,6 +25,14 @@
 - A drop closes up to a closing mark or a possessive ’s that ends a word, and to an opening mark that
   starts one. So `up [0].5%` keeps its space, as does a mark that some option could run on from.
   Dashes and no-break spaces don't close up. With nothing dropped, the spaces are as they were typed.
+- In looking for stray marks:
+  - A no-break space is a space. A bracket that shows only ordinary spaces is a drop.
+  - A dash stands alone if the wording has a space, or an end, on its side away from the drop.
+  - A stop ends a word unless a letter, a number or a symbol follows it, past any other stops.
+  - A plain quote faces the way that it does with the dropped words put back. It opens at the start,
+    or after a space, a dash or a colon. A ’ that only starts a word, as in ’90s, doesn't close.
+  - The opening and closing marks needn't be a pair.
+- An earlier export with stray marks opens with its warning, and counts as exported until it's changed.
 - A wording with no words doesn't count as fitting. Punctuation and spaces alone aren't words, but a
   number or a symbol is.
 - If a slot's table lacks any character of the headline, even in an alternative that wouldn't be

@@ -47,6 +47,22 @@ Punctuation closes up after a drop, so `held [in Leeds], police say` can become 
 Letters are never changed, so to keep a capital, write `[Senior minister|Minister]`. Brackets don't
 nest.
 
+### Stray marks
+A mark outside the brackets is never removed, so `Woman, [35], charged` can become "Woman,, charged".
+The slot still shows that wording, but in red and with a warning, and Ctrl-S writes nothing until
+it's mended. Put the marks inside the bracket, as in `Woman[, 35,] charged`.
+
+A *pause* is a comma, a colon, a semicolon or a dash that stands alone (-, – or —). A *stop* is a
+full stop, ? or ! that ends a word. A *drop* is a bracket that shows nothing. A wording has stray
+marks when only drops and spaces, with at least one drop, lie between:
+- the wording's start, or a pause, and a following pause or stop;
+- a pause and the wording's end; or
+- an opening quote or round bracket and a closing one.
+
+This catches no other bad punctuation, so `Man,, held` is exported as you typed it. Wordings that no
+slot shows don't matter.
+
+### Speed
 A hundred brackets take about a tenth of a second for each key, or a few seconds if they can all be
 dropped and a closing mark comes straight after them. Ties cost more if they overlap, by all starting
 before any of them ends. Each such tie multiplies the work by its number of options. With two options
@@ -92,8 +108,12 @@ that's exported has that text, each slot's previewed lines, and no headline for 
 fit. The program writes no file but the export, and only goes ahead with replacing one that it has
 read as empty or as an earlier export.
 
+**Stray marks.** Nothing is exported if stray marks were found in a slot's wording, and none are
+found in a wording with no drop. Finding them is otherwise only tested.
+
 ## What's only tested
 - **Which spaces go** as punctuation closes up, and so that this step joins or splits no words.
+- **Which wordings have stray marks,** against a model of the rule above, and the warning.
 - **Which characters count as punctuation,** and so don't make a word.
 - **Which `|`, `=` and `\` count as syntax,** and which headlines are refused as mistakes.
 - **The reason given** after "No version fits", and the list of what a wording gives up.

@@ -48,9 +48,38 @@ pub spec fn Export.is_right_for(self, slots: [Slot]) -> Bool {
   }
 }
 
-pub type Refusal = has_mistake | has_no_words
+// Whether some slot's wording of the exported source has stray marks.
+pub spec fn Export.has_stray_marks(self, slots: [Slot]) -> Bool {
+  markup.parse(@source) returns parsed
+    and any slot in slots { preview.of(parsed, slot).has_stray_marks() }
+}
 
+pub type Refusal = has_mistake | has_no_words | has_stray_marks(slot_names: List<Text>)
+
+// Returns what to export, unless the draft isn't fit to publish.
 pub fn of(draft: Draft) -> Export {
+  claim if succeeds {
+    result.source == draft.source
+      and result.is_right_for(draft.slots)
+      and not result.has_stray_marks(draft.slots)
+  }
+
+  claim succeeds
+    == (draft.reading is :read(previews)
+      and not previews.has(:blank)
+      and not previews.any(shown => shown.has_stray_marks()))
+
+  :read(previews) = draft.reading else fail Refusal.has_mistake
+  var slot_names = List<Text>()
+  for at, shown in previews {
+    if shown.has_stray_marks() { slot_names.push(draft.slots[at].name) }
+  }
+
+  if not slot_names.is_empty() { fail Refusal.has_stray_marks(slot_names) }
+  record_of(draft)
+}
+
+fn record_of(draft: Draft) -> Export {
   claim if succeeds {
     result.source == draft.source and result.is_right_for(draft.slots)
   }
@@ -83,10 +112,10 @@ pub fn load_source(path: Path) -> Text {
   source_in(contents)
 }
 
-// Whether the file holds just what exporting this draft would put there. One that can't be read
-// doesn't, as far as anyone can tell.
+// Whether the file holds just what this draft shows, even if that has stray marks and couldn't be
+// exported now. One that can't be read doesn't, as far as anyone can tell.
 pub fn is_up_to_date(path: Path, draft: Draft) -> Bool {
-  (json.decode_strict<Export>(io.read(path)) == of(draft)) catch _ { false }
+  (json.decode_strict<Export>(io.read(path)) == record_of(draft)) catch _ { false }
 }
 
 // Replaces the file whole, or else leaves it as it was.

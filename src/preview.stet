@@ -5,10 +5,18 @@ import ./place
 import ./punctuation { has_a_word }
 import ./search
 import ./slot { Line, Overflow, Slot }
+import ./stray
 
 // `parts` has the text that `picks` gives each of the headline's pieces, and `changes` says how
-// they differ from the preferred wording.
-pub data Fit { picks: List<Size>, parts: List<Text>, lines: List<Line>, changes: List<Text> }
+// they differ from the preferred wording. A wording with stray marks is shown, but can't be
+// exported.
+pub data Fit {
+  picks: List<Size>,
+  parts: List<Text>,
+  lines: List<Line>,
+  changes: List<Text>,
+  has_stray_marks: Bool,
+}
 
 pub type Preview =
   | fits(Fit)
@@ -17,6 +25,8 @@ pub type Preview =
   | blank
 
 pub fn Fit.text(self) -> Text { @lines.map(line => line.text).join(" ") }
+
+pub fn Preview.has_stray_marks(self) -> Bool { self is :fits(fit) and fit.has_stray_marks }
 
 // Returns why the slot has no headline, or none if it has one.
 pub fn Preview.complaint(self) -> Text? {
@@ -59,6 +69,9 @@ pub fn of(headline: Headline, slot: Slot) -> Preview {
 
   // A reader is never shown mere punctuation.
   claim if result is :fits(fit) { fit.parts.any(part => has_a_word(part)) }
+
+  // It's the very wording that's shown that is checked for stray marks.
+  claim if result is :fits(fit) { fit.has_stray_marks == stray.has_marks(headline, fit.parts) }
 
   // If any wording fits, however its lines are broken, the slot shows one that's no worse. So it
   // says "No version fits" only when none does.
@@ -105,7 +118,8 @@ pub fn of(headline: Headline, slot: Slot) -> Preview {
     panic("the search proposed a wording that overflows")
   }
 
-  :fits(Fit { picks, parts, lines, changes: headline.changes(parts) })
+  has_stray_marks = stray.has_marks(headline, parts)
+  :fits(Fit { picks, parts, lines, changes: headline.changes(parts), has_stray_marks })
 }
 
 fn why_nothing_fits(headline: Headline, slot: Slot) -> Overflow {

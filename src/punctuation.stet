@@ -50,16 +50,16 @@ pub fn Phrase.new(typed: Str, is_option: Bool, ahead: Ahead) -> Phrase {
 // Whether the text has more than punctuation and spaces, of whatever kind.
 pub fn has_a_word(text: Str) -> Bool { text.char_list().any(makes_a_word) }
 
-fn makes_a_word(letter: Char) -> Bool {
+pub fn makes_a_word(letter: Char) -> Bool {
   not letter.is_space()
     and unicode.category(letter) is not :connector_punctuation | :dash_punctuation
       | :open_punctuation | :close_punctuation | :initial_punctuation | :final_punctuation
       | :other_punctuation | :format
 }
 
-fn is_opening_mark(letter: Char) -> Bool { letter is '(' | '[' | '‘' | '“' | '\'' | '"' }
+pub fn is_opening_mark(letter: Char) -> Bool { letter is '(' | '[' | '‘' | '“' | '\'' | '"' }
 
-fn is_closing_mark(letter: Char) -> Bool {
+pub fn is_closing_mark(letter: Char) -> Bool {
   letter is ',' | '.' | ':' | ';' | '!' | '?' | '…' | ')' | ']' | '’' | '”' | '\'' | '"'
 }
 

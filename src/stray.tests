@@ -2,6 +2,7 @@
 // rule for stray marks. The model never looks at a letter, and uses none of the program's code.
 import ./draft { Draft }
 import ./export
+import ./markup
 import ./samples { sample_slot }
 
 // A narrow slot has no room for a W, so there a bracket that starts with one takes its next option.
@@ -89,4 +90,38 @@ test "that's so for whatever is on the two sides of a drop" {
   expect_same_as_model([:optional, left, :word])
   expect_same_as_model([:word, left, :optional])
   for right in Fragment.all { expect_same_as_model([:word, left, :optional, right, :word]) }
+}
+
+fn is_stray_with_every_drop(source: Str) -> Bool {
+  parsed = markup.parse(source)
+  has_marks(parsed, parsed.parts(parsed.option_counts.map(count => Size(count - 1))))
+}
+
+test "a plain quote faces the way that it was typed" {
+  expect not is_stray_with_every_drop(
+    each(
+      `"He said 'no [way]' [today]"`,
+      `"[Really] '[very] bad' plan"`,
+      `"Is it 'over?' [she asks]"`,
+      `"[Trending] '#MeToo' row"`,
+    )
+  )
+
+  expect is_stray_with_every_drop(
+    each(
+      `'[Reckless]' plan`,
+      `Plan is [very ]'[risky]' today`,
+      `PM drops '[reckless ]', says MP`,
+      `PM drops "'[reckless]'" plan`,
+      `An anti-'[woke]'-style plan`,
+      `PM:"[sorry]"`,
+    )
+  )
+}
+
+test "a dash that's joined to a word isn't a pause" {
+  expect not is_stray_with_every_drop(
+    each("Hits ex-[minister]", "[Anti]-war march", "a, [b] -[c]d")
+  )
+  expect is_stray_with_every_drop(each("Is it over –[ at last]?", "[Anti]-[war] march"))
 }

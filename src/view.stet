@@ -106,10 +106,13 @@ fn App.export_to(self, path: Path) -> Notice {
     exported.source == @draft.source and exported.is_right_for(@draft.slots)
   }
 
+  claim before export.save(_, exported) { not exported.has_stray_marks(@draft.slots) }
+
   exported = export.of(@draft) catch refusal {
-    reason = match refusal {
+    reason: Text = match refusal {
       :has_mistake => "mend the brackets first"
       :has_no_words => "there are no words yet"
+      :has_stray_marks(slot_names) => "stray marks in {slot_names.join(", ")}"
     }
 
     return Notice { text: "Not exported: {reason}.", style: bad }
@@ -129,7 +132,7 @@ fn App.export_to(self, path: Path) -> Notice {
 fn slot_panel(slot: Slot, shown: Preview?) {
   title = "{slot.name} · {slot.width} px × {Int(slot.max_lines).with_noun("line", "lines")}"
   style = match shown {
-    some(:fits(_)) => good
+    some(:fits(fit)) => if fit.has_stray_marks { bad } else { good }
     some(:no_fit(_) | :no_width(_)) => bad
     some(:blank) | none => muted
   }
@@ -138,18 +141,23 @@ fn slot_panel(slot: Slot, shown: Preview?) {
     previewed = shown else return ui.text("Mend the brackets to see a preview.", style: style)
     if previewed.complaint() is some(complaint) { ui.text(complaint, style: style) }
     :fits(fit) = previewed else return
-    for at, line in fit.lines { line_row(at + 1, line, slot) }
+    for at, line in fit.lines { line_row(at + 1, line, slot, fit.has_stray_marks) }
+    if fit.has_stray_marks {
+      ui.text("A drop leaves stray marks. Put them inside its bracket.", style: bad)
+    }
+
     if not fit.changes.is_empty() { ui.text(fit.changes.join(" · "), style: muted) }
   })
 }
 
 // The terminal's letters are all one width, so a gauge shows how full the line really is. Lines are
 // numbered, since a narrow terminal may wrap one where the slot doesn't.
-fn line_row(number: Int, line: Line, slot: Slot) {
+fn line_row(number: Int, line: Line, slot: Slot, is_warned_of: Bool) {
+  (text_style, gauge_style) = if is_warned_of { (bad, bad) } else { (Style { bold: true }, good) }
   ui.row(gap: 1, () => {
     ui.label("{number}".pad_start("{slot.max_lines}".size), style: muted)
-    ui.text(line.text, style: Style { bold: true }, width: :fill)
-    ui.progress_bar(Size(line.width), slot.width, style: good, width: :fixed(8))
+    ui.text(line.text, style: text_style, width: :fill)
+    ui.progress_bar(Size(line.width), slot.width, style: gauge_style, width: :fixed(8))
     ui.label("{line.width} px".pad_start(max("{slot.width} px".size, pixels_column)))
   })
 }

@@ -379,3 +379,42 @@ test "marks that no drop has left stray are exported with no warning" {
   expect screen.contains("Exported a headline for every slot.")
   expect not screen.contains(stray_warning) and exported_headlines()[2] == sidebar
 }
+
+test "every slot with stray marks is named, even if another has no fit" {
+  slots = [
+    sample_slot(400, 1, "A"),
+    sample_slot(60, 1, "B"),
+    sample_slot(9),
+    sample_slot(55, 1, "C"),
+  ]
+  screen = screen_after("[Storm]: shut{ctrl_s}", slots, (80, 24))
+  expect screen.contains("Not exported: stray marks in B, C.") and not io.exists("out.json")
+}
+
+test "a wording with stray marks is red, and the others aren't" {
+  var app = App.new("[Unprecedented]: rain", [sample_slot(400), sample_slot(60)])
+  var session = ui.Session.new((80, 16))
+  frame =
+    session.render((edit provider) => with ui.View = edit provider { show(edit app, "out.json") })
+
+  runs = frame.runs().flat_map(row => row)
+  red = runs.filter(run => run.style.color is :red).map(run => copy run.text).join("")
+  expect red.contains(": rain") and red.contains("Slot · 60 px") and red.contains(stray_warning)
+  expect not red.contains("Unprecedented") and not red.contains("Slot · 400 px")
+}
+
+test "an earlier export with stray marks still opens, and matches the screen" {
+  entry = export.Entry {
+    name: "Slot",
+    fits: true,
+    headline: ": rain",
+    lines: [Line { text: ": rain", width: 50 }],
+  }
+
+  io.save("out.json", json.encode(export.Export { source: "[Storm]: rain", slots: [entry] }))
+  var app = App.new(export.load_source("out.json"), [sample_slot(60)])
+  var session = ui.Session.new((80, 16))
+  expect press(edit app, edit session, ctrl_s).contains("Not exported: stray marks in Slot.")
+  _ = press(edit app, edit session, escape)
+  expect session.has_quit()
+}
