@@ -418,3 +418,82 @@ test "an earlier export with stray marks still opens, and matches the screen" {
   _ = press(edit app, edit session, escape)
   expect session.has_quit()
 }
+
+// One running copy of the program. Every copy has the same export file.
+type Running { app: App, session: ui.Session }
+
+fn Running.new() -> Running {
+  Running {
+    app: App.new(export.load_source("out.json"), two_slots()),
+    session: ui.Session.new((80, 16)),
+  }
+}
+
+fn Running.press(edit self, keys: Str) -> Text { press(edit @app, edit @session, keys) }
+
+fn Running.export_as(edit self, source: Str) -> Text { @press("\x15{source}{ctrl_s}") }
+
+// Whether the screen asks about replacing an export, and shows this source in the question.
+fn asks_about(screen: Str, source: Str) -> Bool {
+  screen.cut_text("Replace the newer export?").1 is some(below) and below.contains("│ {source} ")
+}
+
+// Returns two copies, of which the second has corrected the first one's export.
+fn after_a_correction() -> (Running, Running) {
+  var first = Running.new()
+  _ = first.export_as("Minister in fraud probe")
+  var second = Running.new()
+  expect second.export_as("Minister in alleged fraud probe").contains("Exported a headline")
+  (first, second)
+}
+
+test "Ctrl-S asks before it replaces a colleague's correction" {
+  var mine = after_a_correction().0
+  expect asks_about(mine.press("s{ctrl_s}"), "Minister in alleged fraud probe")
+  expect asks_about(mine.press(each(ctrl_s, "\r", "x")), "Minister in alleged fraud probe")
+  screen = mine.press(each("n", escape))
+  expect screen.contains("│ Minister in fraud probes ") and not screen.contains("?")
+  expect export.load_source("out.json") == "Minister in alleged fraud probe"
+
+  expect asks_about(mine.press(ctrl_s), "Minister in alleged fraud probe")
+  expect mine.press("y").contains("Exported a headline for every slot.")
+  expect export.load_source("out.json") == "Minister in fraud probes"
+  expect mine.press("!{ctrl_s}").contains("Exported a headline for every slot.")
+  expect export.load_source("out.json") == "Minister in fraud probes!"
+}
+
+test "it asks again if the export changes while it's asking" {
+  copies = after_a_correction()
+  var mine = copy copies.0, theirs = copy copies.1
+  _ = mine.press("s{ctrl_s}")
+  _ = theirs.export_as("Minister cleared")
+  expect asks_about(mine.press("y"), "Minister cleared")
+  expect export.load_source("out.json") == "Minister cleared"
+  _ = mine.press("y")
+  expect export.load_source("out.json") == "Minister in fraud probes"
+}
+
+test "it asks from the question about quitting too" {
+  var mine = after_a_correction().0
+  expect mine.press(escape).contains("Quit without exporting?")
+  screen = mine.press(ctrl_s)
+  expect asks_about(screen, "Minister in alleged fraud probe") and not screen.contains("Quit with")
+  _ = mine.press("y")
+  expect export.load_source("out.json") == "Minister in fraud probe" and not mine.session.has_quit()
+}
+
+test "it asks about an export that was made since it started with no file" {
+  var mine = Running.new(), theirs = Running.new()
+  _ = theirs.export_as("Storm hits")
+  expect asks_about(mine.export_as("Storm nears"), "Storm hits")
+}
+
+test "it doesn't ask if the file has my headline, or is missing or empty" {
+  var mine = Running.new(), theirs = Running.new()
+  _ = theirs.export_as("Storm hits")
+  expect mine.export_as("Storm hits").contains("Exported a headline for every slot.")
+
+  _ = theirs.export_as("Storm hits hard")
+  if each(false, true) { Fs.files.clear() } else { Fs.files["out.json"] = [] }
+  expect mine.export_as("Storm nears").contains("Exported a headline for every slot.")
+}
