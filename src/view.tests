@@ -497,3 +497,57 @@ test "it doesn't ask if the file has my headline, or is missing or empty" {
   if each(false, true) { Fs.files.clear() } else { Fs.files["out.json"] = [] }
   expect mine.export_as("Storm nears").contains("Exported a headline for every slot.")
 }
+
+test "a y that was typed before the question was on the screen isn't an answer" {
+  copies = after_a_correction()
+  var mine = copy copies.0, theirs = copy copies.1
+  expect asks_about(mine.press("{ctrl_s}y"), "Minister in alleged fraud probe")
+  _ = theirs.export_as("Minister cleared")
+  expect asks_about(mine.press("yy"), "Minister cleared")
+  expect export.load_source("out.json") == "Minister cleared"
+}
+
+type Story = fire | flood | storm  // None has a y or an n, which would answer a question.
+type Deed = exporting(Story) | agreeing | declining | restarting | emptying_file
+type Deeds = List<(Bool, Deed)> where it.size <= 10
+
+// What one editor has typed, has last opened or exported, and is being asked about.
+data Desk { typed: Text? = none, known: Text? = none, asked: Text? = none }
+
+// Exports to the model's file, unless that has a source that she would have to be asked about.
+fn Desk.export(edit self, edit file: Text?, agreed: Text?) {
+  is_news = file is not none and file != @typed and file != @known and file != agreed
+  @asked = if is_news { file } else { none }
+  if not is_news { (file, @known) = (@typed, @typed) }
+}
+
+test "whatever two editors do, a headline is only replaced by one who has seen it" (deeds: Deeds) {
+  run_as_written()
+  var copies = [Running.new(), Running.new()], desks = [Desk {}, Desk {}], file: Text? = none
+  for (is_second, deed) in deeds {
+    who = if is_second { 1 } else { 0 }
+    edit running = copies[who]
+    edit desk = desks[who]
+    match deed {
+      :exporting(story_name) => {
+        // While she's being asked, only the Ctrl-S gets through.
+        _ = running.export_as(story_name.name)
+        if desk.asked is none { desk.typed = story_name.name }
+        desk.export(edit file, none)
+      }
+      :agreeing => if desk.asked is not none {
+        _ = running.press("y")
+        desk.export(edit file, copy desk.asked)
+      }
+      :declining => if desk.asked.take() is not none { _ = running.press("n") }
+      :restarting => (running, desk) = (Running.new(), Desk { typed: file, known: file })
+      :emptying_file => (Fs.files["out.json"], file) = ([], none)
+    }
+
+    screen = running.press("")
+    expect screen.contains("Replace the newer export?") == (desk.asked is not none)
+    if desk.asked is some(source) { expect asks_about(screen, source) }
+    contents = Fs.files.get("out.json") else []
+    expect json.try_decode<export.Export>(contents.utf8_lossy())?.source == file
+  }
+}
