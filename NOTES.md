@@ -1,8 +1,7 @@
 # Notes
 
 ## Open questions
-- **Should Ctrl-S ask before it replaces an export that someone else has made since?** It doesn't:
-  the last export wins. The other editor is only told if her program is still open, when she quits.
+None.
 
 ## Rules that must always hold
 1. A headline shown as fitting never exceeds its slot: no line is too wide, summed in whole pixels
@@ -13,6 +12,7 @@
 5. What's exported is what the preview shows.
 6. An export never overwrites a file that isn't an earlier export.
 7. A wording with stray marks, as README.md defines them, is never exported.
+8. I never replace someone else's newer headline without being shown it and saying yes.
 
 ## Other rules
 - The wording with the fewest steps down the editor's lists is the best, and a drop is a step.
@@ -41,7 +41,10 @@
 - A tie's name that's used only once is a mistake, since it's probably misspelled.
 - A `|` outside brackets is ordinary text, and so is a backslash that isn't before one of `[]|=\`.
 - A headline with a mistake in its brackets, or with no words, can't be exported.
-- An empty file may be exported over.
+- A headline that can't be exported is refused before any question about a newer export.
+- A y only answers that question once its source has been drawn, so one that arrives along with the
+  Ctrl-S is ignored. Ctrl-S during the question looks at the file afresh, like any other Ctrl-S.
+- Ctrl-S from the question about quitting never quits, even after a y.
 - A headline counts as exported only while the export file matches the screen. If it doesn't, Esc
   asks first, and however the program ends, it prints the headline on standard error.
 - The homepage file is read once, at the start.

@@ -83,6 +83,11 @@ and whether it `fits`. One that fits has its `headline` and its `lines`, each wi
 `width`. One that doesn't has a `problem`. Start again with the same export file to carry on editing.
 A file that isn't an export is never overwritten.
 
+If the file holds an export whose source is neither the one on your screen nor the one that you most
+recently opened or exported, Ctrl-S shows that source and asks "Replace the newer export?". **y**
+exports, and **n** or **Esc** goes back to your headline. If the source has changed again by the time
+you press y, the same rule applies to the new one. A missing or empty file needs no question.
+
 ## What's proved
 **Reading what you type.** A headline that's accepted is what you typed. No letter, mark or space is
 lost, added or moved, none crosses a bracket or into another option, and each bracket keeps its
@@ -106,7 +111,8 @@ functions keep run-time guards, for sums that would pass 64 bits.
 **Previews and the export.** A draft's previews are those of its own text, slot for slot. The record
 that's exported has that text, each slot's previewed lines, and no headline for a slot that has no
 fit. The program writes no file but the export, and only goes ahead with replacing one that it has
-read as empty or as an earlier export.
+read as empty or as an earlier export. That export's source is the one being exported, the one
+that's recorded as last opened or exported, or the one that's passed on as agreed to.
 
 **Stray marks.** Nothing is exported if stray marks were found in a slot's wording, and none are
 found in a wording with no drop. Finding them is otherwise only tested.
@@ -118,9 +124,11 @@ found in a wording with no drop. Finding them is otherwise only tested.
 - **Which `|`, `=` and `\` count as syntax,** and which headlines are refused as mistakes.
 - **The reason given** after "No version fits", and the list of what a wording gives up.
 - **The screen:** that each key makes a new draft, and that its previews are what's drawn.
+- **The question about a newer export:** keeping that record, showing the source, and that only a y
+  agrees to it. Generated runs of two editors are compared with a model.
 - **The files:** reading the homepage, turning the record into JSON, telling whether the export still
   matches the screen, and surviving a power cut or two exports at once.
 
-Two tests go from end to end. In one, generated headlines, with ties, punctuation and escapes, are
+Two more tests go from end to end. In one, generated headlines, with ties, punctuation and escapes, are
 typed out, and each slot's preview is compared with trying every wording. The other makes generated
 edits, and compares the exported file with the screen.

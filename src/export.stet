@@ -29,6 +29,13 @@ pub NotAnExport is Shown {
   fn text(self) -> LogLine { "the file is already there, and isn't an export" }
 }
 
+// The file holds an export of a headline that the editor hasn't seen.
+pub data NewerExport { source: Text }
+
+pub NewerExport is Shown {
+  fn text(self) -> LogLine { "the file holds a newer export" }
+}
+
 spec fn Entry.matches(self, shown: Preview) -> Bool {
   if shown is :fits(fit) {
     @fits and @lines == fit.lines and @headline == fit.lines.map(line => line.text).join(" ")
@@ -99,16 +106,16 @@ fn entry_for(name: Str, shown: Preview) -> Entry {
   Entry { name, fits: true, headline: fit.text(), lines: fit.lines }
 }
 
-// An empty file has nothing to lose, so it counts as an export of nothing.
-fn source_in(contents: [u8]) -> Text {
-  if contents.is_empty() { return "" }
+// An empty file has nothing to lose, so it has no source.
+fn source_in(contents: [u8]) -> Text? {
+  if contents.is_empty() { return none }
   earlier = json.decode_strict<Export>(contents) catch _ { fail NotAnExport {} }
   earlier.source
 }
 
-// Returns the headline that was last exported here, or "" if none was.
-pub fn load_source(path: Path) -> Text {
-  contents = io.read(path) catch io.Error { reason: :missing, .. } { return "" }
+// Returns the headline that was last exported here, if one was.
+pub fn load_source(path: Path) -> Text? {
+  contents = io.read(path) catch io.Error { reason: :missing, .. } { return none }
   source_in(contents)
 }
 
@@ -118,8 +125,10 @@ pub fn is_up_to_date(path: Path, draft: Draft) -> Bool {
   (json.decode_strict<Export>(io.read(path)) == record_of(draft)) catch _ { false }
 }
 
-// Replaces the file whole, or else leaves it as it was.
-pub fn save(path: Path, exported: Export) {
+// Replaces the file whole, or else leaves it as it was. `replaceable` has the other sources whose
+// exports may be replaced. They're checked in the same turn as the write, so no other copy of the
+// program can export in between.
+pub fn save(path: Path, exported: Export, replaceable: [Text] = []) {
   claim never uses files except [io.update]
 
   io.update(path, wait: lock_wait, before => {
@@ -129,7 +138,16 @@ pub fn save(path: Path, exported: Export) {
       contents.is_empty() or json.decode_strict<Export>(contents) succeeds
     }
 
-    if before is some(contents) { _ = source_in(contents) }
+    // No headline is lost, apart from those.
+    claim if succeeds and before is some(contents) and not contents.is_empty() {
+      json.decode_strict<Export>(contents) returns earlier
+        and (earlier.source == exported.source or replaceable.has(earlier.source))
+    }
+
+    if before is some(contents) and source_in(contents) is some(source) {
+      if source != exported.source and not replaceable.has(source) { fail NewerExport { source } }
+    }
+
     "{json.pretty(json.encode(exported))}\n".into_bytes()
   })
 }

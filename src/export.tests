@@ -48,9 +48,9 @@ test "what was typed is read back" (source: Text) {
 }
 
 test "a missing or empty file is a fresh start" {
-  expect load_source("out.json") == ""
+  expect load_source("out.json") is none
   Fs.files["out.json"] = []
-  expect load_source("out.json") == ""
+  expect load_source("out.json") is none
 }
 
 test "a file that isn't an export is left alone" {
@@ -64,7 +64,7 @@ test "a power cut leaves the old export or the new one" {
   save("out.json", export_of("old"))
   Disk.power_loss_after = each(0..10)
   var is_saved = true
-  save("out.json", export_of("new")) catch _ { is_saved = false }
+  save("out.json", export_of("new"), ["old"]) catch _ { is_saved = false }
   Disk.restart(each(0..10))
   found = load_source("out.json")
   expect found == "new" or (found == "old" and not is_saved)
@@ -72,8 +72,26 @@ test "a power cut leaves the old export or the new one" {
 
 test "two exports at once leave one of them whole" {
   sources: List<Text> = ["first", "[a much longer] second"]
-  _ = tasks.map(sources, source => save("out.json", export_of(source)))
-  expect sources.has(load_source("out.json"))
+  _ = tasks.map(sources, source => save("out.json", export_of(source), sources))
+  expect load_source("out.json") is some(found) and sources.has(found)
+}
+
+test "of several editors who export over the same headline at once, just one succeeds" {
+  save("out.json", export_of("old"))
+  sources: List<Text> = ["first", "second", "third"]
+  simulate(only: [], () => {
+    refusals = tasks.map(sources, source => {
+      save("out.json", export_of(source), ["old"]) catch NewerExport(newer) {
+        return some(newer.source)
+      }
+
+      none
+    })
+
+    winner = refusals.find(none) else panic("one of them gets there first")
+    expect load_source("out.json") == sources[winner]
+    expect refusals.count(refusal => refusal == sources[winner]) == 2
+  })
 }
 
 test "an export is refused for a mistake, or for having no words" {

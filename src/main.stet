@@ -55,11 +55,11 @@ fn run_on_screen(edit app: App, export_path: Path) -> ui.Ending {
 fn run(options: Options) -> ui.Ending {
   slots = load_slots(options.homepage)
   export_path = options.export.path()
-  source = export.load_source(export_path) catch e {
+  opened = export.load_source(export_path) catch e {
     fail Failure { message: "can't export to {options.export.text()}: {e}" }
   }
 
-  var app = App.new(source, slots)
+  var app = App.new(opened, slots)
   ending = run_on_screen(edit app, export_path)
 
   // Ctrl-C and signals don't ask first, so the headline is left where it can be copied.

@@ -10,15 +10,27 @@ import ./slot { Line, Slot }
 // What came of the last export. It's shown until the headline is changed.
 data Notice { text: Text, style: Style }
 
+type Question = quit | replace(newer_source: Text)
+
 pub type App {
   editor: Editor,
   draft: Draft,
   notice: Notice? = none,
-  is_confirming_quit: Bool = false,
+  question: Question? = none,
+  // The source that was most recently opened or exported.
+  known_source: Text?,
+  // The newer export's source that was most recently drawn in a question.
+  shown_source: Text? = none,
 }
 
-pub fn App.new(source: Str, slots: [Slot]) -> App {
-  App { editor: Editor.with_text(source, []), draft: Draft.new(source, slots) }
+// `opened` is the source in the export file, if it has one.
+pub fn App.new(opened: Text?, slots: [Slot]) -> App {
+  source = opened else ""
+  App {
+    editor: Editor.with_text(source, []),
+    draft: Draft.new(source, slots),
+    known_source: opened,
+  }
 }
 
 // Returns what's typed, unless the export file matches the screen. This reads the file, since it
@@ -45,10 +57,7 @@ pub fn show(edit app: App, export_path: Path) {
   ui.intercept_keys(event => {
     match event {
       :key(:char('r'), :ctrl) => {}
-      :key(:char('s'), :ctrl) => {
-        app.is_confirming_quit = false
-        app.notice = app.export_to(export_path)
-      }
+      :key(:char('s'), :ctrl) => app.export_to(export_path)
       else => return false
     }
 
@@ -81,14 +90,14 @@ pub fn show(edit app: App, export_path: Path) {
   if app.notice is some(notice) { ui.text(" {notice.text}", style: notice.style) }
   ui.label(" {key_help}", style: muted)
   if ui.is_pressed(:escape) {
-    if app.unexported_source(export_path) is none {
-      ui.quit()
-    } else {
-      app.is_confirming_quit = true
-    }
+    if app.unexported_source(export_path) is none { ui.quit() } else { app.question = :quit }
   }
 
-  if app.is_confirming_quit { quit_dialog(edit app) }
+  match copy app.question {
+    some(:quit) => quit_dialog(edit app)
+    some(:replace(newer)) => replace_dialog(edit app, newer, export_path)
+    none => {}
+  }
 }
 
 fn quit_dialog(edit app: App) {
@@ -96,18 +105,35 @@ fn quit_dialog(edit app: App) {
     ui.label("The export file doesn't match the screen.")
     ui.label("y quit   n keep editing   Ctrl-S export")
     if ui.is_pressed(:char('y')) { ui.quit() }
-    if ui.is_pressed(:char('n')) or ui.is_pressed(:escape) { app.is_confirming_quit = false }
+    if ui.is_pressed(:char('n')) or ui.is_pressed(:escape) { app.question = none }
   })
 }
 
-fn App.export_to(self, path: Path) -> Notice {
+fn replace_dialog(edit app: App, newer: Str, export_path: Path) {
+  ui.dialog("replace", "Replace the newer export?", () => {
+    ui.text(newer, style: Style { bold: true })
+    ui.label("y replace it   n keep editing")
+
+    // Keys that arrive together are all handled before the screen is drawn, and a timer only after.
+    if ui.after("drawn {newer}", 1us) { app.shown_source = newer }
+    if app.shown_source == newer and ui.is_pressed(:char('y')) { app.export_to(export_path, newer) }
+    if ui.is_pressed(:char('n')) or ui.is_pressed(:escape) { app.question = none }
+  })
+}
+
+// `agreed` is a newer export's source that the editor has just said yes to replacing.
+fn App.export_to(edit self, path: Path, agreed: Text? = none) {
   // What's saved is the draft that's on the screen.
-  claim before export.save(_, exported) {
-    exported.source == @draft.source and exported.is_right_for(@draft.slots)
+  claim before export.save(_, exported, _) {
+    exported.source == (old @draft).source and exported.is_right_for((old @draft).slots)
   }
 
-  claim before export.save(_, exported) { not exported.has_stray_marks(@draft.slots) }
+  claim before export.save(_, exported, _) { not exported.has_stray_marks((old @draft).slots) }
+  claim before export.save(_, _, replaceable) {
+    every source in replaceable { source == old @known_source or source == agreed }
+  }
 
+  (@question, @notice) = (none, none)
   exported = export.of(@draft) catch refusal {
     reason: Text = match refusal {
       :has_mistake => "mend the brackets first"
@@ -115,17 +141,27 @@ fn App.export_to(self, path: Path) -> Notice {
       :has_stray_marks(slot_names) => "stray marks in {slot_names.join(", ")}"
     }
 
-    return Notice { text: "Not exported: {reason}.", style: bad }
+    @notice = Notice { text: "Not exported: {reason}.", style: bad }
+    return
   }
 
-  export.save(path, exported) catch e { return Notice { text: "Not exported: {e}", style: bad } }
+  replaceable = [@known_source, agreed].filter_map(source => source)
+  export.save(path, exported, replaceable) catch e {
+    match e {
+      export.NewerExport(newer) => @question = :replace(newer.source)
+      else => @notice = Notice { text: "Not exported: {e}", style: bad }
+    }
 
+    return
+  }
+
+  @known_source = exported.source
   unfilled = exported.slots.filter(entry => not entry.fits).map(entry => copy entry.name)
-  if unfilled.is_empty() {
-    return Notice { text: "Exported a headline for every slot.", style: good }
+  @notice = if unfilled.is_empty() {
+    Notice { text: "Exported a headline for every slot.", style: good }
+  } else {
+    Notice { text: "Exported, but with no headline for: {unfilled.join(", ")}.", style: bad }
   }
-
-  Notice { text: "Exported, but with no headline for: {unfilled.join(", ")}.", style: bad }
 }
 
 // There's no preview while the brackets have a mistake.

@@ -18,8 +18,9 @@ fn two_slots() -> List<Slot> {
   [sample_slot(400, 1, "Banner"), sample_slot(125, 3, "Sidebar")]
 }
 
-// Types the keys, and returns the text on the screen.
+// Waits a moment, types the keys all at once, and returns the text on the screen.
 fn press(edit app: App, edit session: ui.Session, keys: Str) -> Text {
+  session.advance(1ms)
   session.send_keys(keys)
   frame =
     session.render((edit provider) => with ui.View = edit provider { show(edit app, "out.json") })
@@ -141,8 +142,9 @@ test "a tiny terminal is survived" {
 }
 
 test "Ctrl-S exports the headline as it is at that key" {
-  expect screen_after("ab{ctrl_s}").contains("Exported a headline for every slot.")
-  expect not screen_after("cd{ctrl_s}e").contains("Exported")
+  var running = Running.new()
+  expect running.export_as("ab").contains("Exported a headline for every slot.")
+  expect not running.press("\x15cd{ctrl_s}e").contains("Exported")
   expect export.load_source("out.json") == "cd"
 }
 
@@ -260,10 +262,15 @@ test "a failed export doesn't count" {
   expect not quits_after(["s", ctrl_s, escape])
 }
 
+fn export_as_rival() {
+  var rival = Running.new()
+  _ = rival.export_as("theirs")
+}
+
 test "it asks if another editor's export has replaced this one" {
   var app = App.new("", two_slots()), session = ui.Session.new((80, 16))
   _ = press(edit app, edit session, "mine{ctrl_s}")
-  _ = screen_after("theirs{ctrl_s}")
+  export_as_rival()
   expect press(edit app, edit session, escape).contains("Quit without exporting?")
 }
 
@@ -294,8 +301,10 @@ test "whatever has happened, Esc quits at once exactly when the file matches the
   for happening in happenings {
     match happening {
       :typing => _ = press(edit app, edit session, " a")
-      :exporting => _ = press(edit app, edit session, ctrl_s)
-      :rival_export => _ = screen_after("theirs{ctrl_s}")
+      :exporting => if press(edit app, edit session, ctrl_s).contains("Replace the newer export?") {
+        _ = press(edit app, edit session, "y")
+      }
+      :rival_export => export_as_rival()
       :file_removed => Fs.files.clear()
       :restart(is_narrower) => {
         var slots = two_slots()
@@ -334,6 +343,7 @@ test "a wording with stray marks is shown with a warning, and isn't exported" {
   expect rows_on(screen, "Sidebar")
     == ["1 Woman,, charged 146 px", "2 with murder after 146 px", "3 Leeds stabbing 128 px"]
 
+  Fs.files.clear()
   _ = screen_after_exporting("Woman[, 35,] charged with murder after Leeds stabbing")
   expect exported_headlines()[2] == "Woman charged with murder after Leeds stabbing"
 }
