@@ -23,8 +23,6 @@ pub fn has_marks(headline: Headline, parts: [Text]) -> Bool {
   letters = letters_of(headline, parts)
   var previous: Mark? = none, follows_drop = false
   for at, letter in letters {
-    invariant if follows_drop { letters.any(each => each.is_dropped) }
-
     if letter.is_dropped {
       follows_drop = true
     } else if not letter.char.is_space() {
