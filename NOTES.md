@@ -1,18 +1,24 @@
 # Notes
 
 ## Open questions
-None.
+- Is a pinned tie still the same one when a new bracket joins it? For now it isn't, so its pin is
+  lost until I pin it again. Otherwise the pin would decide words that I never saw when I pinned.
 
 ## Rules that must always hold
 1. A headline shown as fitting never exceeds its slot: no line is too wide, summed in whole pixels
    from the table, and there are never too many lines. A missing width is never guessed.
 2. Nothing that I left unbracketed is ever dropped: not a word such as "alleged", nor even a mark.
 3. Choices that I tied together always switch together.
-4. Each slot gets the best wording that fits, and says that nothing fits exactly when nothing does.
+4. Each slot gets the best wording that fits and obeys its pins. It blames the pins exactly when they
+   rule out every wording that fits, and otherwise says that nothing fits exactly when nothing does.
 5. What's exported is what the preview shows.
 6. An export never overwrites a file that isn't an earlier export.
 7. A wording with stray marks, as README.md defines them, is never exported.
-8. I never replace someone else's newer headline without being shown it and saying yes.
+8. I never replace someone else's newer headline, or their pins, without being shown it and saying yes.
+9. A slot never shows or exports a wording that goes against one of its pins. Rules 1 to 3 hold
+   whatever is pinned.
+10. No edit moves a pin to a different option, or loses it without my being told, short of emptying
+    the headline. Nothing is exported while a pin is lost.
 
 ## Other rules
 - The wording with the fewest steps down the editor's lists is the best, and a drop is a step.
@@ -45,8 +51,19 @@ None.
 - A y only answers that question once its source has been drawn, so one that arrives along with the
   Ctrl-S is ignored. Ctrl-S during the question looks at the file afresh, like any other Ctrl-S.
 - Ctrl-S from the question about quitting never quits, even after a y.
-- A headline counts as exported only while the export file matches the screen. If it doesn't, Esc
-  asks first, and however the program ends, it prints the headline on standard error.
+- A headline counts as exported only while the export file matches the screen, pins included, and so
+  never while a pin is lost. If it doesn't, Esc asks first, and however the program ends, it prints
+  the headline's text on standard error, without the pins.
+- For pins:
+  - Options are compared exactly, spaces included, but `[very]` is `[very|]`. A tie's brackets may
+    change places.
+  - A headline that still has a space isn't empty, so its pins are lost and not removed.
+  - Lost pins are refused ahead of having no words. Enter, Up and Down do nothing on one.
+  - In a slot that can't be measured, every option is marked "can't fit". Stray marks don't stop an
+    option from fitting.
+  - In a slot, the headline's other editing keys, such as Delete and Ctrl-U, do nothing.
+  - A file may list a slot's pins in any order, and an empty list is the same as none. The pins of a
+    slot that's gone still have to be valid, and still count in "Replace the newer export?".
 - The homepage file is read once, at the start.
 - Ctrl-R does nothing.
 - The exit code is 0 after Esc, 130 after Ctrl-C, 1 if a file or the terminal can't be used, and 2
