@@ -179,6 +179,7 @@ fn expect_same_as_model(drawn: [Spot], slots: [Slot]) {
     match previews[at] {
       :fits(fit) => expect best == fit.lines.map(line => (copy line.text, line.width))
       :no_fit(_) => expect best is none and not spots.is_empty()
+      :ruled_out => panic("nothing is pinned")
       :blank => expect spots.is_empty()
       :no_width(letter) => panic("the table has {letter}")
     }

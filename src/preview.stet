@@ -21,6 +21,7 @@ pub data Fit {
 pub type Preview =
   | fits(Fit)
   | no_fit(Overflow)  // This says why the last resort overflows.
+  | ruled_out         // Some wording fits, but none that obeys the pins.
   | no_width(Char)
   | blank
 
@@ -35,6 +36,7 @@ pub fn Preview.complaint(self) -> Text? {
     :no_fit(:wide_word(word)) => "No version fits. “{word.text}” is {word.width} px wide by itself."
     :no_fit(:lines_needed(count)) =>
       "No version fits. With every last option, it needs {count} lines."
+    :ruled_out => "No version fits with your pins."
     :no_width(letter) => {
       code = Int(letter).hex(4).upper_ascii()
       "Can't be measured. The table has no width for “{letter}” (U+{code})."
@@ -62,10 +64,13 @@ pub spec fn is_layout(headline: Headline, slot: Slot, picks: [Size], lines: [Lin
     and slot.holds(lines, words)
 }
 
-pub fn of(headline: Headline, slot: Slot) -> Preview {
+// `pinned` has the rank that each choice is pinned to in this slot, if it is.
+pub fn of(headline: Headline, slot: Slot, pinned: [Size?] = []) -> Preview {
   claim if result is :fits(fit) {
     fit.is_sound(headline, slot) and is_layout(headline, slot, fit.picks, fit.lines)
   }
+
+  claim if result is :fits(fit) { search.obeys(fit.picks, pinned) }
 
   // A reader is never shown mere punctuation.
   claim if result is :fits(fit) { fit.parts.any(part => has_a_word(part)) }
@@ -73,14 +78,23 @@ pub fn of(headline: Headline, slot: Slot) -> Preview {
   // It's the very wording that's shown that is checked for stray marks.
   claim if result is :fits(fit) { fit.has_stray_marks == stray.has_marks(headline, fit.parts) }
 
-  // If any wording fits, however its lines are broken, the slot shows one that's no worse. So it
-  // says "No version fits" only when none does.
+  // If any wording that obeys the pins fits, however its lines are broken, the slot shows one
+  // that's no worse. It gives a reason other than the pins only when no wording at all fits.
   claim every picks: List<Size> {
     every lines: List<Line> {
       if is_layout(headline, slot, picks, lines) and result is not :no_width(_) {
-        result is :fits(fit) and search.is_no_worse(fit.picks, picks)
+        if search.obeys(picks, pinned) {
+          result is :fits(fit) and search.is_no_worse(fit.picks, picks)
+        } else {
+          result is :fits(_) | :ruled_out
+        }
       }
     }
+  }
+
+  // The pins are only blamed if a wording would fit without them.
+  claim if result is :ruled_out {
+    any picks: List<Size> { search.is_candidate(headline, slot, picks) }
   }
 
   // The search and the layout never disagree. Only sums beyond 64 bits are left to guards.
@@ -109,7 +123,12 @@ pub fn of(headline: Headline, slot: Slot) -> Preview {
     place.fits_if_any_lines_hold_it(slot, headline.text_for(picks), lines)
   }
 
-  best = search.best_picks(headline, slot) catch missing { return :no_width(missing.letter) }
+  best = search.best_picks(headline, slot, pinned) catch e { return :no_width(e.letter) }
+  if best is none and pinned.any(pin => pin is not none) {
+    unpinned = search.best_picks(headline, slot) catch e { return :no_width(e.letter) }
+    if unpinned is not none { return :ruled_out }
+  }
+
   picks = best else return :no_fit(why_nothing_fits(headline, slot))
   proof place.words_of_a_fit_have_room(slot, headline.text_for(picks))
   parts = headline.parts(picks)

@@ -67,3 +67,25 @@ test "a headline doesn't fit by dropping all but its punctuation" {
 test "what's left of a headline's punctuation isn't preferred to a word that fits" {
   expect lines_of("[Breaking news]: [|Floods]", 80) == [": Floods"]
 }
+
+fn with_pins(pinned: [Size?], width: Width, source: Str = story) -> Preview {
+  of(markup.parse(source), sample_slot(width), pinned)
+}
+
+test "the rest of the wording is fitted around a pin" {
+  expect with_pins([], 340) is :fits(fit) and fit.text() == "Officers face new alleged fraud case"
+  expect with_pins([none, none, 0], 340) is :fits(fit)
+    and fit.text() == "Officers face alleged corruption case"
+  expect with_pins([1], 400) is :fits(fit)
+    and fit.text() == "Force faces new alleged corruption case"
+}
+
+test "the pins are blamed only if a wording would fit without them" {
+  expect with_pins([none, 0], 280).complaint() == "No version fits with your pins."
+  expect with_pins([1], 400, "[Storm]!") == :ruled_out
+  expect with_pins([none, 0], 279) is :no_fit(_) and with_pins([none, 0], 279) == with_pins([], 279)
+}
+
+test "a pin doesn't hide a missing width" {
+  expect with_pins([0], 400, "[bar|café]") == :no_width('é')
+}

@@ -144,13 +144,22 @@ pub spec fn is_candidate(headline: Headline, slot: Slot, picks: [Size]) -> Bool 
     and fits(slot, headline.text_for(picks))
 }
 
-// Returns the best picks that fit. A wording with no words doesn't count. Fails if the slot's table
-// lacks a letter of any option.
-pub fn best_picks(headline: Headline, slot: Slot) -> List<Size>? {
-  claim if succeeds and result is some(best) { is_candidate(headline, slot, best) }
+// `pinned` has the rank that each choice is pinned to, if it is. Choices past its end are free.
+pub spec fn obeys(picks: [Size], pinned: [Size?]) -> Bool {
+  every choice, pick in picks {
+    if choice < pinned.size and pinned[choice] is some(rank) { pick == rank }
+  }
+}
+
+// Returns the best picks that fit and obey the pins. A wording with no words doesn't count. Fails
+// if the slot's table lacks a letter of any option.
+pub fn best_picks(headline: Headline, slot: Slot, pinned: [Size?] = []) -> List<Size>? {
+  claim if succeeds and result is some(best) {
+    is_candidate(headline, slot, best) and obeys(best, pinned)
+  }
 
   claim every rival: List<Size> {
-    if succeeds and is_candidate(headline, slot, rival) {
+    if succeeds and is_candidate(headline, slot, rival) and obeys(rival, pinned) {
       result is some(best) and is_no_worse(best, rival)
     }
   }
@@ -177,7 +186,10 @@ pub fn best_picks(headline: Headline, slot: Slot) -> List<Size>? {
     proof phrases_need_the_same_widths(piece.texts(), phrases, slot)
     longer = match piece {
       :fixed(_) => after_fixed_text(starts, phrases[0], slot, space_width)
-      :bracket(bracket) => after_bracket(starts, bracket.choice, phrases, slot, space_width)
+      :bracket(bracket) => {
+        pin = pin_of(bracket.choice, pinned)
+        after_bracket(starts, bracket.choice, pin, phrases, slot, space_width)
+      }
     }
 
     spec all_longer = longer
@@ -209,6 +221,10 @@ pub fn best_picks(headline: Headline, slot: Slot) -> List<Size>? {
   best.picks
 }
 
+fn pin_of(choice: Size, pinned: [Size?]) -> Size? {
+  if choice < pinned.size { pinned[choice] } else { none }
+}
+
 fn after_fixed_text(
   take starts: List<Start>,
   phrase: Phrase,
@@ -233,6 +249,7 @@ fn after_fixed_text(
 fn after_bracket(
   starts: [Start],
   choice: Size,
+  pin: Size?,
   options: [Phrase],
   slot: Slot,
   space_width: Int,
@@ -258,7 +275,9 @@ fn after_bracket(
 
   var longer = List<Start>()
   for rank, option in options {
+    // An option that's ruled out is still measured, so that a pin never hides a missing width.
     measured = strokes(option.text, slot)
+    if pin is not none and pin != rank { continue }
     for at, start in starts {
       invariant every next in longer { next.follows_one_of(starts, choice, options, slot) }
       invariant every done in 0..rank {

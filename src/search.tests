@@ -63,7 +63,18 @@ table Snippet | text: Str {
 }
 
 type TieName = p | q
-data Typed { lead: Snippet, has_space: Bool, options: [Snippet; 3], has_third: Bool, tie: TieName? }
+type Rank = Size where it < 3
+
+// A tie's pin is that of its first bracket.
+data Typed {
+  lead: Snippet,
+  has_space: Bool,
+  options: [Snippet; 3],
+  has_third: Bool,
+  tie: TieName?,
+  pin: Rank? = none,
+}
+
 type TypedLine = List<Typed> where it.size <= 6
 type SmallWidth = Width where it <= 200
 type FewLines = LineCount where it <= 4
@@ -101,6 +112,7 @@ fn model_best(typed: [Typed], width: Int, max_lines: Int) -> Text? {
       leader =
         typed[..at].find_where(other => item.tie is not none and other.tie == item.tie) else at
       if ranks[at] >= item.option_count() or ranks[at] != ranks[leader] { is_allowed = false }
+      if leader == at and item.pin is some(pin) and ranks[at] != pin { is_allowed = false }
       if leader == at { steps += ranks[at] }
       text.add("{item.before()}{item.options[ranks[at]].text}")
     }
@@ -115,14 +127,15 @@ fn model_best(typed: [Typed], width: Int, max_lines: Int) -> Text? {
 }
 
 fn expect_same_as_model(typed: [Typed], width: Width, max_lines: LineCount) {
-  var built = Headline.new()
+  var built = Headline.new(), pinned = List<Size?>()
   for item in typed {
     built.add_fixed(item.before())
     options: List<Text> = item.options[..item.option_count()].map(option => copy option.text)
     built.add_bracket(options, item.tie.map(tie => "{tie.name}"))
+    if pinned.size < built.option_counts.size { pinned.push(item.pin) }
   }
 
-  found = best_picks(built, sample_slot(width, max_lines))
+  found = best_picks(built, sample_slot(width, max_lines), pinned)
   expect found.map(picks => built.words(picks).join(" ")) == model_best(typed, width, max_lines)
 }
 
@@ -150,6 +163,10 @@ test "it also agrees on full-length headlines in tight slots" {
     }
 
     max_lines = 1 + rng.below(3)
-    expect_same_as_model(typed, Width((90 + rng.below(90)) / max_lines), LineCount(max_lines))
+    width = Width((90 + rng.below(90)) / max_lines)
+    expect_same_as_model(typed, width, LineCount(max_lines))
+
+    for edit item in typed { item.pin = Rank.of(rng.below(10)) }
+    expect_same_as_model(typed, width, LineCount(max_lines))
   }
 }

@@ -169,7 +169,7 @@ fn slot_panel(slot: Slot, shown: Preview?) {
   title = "{slot.name} · {slot.width} px × {Int(slot.max_lines).with_noun("line", "lines")}"
   style = match shown {
     some(:fits(fit)) => if fit.has_stray_marks { bad } else { good }
-    some(:no_fit(_) | :no_width(_)) => bad
+    some(:no_fit(_) | :ruled_out | :no_width(_)) => bad
     some(:blank) | none => muted
   }
 
