@@ -1,5 +1,6 @@
-// What the editor has typed, and what every slot makes of it.
+// What the editor has typed and pinned, and what every slot makes of it.
 import ./markup { Mistake }
+import ./pins { Pins, choices_of }
 import ./preview { Preview }
 import ./slot { Slot }
 
@@ -11,13 +12,21 @@ pub type Reading =
 pub type Draft {
   pub readonly source: Text,
   pub readonly slots: Frozen<List<Slot>>,
+  // Each slot's pins, in order, whether they hold or are lost.
+  pub readonly pins: List<Pins>,
+  // There are none while the brackets have a mistake.
+  pub readonly choices: List<pins.Choice>,
   pub readonly reading: Reading,
 }
-  // The previews are those of this source, slot for slot.
+  claim @pins.size == @slots.size
+  // The previews are those of this source, slot for slot, each with its own pins and no others.
   claim if @reading is :read(previews) {
     previews.size == @slots.size
       and markup.parse(@source) returns parsed
-      and every at, slot in @slots { previews[at] == preview.of(parsed, slot) }
+      and @choices == choices_of(parsed)
+      and every at, slot in @slots {
+        previews[at] == preview.of(parsed, slot, @pins[at].ranks(@choices))
+      }
   }
   // They're only withheld for a mistake that it really has.
   claim if @reading is :mistaken(mistake) { markup.parse(@source) fails found and found == mistake }
@@ -25,21 +34,50 @@ pub type Draft {
 pub fn Draft.new(source: Str, take slots: List<Slot>) -> Draft {
   claim result.source == source and identical(result.slots.value, slots)
 
-  previewed(source, Frozen.of(slots))
+  unpinned = List.filled(slots.size, Pins.new())
+  previewed(source, Frozen.of(slots), unpinned)
 }
 
 // Returns the draft of another source, for the same slots.
 pub fn Draft.retyped(self, source: Str) -> Draft {
   claim result.source == source and identical(result.slots, @slots)
 
-  previewed(source, @slots)
-}
-
-fn previewed(source: Str, slots: Frozen<List<Slot>>) -> Draft {
-  parsed = markup.parse(source) catch mistake {
-    return Draft { source, slots, reading: :mistaken(mistake) }
+  // Short of emptying the headline, no edit changes or removes a pin.
+  claim if source.is_empty() {
+    every slot_pins in result.pins { slot_pins.by_anchor.is_empty() }
+  } else {
+    identical(result.pins, @pins)
   }
 
-  previews = slots.map(slot => preview.of(parsed, slot))
-  Draft { source, slots, reading: :read(previews) }
+  if source.is_empty() {
+    return previewed(source, @slots, List.filled(@slots.size, Pins.new()))
+  }
+
+  previewed(source, @slots, copy @pins)
+}
+
+// Returns the draft with other pins in the slot at `at`.
+pub fn Draft.repinned(self, at: Size, take slot_pins: Pins) -> Draft {
+  require at < @slots.size
+  claim result.source == @source and identical(result.slots, @slots)
+  claim every other, now in result.pins {
+    identical(now, if other == at { old slot_pins } else { @pins[other] })
+  }
+
+  var all_pins = copy @pins
+  all_pins[at] = slot_pins
+  previewed(@source, @slots, all_pins)
+}
+
+fn previewed(source: Str, slots: Frozen<List<Slot>>, take all_pins: List<Pins>) -> Draft {
+  require all_pins.size == slots.size
+
+  parsed = markup.parse(source) catch mistake {
+    return Draft { source, slots, pins: all_pins, choices: [], reading: :mistaken(mistake) }
+  }
+
+  choices = choices_of(parsed)
+  previews =
+    List.filled_by(slots.size, at => preview.of(parsed, slots[at], all_pins[at].ranks(choices)))
+  Draft { source, slots, pins: all_pins, choices, reading: :read(previews) }
 }

@@ -281,3 +281,29 @@ test "however it's typed, unbracketed text stays and a tie switches as one" (
   :fits(fit) = shown else return
   expect literal_wordings(fragments).any(text => gist(text) == gist(fit.text()))
 }
+
+// Returns a draft for two roomy slots, the first of which has the last bracket pinned to its drop.
+fn pinned_draft() -> Draft {
+  draft = Draft.new("[a] [b] i", [slot_of(250, 1), slot_of(250, 1)])
+  var dropped = Pins.new()
+  dropped.pin(draft.choices[1], 1)
+  draft.repinned(0, dropped)
+}
+
+fn Draft.wordings(self) -> List<Text> {
+  :read(previews) = @reading else return []
+  previews.filter_map(shown => if shown is :fits(fit) { fit.text() } else { none })
+}
+
+test "a pin changes only its own slot" { expect pinned_draft().wordings() == ["a i", "a b i"] }
+
+test "a lost pin has no effect, and holds again when its bracket is back" {
+  lost = pinned_draft().retyped("[a] [bb] i")
+  expect lost.wordings() == ["a bb i", "a bb i"]
+  expect lost.retyped("[b] W").wordings() == ["W", "b W"]
+}
+
+test "pins outlast a mistake or a lone space, but not an empty headline" {
+  expect pinned_draft().retyped(each("[a] [b", " ")).retyped("[b] W").wordings() == ["W", "b W"]
+  expect pinned_draft().retyped("").retyped("[b] W").wordings() == ["b W", "b W"]
+}

@@ -1,0 +1,91 @@
+// One slot's pins, and how each finds its bracket again after an edit.
+//
+// A pin remembers what its bracket says, and not where it is. So an edit never has to change a pin,
+// and one whose bracket is gone holds again as soon as that comes back.
+import ./headline { Bracket, Headline }
+
+// What makes a bracket, or a tie, the same one. `brackets` has the options of each of a tie's
+// brackets, sorted so that they may change places. Twins are brackets that are just alike.
+pub data Anchor { tie: Text?, brackets: List<List<Text>>, twins_before: Size, twin_count: Size }
+
+// A bracket, or a whole tie, as a slot lists it. `names` has what each option is called there.
+pub data Choice { anchor: Anchor, names: List<Text> }
+
+// Returns the headline's choices, in the order of their first brackets.
+pub fn choices_of(headline: Headline) -> List<Choice> {
+  groups = List.filled_by(headline.option_counts.size, choice => brackets_of(headline, choice))
+  List.filled_by(groups.size, choice => Choice {
+    anchor: anchor_of(groups, choice),
+    names: List.filled_by(headline.option_counts[choice], rank => name_of(groups[choice], rank)),
+  })
+}
+
+// The brackets that one choice decides.
+data Group { tie: Text?, brackets: List<List<Text>> }
+
+fn brackets_of(headline: Headline, choice: Size) -> Group {
+  var group = Group { tie: none, brackets: [] }
+  for piece in headline.pieces {
+    if piece is :bracket(bracket) and bracket.choice == choice {
+      group.tie = bracket.tie
+      group.brackets.push(bracket.options)
+    }
+  }
+
+  group
+}
+
+fn anchor_of(groups: [Group], choice: Size) -> Anchor {
+  group = groups[choice]
+  Anchor {
+    tie: group.tie,
+    brackets: group.brackets.sorted(),
+    twins_before: groups[..choice].count(other => other == group),
+    twin_count: groups.count(other => other == group),
+  }
+}
+
+// A drop is named after what it leaves out, so that one can be told from another.
+fn name_of(group: Group, rank: Size) -> Text {
+  names = group.brackets.map(options => {
+    if not options[rank].is_blank() { return tidied(options[rank]) }
+    dropped =
+      options.first_where(option => not option.is_blank()) else panic("a bracket has some words")
+
+    "(drop {tidied(dropped)})"
+  })
+
+  names.join(" … ")
+}
+
+fn tidied(option: Str) -> Text { option.words().list().join(" ") }
+
+// `name` is what the option was called, which is all that's left to show once the pin is lost.
+pub data Pin { rank: Size, name: Text }
+
+pub type Pins { pub readonly by_anchor: Map<Anchor, Pin> = Map() }
+
+pub fn Pins.new() -> Pins { Pins {} }
+
+pub fn Pins.pin(edit self, choice: Choice, rank: Size) {
+  require rank < choice.names.size
+
+  @by_anchor[choice.anchor] = Pin { rank, name: choice.names[rank] }
+}
+
+pub fn Pins.unpin(edit self, anchor: Anchor) { @by_anchor.retain((other, _) => other != anchor) }
+
+// Returns the rank that each choice is pinned to, if it is.
+pub fn Pins.ranks(self, choices: [Choice]) -> List<Size?> {
+  choices.map(choice => @by_anchor.get(choice.anchor)?.rank)
+}
+
+// Returns the pins whose brackets are gone, the oldest first.
+pub fn Pins.lost(self, choices: [Choice]) -> List<(Anchor, Pin)> {
+  var lost = List<(Anchor, Pin)>()
+  for anchor, pin in @by_anchor {
+    if not choices.any(choice => choice.anchor == anchor) { lost.push((anchor, pin)) }
+  }
+
+  lost
+}
