@@ -69,6 +69,22 @@ pub fn Draft.repinned(self, at: Size, take slot_pins: Pins) -> Draft {
   previewed(@source, @slots, all_pins)
 }
 
+// Whether each pin of each slot is on one of the headline's brackets.
+pub spec fn Draft.has_every_pin_held(self) -> Bool {
+  every slot_pins in @pins {
+    every anchor, _ in slot_pins.by_anchor {
+      any choice in @choices { choice.anchor == anchor }
+    }
+  }
+}
+
+// Whether the slot at `at` has a pin whose bracket is gone. During a mistake, pins just wait.
+pub fn Draft.has_lost_pins(self, at: Size) -> Bool {
+  require at < @slots.size
+
+  @reading is :read(_) and not @pins[at].lost(@choices).is_empty()
+}
+
 fn previewed(source: Str, slots: Frozen<List<Slot>>, take all_pins: List<Pins>) -> Draft {
   require all_pins.size == slots.size
 

@@ -3,19 +3,24 @@ import io
 import json { Json }
 import ./draft { Draft }
 import ./markup
+import ./pins { Pins, choices_of }
 import ./preview { Preview }
 import ./slot { Line, Slot }
 
 // The screen is frozen while an export waits for another copy of the program to finish its own.
 const lock_wait = 5s
 
-// A slot has either a headline and its lines, or a problem.
+// Both are counted from 1, and a tie counts as one bracket.
+pub data SavedPin is Json { bracket: Int, option: Int }
+
+// A slot has either a headline and its lines, or a problem. It has `pins` only if there are some.
 pub data Entry is Json {
   name: Text,
   fits: Bool,
   headline: Text? = none,
   lines: List<Line> = [],
   problem: Text? = none,
+  pins: List<SavedPin>? = none,
 }
 
 // `source` is the headline as it was typed, so that it can be edited again.
@@ -48,34 +53,63 @@ spec fn Entry.matches(self, shown: Preview) -> Bool {
   }
 }
 
-// Whether each slot's entry is its preview of the very source that's exported with it.
-pub spec fn Export.is_right_for(self, slots: [Slot]) -> Bool {
-  @slots.size == slots.size and markup.parse(@source) returns parsed and every at, entry in @slots {
-    entry.name == slots[at].name and entry.matches(preview.of(parsed, slots[at]))
-  }
+// Whether the entry lists just these pinned ranks, in the order of their brackets.
+spec fn Entry.lists(self, ranks: [Size?]) -> Bool {
+  listed = @pins else return every rank in ranks { rank is none }
+  not listed.is_empty() and lists_up_to(listed, ranks, ranks.size)
+}
+
+spec fn lists_up_to(listed: [SavedPin], ranks: [Size?], count: Int) -> Bool {
+  count <= ranks.size
+    and (every pin in listed {
+      1 <= pin.bracket <= count and ranks[pin.bracket - 1] is some(rank) and pin.option == rank + 1
+    })
+    and (every choice in 0..count {
+      ranks[choice] is none or any pin in listed { pin.bracket == choice + 1 }
+    })
+    and every at in 1..listed.size { listed[at - 1].bracket < listed[at].bracket }
+}
+
+// Whether each slot's entry has its pins, and its preview of the very source that's exported.
+pub spec fn Export.is_right_for(self, slots: [Slot], slot_pins: [Pins]) -> Bool {
+  @slots.size == slots.size == slot_pins.size
+    and markup.parse(@source) returns parsed
+    and every at, entry in @slots {
+      ranks = slot_pins[at].ranks(choices_of(parsed))
+      entry.name == slots[at].name
+        and entry.lists(ranks)
+        and entry.matches(preview.of(parsed, slots[at], ranks))
+    }
 }
 
 // Whether some slot's wording of the exported source has stray marks.
-pub spec fn Export.has_stray_marks(self, slots: [Slot]) -> Bool {
-  markup.parse(@source) returns parsed
-    and any slot in slots { preview.of(parsed, slot).has_stray_marks() }
+pub spec fn Export.has_stray_marks(self, slots: [Slot], slot_pins: [Pins]) -> Bool {
+  slots.size == slot_pins.size and markup.parse(@source) returns parsed and any at, slot in slots {
+    preview.of(parsed, slot, slot_pins[at].ranks(choices_of(parsed))).has_stray_marks()
+  }
 }
 
-pub type Refusal = has_mistake | has_no_words | has_stray_marks(slot_names: List<Text>)
+pub type Refusal =
+  | has_mistake
+  | has_lost_pins(slot_names: List<Text>)
+  | has_no_words
+  | has_stray_marks(slot_names: List<Text>)
 
 // Returns what to export, unless the draft isn't fit to publish.
 pub fn of(draft: Draft) -> Export {
   claim if succeeds {
     result.source == draft.source
-      and result.is_right_for(draft.slots)
-      and not result.has_stray_marks(draft.slots)
+      and result.is_right_for(draft.slots, draft.pins)
+      and not result.has_stray_marks(draft.slots, draft.pins)
   }
 
   claim succeeds
     == (draft.reading is :read(previews)
+      and draft.has_every_pin_held()
       and not previews.has(:blank)
       and not previews.any(shown => shown.has_stray_marks()))
 
+  record = record_of(draft)
   :read(previews) = draft.reading else fail Refusal.has_mistake
   var slot_names = List<Text>()
   for at, shown in previews {
@@ -83,27 +117,56 @@ pub fn of(draft: Draft) -> Export {
   }
 
   if not slot_names.is_empty() { fail Refusal.has_stray_marks(slot_names) }
-  record_of(draft)
+  record
 }
 
 fn record_of(draft: Draft) -> Export {
   claim if succeeds {
-    result.source == draft.source and result.is_right_for(draft.slots)
+    result.source == draft.source and result.is_right_for(draft.slots, draft.pins)
   }
 
-  claim succeeds == (draft.reading is :read(previews) and not previews.has(:blank))
+  claim succeeds
+    == (draft.reading is :read(previews)
+      and draft.has_every_pin_held()
+      and not previews.has(:blank))
 
   :read(previews) = draft.reading else fail Refusal.has_mistake
+  var slot_names = List<Text>()
+  for at, slot in draft.slots {
+    if draft.has_lost_pins(at) { slot_names.push(slot.name) }
+  }
+
+  if not slot_names.is_empty() { fail Refusal.has_lost_pins(slot_names) }
   if previews.has(:blank) { fail Refusal.has_no_words }
   Export {
     source: draft.source,
-    slots: List.filled_by(previews.size, at => entry_for(draft.slots[at].name, previews[at])),
+    slots: List.filled_by(previews.size, at => {
+      entry_for(draft.slots[at].name, previews[at], draft.pins[at].ranks(draft.choices))
+    }),
   }
 }
 
-fn entry_for(name: Str, shown: Preview) -> Entry {
-  :fits(fit) = shown else return Entry { name, fits: false, problem: shown.complaint() }
-  Entry { name, fits: true, headline: fit.text(), lines: fit.lines }
+fn entry_for(name: Str, shown: Preview, ranks: [Size?]) -> Entry {
+  claim result.name == name and result.matches(shown) and result.lists(ranks)
+
+  saved = saved_pins(ranks)
+  :fits(fit) = shown
+    else return Entry { name, fits: false, problem: shown.complaint(), pins: saved }
+
+  Entry { name, fits: true, headline: fit.text(), lines: fit.lines, pins: saved }
+}
+
+fn saved_pins(ranks: [Size?]) -> List<SavedPin>? {
+  var saved = List<SavedPin>()
+  for choice, pinned in ranks {
+    invariant lists_up_to(saved, ranks, choice)
+
+    if pinned is some(rank) {
+      saved.push(SavedPin { bracket: choice + 1, option: rank + 1 })
+    }
+  }
+
+  if saved.is_empty() { none } else { saved }
 }
 
 // An empty file has nothing to lose, so it has no source.

@@ -4,9 +4,11 @@ import ./samples { sample_slot }
 
 with Fs, Disk, FileInfo, FileControl = FakeDisk.new()
 
-fn export_of(source: Str) -> Export {
-  of(Draft.new(source, [sample_slot(80, 2, "Card"), sample_slot(40, 1, "Ticker")]))
+fn draft_of(source: Str) -> Draft {
+  Draft.new(source, [sample_slot(80, 2, "Card"), sample_slot(40, 1, "Ticker")])
 }
+
+fn export_of(source: Str) -> Export { of(draft_of(source)) }
 
 test "every slot is exported, with its headline or its problem" {
   save("out.json", export_of("[Alarm over] alleged leak"))
@@ -97,4 +99,33 @@ test "of several editors who export over the same headline at once, just one suc
 test "an export is refused for a mistake, or for having no words" {
   expect export_of("a [b") fails Refusal.has_mistake
   expect export_of(" ") fails Refusal.has_no_words
+}
+
+fn with_pin(draft: Draft, slot: Size, choice: Size, rank: Size) -> Draft {
+  var slot_pins = copy draft.pins[slot]
+  slot_pins.pin(draft.choices[choice], rank)
+  draft.repinned(slot, slot_pins)
+}
+
+test "a slot's pins are exported in bracket order, even if they leave it no fit" {
+  exported = of(with_pin(with_pin(draft_of("[=t a|b] [=t c|d] [e] [long]"), 1, 2, 0), 1, 0, 1))
+  expect not json.encode(exported.slots[0]).contains("pins")
+  expect json.encode(exported.slots[1])
+    == `{"name":"Ticker","fits":false,"lines":[],"problem":"No version fits with your pins.",`
+      + `"pins":[{"bracket":1,"option":2},{"bracket":3,"option":1}]}`
+}
+
+test "lost pins are refused after a mistake, and ahead of stray marks or having no words" {
+  draft = with_pin(with_pin(draft_of("[a] b"), 0, 0, 0), 1, 0, 1)
+  expect of(draft.retyped("[a")) fails Refusal.has_mistake
+  expect of(draft.retyped(each("b", "[Storm]: b", " "))) fails Refusal.has_lost_pins(names)
+    and names == ["Card", "Ticker"]
+}
+
+test "the file doesn't match a draft with other pins, or with a lost one" {
+  draft = with_pin(draft_of("[a] b"), 0, 0, 0)
+  save("out.json", of(draft))
+  expect is_up_to_date("out.json", draft) and not is_up_to_date("out.json", draft_of("[a] b"))
+  with_lost_pin = with_pin(draft.retyped("[c] b"), 1, 0, 0).retyped("[a] b")
+  expect not is_up_to_date("out.json", with_lost_pin)
 }

@@ -125,10 +125,15 @@ fn replace_dialog(edit app: App, newer: Str, export_path: Path) {
 fn App.export_to(edit self, path: Path, agreed: Text? = none) {
   // What's saved is the draft that's on the screen.
   claim before export.save(_, exported, _) {
-    exported.source == (old @draft).source and exported.is_right_for((old @draft).slots)
+    exported.source == (old @draft).source
+      and exported.is_right_for((old @draft).slots, (old @draft).pins)
   }
 
-  claim before export.save(_, exported, _) { not exported.has_stray_marks((old @draft).slots) }
+  claim before export.save(_, exported, _) {
+    (old @draft).has_every_pin_held()
+      and not exported.has_stray_marks((old @draft).slots, (old @draft).pins)
+  }
+
   claim before export.save(_, _, replaceable) {
     every source in replaceable { source == old @known_source or source == agreed }
   }
@@ -137,6 +142,7 @@ fn App.export_to(edit self, path: Path, agreed: Text? = none) {
   exported = export.of(@draft) catch refusal {
     reason: Text = match refusal {
       :has_mistake => "mend the brackets first"
+      :has_lost_pins(slot_names) => "lost pins in {slot_names.join(", ")}"
       :has_no_words => "there are no words yet"
       :has_stray_marks(slot_names) => "stray marks in {slot_names.join(", ")}"
     }
