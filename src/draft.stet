@@ -38,6 +38,13 @@ pub fn Draft.new(source: Str, take slots: List<Slot>) -> Draft {
   previewed(source, Frozen.of(slots), unpinned)
 }
 
+// `all_pins` has each slot's pins, in order.
+pub fn Draft.with_pins(source: Str, take slots: List<Slot>, take all_pins: List<Pins>) -> Draft {
+  require all_pins.size == slots.size
+
+  previewed(source, Frozen.of(slots), all_pins)
+}
+
 // Returns the draft of another source, for the same slots.
 pub fn Draft.retyped(self, source: Str) -> Draft {
   claim result.source == source and identical(result.slots, @slots)

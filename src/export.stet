@@ -13,6 +13,8 @@ const lock_wait = 5s
 // Both are counted from 1, and a tie counts as one bracket.
 pub data SavedPin is Json { bracket: Int, option: Int }
 
+SavedPin is Ordered
+
 // A slot has either a headline and its lines, or a problem. It has `pins` only if there are some.
 pub data Entry is Json {
   name: Text,
@@ -28,6 +30,10 @@ pub data Export { source: Text, slots: List<Entry> }
 
 pub Export is Json { is_saved = true }
 
+// What the editor decided in an export: its source, and each pin with the name of its slot. They're
+// sorted, so that the order in the file doesn't count.
+pub data Version { source: Text, pins: List<(Text, SavedPin)> = [] }
+
 pub data NotAnExport {}
 
 pub NotAnExport is Shown {
@@ -35,7 +41,7 @@ pub NotAnExport is Shown {
 }
 
 // The file holds an export of a headline that the editor hasn't seen.
-pub data NewerExport { source: Text }
+pub data NewerExport { version: Version }
 
 pub NewerExport is Shown {
   fn text(self) -> LogLine { "the file holds a newer export" }
@@ -169,46 +175,106 @@ fn saved_pins(ranks: [Size?]) -> List<SavedPin>? {
   if saved.is_empty() { none } else { saved }
 }
 
-// An empty file has nothing to lose, so it has no source.
-fn source_in(contents: [u8]) -> Text? {
+pub fn Export.version(self) -> Version {
+  var named = List<(Text, SavedPin)>()
+  for entry in @slots {
+    for pin in entry.pins else [] { named.push((entry.name, pin)) }
+  }
+
+  Version { source: @source, pins: named.sorted() }
+}
+
+// Whether each pin names a bracket and an option of the source, and no slot pins a bracket twice.
+fn Version.has_valid_pins(self) -> Bool {
+  if @pins.is_empty() { return true }
+  counts = markup.parse(@source).option_counts catch _ { return false }
+  var seen = Set<(Text, Int)>()
+  for (slot_name, pin) in @pins {
+    is_offered = 1 <= pin.bracket <= counts.size and 1 <= pin.option <= counts[pin.bracket - 1]
+    if not is_offered or seen.has((slot_name, pin.bracket)) { return false }
+    seen.add((slot_name, pin.bracket))
+  }
+
+  true
+}
+
+// Returns the draft that carries on from a version that was loaded. The pins of any other slots are
+// forgotten.
+pub fn Version.draft_for(self, slots: [Slot]) -> Draft {
+  parsed = markup.parse(@source) catch _ { return Draft.new(@source, slots) }
+  choices = choices_of(parsed)
+  var all_pins = List.filled(slots.size, Pins.new())
+  for (slot_name, pin) in @pins {
+    at = slots.find_where(slot => slot.name == slot_name) else continue
+    all_pins[at].pin(choices[pin.bracket - 1], Size(pin.option - 1))
+  }
+
+  Draft.with_pins(@source, slots, all_pins)
+}
+
+// Says what a version that was loaded has pinned, with a line for each pin.
+pub fn Version.pins_text(self) -> Text {
+  if @pins.is_empty() { return "No pins." }
+  choices = choices_of(markup.parse(@source)) catch _ { panic("its pins name brackets") }
+  lines = @pins.map(((slot_name, pin)) => {
+    "{slot_name} pins #{pin.bracket} {choices[pin.bracket - 1].names[pin.option - 1]}"
+  })
+
+  lines.join("\n")
+}
+
+// An empty file has nothing to lose, so it has no version.
+fn version_in(contents: [u8]) -> Version? {
   if contents.is_empty() { return none }
   earlier = json.decode_strict<Export>(contents) catch _ { fail NotAnExport {} }
-  earlier.source
+  version = earlier.version()
+  if not version.has_valid_pins() { fail NotAnExport {} }
+  version
 }
 
 // Returns the headline that was last exported here, if one was.
-pub fn load_source(path: Path) -> Text? {
+pub fn load(path: Path) -> Version? {
   contents = io.read(path) catch io.Error { reason: :missing, .. } { return none }
-  source_in(contents)
+  version_in(contents)
 }
 
 // Whether the file holds just what this draft shows, even if that has stray marks and couldn't be
 // exported now. One that can't be read doesn't, as far as anyone can tell.
 pub fn is_up_to_date(path: Path, draft: Draft) -> Bool {
-  (json.decode_strict<Export>(io.read(path)) == record_of(draft)) catch _ { false }
+  var earlier = json.decode_strict<Export>(io.read(path)) catch _ { return false }
+  for edit entry in earlier.slots {
+    listed = entry.pins.take() else continue
+    if not listed.is_empty() { entry.pins = listed.sorted() }
+  }
+
+  (earlier == record_of(draft)) catch _ { false }
 }
 
-// Replaces the file whole, or else leaves it as it was. `replaceable` has the other sources whose
+// Replaces the file whole, or else leaves it as it was. `replaceable` has the other versions whose
 // exports may be replaced. They're checked in the same turn as the write, so no other copy of the
 // program can export in between.
-pub fn save(path: Path, exported: Export, replaceable: [Text] = []) {
+pub fn save(path: Path, exported: Export, replaceable: [Version] = []) {
   claim never uses files except [io.update]
 
   io.update(path, wait: lock_wait, before => {
     // Only an empty file or an earlier export is replaced. Something else may have taken the name
     // since the program started.
     claim if succeeds and before is some(contents) {
-      contents.is_empty() or json.decode_strict<Export>(contents) succeeds
+      contents.is_empty()
+        or (json.decode_strict<Export>(contents) returns earlier
+          and earlier.version().has_valid_pins())
     }
 
-    // No headline is lost, apart from those.
+    // No headline or pin is lost, apart from those.
     claim if succeeds and before is some(contents) and not contents.is_empty() {
       json.decode_strict<Export>(contents) returns earlier
-        and (earlier.source == exported.source or replaceable.has(earlier.source))
+        and (earlier.version() == exported.version() or replaceable.has(earlier.version()))
     }
 
-    if before is some(contents) and source_in(contents) is some(source) {
-      if source != exported.source and not replaceable.has(source) { fail NewerExport { source } }
+    if before is some(contents) and version_in(contents) is some(version) {
+      if version != exported.version() and not replaceable.has(version) {
+        fail NewerExport { version }
+      }
     }
 
     "{json.pretty(json.encode(exported))}\n".into_bytes()

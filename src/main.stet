@@ -55,7 +55,7 @@ fn run_on_screen(edit app: App, export_path: Path) -> ui.Ending {
 fn run(options: Options) -> ui.Ending {
   slots = load_slots(options.homepage)
   export_path = options.export.path()
-  opened = export.load_source(export_path) catch e {
+  opened = export.load(export_path) catch e {
     fail Failure { message: "can't export to {options.export.text()}: {e}" }
   }
 

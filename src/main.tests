@@ -78,7 +78,7 @@ test "a headline is exported, and carried on with at the next start" {
 
   Stdin.after(1s, " nears{ctrl_s}")
   Stdin.after(2s, escape)
-  expect main() == 0 and export.load_source("out.json") == "[Big] storm nears"
+  expect main() == 0 and export.load("out.json")?.source == "[Big] storm nears"
 }
 
 test "it won't start if the export would replace some other file" {

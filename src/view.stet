@@ -2,7 +2,7 @@
 import extra/term_ui as ui
 import extra/tui { Editor, Style }
 import ./draft { Draft }
-import ./export
+import ./export { Version }
 import ./highlight
 import ./preview { Preview }
 import ./slot { Line, Slot }
@@ -10,33 +10,30 @@ import ./slot { Line, Slot }
 // What came of the last export. It's shown until the headline is changed.
 data Notice { text: Text, style: Style }
 
-type Question = quit | replace(newer_source: Text)
+type Question = quit | replace(newer: Version)
 
 pub type App {
   editor: Editor,
   draft: Draft,
   notice: Notice? = none,
   question: Question? = none,
-  // The source that was most recently opened or exported.
-  known_source: Text?,
-  // The newer export's source that was most recently drawn in a question.
-  shown_source: Text? = none,
+  // The version that was most recently opened or exported.
+  known_version: Version?,
+  // The newer export's version that was most recently drawn in a question.
+  shown_version: Version? = none,
 }
 
-// `opened` is the source in the export file, if it has one.
-pub fn App.new(opened: Text?, slots: [Slot]) -> App {
-  source = opened else ""
-  App {
-    editor: Editor.with_text(source, []),
-    draft: Draft.new(source, slots),
-    known_source: opened,
-  }
+// `opened` is the version in the export file, if it has one.
+pub fn App.new(opened: Version?, slots: [Slot]) -> App {
+  draft = if opened is some(version) { version.draft_for(slots) } else { Draft.new("", slots) }
+  App { editor: Editor.with_text(draft.source, []), draft, known_version: opened }
 }
 
 // Returns what's typed, unless the export file matches the screen. This reads the file, since it
 // may have been replaced since the last export, or have been made for other slots.
 pub fn App.unexported_source(self, export_path: Path) -> Text? {
-  if @draft.source.is_blank() or export.is_up_to_date(export_path, @draft) { return none }
+  is_blank = @draft.source.is_blank() and @draft.pins.all(held => held.by_anchor.is_empty())
+  if is_blank or export.is_up_to_date(export_path, @draft) { return none }
   @draft.source
 }
 
@@ -109,20 +106,24 @@ fn quit_dialog(edit app: App) {
   })
 }
 
-fn replace_dialog(edit app: App, newer: Str, export_path: Path) {
+fn replace_dialog(edit app: App, newer: Version, export_path: Path) {
   ui.dialog("replace", "Replace the newer export?", () => {
-    ui.text(newer, style: Style { bold: true })
+    ui.text(newer.source, style: Style { bold: true })
+    ui.text(newer.pins_text())
     ui.label("y replace it   n keep editing")
 
     // Keys that arrive together are all handled before the screen is drawn, and a timer only after.
-    if ui.after("drawn {newer}", 1us) { app.shown_source = newer }
-    if app.shown_source == newer and ui.is_pressed(:char('y')) { app.export_to(export_path, newer) }
+    if ui.after("drawn {newer}", 1us) { app.shown_version = newer }
+    if app.shown_version == newer and ui.is_pressed(:char('y')) {
+      app.export_to(export_path, newer)
+    }
+
     if ui.is_pressed(:char('n')) or ui.is_pressed(:escape) { app.question = none }
   })
 }
 
-// `agreed` is a newer export's source that the editor has just said yes to replacing.
-fn App.export_to(edit self, path: Path, agreed: Text? = none) {
+// `agreed` is a newer export's version that the editor has just said yes to replacing.
+fn App.export_to(edit self, path: Path, agreed: Version? = none) {
   // What's saved is the draft that's on the screen.
   claim before export.save(_, exported, _) {
     exported.source == (old @draft).source
@@ -135,7 +136,7 @@ fn App.export_to(edit self, path: Path, agreed: Text? = none) {
   }
 
   claim before export.save(_, _, replaceable) {
-    every source in replaceable { source == old @known_source or source == agreed }
+    every version in replaceable { version == old @known_version or version == agreed }
   }
 
   (@question, @notice) = (none, none)
@@ -151,17 +152,17 @@ fn App.export_to(edit self, path: Path, agreed: Text? = none) {
     return
   }
 
-  replaceable = [@known_source, agreed].filter_map(source => source)
+  replaceable = [@known_version, agreed].filter_map(version => version)
   export.save(path, exported, replaceable) catch e {
     match e {
-      export.NewerExport(newer) => @question = :replace(newer.source)
+      export.NewerExport(newer) => @question = :replace(newer.version)
       else => @notice = Notice { text: "Not exported: {e}", style: bad }
     }
 
     return
   }
 
-  @known_source = exported.source
+  @known_version = exported.version()
   unfilled = exported.slots.filter(entry => not entry.fits).map(entry => copy entry.name)
   @notice = if unfilled.is_empty() {
     Notice { text: "Exported a headline for every slot.", style: good }

@@ -30,7 +30,7 @@ fn press(edit app: App, edit session: ui.Session, keys: Str) -> Text {
 
 // The same, for a new headline.
 fn screen_after(keys: Str, slots: [Slot] = two_slots(), size: (Int, Int) = (80, 16)) -> Text {
-  var app = App.new("", slots), session = ui.Session.new(size)
+  var app = App.new(none, slots), session = ui.Session.new(size)
   press(edit app, edit session, keys)
 }
 
@@ -58,7 +58,7 @@ test "a pasted line break is a space" {
 }
 
 test "Ctrl-R does nothing" {
-  var app = App.new("", two_slots()), session = ui.Session.new((80, 16))
+  var app = App.new(none, two_slots()), session = ui.Session.new((80, 16))
   before = press(edit app, edit session, "Storm")
   expect press(edit app, edit session, ctrl_r) == before
   expect press(edit app, edit session, " hits") == screen_after("Storm hits")
@@ -92,7 +92,7 @@ test "no key hides the headline, or swallows what's typed next" {
   mods = each(Mods.plain, :shift, :ctrl, :alt, :ctrl_alt, :ctrl_shift)
   if key is :char('c' | 'z') and mods is :ctrl { return }  // These end or suspend the program.
 
-  var app = App.new("Storm", []), session = ui.Session.new((30, 7))
+  var app = App.new(Version { source: "Storm" }, []), session = ui.Session.new((30, 7))
   session.send_event(:key(key, mods))
   screen = press(edit app, edit session, "7")
   expect app.editor.text().has('7')
@@ -145,7 +145,7 @@ test "Ctrl-S exports the headline as it is at that key" {
   var running = Running.new()
   expect running.export_as("ab").contains("Exported a headline for every slot.")
   expect not running.press("\x15cd{ctrl_s}e").contains("Exported")
-  expect export.load_source("out.json") == "cd"
+  expect export.load("out.json")?.source == "cd"
 }
 
 table Stroke | keys: Str {
@@ -224,7 +224,7 @@ test "an export names the slots that got no headline" {
 test "a broken or empty headline doesn't replace an export" {
   _ = screen_after("kept{ctrl_s}")
   expect screen_after("{each("a [b", " ")}{ctrl_s}").contains("Not exported")
-  expect export.load_source("out.json") == "kept"
+  expect export.load("out.json")?.source == "kept"
 }
 
 test "an export that fails says so" {
@@ -238,7 +238,7 @@ fn export_resumed() {
 
 // Sends each group of keys in turn, and returns whether the view has quit.
 fn quits_after(groups: [Str]) -> Bool {
-  var app = App.new("resumed", two_slots()), session = ui.Session.new((80, 16))
+  var app = App.new(Version { source: "resumed" }, two_slots()), session = ui.Session.new((80, 16))
   for keys in groups { _ = press(edit app, edit session, keys) }
   session.has_quit()
 }
@@ -268,7 +268,7 @@ fn export_as_rival() {
 }
 
 test "it asks if another editor's export has replaced this one" {
-  var app = App.new("", two_slots()), session = ui.Session.new((80, 16))
+  var app = App.new(none, two_slots()), session = ui.Session.new((80, 16))
   _ = press(edit app, edit session, "mine{ctrl_s}")
   export_as_rival()
   expect press(edit app, edit session, escape).contains("Quit without exporting?")
@@ -276,7 +276,7 @@ test "it asks if another editor's export has replaced this one" {
 
 test "it asks if a slot has shrunk since the export" {
   _ = screen_after("[new] alleged leak{ctrl_s}", [sample_slot(400)])
-  var app = App.new(export.load_source("out.json"), [sample_slot(120)])
+  var app = App.new(export.load("out.json"), [sample_slot(120)])
   var session = ui.Session.new((80, 16))
   expect press(edit app, edit session, escape).contains("Quit without exporting?")
 }
@@ -296,7 +296,7 @@ test "whatever has happened, Esc quits at once exactly when the file matches the
   happenings: Happenings,
 ) {
   run_as_written()
-  var app = App.new("", two_slots()), session = ui.Session.new((100, 30))
+  var app = App.new(none, two_slots()), session = ui.Session.new((100, 30))
   _ = press(edit app, edit session, story)
   for happening in happenings {
     match happening {
@@ -309,7 +309,7 @@ test "whatever has happened, Esc quits at once exactly when the file matches the
       :restart(is_narrower) => {
         var slots = two_slots()
         if is_narrower { slots[0].width = 280 }
-        app = App.new(export.load_source("out.json"), slots)
+        app = App.new(export.load("out.json"), slots)
         session = ui.Session.new((100, 30))
       }
     }
@@ -402,7 +402,8 @@ test "every slot with stray marks is named, even if another has no fit" {
 }
 
 test "a wording with stray marks is red, and the others aren't" {
-  var app = App.new("[Unprecedented]: rain", [sample_slot(400), sample_slot(60)])
+  var app =
+    App.new(Version { source: "[Unprecedented]: rain" }, [sample_slot(400), sample_slot(60)])
   var session = ui.Session.new((80, 16))
   frame =
     session.render((edit provider) => with ui.View = edit provider { show(edit app, "out.json") })
@@ -422,7 +423,7 @@ test "an earlier export with stray marks still opens, and matches the screen" {
   }
 
   io.save("out.json", json.encode(export.Export { source: "[Storm]: rain", slots: [entry] }))
-  var app = App.new(export.load_source("out.json"), [sample_slot(60)])
+  var app = App.new(export.load("out.json"), [sample_slot(60)])
   var session = ui.Session.new((80, 16))
   expect press(edit app, edit session, ctrl_s).contains("Not exported: stray marks in Slot.")
   _ = press(edit app, edit session, escape)
@@ -433,10 +434,7 @@ test "an earlier export with stray marks still opens, and matches the screen" {
 type Running { app: App, session: ui.Session }
 
 fn Running.new() -> Running {
-  Running {
-    app: App.new(export.load_source("out.json"), two_slots()),
-    session: ui.Session.new((80, 16)),
-  }
+  Running { app: App.new(export.load("out.json"), two_slots()), session: ui.Session.new((80, 16)) }
 }
 
 fn Running.press(edit self, keys: Str) -> Text { press(edit @app, edit @session, keys) }
@@ -463,13 +461,13 @@ test "Ctrl-S asks before it replaces a colleague's correction" {
   expect asks_about(mine.press(each(ctrl_s, "\r", "x")), "Minister in alleged fraud probe")
   screen = mine.press(each("n", escape))
   expect screen.contains("│ Minister in fraud probes ") and not screen.contains("?")
-  expect export.load_source("out.json") == "Minister in alleged fraud probe"
+  expect export.load("out.json")?.source == "Minister in alleged fraud probe"
 
   expect asks_about(mine.press(ctrl_s), "Minister in alleged fraud probe")
   expect mine.press("y").contains("Exported a headline for every slot.")
-  expect export.load_source("out.json") == "Minister in fraud probes"
+  expect export.load("out.json")?.source == "Minister in fraud probes"
   expect mine.press("!{ctrl_s}").contains("Exported a headline for every slot.")
-  expect export.load_source("out.json") == "Minister in fraud probes!"
+  expect export.load("out.json")?.source == "Minister in fraud probes!"
 }
 
 test "it asks again if the export changes while it's asking" {
@@ -478,9 +476,9 @@ test "it asks again if the export changes while it's asking" {
   _ = mine.press("s{ctrl_s}")
   _ = theirs.export_as("Minister cleared")
   expect asks_about(mine.press("y"), "Minister cleared")
-  expect export.load_source("out.json") == "Minister cleared"
+  expect export.load("out.json")?.source == "Minister cleared"
   _ = mine.press("y")
-  expect export.load_source("out.json") == "Minister in fraud probes"
+  expect export.load("out.json")?.source == "Minister in fraud probes"
 }
 
 test "it asks from the question about quitting too" {
@@ -489,7 +487,8 @@ test "it asks from the question about quitting too" {
   screen = mine.press(ctrl_s)
   expect asks_about(screen, "Minister in alleged fraud probe") and not screen.contains("Quit with")
   _ = mine.press("y")
-  expect export.load_source("out.json") == "Minister in fraud probe" and not mine.session.has_quit()
+  expect export.load("out.json")?.source == "Minister in fraud probe"
+    and not mine.session.has_quit()
 }
 
 test "it asks about an export that was made since it started with no file" {
@@ -514,7 +513,7 @@ test "a y that was typed before the question was on the screen isn't an answer" 
   expect asks_about(mine.press("{ctrl_s}y"), "Minister in alleged fraud probe")
   _ = theirs.export_as("Minister cleared")
   expect asks_about(mine.press("yy"), "Minister cleared")
-  expect export.load_source("out.json") == "Minister cleared"
+  expect export.load("out.json")?.source == "Minister cleared"
 }
 
 type Story = fire | flood | storm  // None has a y or an n, which would answer a question.
