@@ -76,6 +76,15 @@ pub fn Draft.repinned(self, at: Size, take slot_pins: Pins) -> Draft {
   previewed(@source, @slots, all_pins)
 }
 
+// Returns each choice's option in use in the slot at `at`. With no wording to show, that's its pin,
+// or else its first.
+pub fn Draft.ranks_in_use(self, at: Size) -> List<Size> {
+  require at < @slots.size
+
+  if @reading is :read(previews) and previews[at] is :fits(fit) { return fit.picks }
+  @pins[at].ranks(@choices).map(pinned => pinned else 0)
+}
+
 // Whether each pin of each slot is on one of the headline's brackets.
 pub spec fn Draft.has_every_pin_held(self) -> Bool {
   every slot_pins in @pins {

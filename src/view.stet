@@ -1,9 +1,10 @@
 // What the screen shows, and what each key does.
 import extra/term_ui as ui
-import extra/tui { Editor, Style }
+import extra/tui { Editor, Event, Style }
 import ./draft { Draft }
 import ./export { Version }
 import ./highlight
+import ./picker { Picker }
 import ./preview { Preview }
 import ./slot { Line, Slot }
 
@@ -15,6 +16,8 @@ type Question = quit | replace(newer: Version)
 pub type App {
   editor: Editor,
   draft: Draft,
+  // The current slot, or none while the keys go to the headline.
+  current: Picker? = none,
   notice: Notice? = none,
   question: Question? = none,
   // The version that was most recently opened or exported.
@@ -41,23 +44,28 @@ const muted = Style { dim: true }
 const good = Style { color: :green }
 const bad = Style { color: :red, bold: true }
 
+const line_breaks = ascii_set("\r\n")
+
 // Room for four digits, so that the gauges of ordinary slots line up.
 const pixels_column = "1000 px".size
 
-const key_help = "Ctrl-S export   PgUp/PgDn scroll the slots   Esc quit"
+const key_help = "Tab/Shift-Tab to pin   Ctrl-S export   PgUp/PgDn scroll the slots   Esc quit"
+const slot_key_help = "Tab/Shift-Tab other slots   Ctrl-S export   PgUp/PgDn scroll   Esc headline"
+const picker_help = "Left/Right select a bracket"
 const syntax_help = "[may be dropped]   [best|shorter|shortest]   [=a tied|…] … [=a together|…]"
 
 // This runs several times for every key, so it changes the state only in a handler, or when the
 // input's text has changed.
 pub fn show(edit app: App, export_path: Path) {
-  // The input would take these keys for a search of its history.
   ui.intercept_keys(event => {
     match event {
+      // The input would take these two keys for a search of its history.
       :key(:char('r'), :ctrl) => {}
       :key(:char('s'), :ctrl) => app.export_to(export_path)
-      else => return false
+      else => if app.question is not none or not app.takes_for_slots(event) { return false }
     }
 
+    if app.current is some(current) { ui.scroll_to("slots", current.slot) }
     true
   })
 
@@ -71,21 +79,33 @@ pub fn show(edit app: App, export_path: Path) {
     )
   })
 
+  // A click can take the focus back to the headline too.
+  is_editing = ui.has_focus("headline")
+  if ui.has_changed("focus", "{is_editing}") and is_editing { app.current = none }
+
   source = app.editor.text()
   if source != app.draft.source { (app.draft, app.notice) = (app.draft.retyped(source), none) }
 
   match app.draft.reading {
     :mistaken(mistake) => ui.text(" {mistake.problem.message()}", style: bad)
-    :read(_) => ui.label(" {syntax_help}", style: muted)
+    :read(_) =>
+      ui.label(" {if app.current is none { syntax_help } else { picker_help }}", style: muted)
   }
 
   ui.scroll_list("slots", app.draft.slots.size, takes_focus: false, at => {
-    shown: Preview? = if app.draft.reading is :read(previews) { previews[at] } else { none }
-    slot_panel(app.draft.slots[at], shown)
+    slot_panel(app.draft, at, if app.current?.slot == at { app.current } else { none })
   })
 
   if app.notice is some(notice) { ui.text(" {notice.text}", style: notice.style) }
-  ui.label(" {key_help}", style: muted)
+  if app.current is none {
+    ui.label(" {key_help}", style: muted)
+  } else {
+    // This holds the focus for the current slot, which isn't drawn while it's scrolled out of
+    // sight.
+    ui.control("slot keys", _ => ui.label(" {slot_key_help}", style: muted))
+    ui.autofocus("slot keys")
+  }
+
   if ui.is_pressed(:escape) {
     if app.unexported_source(export_path) is none { ui.quit() } else { app.question = :quit }
   }
@@ -95,6 +115,34 @@ pub fn show(edit app: App, export_path: Path) {
     some(:replace(newer)) => replace_dialog(edit app, newer, export_path)
     none => {}
   }
+}
+
+// Handles Tab, and the keys of the current slot. Returns false to pass the event on.
+fn App.takes_for_slots(edit self, event: Event) -> Bool {
+  match event {
+    :key(:tab, :plain) => @current = picker.tabbed(@current, 1, @draft)
+    :key(:tab, :shift) => @current = picker.tabbed(@current, -1, @draft)
+    _ if @current is none => return false
+    :key(:escape, :plain) => @current = none
+    :key(:char(_), :plain) => @type_in_headline(event)
+    :paste(text) => @type_in_headline(:paste(as_entered(text)))
+    :key(key, :plain) => return edit @current is some(current) and current.press(key, @draft)
+    else => return false
+  }
+
+  true
+}
+
+// The input only gets the focus back after this event, so the text goes straight to its editor.
+fn App.type_in_headline(edit self, event: Event) {
+  @current = none
+  _ = @editor.handle_event(event)
+}
+
+// A paste of one line loses the line breaks at its end, as it does in the input.
+fn as_entered(pasted: Str) -> Str {
+  end = pasted.find_in(line_breaks) else return pasted
+  if pasted.skip(end, line_breaks) == pasted.size { pasted[..end] } else { pasted }
 }
 
 fn quit_dialog(edit app: App) {
@@ -171,9 +219,14 @@ fn App.export_to(edit self, path: Path, agreed: Version? = none) {
   }
 }
 
-// There's no preview while the brackets have a mistake.
-fn slot_panel(slot: Slot, shown: Preview?) {
-  title = "{slot.name} · {slot.width} px × {Int(slot.max_lines).with_noun("line", "lines")}"
+// `current` is none unless this is the current slot.
+fn slot_panel(draft: Draft, at: Size, current: Picker?) {
+  slot = draft.slots[at]
+
+  // There's no preview while the brackets have a mistake.
+  shown: Preview? = if draft.reading is :read(previews) { previews[at] } else { none }
+  var title = "{slot.name} · {slot.width} px × {Int(slot.max_lines).with_noun("line", "lines")}"
+  if current is not none { title.add(" ◀ pinning") }
   style = match shown {
     some(:fits(fit)) => if fit.has_stray_marks { bad } else { good }
     some(:no_fit(_) | :ruled_out | :no_width(_)) => bad
@@ -181,16 +234,26 @@ fn slot_panel(slot: Slot, shown: Preview?) {
   }
 
   ui.panel(title, padding: (1, 0), border_style: style, () => {
-    previewed = shown else return ui.text("Mend the brackets to see a preview.", style: style)
-    if previewed.complaint() is some(complaint) { ui.text(complaint, style: style) }
-    :fits(fit) = previewed else return
-    for at, line in fit.lines { line_row(at + 1, line, slot, fit.has_stray_marks) }
-    if fit.has_stray_marks {
-      ui.text("A drop leaves stray marks. Put them inside its bracket.", style: bad)
+    // The list comes first, so that it's in view however tall the slot is.
+    if current is some(list) {
+      list.draw(draft)
+      ui.separator()
     }
 
-    if not fit.changes.is_empty() { ui.text(fit.changes.join(" · "), style: muted) }
+    preview_rows(shown, slot, style)
   })
+}
+
+fn preview_rows(shown: Preview?, slot: Slot, style: Style) {
+  previewed = shown else return ui.text("Mend the brackets to see a preview.", style: style)
+  if previewed.complaint() is some(complaint) { ui.text(complaint, style: style) }
+  :fits(fit) = previewed else return
+  for at, line in fit.lines { line_row(at + 1, line, slot, fit.has_stray_marks) }
+  if fit.has_stray_marks {
+    ui.text("A drop leaves stray marks. Put them inside its bracket.", style: bad)
+  }
+
+  if not fit.changes.is_empty() { ui.text(fit.changes.join(" · "), style: muted) }
 }
 
 // The terminal's letters are all one width, so a gauge shows how full the line really is. Lines are

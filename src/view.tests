@@ -138,7 +138,7 @@ test "slots that don't fit on the screen can be scrolled to" {
 }
 
 test "a tiny terminal is survived" {
-  expect screen_after(story, size: (each(0, 1, 12), each(0, 1, 5))) succeeds
+  expect screen_after(story + each("", "\t"), size: (each(0, 1, 12), each(0, 1, 5))) succeeds
 }
 
 test "Ctrl-S exports the headline as it is at that key" {

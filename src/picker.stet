@@ -1,0 +1,96 @@
+// The current slot's list of brackets: which one is selected, and what the keys do there.
+import unicode
+import extra/term_ui as ui
+import extra/tui { Key, Run, Style }
+import ./draft { Draft }
+
+// However many brackets there are, their list leaves room for the wording on a screen of 24 rows.
+const max_list_rows = 3
+
+// More options than this share rows, for the same reason.
+const max_option_rows = 5
+
+const selection = Style { reverse: true }
+const muted = Style { dim: true }
+
+// The headline can't be edited while a slot is current, so its brackets stay as they are.
+pub type Picker { pub readonly slot: Size, selected: Size = 0 }
+
+// Returns where Tab goes, or Shift-Tab if `step` is -1. The headline is none.
+pub fn tabbed(current: Picker?, step: Int, draft: Draft) -> Picker? {
+  if draft.reading is :mistaken(_) { return current }
+  headline = draft.slots.size
+  next = ((current?.slot else headline) + step).floor_mod(draft.slots.size + 1)
+  if next == headline { none } else { Picker { slot: Size(next) } }
+}
+
+// Returns false if the key isn't one of a slot's.
+pub fn Picker.press(edit self, key: Key, draft: Draft) -> Bool {
+  match key {
+    :left => if @selected > 0 { @selected -= 1 }
+    :right => if @selected + 1 < draft.choices.size { @selected += 1 }
+    else => return false
+  }
+
+  true
+}
+
+pub fn Picker.draw(self, draft: Draft) {
+  in_use = draft.ranks_in_use(@slot)
+  names = List.filled_by(in_use.size, at => "#{at + 1} {draft.choices[at].names[in_use[at]]}")
+  if names.is_empty() {
+    return ui.label("There are no brackets to pin.", style: muted)
+  }
+
+  ui.with_size(height: :fit, (columns, _) => {
+    @draw_list(names, columns)
+    draw_options(draft.choices[@selected].names, in_use[@selected], columns)
+  })
+}
+
+fn Picker.draw_list(self, names: [Text], columns: Size) {
+  items = List.filled_by(names.size, at => {
+    if at == @selected {
+      Run { text: "▸{names[at]}", style: selection }
+    } else {
+      Run { text: " {names[at]}" }
+    }
+  })
+
+  rows = packed(items, columns)
+  selected_row =
+    rows.find_where(row => row.has(items[@selected])) else panic("every item is in a row")
+  first = selected_row - selected_row % max_list_rows
+  for row in rows[first..].first_items(max_list_rows) { ui.styled_text(row, wraps: false) }
+  if rows.size > max_list_rows {
+    ui.label(" {@selected + 1} of {names.size}. Left and Right show the others.", style: muted)
+  }
+}
+
+fn draw_options(names: [Text], in_use: Size, columns: Size) {
+  items = List.filled_by(names.size, rank => {
+    mark = if rank == in_use { "●" } else { "○" }
+    Run { text: "  {mark} {names[rank]}", style: Style { bold: rank == in_use } }
+  })
+
+  for row in packed(items, if items.size > max_option_rows { columns } else { 0 }) {
+    ui.styled_text(row)
+  }
+}
+
+// Puts as many items in each row as fit, and always at least one, so that none is split.
+fn packed(items: [Run], columns: Size) -> List<List<Run>> {
+  var rows = List<List<Run>>(), used = 0
+  for item in items {
+    width = unicode.display_width(item.text)
+    if not rows.is_empty() and used + 1 + width <= columns {
+      rows[rows.size - 1].extend([Run { text: " " }, item])
+      used += 1 + width
+    } else {
+      rows.push([item])
+      used = width
+    }
+  }
+
+  rows
+}
