@@ -217,7 +217,8 @@ pub fn Version.pins_text(self) -> Text {
   if @pins.is_empty() { return "No pins." }
   choices = choices_of(markup.parse(@source)) catch _ { panic("its pins name brackets") }
   lines = @pins.map(((slot_name, pin)) => {
-    "{slot_name} pins #{pin.bracket} {choices[pin.bracket - 1].names[pin.option - 1]}"
+    at = pin.bracket - 1
+    "{slot_name} pins {choices[at].label(at, pin.option - 1)}"
   })
 
   lines.join("\n")

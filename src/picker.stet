@@ -3,6 +3,7 @@ import unicode
 import extra/term_ui as ui
 import extra/tui { Key, Run, Style }
 import ./draft { Draft }
+import ./pins { Pins }
 
 // However many brackets there are, their list leaves room for the wording on a screen of 24 rows.
 const max_list_rows = 3
@@ -13,7 +14,8 @@ const max_option_rows = 5
 const selection = Style { reverse: true }
 const muted = Style { dim: true }
 
-// The headline can't be edited while a slot is current, so its brackets stay as they are.
+// The headline can't be edited while a slot is current, so its brackets stay as they are. Its
+// lost pins are listed after them.
 pub type Picker { pub readonly slot: Size, selected: Size = 0 }
 
 // Returns where Tab goes, or Shift-Tab if `step` is -1. The headline is none.
@@ -25,26 +27,54 @@ pub fn tabbed(current: Picker?, step: Int, draft: Draft) -> Picker? {
 }
 
 // Returns false if the key isn't one of a slot's.
-pub fn Picker.press(edit self, key: Key, draft: Draft) -> Bool {
+pub fn Picker.press(edit self, key: Key, edit draft: Draft) -> Bool {
+  var slot_pins = copy draft.pins[@slot]
+  listed = draft.choices.map(choice => copy choice.anchor)
+    + slot_pins.lost(draft.choices).map(((anchor, _)) => copy anchor)
+
   match key {
     :left => if @selected > 0 { @selected -= 1 }
-    :right => if @selected + 1 < draft.choices.size { @selected += 1 }
+    :right => if @selected + 1 < listed.size { @selected += 1 }
+    :up => @pin_selected(-1, draft, edit slot_pins)
+    :down => @pin_selected(1, draft, edit slot_pins)
+    :enter => @pin_selected(0, draft, edit slot_pins)
+    :backspace => if listed.get(@selected) is some(anchor) {
+      slot_pins.unpin(anchor)
+
+      // A lost pin leaves the list.
+      is_last_lost = @selected >= draft.choices.size and @selected + 1 == listed.size
+      if is_last_lost and @selected > 0 { @selected -= 1 }
+    }
     else => return false
   }
 
+  if slot_pins != draft.pins[@slot] { draft = draft.repinned(@slot, slot_pins) }
   true
+}
+
+// Pins the option that's `step` places after the one in use. A lost pin has no options.
+fn Picker.pin_selected(self, step: Int, draft: Draft, edit slot_pins: Pins) {
+  choice = draft.choices.get(@selected) else return
+  rank = (draft.ranks_in_use(@slot)[@selected] + step).floor_mod(choice.names.size)
+  slot_pins.pin(choice, Size(rank))
 }
 
 pub fn Picker.draw(self, draft: Draft) {
   in_use = draft.ranks_in_use(@slot)
-  names = List.filled_by(in_use.size, at => "#{at + 1} {draft.choices[at].names[in_use[at]]}")
+  names = List.filled_by(in_use.size, at => draft.choices[at].label(at, in_use[at]))
+    + draft.pins[@slot].lost(draft.choices).map(((_, pin)) => "Lost: {pin.name}")
+
   if names.is_empty() {
     return ui.label("There are no brackets to pin.", style: muted)
   }
 
   ui.with_size(height: :fit, (columns, _) => {
     @draw_list(names, columns)
-    draw_options(draft.choices[@selected].names, in_use[@selected], columns)
+    choice = draft.choices.get(@selected)
+      else return ui.label("  Its bracket is gone. Backspace removes the pin.")
+
+    is_pinned = draft.pins[@slot].by_anchor.has(choice.anchor)
+    draw_options(choice.names, in_use[@selected], is_pinned, columns)
   })
 }
 
@@ -67,10 +97,11 @@ fn Picker.draw_list(self, names: [Text], columns: Size) {
   }
 }
 
-fn draw_options(names: [Text], in_use: Size, columns: Size) {
+fn draw_options(names: [Text], in_use: Size, is_pinned: Bool, columns: Size) {
   items = List.filled_by(names.size, rank => {
     mark = if rank == in_use { "●" } else { "○" }
-    Run { text: "  {mark} {names[rank]}", style: Style { bold: rank == in_use } }
+    note = if rank == in_use and is_pinned { " · pinned" } else { "" }
+    Run { text: "  {mark} {names[rank]}{note}", style: Style { bold: rank == in_use } }
   })
 
   for row in packed(items, if items.size > max_option_rows { columns } else { 0 }) {

@@ -1,4 +1,6 @@
 // These press keys on the whole screen, at 80 × 24 and with the example homepage.
+import io
+import json
 import system { FakeDisk }
 import extra/tui
 import ./export
@@ -12,8 +14,13 @@ const storm = "[Breaking:] Storm [Éowyn] closes [hundreds of] schools [across S
 
 const tab = "\t"
 const shift_tab = "\x1b[Z"
+const up = "\x1b[A"
+const down = "\x1b[B"
 const left = "\x1b[D"
 const right = "\x1b[C"
+const enter = "\r"
+const backspace = "\x7f"
+const ctrl_s = "\x13"
 const escape = "\x1b"
 
 // One running copy of the program. Every copy has the same export file.
@@ -136,4 +143,210 @@ test "Ctrl-C still quits" {
   var running = Running.new(storm)
   _ = running.press("{tab}\x03")
   expect running.session.has_quit()
+}
+
+// Returns the rows of each slot's panel, on a screen that's large enough for them all.
+fn Running.panels(edit self) -> List<List<Text>> {
+  @session.resize((120, 60))
+  screen = @press("")
+  @session.resize((80, 24))
+  screen.split_text("╭").list()[2..].map(panel => {
+    rows = panel.cut_text("╰").0.lines()[1..]
+    rows.map(row => copy row.trim().trim_prefix("│").trim_suffix("│").trim())
+  })
+}
+
+// Returns the wording that each slot shows, which is empty if it has none.
+fn Running.wordings(edit self) -> List<Text> {
+  @panels().map(rows => {
+    lines = rows.filter(row => row.ends_with(" px")).map(row => row.words().list())
+    lines.map(words => words[1..words.size - 3].join(" ")).join(" ")
+  })
+}
+
+fn Running.sidebar_after(edit self, keys: Str) -> Text {
+  _ = @press(keys)
+  @wordings()[2]
+}
+
+fn Running.red_text(edit self) -> Text {
+  runs = @frame().runs().flat_map(row => row)
+  runs.filter(run => run.style.color is :red).map(run => copy run.text).join("")
+}
+
+fn exported_pins() -> List<Text?> {
+  json.decode<export.Export>(io.read("out.json")).slots
+    .map(entry => entry.pins.map(listed => json.encode(listed)))
+}
+
+const in_scotland = "Breaking: Storm closes schools in Scotland"
+const roomy = "Breaking: Storm Éowyn closes hundreds of schools in Scotland"
+const home = "\x01"
+
+// The sidebar is current, with its first bracket selected and its fourth pinned to "in Scotland".
+fn pinned_storm() -> Running {
+  var running = Running.new(storm)
+  _ = running.press("{shift_tab}{right.repeat(3)}{up}{left.repeat(3)}")
+  running
+}
+
+// Goes from a slot to just after this text in the storm's headline.
+fn Running.go_past(edit self, text: Str) {
+  _ = @press(escape)
+  _ = @press(home + right.repeat(storm.cut_text(text).0.char_count() + text.char_count()))
+}
+
+test "a pin overrules one slot, and the rest is fitted around it" {
+  var running = Running.new(storm)
+  expect running.wordings() == [roomy, roomy, "Breaking: Storm Éowyn closes schools"]
+  screen = running.press("{shift_tab}{right.repeat(3)}{up}")
+  expect screen.contains("│ Pinned: #4 in Scotland ") and screen.contains("● in Scotland · pinned")
+  expect running.wordings() == [roomy, roomy, in_scotland]
+  expect running.sidebar_after("{left.repeat(3)}{down}") == "Storm Éowyn closes schools in Scotland"
+  expect running.sidebar_after(each(backspace, "\x08")) == in_scotland
+}
+
+test "a slot says so if its pins rule out every fit, and is exported with no headline" {
+  var running = pinned_storm()
+  _ = running.press("{right.repeat(3)}{up}")
+  expect running.red_text().contains("No version fits with your pins.")
+  expect running.press(ctrl_s).contains("Exported, but with no headline for: Sidebar.")
+  expect not running.press(down).contains("Exported") and running.wordings()[2] == in_scotland
+}
+
+test "Up and Down wrap round, and start from the first option if there's no wording" {
+  var running = Running.new("Incomprehensibilities [a|b|c]")
+  expect running.press("{shift_tab}{up}").contains("Pinned: #1 c")
+  expect running.press(down).contains("Pinned: #1 a")
+  screen = running.press("{backspace}{down}")
+  expect screen.contains("Pinned: #1 b") and screen.contains("No version fits. “Incomp")
+}
+
+test "a pin stays while another bracket is typed, and waits while that's unclosed" {
+  var running = pinned_storm()
+  running.go_past("[hundreds of] ")
+  for letter in "[primary".chars {
+    screen = running.press("{letter}")
+    expect screen.contains("Pinned: in Scotland") and not screen.contains("Lost")
+  }
+
+  expect running.sidebar_after("] ") == in_scotland
+  expect running.panels()[2].has("Pinned: #5 in Scotland")
+  expect running.wordings()[0] == "Breaking: Storm Éowyn closes hundreds of primary schools"
+}
+
+test "a pin stays while the unbracketed words are changed" {
+  var running = pinned_storm()
+  running.go_past("closes")
+  expect running.sidebar_after("{backspace.repeat(6)}may close")
+    == "Breaking: Storm may close schools in Scotland"
+}
+
+fn storm_with_lost_pin() -> Running {
+  var running = pinned_storm()
+  running.go_past("in Scotland")
+  _ = running.press("{backspace.repeat(8)}Wales")
+  running
+}
+
+test "a lost pin is shown in red and stops the export, until its bracket is back" {
+  var running = storm_with_lost_pin()
+  expect running.panels()[2].has("Lost pin: in Scotland")
+  expect running.red_text().contains("Lost pin: in Scotland")
+  expect running.press(ctrl_s).contains("Not exported: lost pins in Sidebar.")
+  expect not io.exists("out.json")
+  expect running.sidebar_after("{backspace.repeat(5)}Scotland") == in_scotland
+  expect running.red_text() == ""
+}
+
+test "a lost pin is listed after the brackets, where only Backspace changes it" {
+  var running = storm_with_lost_pin()
+  before = running.press("{shift_tab}{right.repeat(9)}")
+  expect running.selected() == "▸Lost: in Scotland"
+  expect running.press("{up}{down}{enter}") == before
+  expect running.press("{backspace}{ctrl_s}").contains("Exported a headline for every slot.")
+  expect running.selected().starts_with("▸#4") and exported_pins() == [none, none, none]
+}
+
+test "lost pins can be removed from a headline that has no brackets left" {
+  var running = Running.new("Storm [a] [b]")
+  _ = running.press("{tab}{enter}{right}{enter}{escape}")
+  _ = running.press("{backspace.repeat(8)}{tab}{right}{backspace}")
+  expect running.selected() == "▸Lost: a"
+  expect running.press("{backspace.repeat(2)}{up}").contains("There are no brackets to pin.")
+}
+
+test "pins are exported and restored, and Esc asks if they differ from the file's" {
+  var first = pinned_storm()
+  _ = first.press(ctrl_s)
+  expect exported_pins() == [none, none, `[{"bracket":4,"option":2}]`]
+
+  var running = Running.new()
+  expect running.wordings()[2] == in_scotland and running.panels()[2].has("Pinned: #4 in Scotland")
+  is_repinned = each(false, true)
+  if is_repinned {
+    _ = running.press("{tab}{enter}")
+    expect running.wordings() == [roomy, roomy, in_scotland]
+    expect not running.press(escape).contains("Quit without exporting?")
+  }
+
+  expect running.press(escape).contains("Quit without exporting?") == is_repinned
+  expect running.session.has_quit() != is_repinned
+}
+
+test "Ctrl-S asks before it replaces a colleague's pins, and shows them" {
+  var mine = pinned_storm()
+  _ = mine.press(ctrl_s)
+  var theirs = Running.new()
+  expect theirs.press("{tab}{tab}{down}{ctrl_s}").contains("Exported a headline for every slot.")
+  expect theirs.wordings()[1] == "Storm Éowyn closes hundreds of schools in Scotland"
+  before = io.read("out.json")
+
+  question = mine.press(ctrl_s)
+  expect question.contains("Replace the newer export?")
+  expect question.contains("Phone card pins #1 (drop Breaking:)")
+  expect question.contains("Sidebar pins #4 in Scotland")
+  expect mine.press("{down}{right}{backspace}x") == question
+  expect current_on(mine.press(each("n", escape))) == "Sidebar" and io.read("out.json") == before
+
+  // Their pins change again while I'm being asked, so my y isn't an answer to those.
+  _ = mine.press(ctrl_s)
+  _ = theirs.press("{up}{ctrl_s}")
+  expect mine.press("yy").contains("Phone card pins #1 Breaking:")
+    and exported_pins()[1] is not none
+  _ = mine.press("y")
+  expect exported_pins() == [none, none, `[{"bracket":4,"option":2}]`]
+}
+
+test "a tie is listed and pinned as one bracket" {
+  var running = Running.new(
+    "[=a Police officers|Force] face[=a |s] [fresh] [investigation|inquiry|probe] over alleged "
+      + "[expenses] fraud [in north London|in London|]"
+  )
+
+  screen = running.press(shift_tab)
+  expect screen.contains("#5 (drop in north London)") and not screen.contains("#6")
+  expect running.sidebar_after("{right.repeat(3)}{up}")
+    == "Force faces probe over alleged expenses fraud"
+  expect running.sidebar_after("{backspace}{left.repeat(3)}{down}")
+    == "Force faces fresh inquiry over alleged fraud"
+}
+
+test "removing either of two identical brackets loses the pin, and emptying the headline removes it" {
+  var running = Running.new("A [very] wet and [very] windy day")
+  expect running.sidebar_after("{shift_tab}{right}{down}{escape}") == "A very wet and windy day"
+  _ = running.press("{home}{right.repeat(each(9, 24))}{backspace.repeat(7)}")
+  expect running.panels()[2].has("Lost pin: (drop very)")
+
+  screen = running.press("{home}\x0bMan, [35], held")
+  expect not screen.contains("Pinned") and not screen.contains("Lost")
+  expect running.press("{tab}{down}").contains("A drop leaves stray marks.")
+  expect running.wordings()[0] == "Man,, held"
+  expect running.press(ctrl_s).contains("Not exported: stray marks in Banner.")
+}
+
+test "Esc asks if a space and a lost pin are all that's left" {
+  var running = Running.new(" [Storm]")
+  _ = running.press("{tab}{enter}{escape}")
+  expect running.press("{backspace.repeat(7)}{escape}").contains("Quit without exporting?")
 }

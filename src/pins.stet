@@ -11,6 +11,9 @@ pub data Anchor { tie: Text?, brackets: List<List<Text>>, twins_before: Size, tw
 // A bracket, or a whole tie, as a slot lists it. `names` has what each option is called there.
 pub data Choice { anchor: Anchor, names: List<Text> }
 
+// What an option of the choice at `at` is called on the screen.
+pub fn Choice.label(self, at: Int, rank: Int) -> Text { "#{at + 1} {@names[rank]}" }
+
 // Returns the headline's choices, in the order of their first brackets.
 pub fn choices_of(headline: Headline) -> List<Choice> {
   groups = List.filled_by(headline.option_counts.size, choice => brackets_of(headline, choice))

@@ -1,6 +1,6 @@
 // What the screen shows, and what each key does.
 import extra/term_ui as ui
-import extra/tui { Editor, Event, Style }
+import extra/tui { Editor, Event, Key, Style }
 import ./draft { Draft }
 import ./export { Version }
 import ./highlight
@@ -8,7 +8,7 @@ import ./picker { Picker }
 import ./preview { Preview }
 import ./slot { Line, Slot }
 
-// What came of the last export. It's shown until the headline is changed.
+// What came of the last export. It's shown until the headline or a pin is changed.
 data Notice { text: Text, style: Style }
 
 type Question = quit | replace(newer: Version)
@@ -51,7 +51,7 @@ const pixels_column = "1000 px".size
 
 const key_help = "Tab/Shift-Tab to pin   Ctrl-S export   PgUp/PgDn scroll the slots   Esc quit"
 const slot_key_help = "Tab/Shift-Tab other slots   Ctrl-S export   PgUp/PgDn scroll   Esc headline"
-const picker_help = "Left/Right select a bracket"
+const picker_help = "Left/Right select   Up/Down pin an option   Enter pin this   Backspace unpin"
 const syntax_help = "[may be dropped]   [best|shorter|shortest]   [=a tied|…] … [=a together|…]"
 
 // This runs several times for every key, so it changes the state only in a handler, or when the
@@ -126,11 +126,21 @@ fn App.takes_for_slots(edit self, event: Event) -> Bool {
     :key(:escape, :plain) => @current = none
     :key(:char(_), :plain) => @type_in_headline(event)
     :paste(text) => @type_in_headline(:paste(as_entered(text)))
-    :key(key, :plain) => return edit @current is some(current) and current.press(key, @draft)
+    // Some terminals send it this way.
+    :key(:char('h'), :ctrl) => return @press_in_slot(:backspace)
+    :key(key, :plain) => return @press_in_slot(key)
     else => return false
   }
 
   true
+}
+
+fn App.press_in_slot(edit self, key: Key) -> Bool {
+  edit current = @current else return false
+  before = copy @draft.pins
+  is_taken = current.press(key, edit @draft)
+  if @draft.pins != before { @notice = none }
+  is_taken
 }
 
 // The input only gets the focus back after this event, so the text goes straight to its editor.
@@ -228,6 +238,7 @@ fn slot_panel(draft: Draft, at: Size, current: Picker?) {
   var title = "{slot.name} · {slot.width} px × {Int(slot.max_lines).with_noun("line", "lines")}"
   if current is not none { title.add(" ◀ pinning") }
   style = match shown {
+    _ if draft.has_lost_pins(at) => bad
     some(:fits(fit)) => if fit.has_stray_marks { bad } else { good }
     some(:no_fit(_) | :ruled_out | :no_width(_)) => bad
     some(:blank) | none => muted
@@ -240,8 +251,28 @@ fn slot_panel(draft: Draft, at: Size, current: Picker?) {
       ui.separator()
     }
 
+    pin_rows(draft, at)
     preview_rows(shown, slot, style)
   })
+}
+
+fn pin_rows(draft: Draft, at: Size) {
+  slot_pins = draft.pins[at]
+  var held = List<Text>()
+  if draft.reading is :mistaken(_) {
+    // They just wait, and their brackets have no numbers.
+    held = slot_pins.by_anchor.map((_, pin) => copy pin.name)
+  } else {
+    for choice, pinned in slot_pins.ranks(draft.choices) {
+      if pinned is some(rank) { held.push(draft.choices[choice].label(choice, rank)) }
+    }
+
+    for (_, pin) in slot_pins.lost(draft.choices) { ui.text("Lost pin: {pin.name}", style: bad) }
+  }
+
+  if not held.is_empty() {
+    ui.text("Pinned: {held.join(" · ")}", style: Style { color: :cyan })
+  }
 }
 
 fn preview_rows(shown: Preview?, slot: Slot, style: Style) {
