@@ -85,6 +85,21 @@ pub fn Draft.ranks_in_use(self, at: Size) -> List<Size> {
   @pins[at].ranks(@choices).map(pinned => pinned else 0)
 }
 
+// Returns whether each option of a choice is in some wording that fits the slot at `at`, and obeys
+// its other pins.
+pub fn Draft.fitting_options(self, at: Size, choice: Size) -> List<Bool> {
+  require at < @slots.size, choice < @choices.size
+
+  parsed = markup.parse(@source) catch _ { panic("a headline with a mistake has no choices") }
+  var pinned = @pins[at].ranks(@choices), fitting = List<Bool>()
+  for rank in 0..@choices[choice].names.size {
+    pinned[choice] = rank
+    fitting.push(preview.has_fit(parsed, @slots[at], pinned))
+  }
+
+  fitting
+}
+
 // Whether each pin of each slot is on one of the headline's brackets.
 pub spec fn Draft.has_every_pin_held(self) -> Bool {
   every slot_pins in @pins {

@@ -1,7 +1,7 @@
 // The current slot's list of brackets: which one is selected, and what the keys do there.
 import unicode
 import extra/term_ui as ui
-import extra/tui { Key, Run, Style }
+import extra/tui { Color, Key, Run, Style }
 import ./draft { Draft }
 import ./pins { Pins }
 
@@ -16,14 +16,29 @@ const muted = Style { dim: true }
 
 // The headline can't be edited while a slot is current, so its brackets stay as they are. Its
 // lost pins are listed after them.
-pub type Picker { pub readonly slot: Size, selected: Size = 0 }
+pub type Picker {
+  pub readonly slot: Size,
+  selected: Size,
+  // Whether each of the selected bracket's options can fit. That takes a search for each, so it's
+  // kept until the selection moves. The slot's other pins can't change before then.
+  fitting: List<Bool>,
+}
+
+fn Picker.new(slot: Size, selected: Size, draft: Draft) -> Picker {
+  is_bracket = selected < draft.choices.size
+  Picker {
+    slot,
+    selected,
+    fitting: if is_bracket { draft.fitting_options(slot, selected) } else { [] },
+  }
+}
 
 // Returns where Tab goes, or Shift-Tab if `step` is -1. The headline is none.
 pub fn tabbed(current: Picker?, step: Int, draft: Draft) -> Picker? {
   if draft.reading is :mistaken(_) { return current }
   headline = draft.slots.size
   next = ((current?.slot else headline) + step).floor_mod(draft.slots.size + 1)
-  if next == headline { none } else { Picker { slot: Size(next) } }
+  if next == headline { none } else { Picker.new(Size(next), 0, draft) }
 }
 
 // Returns false if the key isn't one of a slot's.
@@ -33,8 +48,8 @@ pub fn Picker.press(edit self, key: Key, edit draft: Draft) -> Bool {
     + slot_pins.lost(draft.choices).map(((anchor, _)) => copy anchor)
 
   match key {
-    :left => if @selected > 0 { @selected -= 1 }
-    :right => if @selected + 1 < listed.size { @selected += 1 }
+    :left => if @selected > 0 { self = Picker.new(@slot, @selected - 1, draft) }
+    :right => if @selected + 1 < listed.size { self = Picker.new(@slot, @selected + 1, draft) }
     :up => @pin_selected(-1, draft, edit slot_pins)
     :down => @pin_selected(1, draft, edit slot_pins)
     :enter => @pin_selected(0, draft, edit slot_pins)
@@ -43,7 +58,7 @@ pub fn Picker.press(edit self, key: Key, edit draft: Draft) -> Bool {
 
       // A lost pin leaves the list.
       is_last_lost = @selected >= draft.choices.size and @selected + 1 == listed.size
-      if is_last_lost and @selected > 0 { @selected -= 1 }
+      if is_last_lost and @selected > 0 { self = Picker.new(@slot, @selected - 1, draft) }
     }
     else => return false
   }
@@ -74,7 +89,7 @@ pub fn Picker.draw(self, draft: Draft) {
       else return ui.label("  Its bracket is gone. Backspace removes the pin.")
 
     is_pinned = draft.pins[@slot].by_anchor.has(choice.anchor)
-    draw_options(choice.names, in_use[@selected], is_pinned, columns)
+    @draw_options(choice.names, in_use[@selected], is_pinned, columns)
   })
 }
 
@@ -97,11 +112,20 @@ fn Picker.draw_list(self, names: [Text], columns: Size) {
   }
 }
 
-fn draw_options(names: [Text], in_use: Size, is_pinned: Bool, columns: Size) {
+fn Picker.draw_options(self, names: [Text], in_use: Size, is_pinned: Bool, columns: Size) {
   items = List.filled_by(names.size, rank => {
     mark = if rank == in_use { "●" } else { "○" }
     note = if rank == in_use and is_pinned { " · pinned" } else { "" }
-    Run { text: "  {mark} {names[rank]}{note}", style: Style { bold: rank == in_use } }
+    (warning, color) = if @fitting[rank] {
+      ("", Color.usual)
+    } else {
+      (" · can't fit", Color.yellow)
+    }
+
+    Run {
+      text: "  {mark} {names[rank]}{note}{warning}",
+      style: Style { color, bold: rank == in_use },
+    }
   })
 
   for row in packed(items, if items.size > max_option_rows { columns } else { 0 }) {

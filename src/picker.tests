@@ -350,3 +350,30 @@ test "Esc asks if a space and a lost pin are all that's left" {
   _ = running.press("{tab}{enter}{escape}")
   expect running.press("{backspace.repeat(7)}{escape}").contains("Quit without exporting?")
 }
+
+// Returns the options that are marked as not fitting.
+fn unfit_on(screen: Str) -> List<Text> {
+  rows = screen.lines().filter(row => row.contains("can't fit"))
+  rows.map(row => row.cut_text(" ·").0.words().list()[2..].join(" "))
+}
+
+test "an option is marked if no fitting wording has it, whatever its own bracket is pinned to" {
+  var running = Running.new(storm)
+  expect unfit_on(running.press(shift_tab)).is_empty()
+  for keys in [right.repeat(3), up, up, up] {
+    expect unfit_on(running.press(keys)) == ["across Scotland and Northern Ireland"]
+  }
+}
+
+test "the marks go by the slot's other pins" {
+  var running = pinned_storm()
+  expect unfit_on(running.press(right)).is_empty()
+  expect unfit_on(running.press("{left}{enter}{right}")) == ["Éowyn"]
+  expect unfit_on(running.press("{shift_tab}{right}")).is_empty()
+}
+
+test "an option can't fit if it leaves no words, or the slot can't be measured" {
+  var wordless = Running.new("[Storm]!"), unmeasured = Running.new("Storm [hits|☂]")
+  expect unfit_on(wordless.press(tab)) == ["(drop Storm)"]
+  expect unfit_on(unmeasured.press(tab)) == ["hits", "☂"]
+}

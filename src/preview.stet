@@ -141,6 +141,14 @@ pub fn of(headline: Headline, slot: Slot, pinned: [Size?] = []) -> Preview {
   :fits(Fit { picks, parts, lines, changes: headline.changes(parts), has_stray_marks })
 }
 
+// Whether the slot would show a wording with these pins. It's quicker than working that out.
+pub fn has_fit(headline: Headline, slot: Slot, pinned: [Size?]) -> Bool {
+  claim result == (of(headline, slot, pinned) is :fits(_))
+
+  best = search.best_picks(headline, slot, pinned) catch _ { return false }
+  best is not none
+}
+
 fn why_nothing_fits(headline: Headline, slot: Slot) -> Overflow {
   proved require headline.has_words(), search.can_measure_all(headline, slot)
   proved require every picks: List<Size> { not search.is_candidate(headline, slot, picks) }
