@@ -97,6 +97,23 @@ test "of several editors who export over the same headline at once, just one suc
   })
 }
 
+test "of several editors who pin the same headline differently at once, just one succeeds" {
+  save("out.json", export_of("[a|b|c] d"))
+  exports = List.filled_by(3, rank => of(with_pin(draft_of("[a|b|c] d"), 0, 0, rank)))
+  simulate(only: [], () => {
+    saved = tasks.map(exports, exported => {
+      save("out.json", exported, [Version { source: "[a|b|c] d" }]) catch NewerExport(_) {
+        return false
+      }
+
+      true
+    })
+
+    winner = saved.find(true) else panic("one of them gets there first")
+    expect saved.count(is_saved => is_saved) == 1 and load("out.json") == exports[winner].version()
+  })
+}
+
 test "an export is refused for a mistake, or for having no words" {
   expect export_of("a [b") fails Refusal.has_mistake
   expect export_of(" ") fails Refusal.has_no_words

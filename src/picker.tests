@@ -1,10 +1,12 @@
 // These press keys on the whole screen, at 80 × 24 and with the example homepage.
 import io
 import json
+import random
 import system { FakeDisk }
 import extra/tui
 import ./export
 import ./homepage
+import ./samples { sample_slot }
 import ./view { App }
 
 with Fs, Disk, FileInfo, FileControl = FakeDisk.new()
@@ -376,4 +378,163 @@ test "an option can't fit if it leaves no words, or the slot can't be measured" 
   var wordless = Running.new("[Storm]!"), unmeasured = Running.new("Storm [hits|☂]")
   expect unfit_on(wordless.press(tab)) == ["(drop Storm)"]
   expect unfit_on(unmeasured.press(tab)) == ["hits", "☂"]
+}
+
+// The rest compares runs of edits and pins with a model of the rules, which tries every wording. It
+// uses none of the program's own code to say what's right.
+table Item  | typed: Str            | options: Str | second_half: Str {
+  word      | "x"                   | "x"          | ""
+  very      | "[very]"              | "very|"      | ""
+  place     | "[north|up|]"         | "north|up|"  | ""
+  shortened | "[north|up]"          | "north|up"   | ""
+  tie       | "[=t cops|c] [=t |s]" | "cops|c"     | "|s"
+}
+
+fn Item.texts(self) -> List<Text> {
+  firsts = @options.split('|').list()
+  seconds = @second_half.split('|').list()
+  List.filled_by(firsts.size, rank => "{firsts[rank]} {seconds.get(rank) else ""}")
+}
+
+// The pin is on the `nth` of `count` brackets that were all this item.
+data ModelPin { item: Item, nth: Int, count: Int, rank: Int }
+
+// The headline is "news" and then the items, with a tie once at most. Each slot has one line.
+data Model { items: List<Item> = [], pins: [List<ModelPin>; 2] = [[], []] }
+
+const model_widths = [110, 170]
+
+fn Model.brackets(self) -> List<Item> { @items.filter(item => item is not :word) }
+
+fn Model.bracket_of(self, pin: ModelPin) -> Int? {
+  brackets = @brackets()
+  alike = List.filled_by(brackets.size, at => at).filter(at => brackets[at] == pin.item)
+  if alike.size == pin.count { alike[pin.nth] } else { none }
+}
+
+fn Model.wording(self, ranks: [Int]) -> Text {
+  var text = "news", next = 0
+  for item in @items {
+    text.add(" {item.texts()[if item is :word { 0 } else { ranks[next] }]}")
+    if item is not :word { next += 1 }
+  }
+
+  text.words().list().join(" ")
+}
+
+// Returns the ranks of each wording that fits and obeys the slot's pins, best first. Any pin on the
+// bracket `except` doesn't count.
+fn Model.fitting(self, slot: Int, except: Int? = none) -> List<List<Int>> {
+  var all: List<List<Int>> = [[]]
+  for item in @brackets() {
+    all = all.flat_map(ranks => List.filled_by(item.texts().size, rank => ranks + [Int(rank)]))
+  }
+
+  for pin in @pins[slot] {
+    if @bracket_of(pin) is some(at) and except != at { all.retain(ranks => ranks[at] == pin.rank) }
+  }
+
+  all.retain(ranks => {
+    @wording(ranks).bytes.sum(byte => if byte == ' ' { 5 } else { 10 }) <= model_widths[slot]
+  })
+
+  all.sorted().sorted_by(ranks => ranks.sum())
+}
+
+fn Model.lost(self, slot: Int) -> List<ModelPin> {
+  @pins[slot].filter(pin => @bracket_of(pin) is none)
+}
+
+fn Model.press(edit self, slot: Int, selected: Int, key: Str) {
+  brackets = @brackets()
+  item = brackets.get(selected) else {
+    lost = @lost(slot)
+    if key == backspace and lost.get(selected - brackets.size) is some(removed) {
+      @pins[slot].retain(pin => pin != removed)
+    }
+
+    return
+  }
+
+  own = @pins[slot].filter(pin => @bracket_of(pin) == selected)
+  in_use = @fitting(slot).first().map(ranks => ranks[selected]) else own.first()?.rank else 0
+  step = if key == down { 1 } else if key == up { -1 } else { 0 }
+  pinned = ModelPin {
+    item,
+    nth: brackets[..selected].count(other => other == item),
+    count: brackets.count(other => other == item),
+    rank: (in_use + step).floor_mod(item.texts().size),
+  }
+
+  if key == backspace {
+    @pins[slot].retain(pin => not own.has(pin))
+  } else if @pins[slot].find_where(pin => own.has(pin)) is some(at) {
+    @pins[slot][at] = pinned
+  } else {
+    @pins[slot].push(pinned)
+  }
+}
+
+// Adds an item or removes one, a key at a time.
+fn edit_at_random(edit running: Running, edit model: Model, edit rng: random.Rng) {
+  at = rng.below(model.items.size + 1)
+  _ = running.press("\x05{left.repeat(Size(model.items[at..].sum(item => item.typed.size + 1)))}")
+  item = Item.all[rng.below(Item.all.size)]
+  if at > 0 and (model.items.size == 4 or rng.below(3) == 0) {
+    _ = running.press(backspace.repeat(model.items.remove(at - 1).typed.size + 1))
+  } else if model.items.size < 4 and not (item is :tie and model.items.has(:tie)) {
+    model.items.insert(at, item)
+    _ = running.press(" {item.typed}")
+  }
+}
+
+fn pin_at_random(edit running: Running, edit model: Model, edit rng: random.Rng) {
+  slot = rng.below(2)
+  selected = rng.below(max(model.brackets().size + model.lost(slot).size, 1))
+  screen = running.press(tab.repeat(slot + 1) + right.repeat(selected))
+  if model.brackets().get(selected) is some(item) {
+    others = model.fitting(slot, except: selected)
+    rows = screen.lines().filter(row => row.contains("●") or row.contains("○"))
+    expect rows.map(row => not row.contains("can't fit"))
+      == List.filled_by(item.texts().size, rank => others.any(ranks => ranks[selected] == rank))
+  }
+
+  key = [up, down, enter, backspace][rng.below(4)]
+  model.press(slot, selected, key)
+  _ = running.press(key + escape)
+}
+
+test "whatever is edited and pinned, the screen and the export agree with the model" (seed: u32) {
+  run_as_written()
+  set_time_limit(120s)
+  slots = [sample_slot(110, 1, "Narrow"), sample_slot(170, 1, "Wide")]
+  var running = Running { app: App.new(none, slots), session: ui.Session.new((80, 24)) }
+  var model = Model {}, rng = random.new(seed)
+  _ = running.press("news")
+  for turn in 0..12 {
+    if turn < 3 or rng.below(3) == 0 {
+      edit_at_random(edit running, edit model, edit rng)
+    } else {
+      pin_at_random(edit running, edit model, edit rng)
+    }
+
+    best =
+      [0, 1].map(slot => model.fitting(slot).first().map(ranks => model.wording(ranks)) else "")
+    expect running.wordings() == best
+    expect running.panels().map(rows => rows.count(row => row.starts_with("Lost pin:")))
+      == [0, 1].map(slot => model.lost(slot).size)
+  }
+
+  _ = running.press(ctrl_s)
+  expect io.exists("out.json") == (model.lost(0).is_empty() and model.lost(1).is_empty())
+  opened = export.load("out.json") else return
+  for slot, entry in json.decode<export.Export>(io.read("out.json")).slots {
+    listed = (entry.pins else []).map(pin => (some(pin.bracket - 1), pin.option - 1))
+    expect listed == model.pins[slot]
+      .map(pin => (model.bracket_of(pin), pin.rank))
+      .sorted_by(pair => pair.0 else 0)
+    expect (entry.headline else "") == running.wordings()[slot]
+  }
+
+  expect App.new(opened, slots).unexported_source("out.json") is none
 }
