@@ -89,6 +89,7 @@ pub fn Draft.ranks_in_use(self, at: Size) -> List<Size> {
 // its other pins.
 pub fn Draft.fitting_options(self, at: Size, choice: Size) -> List<Bool> {
   require at < @slots.size, choice < @choices.size
+  claim result.size == @choices[choice].names.size
 
   parsed = markup.parse(@source) catch _ { panic("a headline with a mistake has no choices") }
   var pinned = @pins[at].ranks(@choices), fitting = List<Bool>()
@@ -102,11 +103,7 @@ pub fn Draft.fitting_options(self, at: Size, choice: Size) -> List<Bool> {
 
 // Whether each pin of each slot is on one of the headline's brackets.
 pub spec fn Draft.has_every_pin_held(self) -> Bool {
-  every slot_pins in @pins {
-    every anchor, _ in slot_pins.by_anchor {
-      any choice in @choices { choice.anchor == anchor }
-    }
-  }
+  every slot_pins in @pins { slot_pins.are_held_by(@choices) }
 }
 
 // Whether the slot at `at` has a pin whose bracket is gone. During a mistake, pins just wait.

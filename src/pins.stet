@@ -2,7 +2,7 @@
 //
 // A pin remembers what its bracket says, and not where it is. So an edit never has to change a pin,
 // and one whose bracket is gone holds again as soon as that comes back.
-import ./headline { Bracket, Headline }
+import ./headline { Headline }
 
 // What makes a bracket, or a tie, the same one. `brackets` has the options of each of a tie's
 // brackets, sorted so that they may change places. Twins are brackets that are just alike.
@@ -16,6 +16,17 @@ pub fn Choice.label(self, at: Int, rank: Int) -> Text { "#{at + 1} {@names[rank]
 
 // Returns the headline's choices, in the order of their first brackets.
 pub fn choices_of(headline: Headline) -> List<Choice> {
+  claim result.size == headline.option_counts.size
+  claim every at, choice in result { choice.names.size == headline.option_counts[at] }
+
+  // So a pin can only ever hold on a bracket with the tie name and options that it was made for.
+  claim every piece in headline.pieces {
+    if piece is :bracket(bracket) {
+      anchor = result[bracket.choice].anchor
+      anchor.tie == bracket.tie and anchor.brackets.has(bracket.options)
+    }
+  }
+
   groups = List.filled_by(headline.option_counts.size, choice => brackets_of(headline, choice))
   List.filled_by(groups.size, choice => Choice {
     anchor: anchor_of(groups, choice),
@@ -27,8 +38,20 @@ pub fn choices_of(headline: Headline) -> List<Choice> {
 data Group { tie: Text?, brackets: List<List<Text>> }
 
 fn brackets_of(headline: Headline, choice: Size) -> Group {
+  claim every piece in headline.pieces {
+    if piece is :bracket(bracket) and bracket.choice == choice {
+      result.tie == bracket.tie and result.brackets.has(bracket.options)
+    }
+  }
+
   var group = Group { tie: none, brackets: [] }
-  for piece in headline.pieces {
+  for at, piece in headline.pieces {
+    invariant every done in headline.pieces[..at] {
+      if done is :bracket(bracket) and bracket.choice == choice {
+        group.tie == bracket.tie and group.brackets.has(bracket.options)
+      }
+    }
+
     if piece is :bracket(bracket) and bracket.choice == choice {
       group.tie = bracket.tie
       group.brackets.push(bracket.options)
@@ -39,6 +62,9 @@ fn brackets_of(headline: Headline, choice: Size) -> Group {
 }
 
 fn anchor_of(groups: [Group], choice: Size) -> Anchor {
+  claim result.tie == groups[choice].tie
+  claim every options in groups[choice].brackets { result.brackets.has(options) }
+
   group = groups[choice]
   Anchor {
     tie: group.tie,
@@ -80,11 +106,23 @@ pub fn Pins.unpin(edit self, anchor: Anchor) { @by_anchor.retain((other, _) => o
 
 // Returns the rank that each choice is pinned to, if it is.
 pub fn Pins.ranks(self, choices: [Choice]) -> List<Size?> {
+  claim result.size == choices.size
+  claim every at, choice in choices { result[at] == @by_anchor.get(choice.anchor)?.rank }
+
   choices.map(choice => @by_anchor.get(choice.anchor)?.rank)
+}
+
+// Whether each pin is on one of these choices.
+pub spec fn Pins.are_held_by(self, choices: [Choice]) -> Bool {
+  every anchor, _ in @by_anchor {
+    any choice in choices { choice.anchor == anchor }
+  }
 }
 
 // Returns the pins whose brackets are gone, the oldest first.
 pub fn Pins.lost(self, choices: [Choice]) -> List<(Anchor, Pin)> {
+  claim result.is_empty() == @are_held_by(choices)
+
   var lost = List<(Anchor, Pin)>()
   for anchor, pin in @by_anchor {
     if not choices.any(choice => choice.anchor == anchor) { lost.push((anchor, pin)) }

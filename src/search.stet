@@ -173,12 +173,15 @@ pub fn best_picks(headline: Headline, slot: Slot, pinned: [Size?] = []) -> List<
   for at, piece in headline.pieces {
     // Each start is the real beginning of a wording, and no rival has got ahead of them all.
     invariant every start in starts { start.is_true_to(headline, slot, at) }
+    invariant every start in starts { obeys(start.picks, pinned) }
     invariant every done in headline.pieces[..at] {
       every text in done.texts() { can_measure(slot, text) }
     }
 
     invariant every rival: List<Size> {
-      if headline.offers(rival) { keeps_up_with(starts, rival, headline, slot, at) }
+      if headline.offers(rival) and obeys(rival, pinned) {
+        keeps_up_with(starts, rival, headline, slot, at)
+      }
     }
 
     spec earlier = starts
@@ -194,7 +197,11 @@ pub fn best_picks(headline: Headline, slot: Slot, pinned: [Size?] = []) -> List<
 
     spec all_longer = longer
     prove every start in longer { start.is_true_to(headline, slot, at + 1) } by {
-      longer_start_is_true(earlier, all_longer, start, headline, slot, at)
+      longer_start_is_true(earlier, all_longer, start, headline, slot, pinned, at)
+    }
+
+    prove every start in longer { obeys(start.picks, pinned) } by {
+      longer_start_obeys(earlier, all_longer, start, headline, slot, pinned, at)
     }
 
     // Every start has made the same choices.
@@ -202,15 +209,17 @@ pub fn best_picks(headline: Headline, slot: Slot, pinned: [Size?] = []) -> List<
     open = open_choices(last_brackets[..made], at)
     starts = contenders(longer, open)
     prove every rival: List<Size> {
-      if headline.offers(rival) { keeps_up_with(starts, rival, headline, slot, at + 1) }
+      if headline.offers(rival) and obeys(rival, pinned) {
+        keeps_up_with(starts, rival, headline, slot, at + 1)
+      }
     } by {
-      some_start_keeps_up(earlier, all_longer, rival, headline, slot, at)
+      some_start_keeps_up(earlier, all_longer, rival, headline, slot, pinned, at)
       some_contender_keeps_up(all_longer, starts, open, rival, headline, slot, at + 1)
     }
   }
 
   prove every rival: List<Size> {
-    if is_candidate(headline, slot, rival) {
+    if is_candidate(headline, slot, rival) and obeys(rival, pinned) {
       starts.first_where(start => start.has_a_word) is some(best) and is_no_worse(best.picks, rival)
     }
   } by {
@@ -256,12 +265,14 @@ fn after_bracket(
 ) -> List<Start> {
   proved require is_space_width(slot, space_width)
   claim if succeeds {
-    every next in result { next.follows_one_of(starts, choice, options, slot) }
+    every next in result { next.follows_one_of(starts, choice, pin, options, slot) }
   }
 
   claim if succeeds {
     every rank in 0..options.size {
-      has_all_after_option(result, starts, choice, options, rank, slot)
+      if permits(pin, rank) {
+        has_all_after_option(result, starts, choice, options, rank, slot)
+      }
     }
   }
 
@@ -279,9 +290,11 @@ fn after_bracket(
     measured = strokes(option.text, slot)
     if pin is not none and pin != rank { continue }
     for at, start in starts {
-      invariant every next in longer { next.follows_one_of(starts, choice, options, slot) }
+      invariant every next in longer { next.follows_one_of(starts, choice, pin, options, slot) }
       invariant every done in 0..rank {
-        has_all_after_option(longer, starts, choice, options, done, slot)
+        if permits(pin, done) {
+          has_all_after_option(longer, starts, choice, options, done, slot)
+        }
       }
 
       invariant has_all_after_option(longer, starts[..at], choice, options, rank, slot)

@@ -1,8 +1,8 @@
 // Why the search misses no wording that fits, and none that's better than the one it returns.
 //
-// Take any rival wording. For as long as it hasn't overflowed, some start keeps up with it: one
-// with as much room left, picks that are no worse, and the same picks for the ties that are still
-// open.
+// Take any rival wording that obeys the pins. For as long as it hasn't overflowed, some start keeps
+// up with it: one with as much room left, picks that are no worse, and the same picks for the ties
+// that are still open.
 part of search
 
 spec fn is_space_width(slot: Slot, width: Int) -> Bool {
@@ -164,15 +164,22 @@ spec fn Start.is_after_option(
     and @ends_after(start, options[rank], slot)
 }
 
+spec fn permits(pin: Size?, rank: Int) -> Bool {
+  if pin is some(pinned) { pinned == rank } else { true }
+}
+
 spec fn Start.follows_one_of(
   self,
   starts: [Start],
   choice: Size,
+  pin: Size?,
   options: [Phrase],
   slot: Slot,
 ) -> Bool {
   any start in starts {
-    any rank in 0..options.size { @is_after_option(start, choice, options, rank, slot) }
+    any rank in 0..options.size {
+      permits(pin, rank) and @is_after_option(start, choice, options, rank, slot)
+    }
   }
 }
 
@@ -199,16 +206,19 @@ spec fn are_all_after(
   headline: Headline,
   at: Int,
   slot: Slot,
+  pinned: [Size?],
 ) -> Bool {
   if not (0 <= at < headline.pieces.size) { return false }
   phrases = headline.phrases(Size(at))
   match headline.pieces[at] {
     :fixed(_) => phrases.size == 1 and are_all_after_text(longer, starts, phrases[0], slot)
     :bracket(bracket) => (every next in longer {
-      next.follows_one_of(starts, bracket.choice, phrases, slot)
+      next.follows_one_of(starts, bracket.choice, pin_of(bracket.choice, pinned), phrases, slot)
     })
       and every rank in 0..phrases.size {
-        has_all_after_option(longer, starts, bracket.choice, phrases, rank, slot)
+        if permits(pin_of(bracket.choice, pinned), rank) {
+          has_all_after_option(longer, starts, bracket.choice, phrases, rank, slot)
+        }
       }
   }
 }
@@ -281,11 +291,12 @@ proof fn longer_start_is_true(
   next: Start,
   headline: Headline,
   slot: Slot,
+  pinned: [Size?],
   at: Int,
 ) {
   require 0 <= at < headline.pieces.size,
     every start in starts { start.is_true_to(headline, slot, at) }
-  require are_all_after(longer, starts, headline, at, slot), longer.has(next)
+  require are_all_after(longer, starts, headline, at, slot, pinned), longer.has(next)
   claim next.is_true_to(headline, slot, at + 1)
 
   one_more_piece(headline, next.picks, slot, at)
@@ -302,18 +313,37 @@ proof fn longer_start_is_true(
   }
 }
 
+proof fn longer_start_obeys(
+  starts: [Start],
+  longer: [Start],
+  next: Start,
+  headline: Headline,
+  slot: Slot,
+  pinned: [Size?],
+  at: Int,
+) {
+  require 0 <= at < headline.pieces.size,
+    every start in starts { start.is_true_to(headline, slot, at) }
+  require every start in starts { obeys(start.picks, pinned) }
+  require are_all_after(longer, starts, headline, at, slot, pinned), longer.has(next)
+  claim obeys(next.picks, pinned)
+}
+
 proof fn some_start_keeps_up(
   starts: [Start],
   longer: [Start],
   rival: [Size],
   headline: Headline,
   slot: Slot,
+  pinned: [Size?],
   at: Int,
 ) {
   require 0 <= at < headline.pieces.size,
     every start in starts { start.is_true_to(headline, slot, at) }
-  require are_all_after(longer, starts, headline, at, slot)
-  require headline.offers(rival), keeps_up_with(starts, rival, headline, slot, at)
+  require are_all_after(longer, starts, headline, at, slot, pinned)
+  require headline.offers(rival),
+    obeys(rival, pinned),
+    keeps_up_with(starts, rival, headline, slot, at)
   claim keeps_up_with(longer, rival, headline, slot, at + 1)
 
   piece = headline.pieces[at]
@@ -327,6 +357,7 @@ proof fn some_start_keeps_up(
   place.room_is_kept(slot, start.pen.place(), reached, letters)
   :bracket(bracket) = piece else return
   rank = rival[bracket.choice]
+  prove permits(pin_of(bracket.choice, pinned), rank)
   prove start.may_pick(bracket.choice, phrases, rank)
   prove has_all_after_option(longer, starts, bracket.choice, phrases, rank, slot)
   next = longer.first_where(
