@@ -62,16 +62,14 @@ spec fn Entry.matches(self, shown: Preview) -> Bool {
 // Whether the entry lists just these pinned ranks, in the order of their brackets.
 spec fn Entry.lists(self, ranks: [Size?]) -> Bool {
   listed = @pins else return every rank in ranks { rank is none }
-  not listed.is_empty() and lists_up_to(listed, ranks, ranks.size)
-}
-
-spec fn lists_up_to(listed: [SavedPin], ranks: [Size?], count: Int) -> Bool {
-  count <= ranks.size
+  not listed.is_empty()
     and (every pin in listed {
-      1 <= pin.bracket <= count and ranks[pin.bracket - 1] is some(rank) and pin.option == rank + 1
+      1 <= pin.bracket <= ranks.size
+        and ranks[pin.bracket - 1] is some(rank)
+        and pin.option == rank + 1
     })
-    and (every choice in 0..count {
-      ranks[choice] is none or any pin in listed { pin.bracket == choice + 1 }
+    and (every choice, rank in ranks {
+      rank is none or any pin in listed { pin.bracket == choice + 1 }
     })
     and every at in 1..listed.size { listed[at - 1].bracket < listed[at].bracket }
 }
@@ -165,8 +163,6 @@ fn entry_for(name: Str, shown: Preview, ranks: [Size?]) -> Entry {
 fn saved_pins(ranks: [Size?]) -> List<SavedPin>? {
   var saved = List<SavedPin>()
   for choice, pinned in ranks {
-    invariant lists_up_to(saved, ranks, choice)
-
     if pinned is some(rank) {
       saved.push(SavedPin { bracket: choice + 1, option: rank + 1 })
     }

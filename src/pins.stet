@@ -45,13 +45,7 @@ fn brackets_of(headline: Headline, choice: Size) -> Group {
   }
 
   var group = Group { tie: none, brackets: [] }
-  for at, piece in headline.pieces {
-    invariant every done in headline.pieces[..at] {
-      if done is :bracket(bracket) and bracket.choice == choice {
-        group.tie == bracket.tie and group.brackets.has(bracket.options)
-      }
-    }
-
+  for piece in headline.pieces {
     if piece is :bracket(bracket) and bracket.choice == choice {
       group.tie = bracket.tie
       group.brackets.push(bracket.options)

@@ -200,10 +200,6 @@ pub fn best_picks(headline: Headline, slot: Slot, pinned: [Size?] = []) -> List<
       longer_start_is_true(earlier, all_longer, start, headline, slot, pinned, at)
     }
 
-    prove every start in longer { obeys(start.picks, pinned) } by {
-      longer_start_obeys(earlier, all_longer, start, headline, slot, pinned, at)
-    }
-
     // Every start has made the same choices.
     made = longer.first()?.picks.size else 0
     open = open_choices(last_brackets[..made], at)

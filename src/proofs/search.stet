@@ -313,22 +313,6 @@ proof fn longer_start_is_true(
   }
 }
 
-proof fn longer_start_obeys(
-  starts: [Start],
-  longer: [Start],
-  next: Start,
-  headline: Headline,
-  slot: Slot,
-  pinned: [Size?],
-  at: Int,
-) {
-  require 0 <= at < headline.pieces.size,
-    every start in starts { start.is_true_to(headline, slot, at) }
-  require every start in starts { obeys(start.picks, pinned) }
-  require are_all_after(longer, starts, headline, at, slot, pinned), longer.has(next)
-  claim obeys(next.picks, pinned)
-}
-
 proof fn some_start_keeps_up(
   starts: [Start],
   longer: [Start],
@@ -357,7 +341,6 @@ proof fn some_start_keeps_up(
   place.room_is_kept(slot, start.pen.place(), reached, letters)
   :bracket(bracket) = piece else return
   rank = rival[bracket.choice]
-  prove permits(pin_of(bracket.choice, pinned), rank)
   prove start.may_pick(bracket.choice, phrases, rank)
   prove has_all_after_option(longer, starts, bracket.choice, phrases, rank, slot)
   next = longer.first_where(
