@@ -32,6 +32,8 @@ def edit(slots, steps):
                 assert select.select([keyboard], [], [], 60)[0], f"it didn't show {expected}"
                 screen += os.read(keyboard, 4096)
 
+        if any("\t" in keys for keys, _ in steps):
+            os.write(keyboard, b"\x1b[Z")  # Shift-Tab goes back to the headline.
         os.write(keyboard, b"\x1b")
         assert program.wait(10) == 0
     finally:
@@ -60,3 +62,11 @@ crowded = f"{ties} {ties} {'[yy|y|] ' * 76}alleged"
     [(f"\x1b[200~{crowded}\x1b[201~", "alleged")],
 )
 assert card["headline"] == "yy " * 20 + "alleged", card
+
+# Pinning the first tie to its x leaves room for one yy fewer.
+[card] = edit(
+    [{"name": "Card", "width": 580, "lines": 1}],
+    [(f"\x1b[200~{crowded}\x1b[201~", "alleged"), ("\t", "pinning"), ("\x1b[B", "Pinned")],
+)
+assert card["pins"] == [{"bracket": 1, "option": 1}], card
+assert card["headline"] == "x x " + "yy " * 19 + "alleged", card
