@@ -48,7 +48,7 @@
 - A `|` outside brackets is ordinary text, and so is a backslash that isn't before one of `[]|=\`.
 - A headline with a mistake in its brackets, or with no words, can't be exported.
 - A headline that can't be exported is refused before any question about a newer export.
-- A y only answers that question once its source has been drawn, so one that arrives along with the
+- A y only answers that question once its source and pins have been drawn, so one that arrives along with the
   Ctrl-S is ignored. Ctrl-S during the question looks at the file afresh, like any other Ctrl-S.
 - Ctrl-S from the question about quitting never quits, even after a y.
 - A headline counts as exported only while the export file matches the screen, pins included, and so

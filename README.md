@@ -28,8 +28,8 @@ It shows:
     │ −fresh · investigation → inquiry · −expenses · −in north London                           │
     ╰───────────────────────────────────────────────────────────────────────────────────────────╯
 
-**Ctrl-S** exports, **Page Up** and **Page Down** scroll the slots, and **Esc** quits. It asks
-first if the export file doesn't match the screen.
+**Ctrl-S** exports, **Tab** goes to a slot to pin its brackets, **Page Up** and **Page Down** scroll
+the slots, and **Esc** quits. It asks first if the export file doesn't match the screen.
 
 ## Writing a headline
 | Type | To say |
@@ -62,11 +62,45 @@ marks when only drops and spaces, with at least one drop, lie between:
 This catches no other bad punctuation, so `Man,, held` is exported as you typed it. Wordings that no
 slot shows don't matter.
 
+### Pins
+To overrule one slot, pin a bracket's option there, and the rest is fitted around it. **Tab** goes
+from the headline through the slots and back, and **Shift-Tab** the other way. The current slot
+lists its brackets, each with its option in use. A tie counts as one, where it first appears.
+
+    ╭ Sidebar · 150 px × 3 lines ◀ pinning ───────────────────────────────────────╮
+    │  #1 Breaking:  #2 (drop Éowyn)  #3 (drop hundreds of) ▸#4 in Scotland       │
+    │   ○ across Scotland and Northern Ireland · can't fit                        │
+    │   ● in Scotland · pinned                                                    │
+    │   ○ (drop across Scotland and Northern Ireland)                             │
+    │ ─────────────────────────────────────────────────────────────────────────── │
+    │ Pinned: #4 in Scotland                                                      │
+
+| Key | In a slot |
+|-|-|
+| **Left**, **Right** | Select a bracket. "can't fit" marks each option that no fitting wording has, given the slot's other pins. |
+| **Down**, **Up** | Pin it to the option after or before the one in use, wrapping round. With no wording to show, the one in use is its pin, or else its first. |
+| **Enter** | Pin the option in use. |
+| **Backspace** | Unpin it. |
+| **Esc**, or any text | Return to the headline, where the text is entered. |
+
+If the pins rule out every wording that fits, the slot says "No version fits with your pins.", and is
+exported like any slot with no fit.
+
+A pin stays with its bracket while you edit anything else. A bracket is the same one while its options
+and tie name are, and a tie while all its brackets are. Identical brackets are told apart by their
+order, and count as gone while their number differs from when you pinned. A pin whose bracket is gone
+is *lost*: it has no effect, its slot says so in red, and Ctrl-S writes nothing. It holds again if the
+bracket comes back. Or select it, after the slot's brackets, and press Backspace.
+
+While the brackets have a mistake, pins just wait, and Tab does nothing. Emptying the headline removes
+all pins.
+
 ### Speed
 A hundred brackets take about a tenth of a second for each key, or a few seconds if they can all be
 dropped and a closing mark comes straight after them. Ties cost more if they overlap, by all starting
 before any of them ends. Each such tie multiplies the work by its number of options. With two options
 each, 16 take about a second and 20 about twenty seconds. With three, 12 take about six seconds.
+Selecting a bracket searches its slot once for each of its options.
 
 ## The files
 The homepage file gives each slot's width in pixels, its number of lines and its table of widths. A
@@ -80,39 +114,53 @@ example's tables are for DejaVu Sans Bold, rounded up.
 
 The export is JSON too. It has the `source` as you typed it, and for each of the `slots`, its `name`
 and whether it `fits`. One that fits has its `headline` and its `lines`, each with a `text` and a
-`width`. One that doesn't has a `problem`. Start again with the same export file to carry on editing.
-A file that isn't an export is never overwritten.
+`width`. One that doesn't has a `problem`. One with pins has `pins`, a list of
+`{"bracket": 4, "option": 2}` in bracket order, both counted from 1.
 
-If the file holds an export whose source is neither the one on your screen nor the one that you most
-recently opened or exported, Ctrl-S shows that source and asks "Replace the newer export?". **y**
-exports, and **n** or **Esc** goes back to your headline. If the source has changed again by the time
-you press y, the same rule applies to the new one. A missing or empty file needs no question.
+Start again with the same export file to carry on editing. Its pins are restored by slot name, and
+those of slots that are gone are forgotten. A file that isn't an export is never overwritten. That
+includes one whose pins name a bracket or an option that its source lacks, or one bracket twice in a
+slot.
+
+If the file holds an export whose source and pins are neither those on your screen nor those that you
+most recently opened or exported, Ctrl-S shows them and asks "Replace the newer export?". **y**
+exports, and **n** or **Esc** goes back to editing. If they have changed again by the time you press
+y, the same rule applies to the new ones. A missing or empty file needs no question.
 
 ## What's proved
 **Reading what you type.** A headline that's accepted is what you typed. No letter, mark or space is
 lost, added or moved, none crosses a bracket or into another option, and each bracket keeps its
 tie's name.
 
-**A wording that's shown as fitting:**
+**A wording that's shown as fitting,** whatever is pinned:
 - Every letter has a width in the table, each line's width is their exact sum, no line is wider than
   the slot, and there are no more lines than it has. Each line takes as many words as fit.
 - All the unbracketed text is in it, in order, and it's more than just punctuation.
-- Each bracket shows one of its own options, and tied brackets show options of the same rank.
+- Each bracket shows one of its own options, and tied brackets show options of the same rank. A
+  bracket that's pinned in the slot shows its pinned option.
 - Closing up its punctuation changes nothing but spaces. After that, breaking it into lines never
   loses a word, splits one or runs two together.
 
-**The choice of wording,** once the brackets have no mistake. If any wording fits a slot whose table
-has all the headline's letters, however its lines might be broken, the slot shows one, and none that
-fits is better. So "No version fits" appears only when none does. A slot's preview is blank exactly
-when the headline has no words. Otherwise "Can't be measured" appears exactly when the table lacks
-the space or a letter of the headline. Working out a preview never panics, except that four
-functions keep run-time guards, for sums that would pass 64 bits.
+**The choice of wording,** once the brackets have no mistake. If any wording that obeys its pins fits a
+slot whose table has all the headline's letters, however its lines might be broken, the slot shows
+one, and none that fits and obeys them is better. "No version fits with your pins." appears only when
+some wording fits but none that obeys them, and the other "No version fits" only when none fits at
+all. A slot's preview is blank exactly when the headline has no words. Otherwise "Can't be measured"
+appears exactly when the table lacks the space or a letter of the headline. Working out a preview
+never panics, except that four functions keep run-time guards, for sums that would pass 64 bits.
 
-**Previews and the export.** A draft's previews are those of its own text, slot for slot. The record
-that's exported has that text, each slot's previewed lines, and no headline for a slot that has no
-fit. The program writes no file but the export, and only goes ahead with replacing one that it has
-read as empty or as an earlier export. That export's source is the one being exported, the one
-that's recorded as last opened or exported, or the one that's passed on as agreed to.
+**Pins.** Short of emptying the headline, no edit changes or removes a pin, and changing one slot's
+pins leaves the others' alone. A pin only holds on a bracket whose tie name and options it has
+recorded, and nothing is exported while one holds on none. Which bracket it finds is otherwise only
+tested.
+
+**Previews and the export.** A draft's previews are those of its own text, slot for slot, each with
+that slot's pins. The record that's exported has that text, each slot's previewed lines and its pins
+in bracket order, and no headline for a slot that has no fit. The program writes no file but the
+export, and only goes ahead with replacing one that it has read as empty or as an earlier export.
+That export's source and pins are those being exported, those that are recorded as last opened or
+exported, or those that are passed on as agreed to. Gathering and checking a file's pins for that is
+only tested.
 
 **Stray marks.** Nothing is exported if stray marks were found in a slot's wording, and none are
 found in a wording with no drop. Finding them is otherwise only tested.
@@ -123,11 +171,13 @@ found in a wording with no drop. Finding them is otherwise only tested.
 - **Which characters count as punctuation,** and so don't make a word.
 - **Which `|`, `=` and `\` count as syntax,** and which headlines are refused as mistakes.
 - **The reason given** after "No version fits", and the list of what a wording gives up.
+- **Pinning:** the keys, telling identical brackets and ties apart, the "can't fit" marks and the
+  warning of a lost pin. Generated runs of edits and pins are compared with a model.
 - **The screen:** that each key makes a new draft, and that its previews are what's drawn.
-- **The question about a newer export:** keeping that record, showing the source, and that only a y
-  agrees to it. Generated runs of two editors are compared with a model.
-- **The files:** reading the homepage, turning the record into JSON, telling whether the export still
-  matches the screen, and surviving a power cut or two exports at once.
+- **The question about a newer export:** keeping that record, showing the source and pins, and that
+  only a y agrees to it. Generated runs of two editors are compared with a model.
+- **The files:** reading the homepage, turning the record into JSON, restoring its pins, telling
+  whether the export still matches the screen, and surviving a power cut or two exports at once.
 
 Two more tests go from end to end. In one, generated headlines, with ties, punctuation and escapes, are
 typed out, and each slot's preview is compared with trying every wording. The other makes generated
