@@ -1,8 +1,10 @@
 # Notes
 
 ## Open questions
-- Is a pinned tie still the same one when a new bracket joins it? For now it isn't, so its pin is
-  lost until I pin it again. Otherwise the pin would decide words that I never saw when I pinned.
+- What if a slot's table has a small letter but not its capital, as the example's have "à" but no
+  "À"? For now the slot says "Can't be measured" only when its answer depends on that capital, so a
+  slot that keeps the opening words still gets its headline. The other way is to refuse every slot, as
+  for a letter that I typed.
 
 ## Rules that must always hold
 1. A headline shown as fitting never exceeds its slot: no line is too wide, summed in whole pixels
@@ -19,6 +21,9 @@
    whatever is pinned.
 10. No edit moves a pin to a different option, or loses it without my being told, short of emptying
     the headline. Nothing is exported while a pin is lost.
+11. A drop at the start never leaves a headline beginning with a small letter, apart from words such
+    as "iPhone". It's the capital that's measured, so rules 1 and 4 hold of what's shown.
+12. No letter but that first one ever differs from what I typed.
 
 ## Other rules
 - The wording with the fewest steps down the editor's lists is the best, and a drop is a step.
@@ -44,6 +49,15 @@
 - If a slot's table lacks any character of the headline, even in an alternative that wouldn't be
   used, that slot can't be measured and gets no headline. An accent that's typed as a separate
   character needs its own width.
+- For the capital after a drop:
+  - The opening quotes are ‘, “, ' and ". A no-break space is a space, and a real [ is a first character.
+  - A first option that's empty is a drop too, so `[|Big] storm` gives "Storm".
+  - What comes straight after the letter is judged in the wording, whichever bracket it's from. An
+    accent that's typed as a separate character is part of its letter.
+  - ß becomes Ss, and ﬁ becomes Fi. A small letter that has no capital, or whose script doesn't start
+    words with one, stays as it is.
+  - A capital that the table lacks only stops a slot if it's in the wording that would be the best
+    were it to take no room, or in the one that would explain why nothing fits.
 - A tie's name that's used only once is a mistake, since it's probably misspelled.
 - A `|` outside brackets is ordinary text, and so is a backslash that isn't before one of `[]|=\`.
 - A headline with a mistake in its brackets, or with no words, can't be exported.
@@ -56,7 +70,7 @@
   the headline's text on standard error, without the pins.
 - For pins:
   - Options are compared exactly, spaces included, but `[very]` is `[very|]`. A tie's brackets may
-    change places.
+    change places, but a tie that a new bracket joins isn't the same one, so its pin is lost.
   - A headline that still has a space isn't empty, so its pins are lost and not removed.
   - Lost pins are refused ahead of having no words. Enter, Up and Down do nothing on one.
   - In a slot that can't be measured, every option is marked "can't fit". Stray marks don't stop an
