@@ -50,7 +50,8 @@
   used, that slot can't be measured and gets no headline. An accent that's typed as a separate
   character needs its own width.
 - For the capital after a drop:
-  - The opening quotes are ‘, “, ' and ". A no-break space is a space, and a real [ is a first character.
+  - The opening quotes are ‘, “, and any ' or " before the first character. A no-break space is a
+    space, and a real [ is a first character.
   - A first option that's empty is a drop too, so `[|Big] storm` gives "Storm".
   - What comes straight after the letter is judged in the wording, whichever bracket it's from. An
     accent that's typed as a separate character is part of its letter.

@@ -88,17 +88,36 @@ fn typed_out(spots: [Spot]) -> Text {
     .join(" ")
 }
 
+// Raises the first character past any spaces and opening marks, unless a capital comes next.
+fn with_capital(text: Str) -> Text {
+  var letters = text.char_list()
+  first = letters.find_where(letter => not is_lead_in(letter)) else return text
+  if letters.get(first + 1) == 'W' { return text }
+  letters[first] = match letters[first] {
+    'a' => 'A'
+    'b' => 'B'
+    'i' => 'I'
+    'é' => 'É'
+    else => letters[first]
+  }
+
+  Text.from_chars(letters)
+}
+
+fn is_lead_in(letter: Char) -> Bool { letter is ' ' | '(' | '‘' | '\'' }
+
 // Items have a space between them, except after an opening mark or before a closing one.
 fn wording(spots: [Spot], ranks: [Size]) -> Text {
-  var text = "", gap = ""
+  var text = "", gap = "", opens_with_drop = false
   for at, spot in spots {
     if spot.opening is some(opening) { (text, gap) = ("{text}{gap}{opening.mark}", "") }
     shown = spot.item.shown(ranks[at])
+    if shown == "" and text.char_list().all(is_lead_in) { opens_with_drop = true }
     if shown != "" { (text, gap) = ("{text}{gap}{shown}", " ") }
     if spot.closing is some(closing) { (text, gap) = ("{text}{closing.mark}", " ") }
   }
 
-  text
+  if opens_with_drop { with_capital(text) } else { text }
 }
 
 // Every wording that keeps the ties and is more than marks, best first.
@@ -130,6 +149,8 @@ table model_width(letter: Char) -> Int {
   'i' or ',' or '’' => 3
   'W'               => 17
   'é'               => 11
+  'A' or 'I'        => 14
+  'É'               => 6
   else              => 9
 }
 
@@ -150,7 +171,7 @@ fn model_lines(text: Str, width: Int, max_lines: Int) -> List<(Text, Int)>? {
 }
 
 fn slot_of(width: Width, max_lines: LineCount) -> Slot {
-  widths = Map.of(" iWéab[|](‘’',".char_list(), letter => (letter, Pixels(model_width(letter))))
+  widths = Map.of(" iIWéÉaAbB[|](‘’',".char_list(), letter => (letter, Pixels(model_width(letter))))
   Slot { name: "Slot", width, max_lines, font: Font { widths } }
 }
 
@@ -245,7 +266,8 @@ fn Fragment.is_tied(self) -> Bool { self is :tied_word | :tied_drop | :tied_endi
 fn literal_wordings(fragments: [Fragment]) -> List<Text> {
   var found = List<Text>()
   for has_switched in [false, true] {
-    var texts: List<Text> = [""]
+    // Each has whether a drop came before its first character.
+    var texts: List<(Text, Bool)> = [("", false)]
     for fragment in fragments {
       var options: List<Str> = [fragment.first, fragment.second]
       if fragment.is_tied() {
@@ -253,10 +275,16 @@ fn literal_wordings(fragments: [Fragment]) -> List<Text> {
       }
 
       options.dedup()
-      texts = texts.flat_map(text => options.map(option => "{text}{option}"))
+      texts = texts.flat_map(((text, has_drop)) => options.map(option => {
+        ("{text}{option}", has_drop or (option == "" and text.char_list().all(is_lead_in)))
+      }))
     }
 
-    found.append(texts)
+    found.append(texts.map(((text, has_drop)) => if has_drop {
+      with_capital(text)
+    } else {
+      copy text
+    }))
   }
 
   found

@@ -19,10 +19,10 @@ test "every slot is exported, with its headline or its problem" {
         \{
           "name": "Card",
           "fits": true,
-          "headline": "alleged leak",
+          "headline": "Alleged leak",
           "lines": [
             \{
-              "text": "alleged",
+              "text": "Alleged",
               "width": 70
             },
             \{
@@ -35,7 +35,7 @@ test "every slot is exported, with its headline or its problem" {
           "name": "Ticker",
           "fits": false,
           "lines": [],
-          "problem": "No version fits. “alleged” is 70 px wide by itself."
+          "problem": "No version fits. “Alleged” is 70 px wide by itself."
         }
       ]
     }

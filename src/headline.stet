@@ -1,6 +1,7 @@
 // A headline with its brackets, and the wording that a set of picks gives.
 part proofs/headline
 
+import ./capital { capitalized, is_lead_in }
 import ./punctuation { Ahead, Phrase, Seam, ends_word, has_a_word, starts_with_closing_mark }
 
 // `options` is in order of preference, and an empty one drops the words. `choice` says which of the
@@ -162,7 +163,12 @@ pub fn Headline.phrases(self, at: Size) -> List<Phrase> {
 
   piece = @pieces[at]
   later = @pieces[at + 1..]
-  ahead = Ahead { ends_word: always_end_word(later), may_be_closing_mark: may_start_closing(later) }
+  ahead = Ahead {
+    ends_word: always_end_word(later),
+    may_be_closing_mark: may_start_closing(later),
+    is_end: later.is_empty(),
+  }
+
   piece.texts().map(text => Phrase.new(text, is_option: piece is :bracket(_), ahead))
 }
 
@@ -223,25 +229,28 @@ pub spec fn Headline.has_parts(self, picks: [Size], parts: [Text]) -> Bool {
 
 pub spec fn without_spaces(text: [u8]) -> List<u8> { text.filter(byte => not byte.is_space()) }
 
-// Returns the words that the picks give, once their punctuation has closed up.
+// Returns the words that the picks give, once their punctuation has closed up, and with a capital
+// if they open with a drop.
 pub fn Headline.words(self, picks: [Size]) -> List<Text> {
   require picks.size == @option_counts.size
   require every choice, pick in picks { pick < @option_counts[choice] }
   claim result.map(word => word.bytes) == @text_for(picks).word_list()
   claim every word in result { not word.is_empty() and not word.has(' ') }
 
-  var text = "", seam = Seam.space
+  var text = "", seam = Seam.space, is_open = true, opens_with_drop = false
   for at, piece in @pieces {
     invariant text == @text_up_to(picks, at) and seam == @seam_after(picks, at)
 
     rank = if piece is :bracket(bracket) { picks[bracket.choice] } else { 0 }
     phrase = @phrases(at)[rank]
-    if seam.puts_space_before(phrase) { text.push(' ') }
-    text.add(phrase.text)
-    if seam.puts_space_after(phrase) { text.push(' ') }
+    added = seam.spaced(phrase)
+    is_open = is_open and added.char_list().all(is_lead_in)
+    if is_open and phrase.is_drop { opens_with_drop = true }
+    text.add(added)
     seam = seam.after(phrase)
   }
 
+  if opens_with_drop { text = Text.from_chars(capitalized(text.char_list())) }
   words_of(text)
 }
 

@@ -123,20 +123,15 @@ pub fn of(headline: Headline, slot: Slot, pinned: [Size?] = []) -> Preview {
     place.fits_if_any_lines_hold_it(slot, headline.text_for(picks), lines)
   }
 
-  best = search.best_picks(headline, slot, pinned) catch e { return :no_width(e.letter) }
+  best = best_layout(headline, slot, pinned) catch e { return :no_width(e.letter) }
   if best is none and pinned.any(pin => pin is not none) {
-    unpinned = search.best_picks(headline, slot) catch e { return :no_width(e.letter) }
+    unpinned = best_layout(headline, slot, []) catch e { return :no_width(e.letter) }
     if unpinned is not none { return :ruled_out }
   }
 
-  picks = best else return :no_fit(why_nothing_fits(headline, slot))
-  proof place.words_of_a_fit_have_room(slot, headline.text_for(picks))
+  (picks, lines) = best else return why_nothing_fits(headline, slot)
   parts = headline.parts(picks)
   proof headline.keeps_every_letter(picks, parts)
-  lines = slot.wrap(headline.words(picks)) catch _ {
-    panic("the search proposed a wording that overflows")
-  }
-
   has_stray_marks = stray.has_marks(headline, parts)
   :fits(Fit { picks, parts, lines, changes: headline.changes(parts), has_stray_marks })
 }
@@ -145,11 +140,23 @@ pub fn of(headline: Headline, slot: Slot, pinned: [Size?] = []) -> Preview {
 pub fn has_fit(headline: Headline, slot: Slot, pinned: [Size?]) -> Bool {
   claim result == (of(headline, slot, pinned) is :fits(_))
 
-  best = search.best_picks(headline, slot, pinned) catch _ { return false }
+  best = best_layout(headline, slot, pinned) catch _ { return false }
   best is not none
 }
 
-fn why_nothing_fits(headline: Headline, slot: Slot) -> Overflow {
+// Returns the best picks that fit and obey the pins, with their lines. Fails if the table lacks a
+// letter of the headline, or the capital of a wording that may be the best.
+fn best_layout(headline: Headline, slot: Slot, pinned: [Size?]) -> (List<Size>, List<Line>)? {
+  picks = try search.best_picks(headline, slot, pinned)
+  proof place.words_of_a_fit_have_room(slot, headline.text_for(picks))
+  lines = slot.wrap(headline.words(picks)) catch Overflow(_) {
+    panic("the search proposed a wording that overflows")
+  }
+
+  (picks, lines)
+}
+
+fn why_nothing_fits(headline: Headline, slot: Slot) -> Preview {
   proved require headline.has_words(), search.can_measure_all(headline, slot)
   proved require every picks: List<Size> { not search.is_candidate(headline, slot, picks) }
   claim never panics except [font.Font.measure]
@@ -162,8 +169,8 @@ fn why_nothing_fits(headline: Headline, slot: Slot) -> Overflow {
   prove every word in words { slot.font.covers(word) } by { place.word_is_covered(slot, word) }
   lines = slot.wrap(words) catch e {
     return match e {
-      Overflow(overflow) => overflow
-      NoWidth(_) => panic("the search has measured every option")
+      Overflow(overflow) => :no_fit(overflow)
+      NoWidth(missing) => :no_width(missing.letter)
     }
   }
 

@@ -89,3 +89,51 @@ test "the pins are blamed only if a wording would fit without them" {
 test "a pin doesn't hide a missing width" {
   expect with_pins([0], 400, "[bar|café]") == :no_width('é')
 }
+
+test "it's the capital that's measured, whether it's wider or narrower" {
+  expect lines_of("[aaaa] win", 35) == ["Win"] and lines_of("[aaaa] win", 34).is_empty()
+  expect lines_of("[aaaa] [wa|ba]", 29) == ["Ba"]
+  expect lines_of("[aaaaaa] win a", 49, 2) == ["Win", "a"]
+
+  var slot = sample_slot(15)
+  slot.font.widths['M'] = 5
+  expect of(markup.parse("[aa] ma"), slot) is :fits(fit)
+    and fit.lines == [Line { text: "Ma", width: 15 }]
+}
+
+test "the reason that nothing fits has the capital too" {
+  expect previewed("[aaaa] win", 34) == :no_fit(:wide_word(Line { text: "Win", width: 35 }))
+}
+
+test "a later bracket can decide whether the first letter is raised" {
+  expect lines_of("[aaaa] w[ab|AB]", 40) == ["Wab"] and lines_of("[aaaa] w[ab|AB]", 39) == ["wAB"]
+  expect lines_of("[aaaa] w[bbbb]A", 20) == ["wA"] and lines_of("[aaaa] w [bbbb]A", 35) == ["W A"]
+  expect lines_of("[aaaa] w[BBB]", 20) == ["W"] and lines_of("[aaaa] w[BBB]", 19).is_empty()
+}
+
+test "any bracket that shows nothing is a drop, and no other is" {
+  expect lines_of(each("[|Big] storm", "[ |Big] storm"), 900) == ["Storm"]
+  expect lines_of("[(|Big] storm", 900) == ["( storm"] and lines_of("a[|b] c", 900) == ["a c"]
+}
+
+// Its table has é, but not É.
+fn without_capital(source: Str, width: Width, pinned: [Size?] = []) -> Preview {
+  var slot = sample_slot(width)
+  slot.font.widths['é'] = 10
+  shown = of(markup.parse(source), slot, pinned)
+  expect has_fit(markup.parse(source), slot, pinned) == (shown is :fits(_))
+  shown
+}
+
+test "a capital's missing width is never guessed, and no worse wording is shown instead" {
+  expect without_capital("[aaaa] éa", 900, [1]) == :no_width('É')
+  expect without_capital("[aaaa] éa", each(64, 19, 1)) == :no_width('É')
+  expect without_capital("[aaaa] éa", 30, [0]) == :no_width('É')
+  expect without_capital("[aaaa] [éa|ba]", 30) == :no_width('É')
+}
+
+test "it doesn't matter to a slot whose wording can't need it" {
+  expect without_capital("[aaaa] éa", 65) is :fits(fit) and fit.text() == "aaaa éa"
+  expect without_capital("[aaaa] éA", 20) is :fits(fit) and fit.text() == "éA"
+  expect without_capital("[aaaa] [éaaaa|ba]", 30) is :fits(fit) and fit.text() == "Ba"
+}

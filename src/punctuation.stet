@@ -19,6 +19,7 @@ pub data Phrase {
   ends_opening: Bool,
   // A closing mark may be the next thing after it.
   may_precede_mark: Bool,
+  is_last: Bool,
 }
 
 // What can come after a piece, whatever is picked.
@@ -26,6 +27,7 @@ pub data Ahead {
   // Nothing but closing marks can be added to the piece's last word.
   ends_word: Bool,
   may_be_closing_mark: Bool,
+  is_end: Bool,
 }
 
 pub fn Phrase.new(typed: Str, is_option: Bool, ahead: Ahead) -> Phrase {
@@ -44,6 +46,7 @@ pub fn Phrase.new(typed: Str, is_option: Bool, ahead: Ahead) -> Phrase {
     starts_closing: not has_space_before and (ends_word(typed) else ahead.ends_word),
     ends_opening: last_word.char_list().all(is_opening_mark),
     may_precede_mark: ahead.may_be_closing_mark,
+    is_last: ahead.is_end,
   }
 }
 
@@ -138,6 +141,16 @@ pub fn Seam.after(self, phrase: Phrase) -> Seam {
 // can then forget the width of the word before it, and is far quicker on a long run of brackets.
 pub fn Seam.puts_space_after(self, phrase: Phrase) -> Bool {
   not phrase.may_precede_mark and @after(phrase) is :space | :space_then_drop
+}
+
+pub fn Seam.spaced(self, phrase: Phrase) -> Text {
+  claim result == @text_of(phrase)
+
+  var text = ""
+  if @puts_space_before(phrase) { text.push(' ') }
+  text.add(phrase.text)
+  if @puts_space_after(phrase) { text.push(' ') }
+  text
 }
 
 // What the phrase adds to a wording.

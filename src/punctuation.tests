@@ -78,7 +78,7 @@ fn words_without_marks(text: Str) -> List<Text> {
 }
 
 test "closing up never joins or splits words, or loses a mark" (fragments: List<(Fragment, Bool)>) {
-  var source = "", literal = "", picks = List<Size>()
+  var source = "", literal = "", picks = List<Size>(), opens_with_drop = false
   for (fragment, is_dropped) in fragments {
     source.add(fragment.typed)
     is_bracket = fragment.typed != fragment.kept
@@ -87,6 +87,12 @@ test "closing up never joins or splits words, or loses a mark" (fragments: List<
     }
 
     if not (is_bracket and is_dropped) { literal.add(fragment.kept) }
+    if is_bracket and is_dropped and literal.replace("'", "").is_blank() { opens_with_drop = true }
+  }
+
+  if opens_with_drop
+      and literal.bytes.find_where(byte => byte != ' ' and byte != '\'') is some(at) {
+    literal = literal[..at + 1].upper_ascii() + literal[at + 1..]
   }
 
   found = wording(source, picks)

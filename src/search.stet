@@ -7,6 +7,7 @@ part proofs/search
 
 import ./font { NoWidth }
 import ./headline { Headline, choice_count }
+import ./lead { Lead }
 import ./place {
   Place, after_gap, after_letters, after_text, after_width, fits, can_measure, has_as_much_room,
   is_gap, letters_are_chars, letters_in, top_left,
@@ -27,13 +28,27 @@ fn strokes(text: Str, slot: Slot) -> List<Stroke> {
   claim if succeeds { can_measure(slot, text) }
 
   proof letters_are_chars(text)
-  var found = List<Stroke>()
   letters = text.char_list()
   for letter in letters {
-    if letter is ' ' | '\t' | '\n' | '\r' | '\x0c' {
+    if not is_break(letter) and not slot.font.widths.has(letter) { fail NoWidth { letter } }
+  }
+
+  least_strokes(letters, slot)
+}
+
+fn is_break(letter: Char) -> Bool { letter is ' ' | '\t' | '\n' | '\r' | '\x0c' }
+
+// A capital that the table lacks takes no room here, so that no wording is ruled out by a guess. If
+// one with that capital wins, `Slot.wrap` refuses to lay it out.
+fn least_strokes(letters: [Char], slot: Slot) -> List<Stroke> {
+  claim stands_for(slot, result, letters)
+
+  var found = List<Stroke>()
+  for letter in letters {
+    if is_break(letter) {
       found.push(:space)
     } else {
-      width = slot.font.widths.get(letter) else fail NoWidth { letter }
+      width = slot.font.widths.get(letter) else 0
       if found.last() is some(:letters(earlier)) {
         found[found.size - 1] = :letters(earlier + width)
       } else {
@@ -80,6 +95,7 @@ type Start {
   steps: Int = 0,
   pen: Pen = Pen {},
   seam: Seam = :space,
+  lead: Lead = :no_drop,
   has_a_word: Bool = false,
 }
   claim @steps == @picks.sum()
@@ -89,12 +105,22 @@ fn Start.pen_after(self, phrase: Phrase, text: [Stroke], slot: Slot, space_width
   proved require is_space_width(slot, space_width), stands_for(slot, text, letters_in(phrase.text))
   claim result?.place() == @place_after(phrase, slot)
 
+  if @lead is :after_drop(_) {
+    (letters, _) = @lead_through(phrase)
+    return @pen.after(least_strokes(letters, slot), slot, space_width)
+  }
+
   proof spaces_are_strokes(self, phrase, slot)
   var pen = @pen
   if @seam.puts_space_before(phrase) { pen = try pen.after([:space], slot, space_width) }
   pen = try pen.after(text, slot, space_width)
   if @seam.puts_space_after(phrase) { pen = try pen.after([:space], slot, space_width) }
   pen
+}
+
+// Returns the letters that can be shown once the phrase is added, and the lead after it.
+fn Start.lead_through(self, phrase: Phrase) -> (List<Char>, Lead) {
+  @lead.add(@seam.spaced(phrase).char_list(), phrase.is_drop, phrase.is_last)
 }
 
 // The better picks take fewer steps down the lists of options. Between equals, they favor the
@@ -314,7 +340,14 @@ fn Start.picking(self, choice: Size, rank: Size) -> Start? {
 
 // `pen` is where the phrase ends.
 fn Start.showing(take self, phrase: Phrase, pen: Pen) -> Start {
-  Start { ..self, pen, seam: @seam.after(phrase), has_a_word: @has_a_word or phrase.has_a_word }
+  lead = if @lead is :settled { Lead.settled } else { @lead_through(phrase).1 }
+  Start {
+    ..self,
+    pen,
+    lead,
+    seam: @seam.after(phrase),
+    has_a_word: @has_a_word or phrase.has_a_word,
+  }
 }
 
 fn last_bracket_of_each_choice(headline: Headline) -> List<Size> {
@@ -345,14 +378,14 @@ fn open_choices(last_brackets: [Size], at: Size) -> List<Size> {
 }
 
 // Starts that agree on these can be finished in the same ways, given the room.
-data Outlook { tied_picks: List<Size>, word: Int?, has_a_word: Bool, seam: Seam }
+data Outlook { tied_picks: List<Size>, word: Int?, has_a_word: Bool, seam: Seam, lead: Lead }
 
 fn Start.outlook(self, open: [Size]) -> Outlook {
   proved require every choice in open { choice < @picks.size }
   claim @has_outlook(result, open)
 
   tied_picks = open.map(choice => @picks[choice])
-  Outlook { tied_picks, word: @pen.word, has_a_word: @has_a_word, seam: @seam }
+  Outlook { tied_picks, word: @pen.word, has_a_word: @has_a_word, seam: @seam, lead: @lead }
 }
 
 // Sorts the starts, best first, and drops each that has used as much room as a better one with the

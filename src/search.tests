@@ -21,7 +21,7 @@ test "an alternative with more letters may be the narrower" {
   expect best("[WW|iiiii]", 30) == "iiiii"
 }
 
-test "one step is better than two" { expect best("[aaaa] b [c] [d]", 69) == "b c d" }
+test "one step is better than two" { expect best("[aaaa] b [c] [d]", 69) == "B c d" }
 
 test "between equals, the earlier bracket keeps its words" { expect best("[a] [b] c", 25) == "a c" }
 
@@ -102,12 +102,19 @@ fn model_fits(text: Str, width: Int, max_lines: Int) -> Bool {
   1 <= lines <= max_lines
 }
 
+// Raises the first letter, unless a capital comes straight after it.
+fn model_capital(text: Str) -> Text {
+  wording = text.trim()
+  if wording.is_empty() or wording.get(1) is some('A'..='Z') { return wording }
+  wording[..1].upper_ascii() + wording[1..]
+}
+
 // Returns the best wording, by counting through a rank for every bracket.
 fn model_best(typed: [Typed], width: Int, max_lines: Int) -> Text? {
   var winner: (Int, Text)? = none
   for number in 0..3.pow(typed.size) {
     ranks = List.filled_by(typed.size, at => number / 3.pow(typed.size - 1 - at) % 3)
-    var steps = 0, text = "", is_allowed = true
+    var steps = 0, text = "", is_allowed = true, opens_with_drop = false
     for at, item in typed {
       leader =
         typed[..at].find_where(other => item.tie is not none and other.tie == item.tie) else at
@@ -115,8 +122,10 @@ fn model_best(typed: [Typed], width: Int, max_lines: Int) -> Text? {
       if leader == at and item.pin is some(pin) and ranks[at] != pin { is_allowed = false }
       if leader == at { steps += ranks[at] }
       text.add("{item.before()}{item.options[ranks[at]].text}")
+      if text.is_blank() { opens_with_drop = true }
     }
 
+    if opens_with_drop { text = model_capital(text) }
     is_better = winner is none or (winner is some((least, _)) and steps < least)
     if is_allowed and is_better and model_fits(text, width, max_lines) {
       winner = (steps, text.words().list().join(" "))
