@@ -162,14 +162,16 @@ pub fn Headline.phrases(self, at: Size) -> List<Phrase> {
   }
 
   piece = @pieces[at]
-  later = @pieces[at + 1..]
-  ahead = Ahead {
+  ahead = ahead_of(@pieces[at + 1..])
+  piece.texts().map(text => Phrase.new(text, is_option: piece is :bracket(_), ahead))
+}
+
+fn ahead_of(later: [Piece]) -> Ahead {
+  Ahead {
     ends_word: always_end_word(later),
     may_be_closing_mark: may_start_closing(later),
     is_end: later.is_empty(),
   }
-
-  piece.texts().map(text => Phrase.new(text, is_option: piece is :bracket(_), ahead))
 }
 
 // Whether, whatever is picked, these pieces can add only closing marks to the word before them.
@@ -238,11 +240,10 @@ pub fn Headline.words(self, picks: [Size]) -> List<Text> {
   claim every word in result { not word.is_empty() and not word.has(' ') }
 
   var text = "", seam = Seam.space, is_open = true, opens_with_drop = false
-  for at, piece in @pieces {
+  for at, part in @parts(picks) {
     invariant text == @text_up_to(picks, at) and seam == @seam_after(picks, at)
 
-    rank = if piece is :bracket(bracket) { picks[bracket.choice] } else { 0 }
-    phrase = @phrases(at)[rank]
+    phrase = Phrase.new(part, is_option: @pieces[at] is :bracket(_), ahead_of(@pieces[at + 1..]))
     added = seam.spaced(phrase)
     is_open = is_open and added.char_list().all(is_lead_in)
     if is_open and phrase.is_drop { opens_with_drop = true }

@@ -340,14 +340,8 @@ fn Start.picking(self, choice: Size, rank: Size) -> Start? {
 
 // `pen` is where the phrase ends.
 fn Start.showing(take self, phrase: Phrase, pen: Pen) -> Start {
-  lead = if @lead is :settled { Lead.settled } else { @lead_through(phrase).1 }
-  Start {
-    ..self,
-    pen,
-    lead,
-    seam: @seam.after(phrase),
-    has_a_word: @has_a_word or phrase.has_a_word,
-  }
+  if @lead is not :settled { @lead = @lead_through(phrase).1 }
+  Start { ..self, pen, seam: @seam.after(phrase), has_a_word: @has_a_word or phrase.has_a_word }
 }
 
 fn last_bracket_of_each_choice(headline: Headline) -> List<Size> {
