@@ -12,6 +12,9 @@ import ./view { App }
 with Fs, Disk, FileInfo, FileControl = FakeDisk.new()
 
 const example: [u8] = embed "../examples/homepage.json"
+
+// This was written before drops gave capitals.
+const export_without_capital: Str = embed "../test/export_without_capital.json"
 const storm = "[Breaking:] Storm [Éowyn] closes [hundreds of] schools [across Scotland and Northern Ireland|in Scotland|]"
 
 const tab = "\t"
@@ -378,6 +381,85 @@ test "an option can't fit if it leaves no words, or the slot can't be measured" 
   var wordless = Running.new("[Storm]!"), unmeasured = Running.new("Storm [hits|☂]")
   expect unfit_on(wordless.press(tab)) == ["(drop Storm)"]
   expect unfit_on(unmeasured.press(tab)) == ["hits", "☂"]
+}
+
+const minister = "[Former] health minister [Jane Doe] faces [fresh] [investigation|inquiry] over alleged [expenses] fraud"
+
+test "a slot that drops the opening words starts with a capital, on the screen and in the export" {
+  var running = Running.new(minister)
+  former = "Former health minister faces fresh inquiry over alleged fraud"
+  health = "Health minister faces inquiry over alleged fraud"
+  expect running.wordings() == [former, former, health]
+  expect running.press(ctrl_s).contains("Exported a headline for every slot.")
+
+  exported = json.decode<export.Export>(io.read("out.json"))
+  expect exported.source == minister and exported.slots[2].headline == health
+  expect exported.slots[2].lines[0].text == "Health minister"
+}
+
+test "a pinned drop gives a capital too, and the slot's list and notes keep my spelling" {
+  var running = Running.new("[Breaking:] [heavy] snow closes schools")
+  whole = "Breaking: heavy snow closes schools"
+  expect running.press("{tab}{down}").contains(" #2 heavy ")
+  expect running.wordings() == ["Heavy snow closes schools", whole, whole]
+  expect running.press("{right}{enter}").contains("Pinned: #1 (drop Breaking:) · #2 heavy ")
+  expect running.press(down).contains("│ −Breaking: · −heavy ")
+  expect running.wordings() == ["Snow closes schools", whole, whole]
+  _ = running.press("{left}{backspace}")
+  expect running.wordings() == ["Breaking: snow closes schools", whole, whole]
+}
+
+test "only a small first letter is raised, and only after a drop" {
+  (typed, banner) = each(
+    ("[Minister:] ‘we got it wrong’", "‘We got it wrong’"),
+    ("‘[Very] rare’ bird seen", "‘Rare’ bird seen"),
+    ("[Ex-]minister quits", "Minister quits"),
+    ("[Two] émigrés return home", "Émigrés return home"),
+    ("[New] iPhone goes on sale", "iPhone goes on sale"),
+    ("[Former] anti-EU MP quits", "Anti-EU MP quits"),
+    ("[Nearly] £5m lost in fraud", "£5m lost in fraud"),
+    ("[About] 40 homes flooded", "40 homes flooded"),
+    ("adidas cuts [more] jobs", "adidas cuts jobs"),
+    ("[Sportswear firm|adidas] cuts jobs", "adidas cuts jobs"),
+  )
+
+  var running = Running.new(typed)
+  expect running.press("{tab}{down}").contains("│ {typed} ") and running.wordings()[0] == banner
+}
+
+test "a capital that the table lacks stops only the slot that needs it" {
+  var running = Running.new("[New] à la carte menu")
+  expect unfit_on(running.press(tab)) == ["(drop New)"]
+  expect running.press(down).contains("Can't be measured. The table has no width for “À” (U+00C0).")
+  expect running.wordings() == ["", "New à la carte menu", "New à la carte menu"]
+}
+
+test "an earlier export that lacks a capital opens with its pins, and no longer matches" {
+  is_pinned = each(false, true)
+  io.save(
+    "out.json",
+    if is_pinned {
+      export_without_capital.replace(`"Banner",`, `"Banner","pins":[{"bracket":1,"option":1}],`)
+    } else {
+      export_without_capital
+    },
+  )
+  var running = Running.new()
+  expect running.wordings()[2].starts_with("Health minister")
+  expect running.panels()[0].has("Pinned: #1 Former") == is_pinned
+  expect running.press(escape).contains("Quit without exporting?")
+  _ = running.press("n")
+  expect running.press(ctrl_s).contains("Exported a headline for every slot.")
+  _ = running.press(escape)
+  expect running.session.has_quit()
+}
+
+test "a tie that a new bracket joins loses its pin" {
+  var running = Running.new("[=a Officers|Force] face[=a |s] inquiry")
+  expect running.press("{tab}{down}{escape}").contains("Pinned: #1 Force")
+  _ = running.press(" [=a today|now]")
+  expect running.panels()[0].any(row => row.starts_with("Lost pin:"))
+  expect running.press(ctrl_s).contains("Not exported: lost pins in Banner.")
 }
 
 // The rest compares runs of edits and pins with a model of the rules, which tries every wording. It
