@@ -21,6 +21,7 @@ pub spec fn Font.total_width(self, letters: [Char]) -> Int {
 // Fails at a letter that the table lacks, since a guess could overflow a slot.
 pub fn Font.measure(self, text: Str) -> Int {
   claim succeeds == @covers(text)
+  claim if fails NoWidth { letter } { not @widths.has(letter) }
   claim if succeeds { result == @width_of(text) and result >= 0 }
 
   var width = 0

@@ -1,7 +1,8 @@
 // A headline with its brackets, and the wording that a set of picks gives.
 part proofs/headline
 
-import ./capital { capitalized, is_lead_in }
+import ./capital { capitalized, is_lead_in, with_capital }
+import ./place { letters_in, text_from }
 import ./punctuation { Ahead, Phrase, Seam, ends_word, has_a_word, starts_with_closing_mark }
 
 // `options` is in order of preference, and an empty one drops the words. `choice` says which of the
@@ -161,6 +162,11 @@ pub fn Headline.phrases(self, at: Size) -> List<Phrase> {
     result[rank].text == text.trim() and result[rank].has_a_word == has_a_word(text)
   }
 
+  claim every phrase in result {
+    phrase.is_drop == (@pieces[at] is :bracket(_) and phrase.text.is_empty())
+      and phrase.is_last == (at + 1 == @pieces.size)
+  }
+
   piece = @pieces[at]
   ahead = ahead_of(@pieces[at + 1..])
   piece.texts().map(text => Phrase.new(text, is_option: piece is :bracket(_), ahead))
@@ -223,6 +229,32 @@ pub spec fn Headline.text_up_to(self, picks: [Size], count: Int) -> List<u8> {
 
 pub spec fn Headline.text_for(self, picks: [Size]) -> List<u8> { @text_up_to(picks, @pieces.size) }
 
+// Whether one of the first `count` pieces is a drop that comes before the first character.
+pub spec fn Headline.opens_with_drop(self, picks: [Size], count: Int) -> Bool {
+  decreases count
+
+  if count <= 0 { return false }
+  @opens_with_drop(picks, count - 1)
+    or (@phrase_for(picks, count - 1) is some(phrase)
+      and phrase.is_drop
+      and letters_in(@text_up_to(picks, count)).all(is_lead_in))
+}
+
+// The wording as a slot shows it.
+pub spec fn Headline.shown_for(self, picks: [Size]) -> List<u8> {
+  claim is_utf8(result)
+  claim if @opens_with_drop(picks, @pieces.size) {
+    letters_in(result) == with_capital(letters_in(@text_for(picks)))
+  }
+
+  typed = @text_for(picks)
+  if @opens_with_drop(picks, @pieces.size) {
+    text_from(with_capital(letters_in(typed)))
+  } else {
+    typed
+  }
+}
+
 // The text of each piece, as `parts` gives it.
 pub spec fn Headline.has_parts(self, picks: [Size], parts: [Text]) -> Bool {
   parts.size == @pieces.size
@@ -236,22 +268,33 @@ pub spec fn without_spaces(text: [u8]) -> List<u8> { text.filter(byte => not byt
 pub fn Headline.words(self, picks: [Size]) -> List<Text> {
   require picks.size == @option_counts.size
   require every choice, pick in picks { pick < @option_counts[choice] }
-  claim result.map(word => word.bytes) == @text_for(picks).word_list()
+  claim result.map(word => word.bytes) == @shown_for(picks).word_list()
   claim every word in result { not word.is_empty() and not word.has(' ') }
 
   var text = "", seam = Seam.space, is_open = true, opens_with_drop = false
   for at, part in @parts(picks) {
     invariant text == @text_up_to(picks, at) and seam == @seam_after(picks, at)
+    invariant is_open == letters_in(text).all(is_lead_in)
+    invariant opens_with_drop == @opens_with_drop(picks, at)
 
     phrase = Phrase.new(part, is_option: @pieces[at] is :bracket(_), ahead_of(@pieces[at + 1..]))
+    prove @phrase_for(picks, at) == phrase
     added = seam.spaced(phrase)
+    proof place.letters_are_chars(added)
+    proof place.letters_add_up(text, added)
     is_open = is_open and added.char_list().all(is_lead_in)
     if is_open and phrase.is_drop { opens_with_drop = true }
     text.add(added)
     seam = seam.after(phrase)
   }
 
-  if opens_with_drop { text = Text.from_chars(capitalized(text.char_list())) }
+  proof place.letters_are_chars(text)
+  if opens_with_drop {
+    letters = capitalized(text.char_list())
+    text = Text.from_chars(letters)
+    proof place.letters_make_one_text(text, letters)
+  }
+
   words_of(text)
 }
 

@@ -2,7 +2,11 @@
 //
 // In `[New] i[Phone|ce rink]`, the capital depends on a later piece. So a first letter is held back
 // until what comes straight after it is known.
-import ./capital { capitalized, is_accent, is_lead_in }
+part proofs/lead
+
+import ./capital { capitalized, is_accent, is_decided, is_lead_in, with_capital }
+import ./headline { Headline }
+import ./place { letters_in }
 
 // How far a wording has got towards its first character.
 pub type Lead =
@@ -12,6 +16,9 @@ pub type Lead =
 
 // Returns the letters that can be shown once a piece has added these, and the lead after it.
 pub fn Lead.add(self, letters: [Char], is_drop: Bool, is_last: Bool) -> (List<Char>, Lead) {
+  claim result.0 == @progress().shows(letters, is_last)
+  claim result.1.progress() == @progress().after(letters, is_drop, is_last)
+
   match self {
     :settled => (letters, :settled)
     :no_drop if not letters.all(is_lead_in) => (letters, :settled)

@@ -4,10 +4,12 @@
 // be broken into the slot's lines, and that a start with more room can be finished in more ways.
 part proofs/place
 
+import unicode
 import ./slot { Line, Slot }
 
 // The next word would start `x` pixels along `line`. `word` is the width of one that isn't placed
-// yet. Where a Place is optional, none means that the text has overflowed, or can't be measured.
+// yet. Where a Place is optional, none means that the text has overflowed. A letter that the table
+// lacks takes no room.
 pub spec data Place { line: Int, x: Int, word: Int? }
 
 pub spec fn top_left() -> Place { Place { line: 1, x: 0, word: none } }
@@ -32,7 +34,7 @@ pub spec fn after_letters(slot: Slot, start: Place?, letters: [Char]) -> Place? 
   last = letters.last() else return start
   before = after_letters(slot, start, letters[..letters.size - 1])
   if is_gap(last) { return after_gap(slot, before) }
-  after_width(slot, before, try slot.font.widths.get(last))
+  after_width(slot, before, slot.font.widths.get(last) else 0)
 }
 
 // This is `text.chars`, for a text of any size.
@@ -45,6 +47,26 @@ spec fn letter_for(code: Int) -> Char {
 pub proof fn letters_are_chars(text: Str) {
   require text.size <= Size.max_items()
   claim letters_in(text) == text.chars.remaining()
+}
+
+pub spec fn text_from(letters: [Char]) -> List<u8> {
+  claim is_utf8(result) and letters_in(result) == letters
+
+  last = letters.last() else return []
+  text_from(letters[..letters.size - 1]) + "{last}".bytes
+}
+
+pub proof fn letters_make_one_text(text: [u8], letters: [Char]) {
+  require is_utf8(text), utf8_chars(text) == letters.map(letter => Int(u32(letter)))
+  claim text == text_from(letters)
+
+  other = text_from(letters)
+  unicode.utf8_decodes_to_scalars(other)
+  prove every at in 0..letters.size { utf8_chars(other)[at] == utf8_chars(text)[at] } by {
+    prove letters_in(other)[at] == letters[at]
+  }
+
+  utf8_back(text, other)
 }
 
 pub spec fn after_text(slot: Slot, start: Place?, text: [u8]) -> Place? {
@@ -152,12 +174,7 @@ pub proof fn one_more_word(slot: Slot, words: [[u8]], at: Int, word: Str) {
   require 0 <= at < words.size, words[at] == word, word.size <= Size.max_items()
   require every each in words { is_word(each) }
 
-  claim if slot.font.covers(word) {
-    end == after_gap(slot, after_width(slot, start, slot.font.width_of(word)))
-  } else {
-    end is none
-  }
-
+  claim end == after_gap(slot, after_width(slot, start, slot.font.width_of(word)))
   claim if end is none { not has_room_for_words(slot, words) }
 
   words_have_plain_gaps(words[..at])

@@ -1,7 +1,8 @@
 // What a slot shows for a headline.
+import ./capital
 import ./font { NoWidth }
 import ./headline { Headline, without_spaces }
-import ./place
+import ./place { letters_in }
 import ./punctuation { has_a_word }
 import ./search
 import ./slot { Line, Overflow, Slot }
@@ -46,22 +47,51 @@ pub fn Preview.complaint(self) -> Text? {
 }
 
 // Whether the lines are within the slot and full, and are the words of a wording that the editor
-// allowed.
+// allowed. No letter but the first differs from what she typed.
 pub spec fn Fit.is_sound(self, headline: Headline, slot: Slot) -> Bool {
-  words = headline.text_for(@picks).word_list()
+  typed = headline.text_for(@picks)
+  shown = headline.shown_for(@picks)
   headline.allows(@parts)
     and headline.has_parts(@picks, @parts)
-    and words.flat_map(word => word) == without_spaces(@parts.join(""))
-    and slot.holds(@lines, words)
+    and typed.word_list().flat_map(word => word) == without_spaces(@parts.join(""))
+    and capital.differs_only_at_first(letters_in(shown), letters_in(typed))
+    and slot.holds(@lines, shown.word_list())
     and slot.is_filled_by(@lines)
 }
 
 // Whether the picks give a wording that has words, and these lines show it within the slot.
 pub spec fn is_layout(headline: Headline, slot: Slot, picks: [Size], lines: [Line]) -> Bool {
-  words = headline.text_for(picks).word_list()
+  words = headline.shown_for(picks).word_list()
   headline.offers(picks)
     and headline.shows_a_word(picks, headline.pieces.size)
     and slot.holds(lines, words)
+}
+
+// Whether the picks give a wording that opens with a drop, and the table lacks its capital.
+spec fn lacks_capital(headline: Headline, slot: Slot, picks: [Size]) -> Bool {
+  headline.offers(picks)
+    and headline.opens_with_drop(picks, headline.pieces.size)
+    and not place.can_measure(slot, headline.shown_for(picks))
+}
+
+// Whether these picks would do as well as any that fit and obey the pins, given the room.
+spec fn may_be_best(headline: Headline, slot: Slot, pinned: [Size?], picks: [Size]) -> Bool {
+  every rival: List<Size> {
+    if search.is_candidate(headline, slot, rival) and search.obeys(rival, pinned) {
+      search.is_candidate(headline, slot, picks)
+        and search.obeys(picks, pinned)
+        and search.is_no_worse(picks, rival)
+    }
+  }
+}
+
+// Whether the table lacks the letter, and either it's in the headline, or a capital is missing that
+// the slot's answer depends on.
+spec fn cant_be_measured(headline: Headline, slot: Slot, pinned: [Size?], letter: Char) -> Bool {
+  search.needs_missing(headline, slot, letter)
+    or (not slot.font.widths.has(letter) and any picks: List<Size> {
+      lacks_capital(headline, slot, picks) and may_be_best(headline, slot, pinned, picks)
+    })
 }
 
 // `pinned` has the rank that each choice is pinned to in this slot, if it is.
@@ -92,15 +122,20 @@ pub fn of(headline: Headline, slot: Slot, pinned: [Size?] = []) -> Preview {
     }
   }
 
+  // Nor is a better wording passed over for a capital that can't be measured.
+  claim if result is :fits(fit) { may_be_best(headline, slot, pinned, fit.picks) }
+
   // The pins are only blamed if a wording would fit without them.
   claim if result is :ruled_out {
-    any picks: List<Size> { search.is_candidate(headline, slot, picks) }
+    any picks: List<Size> {
+      any lines: List<Line> { is_layout(headline, slot, picks, lines) }
+    }
   }
 
   // The search and the layout never disagree. Only sums beyond 64 bits are left to guards.
   claim never panics except [
     font.Font.measure,
-    search.strokes,
+    search.least_strokes,
     search.Pen.after,
     search.Start.picking,
   ]
@@ -108,7 +143,7 @@ pub fn of(headline: Headline, slot: Slot, pinned: [Size?] = []) -> Preview {
   // The other two answers aren't a way out.
   claim (result is :blank) == not headline.has_words()
   claim if result is :no_width(letter) {
-    search.needs_missing(headline, slot, letter)
+    cant_be_measured(headline, slot, pinned, letter)
   } else {
     result is :blank or search.can_measure_all(headline, slot)
   }
@@ -120,7 +155,7 @@ pub fn of(headline: Headline, slot: Slot, pinned: [Size?] = []) -> Preview {
       if is_layout(headline, slot, picks, lines) { search.is_candidate(headline, slot, picks) }
     }
   } by {
-    place.fits_if_any_lines_hold_it(slot, headline.text_for(picks), lines)
+    place.fits_if_any_lines_hold_it(slot, headline.shown_for(picks), lines)
   }
 
   best = best_layout(headline, slot, pinned) catch e { return :no_width(e.letter) }
@@ -132,6 +167,7 @@ pub fn of(headline: Headline, slot: Slot, pinned: [Size?] = []) -> Preview {
   (picks, lines) = best else return why_nothing_fits(headline, slot)
   parts = headline.parts(picks)
   proof headline.keeps_every_letter(picks, parts)
+  proof capital.only_the_first_is_raised(letters_in(headline.text_for(picks)))
   has_stray_marks = stray.has_marks(headline, parts)
   :fits(Fit { picks, parts, lines, changes: headline.changes(parts), has_stray_marks })
 }
@@ -147,26 +183,59 @@ pub fn has_fit(headline: Headline, slot: Slot, pinned: [Size?]) -> Bool {
 // Returns the best picks that fit and obey the pins, with their lines. Fails if the table lacks a
 // letter of the headline, or the capital of a wording that may be the best.
 fn best_layout(headline: Headline, slot: Slot, pinned: [Size?]) -> (List<Size>, List<Line>)? {
+  claim if succeeds and result is some((picks, lines)) {
+    is_layout(headline, slot, picks, lines)
+      and slot.is_filled_by(lines)
+      and search.obeys(picks, pinned)
+      and may_be_best(headline, slot, pinned, picks)
+  }
+
+  claim every rival: List<Size> {
+    if succeeds and search.is_candidate(headline, slot, rival) and search.obeys(rival, pinned) {
+      result is not none
+    }
+  }
+
+  claim if succeeds { search.can_measure_all(headline, slot) }
+  claim if fails NoWidth { letter } { cant_be_measured(headline, slot, pinned, letter) }
+
   picks = try search.best_picks(headline, slot, pinned)
-  proof place.words_of_a_fit_have_room(slot, headline.text_for(picks))
-  lines = slot.wrap(headline.words(picks)) catch Overflow(_) {
+  words = headline.words(picks)
+  proof place.words_of_a_fit_have_room(slot, headline.shown_for(picks))
+  proof only_a_capital_is_missing(headline, slot, picks, words)
+  lines = slot.wrap(words) catch Overflow(_) {
     panic("the search proposed a wording that overflows")
   }
 
   (picks, lines)
 }
 
+proof fn only_a_capital_is_missing(headline: Headline, slot: Slot, picks: [Size], words: [Text]) {
+  require headline.offers(picks), search.can_measure_all(headline, slot)
+  require words.map(word => word.bytes) == headline.shown_for(picks).word_list()
+  require every word in words { word.size <= Size.max_items() }
+  claim every word in headline.shown_for(picks).word_list() { place.is_word(word) }
+  claim lacks_capital(headline, slot, picks) or every word in words { slot.font.covers(word) }
+
+  search.every_wording_can_be_measured(headline, picks, headline.pieces.size, slot)
+  place.only_words_matter(slot, none, headline.shown_for(picks))
+  if lacks_capital(headline, slot, picks) { return }
+  place.words_can_be_measured(slot, headline.shown_for(picks))
+  prove every word in words { slot.font.covers(word) } by { place.word_is_covered(slot, word) }
+}
+
 fn why_nothing_fits(headline: Headline, slot: Slot) -> Preview {
   proved require headline.has_words(), search.can_measure_all(headline, slot)
   proved require every picks: List<Size> { not search.is_candidate(headline, slot, picks) }
   claim never panics except [font.Font.measure]
+  claim result is :no_fit(_)
+    or (result is :no_width(letter)
+      and not slot.font.widths.has(letter)
+      and any picks: List<Size> { lacks_capital(headline, slot, picks) })
 
   picks = last_resort(headline)
   words = headline.words(picks)
-  spec text = headline.text_for(picks)
-  proof search.every_wording_can_be_measured(headline, picks, headline.pieces.size, slot)
-  proof place.words_can_be_measured(slot, text)
-  prove every word in words { slot.font.covers(word) } by { place.word_is_covered(slot, word) }
+  proof only_a_capital_is_missing(headline, slot, picks, words)
   lines = slot.wrap(words) catch e {
     return match e {
       Overflow(overflow) => :no_fit(overflow)
@@ -174,7 +243,7 @@ fn why_nothing_fits(headline: Headline, slot: Slot) -> Preview {
     }
   }
 
-  proof place.fits_if_any_lines_hold_it(slot, text, lines)
+  proof place.fits_if_any_lines_hold_it(slot, headline.shown_for(picks), lines)
   panic("the search missed a wording that fits")
 }
 

@@ -32,6 +32,7 @@ pub data Ahead {
 
 pub fn Phrase.new(typed: Str, is_option: Bool, ahead: Ahead) -> Phrase {
   claim result.text == typed.trim() and result.has_a_word == has_a_word(typed)
+  claim result.is_drop == (is_option and typed.trim().is_empty()) and result.is_last == ahead.is_end
 
   text = typed.trim()
   has_space_before = typed.trim_start() != typed

@@ -7,7 +7,7 @@ part proofs/search
 
 import ./font { NoWidth }
 import ./headline { Headline, choice_count }
-import ./lead { Lead }
+import ./lead { Lead, Progress, progress_after, shown_up_to }
 import ./place {
   Place, after_gap, after_letters, after_text, after_width, fits, can_measure, has_as_much_room,
   is_gap, letters_are_chars, letters_in, top_left,
@@ -120,7 +120,11 @@ fn Start.pen_after(self, phrase: Phrase, text: [Stroke], slot: Slot, space_width
 
 // Returns the letters that can be shown once the phrase is added, and the lead after it.
 fn Start.lead_through(self, phrase: Phrase) -> (List<Char>, Lead) {
-  @lead.add(@seam.spaced(phrase).char_list(), phrase.is_drop, phrase.is_last)
+  claim result.0 == @shows(phrase) and result.1.progress() == @progress_after(phrase)
+
+  added = @seam.spaced(phrase)
+  proof letters_are_chars(added)
+  @lead.add(added.char_list(), phrase.is_drop, phrase.is_last)
 }
 
 // The better picks take fewer steps down the lists of options. Between equals, they favor the
@@ -163,11 +167,12 @@ pub proof fn every_wording_can_be_measured(
   place.text_in_two(slot, none, headline.text_up_to(picks, count - 1), seam.text_of(phrase))
 }
 
-// Whether the picks give a wording that has a word, and doesn't overflow.
+// Whether the picks give a wording that has a word, and doesn't overflow. If the table lacks its
+// capital, that's not counting the capital.
 pub spec fn is_candidate(headline: Headline, slot: Slot, picks: [Size]) -> Bool {
   headline.offers(picks)
     and headline.shows_a_word(picks, headline.pieces.size)
-    and fits(slot, headline.text_for(picks))
+    and fits(slot, headline.shown_for(picks))
 }
 
 // `pinned` has the rank that each choice is pinned to, if it is. Choices past its end are free.
@@ -249,6 +254,7 @@ pub fn best_picks(headline: Headline, slot: Slot, pinned: [Size?] = []) -> List<
   }
 
   best = try starts.first_where(start => start.has_a_word)
+  proof lead.all_is_shown_in_the_end(headline, best.picks)
   best.picks
 }
 

@@ -48,8 +48,9 @@ pub fn Slot.wrap(self, words: [Text]) -> List<Line> {
   // It accepts whatever the search finds room for.
   spec texts = words.map(word => word.bytes)
   spec is_measurable = @font.widths.has(' ') and every text in texts { is_word(text) }
-  claim if is_measurable and has_room_for_words(self, texts) { succeeds }
+  claim if is_measurable and has_room_for_words(self, texts) { never fails Overflow }
   claim if is_measurable and (every word in words { @font.covers(word) }) { never fails NoWidth }
+  claim if fails NoWidth { letter } { not @font.widths.has(letter) }
 
   var lines = List<Line>()
   for at, word in words {

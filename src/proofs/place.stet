@@ -1,6 +1,6 @@
 part of place
 
-proof fn letters_in_two(slot: Slot, start: Place?, first: [Char], second: [Char]) {
+pub proof fn letters_in_two(slot: Slot, start: Place?, first: [Char], second: [Char]) {
   decreases second.size
   claim after_letters(slot, start, first + second)
     == after_letters(slot, after_letters(slot, start, first), second)
@@ -44,7 +44,7 @@ proof fn spaced_is_joined(texts: [[u8]]) {
   if texts.size > 1 { spaced_is_joined(texts[..texts.size - 1]) }
 }
 
-proof fn only_words_matter(slot: Slot, start: Place?, text: [u8]) {
+pub proof fn only_words_matter(slot: Slot, start: Place?, text: [u8]) {
   require is_utf8(text)
   decreases text.size
   claim is_utf8(spaced(text.word_list()))
@@ -92,7 +92,7 @@ proof fn words_have_plain_gaps(words: [[u8]]) {
   letters_add_up(spaced(earlier), word + " ")
 }
 
-proof fn letters_add_up(first: [u8], second: [u8]) {
+pub proof fn letters_add_up(first: [u8], second: [u8]) {
   require is_utf8(first), is_utf8(second)
   claim is_utf8(first + second)
   claim letters_in(first + second) == letters_in(first) + letters_in(second)
@@ -146,11 +146,7 @@ proof fn a_word_is_one_stroke(slot: Slot, start: Place?, letters: [Char]) {
   require letters.size > 0, every letter in letters { not is_gap(letter) }
   decreases letters.size
   claim after_letters(slot, start, letters)
-    == if every letter in letters { slot.font.widths.has(letter) } {
-      after_width(slot, start, slot.font.total_width(letters))
-    } else {
-      none
-    }
+    == after_width(slot, start, slot.font.total_width(letters))
 
   if letters.size > 1 {
     a_word_is_one_stroke(slot, start, letters[..letters.size - 1])

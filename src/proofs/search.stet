@@ -38,17 +38,27 @@ proof fn overflow_is_final(slot: Slot, start: Place?, text: [Stroke], at: Int) {
 }
 
 spec fn place_after(headline: Headline, picks: [Size], count: Int, slot: Slot) -> Place? {
-  after_text(slot, top_left(), headline.text_up_to(picks, count))
+  after_letters(slot, top_left(), shown_up_to(headline, picks, count))
+}
+
+spec fn Start.shows(self, phrase: Phrase) -> List<Char> {
+  @lead.progress().shows(letters_in(@seam.text_of(phrase)), phrase.is_last)
+}
+
+spec fn Start.progress_after(self, phrase: Phrase) -> Progress {
+  @lead.progress().after(letters_in(@seam.text_of(phrase)), phrase.is_drop, phrase.is_last)
 }
 
 spec fn Start.place_after(self, phrase: Phrase, slot: Slot) -> Place? {
-  after_text(slot, @pen.place(), @seam.text_of(phrase))
+  after_letters(slot, @pen.place(), @shows(phrase))
 }
 
 proof fn spaces_are_strokes(start: Start, phrase: Phrase, slot: Slot) {
   spec pen = start.pen.place()
   spec before = if start.seam.puts_space_before(phrase) { after_gap(slot, pen) } else { pen }
   spec end = after_text(slot, before, phrase.text)
+
+  require start.lead is not :after_drop(_)
 
   claim start.place_after(phrase, slot)
     == if start.seam.puts_space_after(phrase) { after_gap(slot, end) } else { end }
@@ -91,6 +101,7 @@ spec fn Start.is_true_to(self, headline: Headline, slot: Slot, at: Int) -> Bool 
     and (every choice, pick in @picks { pick < headline.option_counts[choice] })
     and place_after(headline, @picks, at, slot) == @pen.place()
     and headline.seam_after(@picks, at) == @seam
+    and progress_after(headline, @picks, at) == @lead.progress()
     and headline.shows_a_word(@picks, at) == @has_a_word
 }
 
@@ -100,6 +111,7 @@ spec fn Start.keeps_up_with(self, rival: [Size], headline: Headline, slot: Slot,
     and is_no_worse(@picks, rival[..@picks.size])
     and has_as_much_room(@pen.place(), place_after(headline, rival, at, slot))
     and @seam == headline.seam_after(rival, at)
+    and @lead.progress() == progress_after(headline, rival, at)
     and @has_a_word == headline.shows_a_word(rival, at)
     and every later in at..headline.pieces.size {
       if headline.pieces[later] is :bracket(bracket) and bracket.choice < @picks.size {
@@ -129,6 +141,7 @@ spec fn is_best_first(starts: [Start]) -> Bool {
 spec fn Start.ends_after(self, start: Start, phrase: Phrase, slot: Slot) -> Bool {
   @pen.place() == start.place_after(phrase, slot)
     and @seam == start.seam.after(phrase)
+    and @lead.progress() == start.progress_after(phrase)
     and @has_a_word == (start.has_a_word or phrase.has_a_word)
 }
 
@@ -227,6 +240,7 @@ spec fn Start.has_outlook(self, outlook: Outlook, open: [Size]) -> Bool {
   outlook.word == @pen.word
     and outlook.has_a_word == @has_a_word
     and outlook.seam == @seam
+    and outlook.lead == @lead
     and outlook.tied_picks.size == open.size
     and every at, choice in open { @picks.get(choice) == outlook.tied_picks[at] }
 }
@@ -236,6 +250,7 @@ spec fn Start.outdoes(self, other: Start, open: [Size]) -> Bool {
     and @pen.word == other.pen.word
     and @has_a_word == other.has_a_word
     and @seam == other.seam
+    and @lead == other.lead
     and (@pen.line, @pen.x) <= (other.pen.line, other.pen.x)
     and every choice in open { @picks.get(choice) == other.picks.get(choice) }
 }
@@ -253,7 +268,8 @@ proof fn no_worse_after_same_pick(picks: [Size], others: [Size], rank: Size) {
 proof fn later_picks_are_unused(headline: Headline, picks: [Size], rank: Size, count: Int) {
   require 0 <= count <= headline.pieces.size, choice_count(headline.pieces[..count]) <= picks.size
   decreases count
-  claim headline.text_up_to(picks + [rank], count) == headline.text_up_to(picks, count)
+  claim shown_up_to(headline, picks + [rank], count) == shown_up_to(headline, picks, count)
+  claim progress_after(headline, picks + [rank], count) == progress_after(headline, picks, count)
   claim headline.seam_after(picks + [rank], count) == headline.seam_after(picks, count)
   claim headline.shows_a_word(picks + [rank], count) == headline.shows_a_word(picks, count)
 
@@ -263,15 +279,22 @@ proof fn later_picks_are_unused(headline: Headline, picks: [Size], rank: Size, c
 proof fn one_more_piece(headline: Headline, picks: [Size], slot: Slot, at: Int) {
   spec pieces = headline.pieces
   spec seam = headline.seam_after(picks, at)
+  spec progress = progress_after(headline, picks, at)
 
   require 0 <= at < pieces.size
 
   claim if headline.phrase_for(picks, at) is some(phrase) {
+    letters = letters_in(seam.text_of(phrase))
     headline.seam_after(picks, at + 1) == seam.after(phrase)
+      and progress_after(headline, picks, at + 1)
+        == progress.after(letters, phrase.is_drop, phrase.is_last)
       and headline.shows_a_word(picks, at + 1)
         == (headline.shows_a_word(picks, at) or phrase.has_a_word)
-      and place_after(headline, picks, at + 1, slot)
-        == after_text(slot, place_after(headline, picks, at, slot), seam.text_of(phrase))
+      and place_after(headline, picks, at + 1, slot) == after_letters(
+        slot,
+        place_after(headline, picks, at, slot),
+        progress.shows(letters, phrase.is_last),
+      )
   }
 
   claim choice_count(pieces[..at + 1])
@@ -282,7 +305,8 @@ proof fn one_more_piece(headline: Headline, picks: [Size], slot: Slot, at: Int) 
     }
 
   phrase = headline.phrase_for(picks, at) else return
-  place.text_in_two(slot, top_left(), headline.text_up_to(picks, at), seam.text_of(phrase))
+  shown = progress.shows(letters_in(seam.text_of(phrase)), phrase.is_last)
+  place.letters_in_two(slot, top_left(), shown_up_to(headline, picks, at), shown)
 }
 
 proof fn longer_start_is_true(
@@ -310,6 +334,12 @@ proof fn longer_start_is_true(
     } by {
       later_picks_are_unused(headline, start.picks, Size(rank), at)
     }
+  } else {
+    phrase = headline.phrases(Size(at))[0]
+    prove headline.phrase_for(next.picks, at) == phrase
+    start = starts.first_where(start => next.is_after_text(start, phrase, slot)) else return
+    prove start.is_true_to(headline, slot, at)
+    prove place_after(headline, next.picks, at + 1, slot) == start.place_after(phrase, slot)
   }
 }
 
@@ -333,7 +363,9 @@ proof fn some_start_keeps_up(
   piece = headline.pieces[at]
   reached = place_after(headline, rival, at, slot)
   phrases = headline.phrases(Size(at))
-  letters = letters_in(headline.seam_after(rival, at).text_of(phrases[piece.rank_in(rival)]))
+  phrase = phrases[piece.rank_in(rival)]
+  added = letters_in(headline.seam_after(rival, at).text_of(phrase))
+  letters = progress_after(headline, rival, at).shows(added, phrase.is_last)
   one_more_piece(headline, rival, slot, at)
   place.overflow_stays(slot, letters)
   if place_after(headline, rival, at + 1, slot) is none { return }
@@ -394,6 +426,7 @@ proof fn first_start_wins(starts: [Start], rival: [Size], headline: Headline, sl
   claim starts.first_where(start => start.has_a_word) is some(best)
     and is_no_worse(best.picks, rival)
 
+  lead.all_is_shown_in_the_end(headline, rival)
   at = starts.find_where(start => start.keeps_up_with(rival, headline, slot, end)) else return
   first = starts.find_where(start => start.has_a_word) else return
   if first < at {
