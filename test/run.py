@@ -61,7 +61,14 @@ crowded = f"{ties} {ties} {'[yy|y|] ' * 76}alleged"
     [{"name": "Card", "width": 580, "lines": 1}],
     [(f"\x1b[200~{crowded}\x1b[201~", "alleged")],
 )
-assert card["headline"] == "yy " * 20 + "alleged", card
+assert card["headline"] == "Yy " + "yy " * 19 + "alleged", card
+
+# A W is twice as wide as a w, so twenty ww with a capital would be a pixel too wide.
+[card] = edit(
+    [{"name": "Card", "width": 579, "lines": 1}],
+    [(f"\x1b[200~{crowded.replace('y', 'w')}\x1b[201~", "alleged")],
+)
+assert card["lines"] == [{"text": "x x " + "ww " * 19 + "alleged", "width": 575}], card
 
 # Pinning the first tie to its x leaves room for one yy fewer.
 [card] = edit(
