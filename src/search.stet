@@ -275,7 +275,9 @@ fn after_fixed_text(
 
   measured = strokes(phrase.text, slot)
   var longer = List<Start>()
-  for start in take starts {
+  for at, start in take starts {
+    invariant are_all_after_text(longer, (old starts)[..at], phrase, slot)
+
     pen = start.pen_after(phrase, measured, slot, space_width) else continue
     longer.push(start.showing(phrase, pen))
   }
@@ -346,6 +348,8 @@ fn Start.picking(self, choice: Size, rank: Size) -> Start? {
 
 // `pen` is where the phrase ends.
 fn Start.showing(take self, phrase: Phrase, pen: Pen) -> Start {
+  claim result.lead.progress() == (old self).progress_after(phrase)
+
   if @lead is not :settled { @lead = @lead_through(phrase).1 }
   Start { ..self, pen, seam: @seam.after(phrase), has_a_word: @has_a_word or phrase.has_a_word }
 }
