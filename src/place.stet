@@ -62,10 +62,6 @@ pub proof fn letters_make_one_text(text: [u8], letters: [Char]) {
 
   other = text_from(letters)
   unicode.utf8_decodes_to_scalars(other)
-  prove every at in 0..letters.size { utf8_chars(other)[at] == utf8_chars(text)[at] } by {
-    prove letters_in(other)[at] == letters[at]
-  }
-
   utf8_back(text, other)
 }
 

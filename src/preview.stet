@@ -218,7 +218,6 @@ proof fn only_a_capital_is_missing(headline: Headline, slot: Slot, picks: [Size]
   claim lacks_capital(headline, slot, picks) or every word in words { slot.font.covers(word) }
 
   search.every_wording_can_be_measured(headline, picks, headline.pieces.size, slot)
-  place.only_words_matter(slot, none, headline.shown_for(picks))
   if lacks_capital(headline, slot, picks) { return }
   place.words_can_be_measured(slot, headline.shown_for(picks))
   prove every word in words { slot.font.covers(word) } by { place.word_is_covered(slot, word) }

@@ -27,7 +27,6 @@ fn strokes(text: Str, slot: Slot) -> List<Stroke> {
   claim if fails NoWidth { letter } { lacks(slot, text, letter) }
   claim if succeeds { can_measure(slot, text) }
 
-  proof letters_are_chars(text)
   letters = text.char_list()
   for letter in letters {
     if not is_break(letter) and not slot.font.widths.has(letter) { fail NoWidth { letter } }
@@ -123,7 +122,6 @@ fn Start.lead_through(self, phrase: Phrase) -> (List<Char>, Lead) {
   claim result.0 == @shows(phrase) and result.1.progress() == @progress_after(phrase)
 
   added = @seam.spaced(phrase)
-  proof letters_are_chars(added)
   @lead.add(added.char_list(), phrase.is_drop, phrase.is_last)
 }
 

@@ -30,6 +30,8 @@ proof fn trimming_keeps_letters(text: [u8]) {
   // What's trimmed from each end is all spaces.
   start = spaces_from(text, 0)
   filter_none(text[..start], byte => not byte.is_space())
+
+  // The prover finds this half by itself, but a reader would miss it.
   filter_none(text[spaces_back(text, start, text.size)..], byte => not byte.is_space())
 }
 

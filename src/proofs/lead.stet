@@ -94,7 +94,6 @@ proof fn one_more_piece(
   )
 
   if progress is :after_drop(held) {
-    prove typed + letters == shown + (held + letters)
     capital.lead_in_stays(shown, held + letters)
   } else if has_drop {
     capital.later_letters_stay(typed, letters)
@@ -114,7 +113,6 @@ proof fn progress_is_true(headline: Headline, picks: [Size], count: Int) {
   if count == 0 { return }
   at = count - 1
   progress_is_true(headline, picks, at)
-  prove headline.phrase_for(picks, at) is not none
   phrase = headline.phrase_for(picks, at) else return
   added = headline.seam_after(picks, at).text_of(phrase)
   place.letters_add_up(headline.text_up_to(picks, at), added)

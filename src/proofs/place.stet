@@ -44,7 +44,7 @@ proof fn spaced_is_joined(texts: [[u8]]) {
   if texts.size > 1 { spaced_is_joined(texts[..texts.size - 1]) }
 }
 
-pub proof fn only_words_matter(slot: Slot, start: Place?, text: [u8]) {
+proof fn only_words_matter(slot: Slot, start: Place?, text: [u8]) {
   require is_utf8(text)
   decreases text.size
   claim is_utf8(spaced(text.word_list()))

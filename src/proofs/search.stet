@@ -64,11 +64,8 @@ proof fn spaces_are_strokes(start: Start, phrase: Phrase, slot: Slot) {
     == if start.seam.puts_space_after(phrase) { after_gap(slot, end) } else { end }
 
   first = space_if(start.seam.puts_space_before(phrase))
-  last = space_if(start.seam.puts_space_after(phrase))
   place.a_space_is_a_gap(slot, pen)
-  place.a_space_is_a_gap(slot, end)
   place.text_in_two(slot, pen, first, phrase.text)
-  place.text_in_two(slot, pen, first + phrase.text.bytes, last)
 }
 
 proof fn spaces_need_no_width(seam: Seam, phrase: Phrase, slot: Slot) {
@@ -76,7 +73,6 @@ proof fn spaces_need_no_width(seam: Seam, phrase: Phrase, slot: Slot) {
   claim can_measure(slot, seam.text_of(phrase))
 
   first = space_if(seam.puts_space_before(phrase))
-  place.a_space_is_a_gap(slot, none)
   place.text_in_two(slot, none, first, phrase.text)
   place.text_in_two(slot, none, first + phrase.text.bytes, space_if(seam.puts_space_after(phrase)))
 }
