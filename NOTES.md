@@ -58,7 +58,8 @@
   - ß becomes Ss, and ﬁ becomes Fi. A small letter that has no capital, or whose script doesn't start
     words with one, stays as it is.
   - A capital that the table lacks only stops a slot if it's in the wording that would be the best
-    were it to take no room, or in the one that would explain why nothing fits.
+    were it to take no room, or in the one that would explain why nothing fits. An option is marked
+    "can't fit" if pinning it would stop the slot.
 - A tie's name that's used only once is a mistake, since it's probably misspelled.
 - A `|` outside brackets is ordinary text, and so is a backslash that isn't before one of `[]|=\`.
 - A headline with a mistake in its brackets, or with no words, can't be exported.

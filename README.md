@@ -44,8 +44,20 @@ The best wording is the one that takes the fewest steps down your lists, where a
 Between equals, the earlier bracket keeps its words.
 
 Punctuation closes up after a drop, so `held [in Leeds], police say` can become "held, police say".
-Letters are never changed, so to keep a capital, write `[Senior minister|Minister]`. Brackets don't
-nest.
+Brackets don't nest.
+
+### The opening capital
+If a drop comes before a wording's first character, past any spaces, opening quotes and opening round
+brackets, a small letter there becomes its capital. So `[Former] health minister` can become "Health
+minister". A letter with a capital straight after it stays, as in "iPhone", and no later letter is ever
+changed. Your headline, the slot's lists and notes, and the export's `source` keep your spelling.
+
+The program can't know which other names want a small letter, so `[Sportswear firm] adidas` can become
+"Adidas". To keep one, use an alternative and not a drop: `[Sportswear firm adidas|adidas]`.
+
+It's the capital that's measured, so the table needs its width. If that's missing, a slot whose wording
+may need it says "Can't be measured". An earlier export that lacks a capital still opens, but no longer
+matches the screen, so Esc asks first.
 
 ### Stray marks
 A mark outside the brackets is never removed, so `Woman, [35], charged` can become "Woman,, charged".
@@ -136,17 +148,21 @@ tie's name.
 - Every letter has a width in the table, each line's width is their exact sum, no line is wider than
   the slot, and there are no more lines than it has. Each line takes as many words as fit.
 - All the unbracketed text is in it, in order, and it's more than just punctuation.
+- No letter differs from what you typed, except that a small first letter is replaced by its capital
+  exactly when a drop comes before it and no capital comes straight after it. The widths are those of
+  the wording with that capital. Which letters are small, and what their capitals are, is only tested.
 - Each bracket shows one of its own options, and tied brackets show options of the same rank. A
   bracket that's pinned in the slot shows its pinned option.
 - Closing up its punctuation changes nothing but spaces. After that, breaking it into lines never
   loses a word, splits one or runs two together.
 
 **The choice of wording,** once the brackets have no mistake. If any wording that obeys its pins fits a
-slot whose table has all the headline's letters, however its lines might be broken, the slot shows
-one, and none that fits and obeys them is better. "No version fits with your pins." appears only when
-some wording fits but none that obeys them, and the other "No version fits" only when none fits at
-all. A slot's preview is blank exactly when the headline has no words. Otherwise "Can't be measured"
-appears exactly when the table lacks the space or a letter of the headline. Working out a preview
+slot that can be measured, however its lines might be broken, the slot shows one, and none that fits
+and obeys them is better. "No version fits with your pins." appears only when some wording fits but
+none that obeys them, and the other "No version fits" only when none fits at all. A slot's preview is
+blank exactly when the headline has no words. Otherwise "Can't be measured" appears whenever the table
+lacks the space or a letter of the headline. The only other time is when it lacks a wording's opening
+capital, and no wording that fits and obeys the pins is better than that one. Working out a preview
 never panics, except that four functions keep run-time guards, for sums that would pass 64 bits.
 
 **Pins.** Short of emptying the headline, no edit changes or removes a pin, and changing one slot's
@@ -169,6 +185,8 @@ found in a wording with no drop. Finding them is otherwise only tested.
 - **Which spaces go** as punctuation closes up, and so that this step joins or splits no words.
 - **Which wordings have stray marks,** against a model of the rule above, and the warning.
 - **Which characters count as punctuation,** and so don't make a word.
+- **Which characters are small letters, capitals, accents or opening marks,** and each letter's
+  capital. Every small letter in Unicode is tried.
 - **Which `|`, `=` and `\` count as syntax,** and which headlines are refused as mistakes.
 - **The reason given** after "No version fits", and the list of what a wording gives up.
 - **Pinning:** the keys, telling identical brackets and ties apart, the "can't fit" marks and the
