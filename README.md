@@ -140,46 +140,54 @@ exports, and **n** or **Esc** goes back to editing. If they have changed again b
 y, the same rule applies to the new ones. A missing or empty file needs no question.
 
 ## What's proved
-**Reading what you type.** A headline that's accepted is what you typed. No letter, mark or space is
-lost, added or moved, none crosses a bracket or into another option, and each bracket keeps its
-tie's name.
+These rules are about what the program works out. Handling keys, drawing the screen, and reading and
+writing JSON are only tested, as is the rest of the next section.
+
+**Reading what you type.** In a headline that's accepted, no letter, mark or space is lost, added or
+moved, none crosses a bracket or into another option, and each bracket keeps its tie's name.
 
 **A wording that's shown as fitting,** whatever is pinned:
-- Every letter has a width in the table, each line's width is their exact sum, no line is wider than
-  the slot, and there are no more lines than it has. Each line takes as many words as fit.
+- Every letter has a width in the table, and each line's width is their exact sum. No line is wider
+  than the slot, there are never too many lines, and each takes as many words as fit.
 - All the unbracketed text is in it, in order, and it's more than just punctuation.
-- No letter differs from what you typed, except that a small first letter is replaced by its capital
-  exactly when a drop comes before it and no capital comes straight after it. The widths are those of
-  the wording with that capital. Which letters are small, and what their capitals are, is only tested.
-- Each bracket shows one of its own options, and tied brackets show options of the same rank. A
-  bracket that's pinned in the slot shows its pinned option.
-- Closing up its punctuation changes nothing but spaces. After that, breaking it into lines never
-  loses a word, splits one or runs two together.
+- Each bracket shows one of its own options, and tied brackets switch together. A bracket that's
+  pinned in the slot shows its pinned option.
+- No letter differs from what you typed, apart from the opening capital. A small first letter gets
+  that exactly when a drop comes before it and no capital comes straight after it. It's the capital
+  that's measured.
+- Breaking it into lines never loses a word, splits one or runs two together.
 
-**The choice of wording,** once the brackets have no mistake. If any wording that obeys its pins fits a
-slot that can be measured, however its lines might be broken, the slot shows one, and none that fits
-and obeys them is better. "No version fits with your pins." appears only when some wording fits but
-none that obeys them, and the other "No version fits" only when none fits at all. A slot's preview is
-blank exactly when the headline has no words. Otherwise "Can't be measured" appears whenever the table
-lacks the space or a letter of the headline. The only other time is when it lacks a wording's opening
-capital, and no wording that fits and obeys the pins is better than that one. Working out a preview
-never panics, except that four functions keep run-time guards, for sums that would pass 64 bits.
+Closing up punctuation is proved to change only spaces, but not to change the right ones. It can leave
+a space inside a quote or run two words together, as REVIEWS.md shows. The rules on fitting, above and
+below, take the spaces as it leaves them.
 
-**Pins.** Short of emptying the headline, no edit changes or removes a pin, and changing one slot's
-pins leaves the others' alone. A pin only holds on a bracket whose tie name and options it has
-recorded, and nothing is exported while one holds on none. Which bracket it finds is otherwise only
-tested.
+**The choice of wording,** once the brackets have no mistake:
+- If any wording fits a slot and obeys its pins, however its lines might be broken, the slot shows the
+  best one, unless it says "Can't be measured".
+- It says "No version fits with your pins." only when some wording fits, but none that obeys them. It
+  says any other "No version fits" only when none fits at all.
+- It says "There are no words yet." exactly when the headline has none.
+- Otherwise it says "Can't be measured" whenever its table lacks the space or a letter of the headline.
+  It can also say so when the table lacks a wording's opening capital, but never if a better wording
+  fits and obeys the pins.
+- Working this out never crashes, unless a sum passes 64 bits.
 
-**Previews and the export.** A draft's previews are those of its own text, slot for slot, each with
-that slot's pins. The record that's exported has that text, each slot's previewed lines and its pins
-in bracket order, and no headline for a slot that has no fit. The program writes no file but the
-export, and only goes ahead with replacing one that it has read as empty or as an earlier export.
-That export's source and pins are those being exported, those that are recorded as last opened or
-exported, or those that are passed on as agreed to. Gathering and checking a file's pins for that is
-only tested.
+**Pins.** Short of emptying the headline, no edit changes or removes a pin, though an edit can leave it
+lost. Nothing is exported while one is lost. A pin only holds on a bracket with the tie name and
+options that it has recorded, and changing one slot's pins leaves the others' alone. That it finds the
+right bracket, as among identical ones, is only tested.
 
-**Stray marks.** Nothing is exported if stray marks were found in a slot's wording, and none are
-found in a wording with no drop. Finding them is otherwise only tested.
+**The export.**
+- Each slot's preview is that of the current headline, with that slot's own pins.
+- The export has that headline, and each slot's previewed lines and pins. A slot with no fit gets no
+  headline.
+- Nothing is exported if stray marks were found in a slot's wording, and none are found in a wording
+  with no drop. Finding them is otherwise only tested.
+- The program writes no file but the export, and only replaces one that it has read as empty or as an
+  earlier export.
+- It replaces a different source or different pins only if they're on record as the ones that you last
+  opened, exported or agreed to replace. Keeping that record, and picking the source and pins out of a
+  file, are only tested.
 
 ## What's only tested
 - **Which spaces go** as punctuation closes up, and so that this step joins or splits no words.
