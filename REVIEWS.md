@@ -67,3 +67,64 @@ Each of these follows README.md or NOTES.md, but could hurt.
   and the line about y and n are out of view until you scroll, and nothing makes you scroll.
 - **Should overlapping ties be limited after all?** Twelve with three options took 5 s. With 21 of two
   options, Ctrl-C had done nothing after 7 s.
+
+## 2027-01-07, second review, at b994966
+The code hasn't changed since the review above, so its bugs and questions still stand. I read the code,
+and drove the built program where that review hadn't. Inputs are written as above.
+
+These found no bug:
+- About 2,000 generated headlines with nested quotes, round brackets, commas, stops and possessives,
+  each pinned to every mix of up to three drops. Each wording that wasn't warned of had the spaces that
+  a separate model gave it, unless a bracket held the spaces on both its sides, as asked about below.
+- Four copies exporting at once, 40 times. One always won, and the others were asked.
+- 100 kills during exports, a write that fails part way, and a copy that's stopped while it writes,
+  with a SIGTERM to the one that waits for it.
+- The export's folder missing, replaced or relinked while in use, and a link that dangles or is moved.
+- Ctrl-Z, then a resize or a kill. Screens down to 22 columns. Typed line breaks, and pastes with
+  control characters, invalid UTF-8 or emoji.
+- Pastes, clicks and other keys during the question about a newer export, and pinning after it.
+- 200 slots with eight tables of 21,000 letters each, where a key took about a hundredth of a second.
+
+### Bugs, worst first
+Both are rare, and neither loses work that the editor hasn't been shown.
+
+**4. Two drops move a plain closing quote onto the next word.** With
+`Minister makes 'sorry [not sorry]'[-style] apology to families`, the sidebar exports "Minister makes /
+'sorry 'apology to / families", with "Exported a headline for every slot." It should say "'sorry'
+apology", as it does when either bracket is deleted by hand. NOTES.md allows the space before the quote,
+since an option could run on from it, but not the loss of the space after it. That space was typed
+outside the brackets, and a drop only closes up to an opening mark. Likewise
+`'We got the fuel payment wrong [from day one]'[—minister tells MPs] today` exports "'We got the fuel /
+payment wrong / 'today". Bug 1 only leaves a space, whereas this removes one.
+
+**5. A y that arrives along with Ctrl-S replaces the newer export, if it was declined before.** Copy A
+exports `Minister in fraud probe`. Copy B opens the file, and exports `Minister in alleged fraud probe`.
+In A, add "s", press Ctrl-S, and answer n. Then send Ctrl-S and y together, as a slow connection might.
+NOTES.md says that a y "that arrives along with the Ctrl-S is ignored", so the question should stay up,
+as it does the first time. Instead A exports at once, and "alleged" is gone. A was shown B's headline
+earlier, so rule 8 holds, and the owner may prefer to reword the note.
+
+### For the owner to decide
+Each of these follows README.md or NOTES.md, but could hurt. The first four can lose work.
+- **Should the question about a newer export take more than one letter?** Press Ctrl-S when a colleague
+  has exported, and carry on typing ` today` without looking up. The question swallows " toda", and the
+  "y" replaces their headline. Their text is then nowhere on your screen.
+- **Should a correction that's made in the file itself be asked about?** Export `Minister in fraud
+  probe`, and add "alleged" to the banner's `headline` and line by hand. The next Ctrl-S removes it with
+  no question, since only the source and pins are compared.
+- **Should forgotten pins be mentioned?** Export a pin in "Sidebar", rename that slot "Side bar", and
+  start again. Nothing says that the pin is gone, and Ctrl-S replaces its wording with no question.
+- **Should Ctrl-C print the pins too?** If only a pin has changed since the export, it prints "Not
+  exported:" and the very text that was exported, and not what was lost.
+- **Should Ctrl-S notice that the homepage has changed?** Copy A is open while the sidebar is narrowed
+  to 120 px, and a new copy exports the same source for that. With `[Breaking:] Storm [Éowyn] closes
+  [hundreds of] schools [across Scotland and Northern Ireland|in Scotland|]`, Ctrl-S in A then puts back
+  a line of 135 px, with no question.
+- **Should spaces just inside a bracket be warned of?** `Police arrest[ two more senior ]officers in
+  Leeds fraud case` exports "arrestofficers" in the sidebar. `Minister faces [investigation | inquiry],
+  say police` exports "investigation , say".
+- **Should a no-break space go with a dropped word?** `[Prime minister Sir]⍽Keir Starmer says the fuel
+  payment is safe` exports a sidebar headline that starts with one, so its first line is indented.
+
+README.md's "tenth of a second" for a hundred brackets is too low if each option starts with its space,
+as in `[ in north London| in London|]`. That took from 0.35 s to 1.8 s, depending on the words.
