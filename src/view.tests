@@ -18,8 +18,14 @@ fn two_slots() -> List<Slot> {
   [sample_slot(400, 1, "Banner"), sample_slot(125, 3, "Sidebar")]
 }
 
-// Waits a moment, types the keys all at once, and returns the text on the screen.
+// Waits until the program is idle, types the keys all at once, and returns the text on the screen.
 fn press(edit app: App, edit session: ui.Session, keys: Str) -> Text {
+  if session.next_timeout() is not none { _ = press_meanwhile(edit app, edit session, "") }
+  press_meanwhile(edit app, edit session, keys)
+}
+
+// The same, for keys that were typed while it was still busy with the last ones.
+fn press_meanwhile(edit app: App, edit session: ui.Session, keys: Str) -> Text {
   session.advance(1ms)
   session.send_keys(keys)
   frame =
@@ -514,6 +520,39 @@ test "a y that was typed before the question was on the screen isn't an answer" 
   _ = theirs.export_as("Minister cleared")
   expect asks_about(mine.press("yy"), "Minister cleared")
   expect export.load("out.json")?.source == "Minister cleared"
+}
+
+test "nor is one that arrives along with Ctrl-S, if that export was asked about before" {
+  var mine = after_a_correction().0
+  _ = mine.press("s{ctrl_s}")
+  _ = mine.press(each("n", escape, ""))
+  expect asks_about(mine.press("{ctrl_s}y"), "Minister in alleged fraud probe")
+  expect export.load("out.json")?.source == "Minister in alleged fraud probe"
+  _ = mine.press("y")
+  expect export.load("out.json")?.source == "Minister in fraud probes"
+}
+
+test "nor is one that was typed while Ctrl-S waited for the file" {
+  var mine = after_a_correction().0
+  _ = mine.press("s{ctrl_s}")
+  screen = press_meanwhile(edit mine.app, edit mine.session, "y")
+  expect asks_about(screen, "Minister in alleged fraud probe")
+  expect export.load("out.json")?.source == "Minister in alleged fraud probe"
+}
+
+const not_replaced = "Not exported: there's a newer export."
+
+test "typing on after Ctrl-S answers no, and is entered in the headline" {
+  var mine = after_a_correction().0
+  expect asks_about(mine.press("s{ctrl_s}"), "Minister in alleged fraud probe")
+  screen = mine.press(each(" today", "\x1b[200~ today\n\x1b[201~"))
+  expect screen.contains("│ Minister in fraud probes today ") and not screen.contains("?")
+  expect screen.contains(not_replaced)
+  expect export.load("out.json")?.source == "Minister in alleged fraud probe"
+
+  expect asks_about(mine.press(ctrl_s), "Minister in alleged fraud probe")
+  expect not mine.press("y").contains(not_replaced)
+  expect export.load("out.json")?.source == "Minister in fraud probes today"
 }
 
 type Story = fire | flood | storm  // None has a y or an n, which would answer a question.
