@@ -599,3 +599,57 @@ test "whatever two editors do, a headline is only replaced by one who has seen i
     expect json.try_decode<export.Export>(contents.utf8_lossy())?.source == file
   }
 }
+
+// `text` is what the key enters in the headline.
+table Press | keys: Str             | text: Str {
+  save      | ctrl_s                | ""
+  yes       | "y"                   | "y"
+  no        | "n"                   | "n"
+  capital   | "Y"                   | "Y"
+  space     | " "                   | " "
+  pasted    | "\x1b[200~y\x1b[201~" | "y"
+  enter     | "\r"                  | ""
+}
+
+type Presses = List<Press> where it.size <= 3
+
+// `together` arrive all at once, and `meanwhile` before the screen has been drawn for those.
+data Burst { follows_rival: Bool, together: Presses, meanwhile: Presses }
+type Bursts = List<Burst> where it.size <= 4
+
+test "whatever is typed and however fast, only a y that's first after the question says yes" (
+  is_in_slot: Bool,
+  bursts: Bursts,
+) {
+  run_as_written()
+  var mine = Running.new(), file: Text? = none
+  var desk = Desk { typed: "mine" }, is_warned = false
+  _ = mine.press(if is_in_slot { "mine\t" } else { "mine" })
+  for at, burst in [Burst { follows_rival: true, together: [:save], meanwhile: [] }] + bursts {
+    if burst.follows_rival {
+      file = "theirs {at}"
+      io.save("out.json", json.encode(export.Export { source: "theirs {at}", slots: [] }))
+    }
+
+    var has_seen_question = desk.asked is not none
+    for key in burst.together + burst.meanwhile {
+      is_asked = desk.asked is not none
+      if key is :save or (key is :yes and is_asked and has_seen_question) {
+        desk.export(edit file, if key is :yes { copy desk.asked } else { none })
+        (has_seen_question, is_warned) = (false, false)
+      } else if key is :no and is_asked {
+        desk.asked = none
+      } else if key is not :enter and not (key is :yes and is_asked) {
+        (desk.typed, desk.asked) = ("{desk.typed else ""}{key.text}", none)
+        if is_asked { is_warned = true }
+      }
+    }
+
+    _ = mine.press(burst.together.map(key => key.keys).join(""))
+    later = burst.meanwhile.map(key => key.keys).join("")
+    screen = press_meanwhile(edit mine.app, edit mine.session, later)
+    expect export.load("out.json")?.source == file and mine.app.editor.text() == desk.typed
+    expect screen.contains("Replace the newer export?") == (desk.asked is not none)
+    expect screen.contains(not_replaced) == is_warned
+  }
+}
