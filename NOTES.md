@@ -1,10 +1,8 @@
 # Notes
 
 ## Open questions
-- What if a slot's table has a small letter but not its capital, as the example's have "à" but no
-  "À"? For now the slot says "Can't be measured" only when its answer depends on that capital, so a
-  slot that keeps the opening words still gets its headline. The other way is to refuse every slot, as
-  for a letter that I typed.
+- Should Backspace and the other editing keys answer no to "Replace the newer export?", as text does?
+  For now they do nothing, so they don't count as typing in rule 13, and a y after them is a yes.
 
 ## Rules that must always hold
 1. A headline shown as fitting never exceeds its slot: no line is too wide, summed in whole pixels
@@ -24,6 +22,8 @@
 11. A drop at the start never leaves a headline beginning with a small letter, apart from words such
     as "iPhone". It's the capital that's measured, so rules 1 and 4 hold of what's shown.
 12. No letter but that first one ever differs from what I typed.
+13. Typing on after Ctrl-S never replaces a colleague's export, unless the first thing that I type
+    after the question appears is y.
 
 ## Other rules
 - The wording with the fewest steps down the editor's lists is the best, and a drop is a step.
@@ -64,8 +64,10 @@
 - A `|` outside brackets is ordinary text, and so is a backslash that isn't before one of `[]|=\`.
 - A headline with a mistake in its brackets, or with no words, can't be exported.
 - A headline that can't be exported is refused before any question about a newer export.
-- A y only answers that question once its source and pins have been drawn, so one that arrives along with the
-  Ctrl-S is ignored. Ctrl-S during the question looks at the file afresh, like any other Ctrl-S.
+- A y only answers that question once it has been drawn, each time that it's asked. So one that arrives
+  along with the Ctrl-S, or while that's busy, is ignored. Ctrl-S during the question looks at the file
+  afresh, like any other Ctrl-S.
+- A capital Y or N is text there, and so is any paste, even of a y. An n or Esc leaves no notice.
 - Ctrl-S from the question about quitting never quits, even after a y.
 - A headline counts as exported only while the export file matches the screen, pins included, and so
   never while a pin is lost. If it doesn't, Esc asks first, and however the program ends, it prints

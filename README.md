@@ -139,6 +139,11 @@ most recently opened or exported, Ctrl-S shows them and asks "Replace the newer 
 exports, and **n** or **Esc** goes back to editing. If they have changed again by the time you press
 y, the same rule applies to the new ones. A missing or empty file needs no question.
 
+Any other text that you type or paste answers no, and is entered in the headline. The screen then says
+"Not exported: there's a newer export." until your next Ctrl-S. A y that's typed first is still a yes,
+even if you meant it as the start of "yesterday". Keys that aren't text, such as Backspace, do nothing
+during the question, so a y after them is a yes too.
+
 ## What's proved
 These rules are about what the program works out. Handling keys, drawing the screen, and reading and
 writing JSON are only tested, as is the rest of the next section.
@@ -201,7 +206,8 @@ right bracket, as among identical ones, is only tested.
   warning of a lost pin. Generated runs of edits and pins are compared with a model.
 - **The screen:** that each key makes a new draft, and that its previews are what's drawn.
 - **The question about a newer export:** keeping that record, showing the source and pins, and that
-  only a y agrees to it. Generated runs of two editors are compared with a model.
+  only a y that's typed first agrees to it. Generated runs of two editors, and bursts of keys, are
+  compared with models.
 - **The files:** reading the homepage, turning the record into JSON, restoring its pins, telling
   whether the export still matches the screen, and surviving a power cut or two exports at once.
 

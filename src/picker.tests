@@ -47,8 +47,13 @@ fn Running.frame(edit self) -> tui.Frame {
   })
 }
 
-// Waits a moment, types the keys all at once, and returns the text on the screen.
+// Waits until the program is idle, types the keys all at once, and returns the text on the screen.
 fn Running.press(edit self, keys: Str) -> Text {
+  if @session.next_timeout() is not none {
+    @session.advance(1ms)
+    _ = @frame()
+  }
+
   @session.advance(1ms)
   @session.send_keys(keys)
   @frame().text()
@@ -311,7 +316,7 @@ test "Ctrl-S asks before it replaces a colleague's pins, and shows them" {
   expect question.contains("Replace the newer export?")
   expect question.contains("Phone card pins #1 (drop Breaking:)")
   expect question.contains("Sidebar pins #4 in Scotland")
-  expect mine.press("{down}{right}{backspace}x") == question
+  expect mine.press("{down}{right}{backspace}") == question
   expect current_on(mine.press(each("n", escape))) == "Sidebar" and io.read("out.json") == before
 
   // Their pins change again while I'm being asked, so my y isn't an answer to those.
@@ -321,6 +326,16 @@ test "Ctrl-S asks before it replaces a colleague's pins, and shows them" {
     and exported_pins()[1] is not none
   _ = mine.press("y")
   expect exported_pins() == [none, none, `[{"bracket":4,"option":2}]`]
+}
+
+test "typing on from a slot says that there's a newer export, until the next Ctrl-S" {
+  var mine = pinned_storm(), theirs = Running.new("Storm hits")
+  _ = theirs.press(ctrl_s)
+  _ = mine.press(ctrl_s)
+  expect current_on(mine.press(" today")) is none and mine.wordings()[0].ends_with(" today")
+  for keys in [backspace, "{tab}{down}", escape, escape, "n"] { _ = mine.press(keys) }
+  expect mine.red_text().trim() == "Not exported: there's a newer export."
+  expect not mine.press("{ctrl_s}n").contains("newer export")
 }
 
 test "a tie is listed and pinned as one bracket" {

@@ -8,10 +8,15 @@ import ./picker { Picker }
 import ./preview { Preview }
 import ./slot { Line, Slot }
 
-// What came of the last export. It's shown until the headline or a pin is changed.
-data Notice { text: Text, style: Style }
+// What came of the last Ctrl-S. Most are only shown until the headline or a pin is changed.
+data Notice { text: Text, style: Style, outlasts_edits: Bool = false }
 
-type Question = quit | replace(newer: Version)
+type Question = quit | replace(newer: Version, asked_in_round: Int)
+
+// The program works in rounds: it fires its timers, handles the keys that have arrived, and draws.
+// So the keys of the round that asks a question were typed before it was on the screen. So were
+// those of the next, if they came while Ctrl-S was busy.
+const rounds_before_yes = 2
 
 pub type App {
   editor: Editor,
@@ -22,8 +27,8 @@ pub type App {
   question: Question? = none,
   // The version that was most recently opened or exported.
   known_version: Version?,
-  // The newer export's version that was most recently drawn in a question.
-  shown_version: Version? = none,
+  // Rounds are only counted while a question waits for them.
+  round: Int = 0,
 }
 
 // `opened` is the version in the export file, if it has one.
@@ -62,6 +67,7 @@ pub fn show(edit app: App, export_path: Path) {
       // The input would take these two keys for a search of its history.
       :key(:char('r'), :ctrl) => {}
       :key(:char('s'), :ctrl) => app.export_to(export_path)
+      _ if app.question is some(:replace(_, _)) and is_typing_on(event) => app.type_on(event)
       else => if app.question is not none or not app.takes_for_slots(event) { return false }
     }
 
@@ -84,7 +90,10 @@ pub fn show(edit app: App, export_path: Path) {
   if ui.has_changed("focus", "{is_editing}") and is_editing { app.current = none }
 
   source = app.editor.text()
-  if source != app.draft.source { (app.draft, app.notice) = (app.draft.retyped(source), none) }
+  if source != app.draft.source {
+    app.draft = app.draft.retyped(source)
+    app.clear_notice_after_edit()
+  }
 
   match app.draft.reading {
     :mistaken(mistake) => ui.text(" {mistake.problem.message()}", style: bad)
@@ -112,7 +121,8 @@ pub fn show(edit app: App, export_path: Path) {
 
   match copy app.question {
     some(:quit) => quit_dialog(edit app)
-    some(:replace(newer)) => replace_dialog(edit app, newer, export_path)
+    some(:replace(newer, asked_in_round)) =>
+      replace_dialog(edit app, newer, asked_in_round, export_path)
     none => {}
   }
 }
@@ -124,8 +134,7 @@ fn App.takes_for_slots(edit self, event: Event) -> Bool {
     :key(:tab, :shift) => @current = picker.tabbed(@current, -1, @draft)
     _ if @current is none => return false
     :key(:escape, :plain) => @current = none
-    :key(:char(_), :plain) => @type_in_headline(event)
-    :paste(text) => @type_in_headline(:paste(as_entered(text)))
+    :key(:char(_), :plain) | :paste(_) => @type_in_headline(event)
     // Some terminals send it this way.
     :key(:char('h'), :ctrl) => return @press_in_slot(:backspace)
     :key(key, :plain) => return @press_in_slot(key)
@@ -139,14 +148,18 @@ fn App.press_in_slot(edit self, key: Key) -> Bool {
   edit current = @current else return false
   before = copy @draft.pins
   is_taken = current.press(key, edit @draft)
-  if @draft.pins != before { @notice = none }
+  if @draft.pins != before { @clear_notice_after_edit() }
   is_taken
+}
+
+fn App.clear_notice_after_edit(edit self) {
+  if @notice is some(notice) and not notice.outlasts_edits { @notice = none }
 }
 
 // The input only gets the focus back after this event, so the text goes straight to its editor.
 fn App.type_in_headline(edit self, event: Event) {
   @current = none
-  _ = @editor.handle_event(event)
+  _ = @editor.handle_event(if event is :paste(text) { :paste(as_entered(text)) } else { event })
 }
 
 // A paste of one line loses the line breaks at its end, as it does in the input.
@@ -164,15 +177,32 @@ fn quit_dialog(edit app: App) {
   })
 }
 
-fn replace_dialog(edit app: App, newer: Version, export_path: Path) {
+// Whether it's text, and not an answer to the question about a newer export.
+fn is_typing_on(event: Event) -> Bool {
+  event is :paste(_) or (event is :key(:char(letter), :plain) and letter is not 'y' | 'n')
+}
+
+// The editor may not have looked up, so the notice has to be there when she does.
+fn App.type_on(edit self, event: Event) {
+  @question = none
+  @notice = Notice {
+    text: "Not exported: there's a newer export.",
+    style: bad,
+    outlasts_edits: true,
+  }
+
+  @type_in_headline(event)
+}
+
+fn replace_dialog(edit app: App, newer: Version, asked_in_round: Int, export_path: Path) {
   ui.dialog("replace", "Replace the newer export?", () => {
     ui.text(newer.source, style: Style { bold: true })
     ui.text(newer.pins_text())
     ui.label("y replace it   n keep editing")
 
-    // Keys that arrive together are all handled before the screen is drawn, and a timer only after.
-    if ui.after("drawn {newer}", 1us) { app.shown_version = newer }
-    if app.shown_version == newer and ui.is_pressed(:char('y')) {
+    if app.round < asked_in_round + rounds_before_yes {
+      if ui.after("round {app.round}", 1us) { app.round += 1 }
+    } else if ui.is_pressed(:char('y')) {
       app.export_to(export_path, newer)
     }
 
@@ -213,7 +243,7 @@ fn App.export_to(edit self, path: Path, agreed: Version? = none) {
   replaceable = [@known_version, agreed].filter_map(version => version)
   export.save(path, exported, replaceable) catch e {
     match e {
-      export.NewerExport(newer) => @question = :replace(newer.version)
+      export.NewerExport(newer) => @question = :replace(newer.version, @round)
       else => @notice = Notice { text: "Not exported: {e}", style: bad }
     }
 

@@ -464,7 +464,7 @@ fn after_a_correction() -> (Running, Running) {
 test "Ctrl-S asks before it replaces a colleague's correction" {
   var mine = after_a_correction().0
   expect asks_about(mine.press("s{ctrl_s}"), "Minister in alleged fraud probe")
-  expect asks_about(mine.press(each(ctrl_s, "\r", "x")), "Minister in alleged fraud probe")
+  expect asks_about(mine.press(each(ctrl_s, "\r")), "Minister in alleged fraud probe")
   screen = mine.press(each("n", escape))
   expect screen.contains("│ Minister in fraud probes ") and not screen.contains("?")
   expect export.load("out.json")?.source == "Minister in alleged fraud probe"
@@ -555,7 +555,7 @@ test "typing on after Ctrl-S answers no, and is entered in the headline" {
   expect export.load("out.json")?.source == "Minister in fraud probes today"
 }
 
-type Story = fire | flood | storm  // None has a y or an n, which would answer a question.
+type Story = fire | flood | storm  // None has a y or an n, which the question would take.
 type Deed = exporting(Story) | agreeing | declining | restarting | emptying_file
 type Deeds = List<(Bool, Deed)> where it.size <= 10
 
@@ -578,9 +578,10 @@ test "whatever two editors do, a headline is only replaced by one who has seen i
     edit desk = desks[who]
     match deed {
       :exporting(story_name) => {
-        // While she's being asked, only the Ctrl-S gets through.
+        // While she's being asked, her Ctrl-U doesn't get through.
         _ = running.export_as(story_name.name)
-        if desk.asked is none { desk.typed = story_name.name }
+        kept = if desk.asked is none { "" } else { desk.typed else "" }
+        desk.typed = "{kept}{story_name.name}"
         desk.export(edit file, none)
       }
       :agreeing => if desk.asked is not none {
