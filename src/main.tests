@@ -1,4 +1,5 @@
 // These tests run the real main on a fake terminal. Time is simulated, so waiting takes no time.
+import file_details
 import sockets { FakeSignals }
 import system { FakeDisk, FakeEnv, FakeLog, FakeStdin, FakeStdout }
 import unix { FakeStderr, FakeTerminal }
@@ -85,6 +86,54 @@ test "it won't start if the export would replace some other file" {
   run_as_written()
   Env.arguments = ["homepage.json", "homepage.json"]
   expect main() == 1 and has_logged("can't export to homepage.json: the file is already there")
+}
+
+type NotAFile = folder | pipe | device
+
+// Returns the name of the thing, or of a link to it.
+fn NotAFile.make(self, is_linked: Bool) -> Path {
+  path: Path = if self is :device { "/dev/null" } else { "thing" }
+  if self is :folder { io.make_folders(path) }
+  if self is :pipe { file_details.make_pipe(path, 0x1b6) }
+  if not is_linked { return path }
+  file_details.make_symlink(path, "link")
+  "link"
+}
+
+test "it won't start if the export is anything but an ordinary file, or a link to one" {
+  run_as_written()
+  path = each(NotAFile.all).make(is_linked: each(false, true))
+  before = io.stat(path)
+  Env.arguments = ["homepage.json", "{path.display()}"]
+  Stdin.after(1s, escape)
+  expect main() == 1 and has_logged("can't export to {path.display()}: ")
+  expect Stdout.out.is_empty() and io.stat(path) == before
+}
+
+test "such a thing is never written to or waited for, if the export turns into one" {
+  run_as_written()
+  path = each(NotAFile.all).make(is_linked: each(false, true))
+  before = io.stat(path)
+  var app = App.new(none, homepage.read_slots(example)), session = ui.Session.new((120, 24))
+  for (keys, shown) in [("storm{ctrl_s}", "Not exported: "), (escape, "Quit without exporting?")] {
+    session.send_keys(keys)
+    frame =
+      session.render((edit provider) => with ui.View = edit provider { view.show(edit app, path) })
+
+    expect frame.text().contains(shown) and io.stat(path) == before
+  }
+}
+
+test "a link is followed to an earlier export, or to where there's none yet" {
+  run_as_written()
+  file_details.make_symlink("real.json", "out.json")
+  for keys in ["Storm", " nears"] {
+    Stdin.after(1s, "{keys}{ctrl_s}")
+    Stdin.after(2s, escape)
+    expect main() == 0
+  }
+
+  expect export.load("real.json")?.source == "Storm nears"
 }
 
 test "a wrong command line exits with 2" {
