@@ -134,6 +134,10 @@ those of slots that are gone are forgotten. A file that isn't an export is never
 includes one whose pins name a bracket or an option that its source lacks, or one bracket twice in a
 slot.
 
+The export has to be an ordinary file, a link to one, or missing. Anything else, such as a folder or a
+named pipe, is refused at the start. If it turns into such a thing later, Ctrl-S says so and writes
+nothing.
+
 If the file holds an export whose source and pins are neither those on your screen nor those that you
 most recently opened or exported, Ctrl-S shows them and asks "Replace the newer export?". **y**
 exports, and **n** or **Esc** goes back to editing. If they have changed again by the time you press
@@ -209,7 +213,8 @@ right bracket, as among identical ones, is only tested.
   only a y that's typed first agrees to it. Generated runs of two editors, and bursts of keys, are
   compared with models.
 - **The files:** reading the homepage, turning the record into JSON, restoring its pins, telling
-  whether the export still matches the screen, and surviving a power cut or two exports at once.
+  whether the export still matches the screen, refusing one that isn't an ordinary file, and surviving
+  a power cut or two exports at once.
 
 Two more tests go from end to end. In one, generated headlines, with ties, punctuation and escapes, are
 typed out, and each slot's preview is compared with trying every wording. The other makes generated

@@ -229,16 +229,29 @@ fn version_in(contents: [u8]) -> Version? {
   version
 }
 
+// Fails unless the path leads to an ordinary file, or to nothing. Reading a named pipe could keep
+// the program waiting for ever.
+fn check_is_file(path: Path) {
+  found = io.stat(path) else return
+  if found.kind is :folder { fail io.error(path, :is_folder) }
+  if found.kind is not :file { fail io.error(path, :not_file) }
+}
+
+fn contents_of(path: Path) -> List<u8> {
+  check_is_file(path)
+  io.read(path)
+}
+
 // Returns the headline that was last exported here, if one was.
 pub fn load(path: Path) -> Version? {
-  contents = io.read(path) catch io.Error { reason: :missing, .. } { return none }
+  contents = contents_of(path) catch io.Error { reason: :missing, .. } { return none }
   version_in(contents)
 }
 
 // Whether the file holds just what this draft shows, even if that has stray marks and couldn't be
 // exported now. One that can't be read doesn't, as far as anyone can tell.
 pub fn is_up_to_date(path: Path, draft: Draft) -> Bool {
-  var earlier = json.decode_strict<Export>(io.read(path)) catch _ { return false }
+  var earlier = json.decode_strict<Export>(contents_of(path)) catch _ { return false }
   for edit entry in earlier.slots {
     listed = entry.pins.take() else continue
     if not listed.is_empty() { entry.pins = listed.sorted() }
@@ -251,8 +264,9 @@ pub fn is_up_to_date(path: Path, draft: Draft) -> Bool {
 // exports may be replaced. They're checked in the same turn as the write, so no other copy of the
 // program can export in between.
 pub fn save(path: Path, exported: Export, replaceable: [Version] = []) {
-  claim never uses files except [io.update]
+  claim never uses files except [io.stat, io.update]
 
+  check_is_file(path)
   io.update(path, wait: lock_wait, before => {
     // Only an empty file or an earlier export is replaced. Something else may have taken the name
     // since the program started.

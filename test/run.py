@@ -68,6 +68,7 @@ with running(banner) as (program, _):
 
 os.rename("export.json", "pipe")
 with running(banner) as (program, keyboard):
+    press(keyboard, "", "Headline")
     press(keyboard, "Storm", "Storm")
     os.rename("pipe", "export.json")
     press(keyboard, "\x13", "pipe")
