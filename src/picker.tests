@@ -477,6 +477,39 @@ test "a tie that a new bracket joins loses its pin" {
   expect running.press(ctrl_s).contains("Not exported: lost pins in Banner.")
 }
 
+// Pins each of the banner's brackets to its drop, and presses Ctrl-S.
+fn after_exporting_drops(typed: Str) -> Running {
+  var running = Running.new(typed)
+  _ = running.press("{tab}{"{down}{right}".repeat(typed.count("["))}{ctrl_s}")
+  running
+}
+
+fn expect_exported_with_drops(typed: Str, banner: Str) {
+  var running = after_exporting_drops(typed)
+  expect running.wordings()[0] == banner and running.red_text() == ""
+  expect json.decode<export.Export>(io.read("out.json")).slots[0].headline == banner
+}
+
+test "a mark closes up beside a dash, a colon or a no-break space" {
+  (typed, banner) = each(
+    ("New anti-‘[very] woke’ row", "New anti-‘woke’ row"),
+    ("‘We were wrong [from day one]’—minister", "‘We were wrong’—minister"),
+    ("PM:‘[very] sorry’", "PM:‘sorry’"),
+    ("Man held [in Leeds],\u{a0}police say", "Man held,\u{a0}police say"),
+  )
+
+  expect_exported_with_drops(typed, banner)
+}
+
+test "a plain quote stays with its own word" {
+  (typed, banner) = each(
+    ("Fans cheer [reunited ]'S Club' stars", "Fans cheer 'S Club' stars"),
+    ("Minister makes 'sorry [not sorry]'[-style] apology", "Minister makes 'sorry' apology"),
+  )
+
+  expect_exported_with_drops(typed, banner)
+}
+
 // The rest compares runs of edits and pins with a model of the rules, which tries every wording. It
 // uses none of the program's own code to say what's right.
 table Item  | typed: Str            | options: Str | second_half: Str {
