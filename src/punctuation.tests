@@ -68,13 +68,16 @@ table Fragment  | typed: Str | kept: Str {
   gap           | " "        | " "
   comma         | ","        | ","
   quote         | "'"        | "'"
+  dash          | "-"        | "-"
+  colon         | ":"        | ":"
   optional      | "[b]"      | "b"
   spaced_before | "[ c]"     | " c"
   spaced_after  | "[d ]"     | "d "
 }
 
 fn words_without_marks(text: Str) -> List<Text> {
-  text.words().map(word => copy word.replace(",", "").replace("'", "")).filter(word => word != "")
+  parted = text.replace("-", " ").replace(":", " ")
+  parted.words().map(word => copy word.replace(",", "").replace("'", "")).filter(word => word != "")
 }
 
 test "closing up never joins or splits words, or loses a mark" (fragments: List<(Fragment, Bool)>) {
@@ -103,33 +106,50 @@ test "closing up never joins or splits words, or loses a mark" (fragments: List<
 
 // The ways to carry on a well-spaced sentence, with what each says when its brackets take their
 // first options, and their second. A _ marks the side on which a mark touches its neighbor.
-table Sequel      | typed: Str       | first: Str | second: Str {
-  word            | " a"             | "a"        | "a"
-  optional        | " [b]"           | "b"        | ""
-  with_its_space  | "[ b]"           | "b"        | ""
-  blank_option    | " [b| ]"         | "b"        | ""
-  alternatives    | " [b|c]"         | "b"        | "c"
-  comma           | ","              | "_,"       | "_,"
-  optional_comma  | "[,]"            | "_,"       | ""
-  aside           | "[, c]"          | "_, c"     | ""
-  either_mark     | "[: c|?]"        | "_: c"     | "_?"
-  closing_quote   | "’"              | "_’"       | "_’"
-  plain_closing   | "'"              | "_'"       | "_'"
-  closing_bracket | `\]`             | "_]"       | "_]"
-  possessive      | "’s"             | "_’s"      | "_’s"
-  opening_quote   | " ‘[b]"          | "‘_ b"     | "‘_"
-  plain_opening   | " '[b]"          | "'_ b"     | "'_"
-  opening_bracket | ` \[[b]`         | "[_ b"     | "[_"
-  either_opening  | " [(|‘][b]"      | "(_ b"     | "‘_"
-  after_a_lead    | " [c: ]'[b]"     | "c: '_ b"  | "'_"
-  after_any_lead  | " [c: |d: ]‘[b]" | "c: ‘_ b"  | "d: ‘_"
-  fraction        | " [0].5"         | "0.5"      | ".5"
-  either_fraction | " [0].[5|7]"     | "0.5"      | ".7"
+table Sequel       | typed: Str       | first: Str    | second: Str {
+  word             | " a"             | "a"           | "a"
+  optional         | " [b]"           | "b"           | ""
+  with_its_space   | "[ b]"           | "b"           | ""
+  blank_option     | " [b| ]"         | "b"           | ""
+  alternatives     | " [b|c]"         | "b"           | "c"
+  comma            | ","              | "_,"          | "_,"
+  optional_comma   | "[,]"            | "_,"          | ""
+  aside            | "[, c]"          | "_, c"        | ""
+  either_mark      | "[: c|?]"        | "_: c"        | "_?"
+  closing_quote    | "’"              | "_’"          | "_’"
+  plain_closing    | "'"              | "_'"          | "_'"
+  closing_bracket  | `\]`             | "_]"          | "_]"
+  possessive       | "’s"             | "_’s"         | "_’s"
+  opening_quote    | " ‘[b]"          | "‘_ b"        | "‘_"
+  plain_opening    | " '[b]"          | "'_ b"        | "'_"
+  opening_bracket  | ` \[[b]`         | "[_ b"        | "[_"
+  either_opening   | " [(|‘][b]"      | "(_ b"        | "‘_"
+  after_a_lead     | " [c: ]'[b]"     | "c: '_ b"     | "'_"
+  after_any_lead   | " [c: |d: ]‘[b]" | "c: ‘_ b"     | "d: ‘_"
+  fraction         | " [0].5"         | "0.5"         | ".5"
+  either_fraction  | " [0].[5|7]"     | "0.5"         | ".7"
+  after_a_dash     | " a-‘[b]"        | "a-‘_ b"      | "a-‘_"
+  after_a_colon    | " a:'[b]"        | "a:'_ b"      | "a:'_"
+  after_no_break   | " a\u{a0}'[b]"   | "a\u{a0}'_ b" | "a\u{a0}'_"
+  after_either     | " [c—|d:]([b]"   | "c—(_ b"      | "d:(_"
+  after_a_prefix   | " [c–]'[b]"      | "c–'_ b"      | "'_"
+  before_a_dash    | "’—a"            | "_’—a"        | "_’—a"
+  before_no_break  | ",\u{a0}a"       | "_,\u{a0}a"   | "_,\u{a0}a"
+  before_a_suffix  | "'[-c]"          | "_'-c"        | "_'"
+  hyphenated_s     | "'s-a"           | "_'s-a"       | "_'s-a"
+  quoted_s         | " [c ]'S a"      | "c 'S a"      | "'S a"
+  s_after_a_colon  | " [c:]'S a"      | "c:'S a"      | "'S a"
+  elided_s         | " [c ]’s-a"      | "c ’s-a"      | "’s-a"
+  quoted_minus     | " [c ]'-5"       | "c '-5"       | "'-5"
+  quoted_ellipsis  | " [c:]'… a"      | "c:'… a"      | "'… a"
+  quoted_stop      | " [c ]'?' a"     | "c '?' a"     | "'?' a"
+  cut_off_ellipsis | " '[…] a"        | "'… a"        | "'a"
+  broken_off       | " a—'[ c]"       | "a—' c"       | "a—'"
+  ends_in_a_colon  | " a:'[-c]"       | "a:'-c"       | "a:'"
+  ends_in_a_dash   | " [c-]'? a"      | "c-'? a"      | "_'? a"
 }
 
-test "whatever is dropped from a well-spaced sentence, it stays well spaced" (
-  sequels: List<(Sequel, Bool)>,
-) {
+fn expect_well_spaced(sequels: [(Sequel, Bool)]) {
   var source = "a", said = "a", picks = List<Size>()
   for (sequel, takes_second) in sequels {
     source.add(sequel.typed)
@@ -140,6 +160,19 @@ test "whatever is dropped from a well-spaced sentence, it stays well spaced" (
 
   expected = said.words().list().join(" ").replace("_ ", "").replace(" _", "").replace("_", "")
   expect wording(source, picks) == expected
+}
+
+test "whatever is dropped from a well-spaced sentence, it stays well spaced" (
+  sequels: List<(Sequel, Bool)>,
+) {
+  expect_well_spaced(sequels)
+}
+
+test "that's so for any two ways to carry on" {
+  first = (each(Sequel.all), each(false, true))
+  for sequel in Sequel.all {
+    for takes_second in [false, true] { expect_well_spaced([first, (sequel, takes_second)]) }
+  }
 }
 
 test "a word needs more than punctuation and spaces" {
