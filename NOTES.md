@@ -24,6 +24,7 @@
 12. No letter but that first one ever differs from what I typed.
 13. Typing on after Ctrl-S never replaces a colleague's export, unless the first thing that I type
     after the question appears is y.
+14. Closing up never runs two words together, or moves a quote onto a different word.
 
 ## Other rules
 - The wording with the fewest steps down the editor's lists is the best, and a drop is a step.
@@ -33,9 +34,18 @@
 - There's no limit on ties that overlap, however slow they make each key.
 - Lines break only at spaces, never at a hyphen or a no-break space. Each takes as many words as fit.
 - A run of spaces, tabs or pasted line breaks counts as one space, and none is measured at a line's end.
-- A drop closes up to a closing mark or a possessive ’s that ends a word, and to an opening mark that
-  starts one. So `up [0].5%` keeps its space, as does a mark that some option could run on from.
-  Dashes and no-break spaces don't close up. With nothing dropped, the spaces are as they were typed.
+- For closing up:
+  - A drop closes up to a closing mark or a possessive ’s that ends a word, and to an opening mark that
+    starts one. So `up [0].5%` keeps its space, as does a mark that some option could run on from.
+  - Dashes and no-break spaces don't close up. With nothing dropped, the spaces are as they were typed.
+  - One mark still closes up to another, so `‘sorry’ [today], says PM` gives "‘sorry’, says PM".
+  - The words that are put back for a drop are its bracket's first option that isn't blank.
+  - With those put back, a plain quote opens at the start or after a space, a dash or a colon, unless
+    the word plainly ends there, as in `'Wait—' he said`. After a space, even a stop may start a
+    quotation, as in `'?'`. In any of those places, a ’s starts a word and isn't a possessive.
+  - A plain quote between a dash or a colon and a dash or an ellipsis could face either way, so it
+    doesn't close up at all.
+  - Any space that a line can't break at counts as a no-break space.
 - In looking for stray marks:
   - A no-break space is a space. A bracket that shows only ordinary spaces is a drop.
   - A dash stands alone if the wording has a space, or an end, on its side away from the drop.

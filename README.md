@@ -43,8 +43,19 @@ the slots, and **Esc** quits. It asks first if the export file doesn't match the
 The best wording is the one that takes the fewest steps down your lists, where a tie steps as one.
 Between equals, the earlier bracket keeps its words.
 
-Punctuation closes up after a drop, so `held [in Leeds], police say` can become "held, police say".
 Brackets don't nest.
+
+### Closing up
+Punctuation closes up after a drop, so `held [in Leeds], police say` can become "held, police say". An
+opening mark does so after a space, a no-break space, a dash or a colon, as in `anti-‘[very] woke’`. A
+closing mark does so before a space, a no-break space or a dash, as in `wrong [today]’—minister`.
+
+A plain quote faces the way that it does with the dropped words put back, and stays with its own word.
+So `cheer [reunited ]'S Club'` can become "cheer 'S Club'".
+
+A possessive closes up to whichever word is left before it. The program can't know whether that makes
+sense, so `Prince William [of Wales]’s visit` can become "Prince William’s visit", but `Police quiz
+[Starmer]’s aide` can become "Police quiz’s aide", with no warning.
 
 ### The opening capital
 If a drop comes before a wording's first character, past any spaces, opening quotes and opening round
@@ -166,9 +177,8 @@ moved, none crosses a bracket or into another option, and each bracket keeps its
   that's measured.
 - Breaking it into lines never loses a word, splits one or runs two together.
 
-Closing up punctuation is proved to change only spaces, but not to change the right ones. It can leave
-a space inside a quote or run two words together, as REVIEWS.md shows. The rules on fitting, above and
-below, take the spaces as it leaves them.
+Closing up punctuation is proved to change only spaces. That it changes the right ones is only tested.
+The rules on fitting, above and below, take the spaces as it leaves them.
 
 **The choice of wording,** once the brackets have no mistake:
 - If any wording fits a slot and obeys its pins, however its lines might be broken, the slot shows the
@@ -199,7 +209,8 @@ right bracket, as among identical ones, is only tested.
   file, are only tested.
 
 ## What's only tested
-- **Which spaces go** as punctuation closes up, and so that this step joins or splits no words.
+- **Which spaces go** as punctuation closes up, and so that this step joins or splits no words and
+  moves no quote. Generated sentences have to stay well spaced, whatever is dropped.
 - **Which wordings have stray marks,** against a model of the rule above, and the warning.
 - **Which characters count as punctuation,** and so don't make a word.
 - **Which characters are small letters, capitals, accents or opening marks,** and each letter's

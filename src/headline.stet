@@ -3,7 +3,7 @@ part proofs/headline
 
 import ./capital { capitalized, is_lead_in, with_capital }
 import ./place { letters_in, text_from }
-import ./punctuation { Ahead, Phrase, Seam, ends_word, has_a_word, starts_with_closing_mark }
+import ./punctuation { Ahead, Phrase, Seam, Tail, has_a_word, starts_with_closing_mark, tail_of }
 
 // `options` is in order of preference, and an empty one drops the words. `choice` says which of the
 // headline's choices decides this bracket. Tied brackets share one, so they can't disagree.
@@ -88,6 +88,21 @@ pub fn Piece.texts(self) -> List<Text> {
   }
 }
 
+// Returns the text that the piece shows, or if that's a drop, the words that it leaves out.
+pub fn Piece.put_back(self, shown: Str) -> Text {
+  if shown.trim().is_empty()
+      and self is :bracket(bracket)
+      and bracket.options.first_where(option => not option.trim().is_empty()) is some(dropped) {
+    return dropped
+  }
+
+  shown
+}
+
+fn Piece.phrase(self, shown: Str, ahead: Ahead) -> Phrase {
+  Phrase.new(shown, @put_back(shown), is_option: self is :bracket(_), ahead)
+}
+
 pub fn Headline.has_words(self) -> Bool {
   @pieces.any(piece => piece.texts().any(text => has_a_word(text)))
 }
@@ -169,26 +184,32 @@ pub fn Headline.phrases(self, at: Size) -> List<Phrase> {
 
   piece = @pieces[at]
   ahead = ahead_of(@pieces[at + 1..])
-  piece.texts().map(text => Phrase.new(text, is_option: piece is :bracket(_), ahead))
+  piece.texts().map(text => piece.phrase(text, ahead))
 }
 
 fn ahead_of(later: [Piece]) -> Ahead {
   Ahead {
-    ends_word: always_end_word(later),
+    tail: longest_tail(later),
     may_be_closing_mark: may_start_closing(later),
     is_end: later.is_empty(),
   }
 }
 
-// Whether, whatever is picked, these pieces can add only closing marks to the word before them.
-fn always_end_word(pieces: [Piece]) -> Bool {
+// The most that any picks let these pieces add to the word before them.
+fn longest_tail(pieces: [Piece]) -> Tail {
+  var longest = Tail.marks
   for piece in pieces {
-    answers = piece.texts().map(text => ends_word(text))
-    if answers.has(false) { return false }
-    if not answers.has(none) { return true }
+    var may_go_on = false
+    for text in piece.texts() {
+      (tail, is_settled) = tail_of(text)
+      longest = longest.at_least(tail)
+      if not is_settled { may_go_on = true }
+    }
+
+    if longest is :runs_on or not may_go_on { break }
   }
 
-  true
+  longest
 }
 
 // Whether some picks put a closing mark first in these pieces, apart from spaces.
@@ -211,7 +232,7 @@ pub spec fn Headline.phrase_for(self, picks: [Size], at: Int) -> Phrase? {
 pub spec fn Headline.seam_after(self, picks: [Size], count: Int) -> Seam {
   decreases count
 
-  if count <= 0 { return :space }
+  if count <= 0 { return Seam {} }
   earlier = @seam_after(picks, count - 1)
   if @phrase_for(picks, count - 1) is some(phrase) { earlier.after(phrase) } else { earlier }
 }
@@ -271,13 +292,13 @@ pub fn Headline.words(self, picks: [Size]) -> List<Text> {
   claim result.map(word => word.bytes) == @shown_for(picks).word_list()
   claim every word in result { not word.is_empty() and not word.has(' ') }
 
-  var text = "", seam = Seam.space, is_open = true, opens_with_drop = false
+  var text = "", seam = Seam {}, is_open = true, opens_with_drop = false
   for at, part in @parts(picks) {
     invariant text == @text_up_to(picks, at) and seam == @seam_after(picks, at)
     invariant is_open == letters_in(text).all(is_lead_in)
     invariant opens_with_drop == @opens_with_drop(picks, at)
 
-    phrase = Phrase.new(part, is_option: @pieces[at] is :bracket(_), ahead_of(@pieces[at + 1..]))
+    phrase = @pieces[at].phrase(part, ahead_of(@pieces[at + 1..]))
     prove @phrase_for(picks, at) == phrase
     added = seam.spaced(phrase)
     proof place.letters_are_chars(added)

@@ -3,7 +3,23 @@
 // In `Man held [in Leeds], police say`, a plain drop would leave "Man held , police say". Whether a
 // space is wanted can depend on several brackets, as in `‘[very] [risky]’`. So a wording is put
 // together phrase by phrase, and the space after each is held back until the next one is known.
+//
+// A plain quote can open or close. It faces the way that it does with the dropped words put back.
 import unicode
+
+// What comes before a mark, past any opening marks. A *joint* is a dash or a colon.
+pub type Context = space | joint | word
+
+// What's left of a word, from some point in it. Each case is more than the one before.
+pub type Tail =
+  | marks     // Closing marks other than those below, and then a space or the end.
+  | stops     // They include a full stop, ? or !.
+  | quotable  // A quotation may start that way too: with an ellipsis, an s or a dash.
+  | runs_on
+
+pub fn Tail.at_least(self, other: Tail) -> Tail {
+  if Int(other) > Int(self) { other } else { self }
+}
 
 // One of the texts that a piece may show. `text` leaves out the spaces at its two ends.
 pub data Phrase {
@@ -12,40 +28,45 @@ pub data Phrase {
   has_space_after: Bool,
   is_drop: Bool,
   has_a_word: Bool,
-  is_one_word: Bool,
-  // It starts with marks that end a word, unlike the one in ".5".
-  starts_closing: Bool,
-  // Its last word is nothing but opening marks.
-  ends_opening: Bool,
+  // These two describe its start and its end. A drop has those of the words that it leaves out.
+  tail: Tail,
+  context_after: Context?,
+  first: Mark,
+  last: Mark,
   // A closing mark may be the next thing after it.
   may_precede_mark: Bool,
   is_last: Bool,
 }
 
+// Whether there's a mark that can close up at one end of a phrase. One that's `two_faced` may
+// belong to the word on its other side.
+pub type Mark = absent | sure | two_faced
+
 // What can come after a piece, whatever is picked.
 pub data Ahead {
-  // Nothing but closing marks can be added to the piece's last word.
-  ends_word: Bool,
+  // The most that can be added to the piece's last word.
+  tail: Tail,
   may_be_closing_mark: Bool,
   is_end: Bool,
 }
 
-pub fn Phrase.new(typed: Str, is_option: Bool, ahead: Ahead) -> Phrase {
+// `put_back` is the same as `typed`, unless that's a drop.
+pub fn Phrase.new(typed: Str, put_back: Str, is_option: Bool, ahead: Ahead) -> Phrase {
   claim result.text == typed.trim() and result.has_a_word == has_a_word(typed)
   claim result.is_drop == (is_option and typed.trim().is_empty()) and result.is_last == ahead.is_end
 
   text = typed.trim()
-  has_space_before = typed.trim_start() != typed
-  last_word = text.words().last() else ""
+  (tail, is_settled) = tail_of(put_back)
   Phrase {
     text,
-    has_space_before,
+    has_space_before: typed.trim_start() != typed,
     has_space_after: typed.trim_end() != typed,
     is_drop: is_option and text.is_empty(),
     has_a_word: has_a_word(typed),
-    is_one_word: last_word == text,
-    starts_closing: not has_space_before and (ends_word(typed) else ahead.ends_word),
-    ends_opening: last_word.char_list().all(is_opening_mark),
+    tail: if is_settled { tail } else { tail.at_least(ahead.tail) },
+    context_after: context_after(put_back),
+    first: closing_mark_at_start(typed),
+    last: opening_mark_at_end(typed),
     may_precede_mark: ahead.may_be_closing_mark,
     is_last: ahead.is_end,
   }
@@ -67,81 +88,152 @@ pub fn is_closing_mark(letter: Char) -> Bool {
   letter is ',' | '.' | ':' | ';' | '!' | '?' | '…' | ')' | ']' | '’' | '”' | '\'' | '"'
 }
 
+pub fn is_plain_quote(letter: Char) -> Bool { letter is '\'' | '"' }
+
+pub fn is_dash(letter: Char) -> Bool { letter is '-' | '–' | '—' }
+
 pub fn starts_with_closing_mark(text: Str) -> Bool {
   text.bytes.decode_char(0) is some((letter, _)) and is_closing_mark(letter)
 }
 
-// Whether the text has only closing marks, or a possessive, before its first space. Returns none if
-// it runs out before that's settled.
-pub fn ends_word(text: Str) -> Bool? {
-  var follows_apostrophe = false
-  for letter in text.chars {
-    if letter is ' ' | '\t' | '\n' | '\r' | '\x0c' { return true }
-    if not (is_closing_mark(letter) or (follows_apostrophe and letter is 's' | 'S')) {
-      return false
-    }
-
-    follows_apostrophe = letter is '\'' | '’'
-  }
-
-  none
+// A ’s may be a possessive, or may start a word such as ’s-Hertogenbosch.
+fn closing_mark_at_start(text: Str) -> Mark {
+  if ["'", "\"", "’s", "’S"].any(mark => text.starts_with(mark)) { return :two_faced }
+  if starts_with_closing_mark(text) { :sure } else { :absent }
 }
 
-// How a wording ends so far, which decides whether its next phrase gets a space.
-pub type Seam =
+fn opening_mark_at_end(text: Str) -> Mark {
+  letter = text.char_list().last() else return :absent
+  if is_plain_quote(letter) {
+    :two_faced
+  } else if is_opening_mark(letter) {
+    :sure
+  } else {
+    :absent
+  }
+}
+
+// Returns none if the text has nothing but opening marks.
+pub fn context_after(text: Str) -> Context? {
+  letters = text.char_list()
+  last = try letters.last_where(letter => not is_opening_mark(letter))
+  if last.is_space() { :space } else if is_dash(last) or last == ':' { :joint } else { :word }
+}
+
+// Returns the tail that the text starts with, and false if it runs out before that's settled.
+pub fn tail_of(text: Str) -> (Tail, Bool) {
+  var tail = Tail.marks, previous = ' '
+  for letter in text.chars {
+    if letter.is_space() { return (tail, true) }
+    if is_dash(letter) { return (:quotable, true) }
+    is_possessive = previous is '\'' | '’' and letter is 's' | 'S'
+    if is_possessive or letter == '…' or (previous == '.' and letter == '.') {
+      tail = :quotable
+    } else if letter is '.' | '?' | '!' {
+      tail = tail.at_least(:stops)
+    } else if not is_closing_mark(letter) {
+      return (:runs_on, true)
+    }
+
+    previous = letter
+  }
+
+  (tail, false)
+}
+
+// Whether a two-faced mark belongs to the word before it.
+pub table faces_back(before: Context, after: Tail) -> Bool {
+  :word  | _                => true
+  :joint | :marks or :stops => true
+  :space | :marks           => true
+  _      | _                => false
+}
+
+// What the end of a wording so far does to the spaces around it.
+pub type Edge =
   | space            // A space is being held back. A wording starts here too.
   | space_then_drop  // That space goes if a closing mark comes next.
   | word
+  | joint              // A word can start here with no ordinary space.
   | opening            // The word so far is nothing but opening marks.
+  | quote_after_joint  // This opens in `PM:'[very] sorry'`, but not in `'Wait—'[ he said] today`.
   | opening_then_drop  // Any spaces that come next go.
 
-table past_space(seam: Seam) -> Seam {
+// How a wording ends so far, which decides whether its next phrase gets a space. `context` is how
+// it ends with the dropped words put back.
+pub data Seam { edge: Edge = :space, context: Context = :space }
+
+table past_space(edge: Edge) -> Edge {
   :opening_then_drop => :opening_then_drop
   else               => :space
 }
 
-table past_drop(seam: Seam) -> Seam {
-  :space or :space_then_drop     => :space_then_drop
-  :opening or :opening_then_drop => :opening_then_drop
-  :word                          => :word
+// `dropped` is the tail that the dropped words start with.
+table past_drop(edge: Edge, dropped: Tail) -> Edge {
+  :space or :space_then_drop     | _        => :space_then_drop
+  :opening or :opening_then_drop | _        => :opening_then_drop
+  :quote_after_joint             | :runs_on => :opening_then_drop
+  :quote_after_joint or :word    | _        => :word
+  :joint                         | _        => :joint
 }
 
-// Returns the seam that the phrase's own text meets.
-fn Seam.up_to(self, phrase: Phrase) -> Seam {
+// The edge after a phrase's last mark, or its lack of one, if no word is just before that.
+table edge_of(last: Mark, put_back: Context) -> Edge {
+  :absent    | _      => :joint
+  :sure      | _      => :opening
+  :two_faced | :space => :opening
+  :two_faced | :joint => :quote_after_joint
+  :two_faced | :word  => :word
+}
+
+// Returns the edge that the phrase's own text meets.
+fn Seam.up_to(self, phrase: Phrase) -> Edge {
   if phrase.is_drop {
-    return past_drop(if phrase.has_space_before { past_space(past_drop(self)) } else { self })
+    edge = past_drop(@edge, phrase.tail)
+    return if phrase.has_space_before { past_drop(past_space(edge), phrase.tail) } else { edge }
   }
 
-  if phrase.has_space_before { past_space(self) } else { self }
+  if phrase.has_space_before { past_space(@edge) } else { @edge }
+}
+
+// Whether the phrase starts with marks that end the word before it, unlike the one in ".5".
+fn Seam.is_closed_by(self, phrase: Phrase) -> Bool {
+  phrase.tail is not :runs_on and match phrase.first {
+    :absent => false
+    :sure => true
+    :two_faced => faces_back(@context, phrase.tail)
+  }
 }
 
 pub fn Seam.puts_space_before(self, phrase: Phrase) -> Bool {
   not phrase.text.is_empty() and match @up_to(phrase) {
     :space => true
-    :space_then_drop => not phrase.starts_closing
-    :word | :opening | :opening_then_drop => false
+    :space_then_drop => not @is_closed_by(phrase)
+    :word | :joint | :opening | :quote_after_joint | :opening_then_drop => false
   }
 }
 
 pub fn Seam.after(self, phrase: Phrase) -> Seam {
+  context = phrase.context_after else @context
   met = @up_to(phrase)
-  if phrase.text.is_empty() { return met }
+  if phrase.text.is_empty() { return Seam { edge: met, context } }
+  if phrase.has_space_after { return Seam { edge: :space, context } }
 
-  // A plain quote can open or close, and only opens if no word is just before it.
+  // Opening marks that are joined on to a word don't close up, or two words would run together.
   extends_a_word = match met {
     :word => true
-    :space_then_drop | :opening_then_drop => phrase.starts_closing
-    :space | :opening => false
+    :space_then_drop | :opening_then_drop => @is_closed_by(phrase)
+    :space | :joint | :opening | :quote_after_joint => false
   }
 
-  is_opening = phrase.ends_opening and not (phrase.is_one_word and extends_a_word)
-  if phrase.has_space_after { :space } else if is_opening { :opening } else { :word }
+  is_in_word = if phrase.context_after is some(own) { own is :word } else { extends_a_word }
+  Seam { edge: if is_in_word { :word } else { edge_of(phrase.last, context) }, context }
 }
 
 // A space that no mark can take away is also written at once, which changes no word. The search
 // can then forget the width of the word before it, and is far quicker on a long run of brackets.
 pub fn Seam.puts_space_after(self, phrase: Phrase) -> Bool {
-  not phrase.may_precede_mark and @after(phrase) is :space | :space_then_drop
+  not phrase.may_precede_mark and @after(phrase).edge is :space | :space_then_drop
 }
 
 pub fn Seam.spaced(self, phrase: Phrase) -> Text {

@@ -93,7 +93,7 @@ type Start {
   picks: List<Size> = [],
   steps: Int = 0,
   pen: Pen = Pen {},
-  seam: Seam = :space,
+  seam: Seam = Seam {},
   lead: Lead = :no_drop,
   has_a_word: Bool = false,
 }

@@ -1,6 +1,6 @@
 // Finds the marks that a drop leaves stray, as in "Woman,, charged" or "PM drops ‘’ plan".
 import ./headline { Headline, Piece }
-import ./punctuation { is_closing_mark, is_opening_mark, makes_a_word }
+import ./punctuation { is_closing_mark, is_dash, is_opening_mark, makes_a_word }
 
 // A drop is stood in for by the letters that it leaves out, since they tell which way a plain quote
 // beside it faces.
@@ -44,14 +44,7 @@ fn letters_of(headline: Headline, parts: [Text]) -> List<Letter> {
   var letters = List<Letter>()
   for at, piece in headline.pieces {
     is_dropped = is_drop(piece, parts[at])
-    options = piece.texts()
-    text: Str = if is_dropped {
-      options.first_where(option => not option.trim().is_empty()) else " "
-    } else {
-      parts[at]
-    }
-
-    for char in text.chars { letters.push(Letter { char, is_dropped }) }
+    for char in piece.put_back(parts[at]).chars { letters.push(Letter { char, is_dropped }) }
   }
 
   letters
@@ -63,8 +56,6 @@ fn are_stray(left: Mark?, right: Mark) -> Bool {
   mark = left else return is_pause_or_stop
   (mark.is_pause_before_drop() and is_pause_or_stop) or (mark.opens() and right.closes())
 }
-
-fn is_dash(char: Char) -> Bool { char is '-' | '–' | '—' }
 
 // To tell whether a dash stands alone, only its side away from the drop matters. On the other side
 // there's a space, an end of the wording, or the very mark that it clashes with.
