@@ -449,6 +449,13 @@ test "a capital that the table lacks stops only the slot that needs it" {
   expect running.wordings() == ["", "New à la carte menu", "New à la carte menu"]
 }
 
+test "that's so with no pins too" {
+  var running = Running.new("[Restaurant owners warn] à la carte menus are dying out")
+  whole = "Restaurant owners warn à la carte menus are dying out"
+  expect running.wordings() == [whole, whole, ""]
+  expect running.panels()[2] == ["Can't be measured. The table has no width for “À” (U+00C0)."]
+}
+
 test "an earlier export that lacks a capital opens with its pins, and no longer matches" {
   is_pinned = each(false, true)
   io.save(
@@ -505,6 +512,38 @@ test "a plain quote stays with its own word" {
   (typed, banner) = each(
     ("Fans cheer [reunited ]'S Club' stars", "Fans cheer 'S Club' stars"),
     ("Minister makes 'sorry [not sorry]'[-style] apology", "Minister makes 'sorry' apology"),
+  )
+
+  expect_exported_with_drops(typed, banner)
+}
+
+test "what's left of a dropped word is warned of, and isn't exported" {
+  var running = after_exporting_drops(
+    each(
+      "[Starmer]’s plan fails",
+      "[Starmer]'s plan fails",
+      "Breaking: [Starmer]’s plan fails",
+      "[Nurses]’ strike ends",
+      "[Anti]-war march ends",
+      "Anti-[vaccine] protest ends",
+      "PM [Starmer]—again",
+      "Man held\u{a0}[in Leeds], police say",
+    )
+  )
+
+  expect running.panels()[0].has("A drop leaves stray marks. Put them inside its bracket.")
+  expect running.red_text().contains("Not exported: stray marks in Banner.")
+  expect not io.exists("out.json")
+}
+
+test "a mark that still has its word isn't stray" {
+  (typed, banner) = each(
+    ("PM[ Starmer]—again", "PM—again"),
+    ("Prince William [of Wales]’s visit", "Prince William’s visit"),
+    ("Lows of [about ]-5C", "Lows of -5C"),
+    ("[Minister: ]'S Club' reunite", "'S Club' reunite"),
+    ("[The ]’90s are back", "’90s are back"),
+    ("Prices up [0].5%", "Prices up .5%"),
   )
 
   expect_exported_with_drops(typed, banner)
