@@ -3,6 +3,9 @@
 ## Open questions
 - Should Backspace and the other editing keys answer no to "Replace the newer export?", as text does?
   For now they do nothing, so they don't count as typing in rule 13, and a y after them is a yes.
+- Should more leftovers count as stray marks? With their brackets dropped, `‘[Anti]-war’ march`,
+  `Breaking: [Nurses]’ strike` and `PM [Starmer]:‘sorry’` give "‘-war’ march", "Breaking:’ strike" and
+  "PM :‘sorry’". For now they're exported, since README.md's list doesn't have them.
 
 ## Rules that must always hold
 1. A headline shown as fitting never exceeds its slot: no line is too wide, summed in whole pixels
@@ -52,6 +55,9 @@
   - A stop ends a word unless a letter, a number or a symbol follows it, past any other stops.
   - A plain quote faces the way that it does with the dropped words put back. It opens at the start,
     or after a space, a dash or a colon. A ’ that only starts a word, as in ’90s, doesn't close.
+  - A ’s or 's is a possessive if it's typed on to a word, and no letter or number follows it.
+  - The spaces beside a dash are those that are left after closing up.
+  - A no-break space is beside a drop if only drops and spaces lie between them.
   - The opening and closing marks needn't be a pair.
 - An earlier export with stray marks opens with its warning, and counts as exported until it's changed.
 - A wording with no words doesn't count as fitting. Punctuation and spaces alone aren't words, but a

@@ -78,12 +78,18 @@ it's mended. Put the marks inside the bracket, as in `Woman[, 35,] charged`.
 A *pause* is a comma, a colon, a semicolon or a dash that stands alone (-, – or —). A *stop* is a
 full stop, ? or ! that ends a word. A *drop* is a bracket that shows nothing. A wording has stray
 marks when only drops and spaces, with at least one drop, lie between:
-- the wording's start, or a pause, and a following pause or stop;
+- the wording's start, or a pause, and a following pause, stop or possessive ’s or 's;
+- the wording's start and a closing quote or a possessive's bare apostrophe, as in `[Nurses]’ strike`;
 - a pause and the wording's end; or
 - an opening quote or round bracket and a closing one.
 
-This catches no other bad punctuation, so `Man,, held` is exported as you typed it. Wordings that no
-slot shows don't matter.
+It also has them when a drop leaves:
+- a space or an end beside a dash that has neither on either side with the dropped words put back, as
+  in `[Anti]-war march` or `PM [Starmer]—again`; or
+- a mark that would have closed up, had a no-break space beside the drop been an ordinary one.
+
+This catches no other bad punctuation, so `Man,, held` is exported as you typed it, and `‘[Anti]-war’`
+can become "‘-war’". Wordings that no slot shows don't matter.
 
 ### Pins
 To overrule one slot, pin a bracket's option there, and the rest is fitted around it. **Tab** goes

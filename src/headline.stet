@@ -187,6 +187,13 @@ pub fn Headline.phrases(self, at: Size) -> List<Phrase> {
   piece.texts().map(text => piece.phrase(text, ahead))
 }
 
+// Returns the phrase for the piece at `at`, if it were to show this text.
+pub fn Headline.phrase_at(self, at: Size, shown: Str) -> Phrase {
+  require at < @pieces.size
+
+  @pieces[at].phrase(shown, ahead_of(@pieces[at + 1..]))
+}
+
 fn ahead_of(later: [Piece]) -> Ahead {
   Ahead {
     tail: longest_tail(later),
@@ -298,7 +305,7 @@ pub fn Headline.words(self, picks: [Size]) -> List<Text> {
     invariant is_open == letters_in(text).all(is_lead_in)
     invariant opens_with_drop == @opens_with_drop(picks, at)
 
-    phrase = @pieces[at].phrase(part, ahead_of(@pieces[at + 1..]))
+    phrase = @phrase_at(at, part)
     prove @phrase_for(picks, at) == phrase
     added = seam.spaced(phrase)
     proof place.letters_are_chars(added)

@@ -88,8 +88,6 @@ pub fn is_closing_mark(letter: Char) -> Bool {
   letter is ',' | '.' | ':' | ';' | '!' | '?' | '…' | ')' | ']' | '’' | '”' | '\'' | '"'
 }
 
-pub fn is_plain_quote(letter: Char) -> Bool { letter is '\'' | '"' }
-
 pub fn is_dash(letter: Char) -> Bool { letter is '-' | '–' | '—' }
 
 pub fn starts_with_closing_mark(text: Str) -> Bool {
@@ -104,19 +102,16 @@ fn closing_mark_at_start(text: Str) -> Mark {
 
 fn opening_mark_at_end(text: Str) -> Mark {
   letter = text.char_list().last() else return :absent
-  if is_plain_quote(letter) {
-    :two_faced
-  } else if is_opening_mark(letter) {
-    :sure
-  } else {
-    :absent
-  }
+  if letter is '\'' | '"' { :two_faced } else if is_opening_mark(letter) { :sure } else { :absent }
 }
 
 // Returns none if the text has nothing but opening marks.
-pub fn context_after(text: Str) -> Context? {
+fn context_after(text: Str) -> Context? {
   letters = text.char_list()
-  last = try letters.last_where(letter => not is_opening_mark(letter))
+  context_of(try letters.last_where(letter => not is_opening_mark(letter)))
+}
+
+pub fn context_of(last: Char) -> Context {
   if last.is_space() { :space } else if is_dash(last) or last == ':' { :joint } else { :word }
 }
 

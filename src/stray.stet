@@ -1,13 +1,23 @@
 // Finds the marks that a drop leaves stray, as in "Woman,, charged" or "PM drops ‘’ plan".
 import ./headline { Headline, Piece }
-import ./punctuation { is_closing_mark, is_dash, is_opening_mark, makes_a_word }
+import ./punctuation {
+  Context, Seam, Tail, context_of, faces_back, is_closing_mark, is_dash, is_opening_mark,
+  makes_a_word, tail_of,
+}
 
 // A drop is stood in for by the letters that it leaves out, since they tell which way a plain quote
-// beside it faces.
-data Letter { char: Char, is_dropped: Bool }
+// beside it faces. `follows_space` is only set on a piece's first character, and says whether
+// closing up would leave a space before it if every no-break space were an ordinary one.
+data Letter { char: Char, is_dropped: Bool, follows_space: Bool }
 
 // A letter of the wording, and all that's on each side of it.
 data Mark { before: [Letter], char: Char, after: [Letter] }
+
+// What's between two letters of the wording. One that's `stuck` would have closed up, but for a
+// no-break space.
+type Gap = closed | spaced | stuck
+
+fn is_no_break_space(char: Char) -> Bool { char.is_space() and Int(char) > 127 }
 
 fn is_drop(piece: Piece, part: Str) -> Bool { piece is :bracket(_) and part.trim().is_empty() }
 
@@ -21,18 +31,30 @@ pub fn has_marks(headline: Headline, parts: [Text]) -> Bool {
   }
 
   letters = letters_of(headline, parts)
-  var previous: Mark? = none, follows_drop = false
+  var previous: Mark? = none, follows_drop = false, follows_no_break = false
   for at, letter in letters {
     if letter.is_dropped {
       follows_drop = true
-    } else if not letter.char.is_space() {
+    } else if letter.char.is_space() {
+      if is_no_break_space(letter.char) { follows_no_break = true }
+    } else {
       mark = Mark { before: letters[..at], char: letter.char, after: letters[at + 1..] }
-      if follows_drop and are_stray(previous, mark) { return true }
-      (previous, follows_drop) = (mark, false)
+      gap: Gap = if letter.follows_space {
+        :spaced
+      } else if follows_no_break {
+        :stuck
+      } else {
+        :closed
+      }
+
+      if follows_drop and are_stray(previous, gap, mark) { return true }
+      (previous, follows_drop, follows_no_break) = (mark, false, false)
     }
   }
 
-  follows_drop and previous is some(last) and last.is_pause_before_drop()
+  follows_drop
+    and previous is some(last)
+    and (last.is_pause_before_drop() or last.is_joining_dash())
 }
 
 fn letters_of(headline: Headline, parts: [Text]) -> List<Letter> {
@@ -41,20 +63,61 @@ fn letters_of(headline: Headline, parts: [Text]) -> List<Letter> {
     any at, piece in headline.pieces { is_drop(piece, parts[at]) }
   }
 
-  var letters = List<Letter>()
+  var letters = List<Letter>(), seam = Seam {}
   for at, piece in headline.pieces {
     is_dropped = is_drop(piece, parts[at])
-    for char in piece.put_back(parts[at]).chars { letters.push(Letter { char, is_dropped }) }
+    ordinary = parts[at].char_list().map(char => if is_no_break_space(char) { ' ' } else { char })
+    phrase = headline.phrase_at(at, Text.from_chars(ordinary))
+    var follows_space = seam.puts_space_before(phrase)
+    seam = seam.after(phrase)
+    for char in piece.put_back(parts[at]).chars {
+      letters.push(Letter { char, is_dropped, follows_space })
+      if not char.is_space() { follows_space = false }
+    }
   }
 
   letters
 }
 
 // Only drops and spaces lie between the two. `left` is none at the wording's start.
-fn are_stray(left: Mark?, right: Mark) -> Bool {
-  is_pause_or_stop = right.is_pause_after_drop() or right.is_stop()
-  mark = left else return is_pause_or_stop
-  (mark.is_pause_before_drop() and is_pause_or_stop) or (mark.opens() and right.closes())
+fn are_stray(left: Mark?, gap: Gap, right: Mark) -> Bool {
+  needs_a_word = right.is_pause_after_drop() or right.is_stop() or right.is_possessive()
+  mark = left else return needs_a_word or right.is_closing_quote() or right.is_joining_dash()
+  (mark.is_pause_before_drop() and needs_a_word)
+    or (mark.opens() and right.closes())
+    or (gap is :spaced and (mark.is_joining_dash() or right.is_joining_dash()))
+    or gap is :stuck
+}
+
+// Whether it's a dash with no space or end on either side, once the dropped words are put back.
+fn Mark.is_joining_dash(self) -> Bool {
+  is_dash(@char) and not is_space_or_edge(@before.last()) and not is_space_or_edge(@after.first())
+}
+
+// Returns the letters and numbers that come straight after it in the wording.
+fn Mark.rest_of_word(self) -> Text {
+  var rest = ""
+  for letter in @after {
+    if letter.is_dropped { continue }
+    if letter.follows_space or not makes_a_word(letter.char) { break }
+    rest.push_char(letter.char)
+  }
+
+  rest
+}
+
+fn Mark.is_possessive(self) -> Bool {
+  @char is '’' | '\'' and @rest_of_word() is "s" | "S" and not @starts_typed_word()
+}
+
+// This may also be a possessive's bare apostrophe, but not the one in "’90s".
+fn Mark.is_closing_quote(self) -> Bool {
+  match @char {
+    '”' => true
+    '’' => @rest_of_word().is_empty()
+    '\'' | '"' => @rest_of_word().is_empty() and faces_back(@context(), @tail())
+    else => false
+  }
 }
 
 // To tell whether a dash stands alone, only its side away from the drop matters. On the other side
@@ -87,15 +150,27 @@ fn Mark.opens(self) -> Bool {
 
 // A quote that only starts a word is an opening one, or an apostrophe as in "’90s".
 fn Mark.closes(self) -> Bool {
-  @char is ')' | '”'
-    or (@char is '’' | '\'' | '"' and (@ends_typed_word() or not @starts_typed_word()))
+  match @char {
+    ')' | '”' => true
+    '’' => not @starts_typed_word() or @ends_typed_word()
+    '\'' | '"' => not @starts_typed_word() or @tail() is :marks | :stops
+    else => false
+  }
 }
 
-fn Mark.starts_typed_word(self) -> Bool {
-  letter = @before.last_where(earlier => not is_opening_mark(earlier.char)) else return true
-  letter.char.is_space() or is_dash(letter.char) or letter.char == ':'
-}
+fn Mark.starts_typed_word(self) -> Bool { @context() is not :word }
 
 fn Mark.ends_typed_word(self) -> Bool {
   is_space_or_edge(@after.first_where(letter => not is_closing_mark(letter.char)))
+}
+
+// These two are with the dropped words put back.
+fn Mark.context(self) -> Context {
+  letter = @before.last_where(earlier => not is_opening_mark(earlier.char)) else return :space
+  context_of(letter.char)
+}
+
+fn Mark.tail(self) -> Tail {
+  end = @after.find_where(letter => letter.char.is_space()) else @after.size
+  tail_of(Text.from_chars(@after[..end].map(letter => letter.char))).0
 }

@@ -146,6 +146,7 @@ test "a plain quote faces the way that it was typed" {
       `"[Really] '[very] bad' plan"`,
       `"Is it 'over?' [she asks]"`,
       `"[Trending] '#MeToo' row"`,
+      `"[PM:] '… we were wrong'"`,
     )
   )
 
@@ -162,8 +163,31 @@ test "a plain quote faces the way that it was typed" {
 }
 
 test "a dash that's joined to a word isn't a pause" {
-  expect not is_stray_with_every_drop(
-    each("Hits ex-[minister]", "[Anti]-war march", "a, [b] -[c]d")
-  )
+  expect not is_stray_with_every_drop(each("Hits ex-[minister], MP", "a:[b]-c", "a, [b] -[c]d"))
   expect is_stray_with_every_drop(each("Is it over –[ at last]?", "[Anti]-[war] march"))
+}
+
+test "a dash that joined two words is stray if the wording has a space or an end beside it" {
+  expect is_stray_with_every_drop(
+    each("Hits ex-[minister]", "[Anti]-war march", "Anti-[vaccine| ]protest", "PM\u{a0}[X]—again")
+  )
+
+  expect not is_stray_with_every_drop(
+    each("Both [pro]- and anti-war", "A ‘[big] [anti]-war’ march")
+  )
+}
+
+test "a no-break space is only stray where it keeps a mark from closing up" {
+  expect is_stray_with_every_drop(
+    each(
+      "‘[very]\u{a0}woke’",
+      "held\u{a0} [in Leeds], police",
+      "held\u{202f}[in Leeds] [today]?",
+      "William\u{a0}[of Wales]’s visit",
+    )
+  )
+
+  expect not is_stray_with_every_drop(
+    each("[Sir]\u{a0}Keir", "up\u{a0}[0].5%", "held [in Leeds]\u{a0}?", "‘\u{a0}[very] woke’")
+  )
 }
