@@ -47,15 +47,13 @@ fn Running.frame(edit self) -> tui.Frame {
   })
 }
 
-// Waits until the program is idle, types the keys all at once, and returns the text on the screen.
+// Types the keys all at once, and returns the text on the screen once any question has been drawn.
 fn Running.press(edit self, keys: Str) -> Text {
-  if @session.next_timeout() is not none {
-    @session.advance(1ms)
-    _ = @frame()
-  }
-
   @session.advance(1ms)
   @session.send_keys(keys)
+  screen = @frame().text()
+  if @session.next_timeout() is none { return screen }
+  @session.advance(1ms)
   @frame().text()
 }
 

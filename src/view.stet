@@ -14,9 +14,9 @@ data Notice { text: Text, style: Style, outlasts_edits: Bool = false }
 type Question = quit | replace(newer: Version, asked_in_round: Int)
 
 // The program works in rounds: it fires its timers, handles the keys that have arrived, and draws.
-// So the keys of the round that asks a question were typed before it was on the screen. So were
-// those of the next, if they came while Ctrl-S was busy.
-const rounds_before_yes = 2
+// Keys that are typed while Ctrl-S is busy only arrive in the next round. So its question is drawn
+// at the end of that one, and any y from then on was typed after the question appeared.
+const rounds_before_drawing = 1
 
 pub type App {
   editor: Editor,
@@ -195,12 +195,16 @@ fn App.type_on(edit self, event: Event) {
 }
 
 fn replace_dialog(edit app: App, newer: Version, asked_in_round: Int, export_path: Path) {
-  ui.dialog("replace", "Replace the newer export?", () => {
+  rounds = app.round - asked_in_round
+
+  // It takes the keys even before it's drawn.
+  width: ui.Length = :fixed(if rounds < rounds_before_drawing { 0 } else { 50 })
+  ui.dialog("replace", "Replace the newer export?", width, () => {
     ui.text(newer.source, style: Style { bold: true })
     ui.text(newer.pins_text())
     ui.label("y replace it   n keep editing")
 
-    if app.round < asked_in_round + rounds_before_yes {
+    if rounds <= rounds_before_drawing {
       if ui.after("round {app.round}", 1us) { app.round += 1 }
     } else if ui.is_pressed(:char('y')) {
       app.export_to(export_path, newer)

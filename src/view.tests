@@ -18,14 +18,14 @@ fn two_slots() -> List<Slot> {
   [sample_slot(400, 1, "Banner"), sample_slot(125, 3, "Sidebar")]
 }
 
-// Waits until the program is idle, types the keys all at once, and returns the text on the screen.
+// Types the keys all at once, and returns the text on the screen once any question has been drawn.
 fn press(edit app: App, edit session: ui.Session, keys: Str) -> Text {
-  if session.next_timeout() is not none { _ = press_meanwhile(edit app, edit session, "") }
-  press_meanwhile(edit app, edit session, keys)
+  screen = one_round(edit app, edit session, keys)
+  if session.next_timeout() is none { screen } else { one_round(edit app, edit session, "") }
 }
 
-// The same, for keys that were typed while it was still busy with the last ones.
-fn press_meanwhile(edit app: App, edit session: ui.Session, keys: Str) -> Text {
+// The next keys after these were typed while the program was still busy with them.
+fn one_round(edit app: App, edit session: ui.Session, keys: Str) -> Text {
   session.advance(1ms)
   session.send_keys(keys)
   frame =
@@ -534,9 +534,8 @@ test "nor is one that arrives along with Ctrl-S, if that export was asked about 
 
 test "nor is one that was typed while Ctrl-S waited for the file" {
   var mine = after_a_correction().0
-  _ = mine.press("s{ctrl_s}")
-  screen = press_meanwhile(edit mine.app, edit mine.session, "y")
-  expect asks_about(screen, "Minister in alleged fraud probe")
+  expect not one_round(edit mine.app, edit mine.session, "s{ctrl_s}").contains("alleged")
+  expect asks_about(mine.press("y"), "Minister in alleged fraud probe")
   expect export.load("out.json")?.source == "Minister in alleged fraud probe"
 }
 
@@ -646,9 +645,8 @@ test "whatever is typed and however fast, only a y that's first after the questi
       }
     }
 
-    _ = mine.press(burst.together.map(key => key.keys).join(""))
-    later = burst.meanwhile.map(key => key.keys).join("")
-    screen = press_meanwhile(edit mine.app, edit mine.session, later)
+    _ = one_round(edit mine.app, edit mine.session, burst.together.map(key => key.keys).join(""))
+    screen = mine.press(burst.meanwhile.map(key => key.keys).join(""))
     expect export.load("out.json")?.source == file and mine.app.editor.text() == desk.typed
     expect screen.contains("Replace the newer export?") == (desk.asked is not none)
     expect screen.contains(not_replaced) == is_warned

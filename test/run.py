@@ -79,6 +79,16 @@ with running(banner) as (program, keyboard):
 assert stat.S_ISFIFO(os.stat("export.json").st_mode)
 os.remove("export.json")
 
+# A y that arrives along with Ctrl-S is ignored, but one straight after the question isn't.
+with running(banner) as (_, keyboard):
+    press(keyboard, "", "Headline")
+    with open("export.json", "w") as file:
+        json.dump({"source": "theirs", "slots": []}, file)
+    press(keyboard, "mine\x13y", "Replace the newer export?")
+    press(keyboard, "y", "Exported")
+
+os.remove("export.json")
+
 story = "[=a Officers|Force] face[=a |s] [new] alleged [corruption|fraud] case"
 [card] = edit(
     [{"name": "Card", "width": 280, "lines": 1}],
