@@ -1,47 +1,36 @@
 # Notes
 
-## Open questions
-- Should Backspace and the other editing keys answer no to "Replace the newer export?", as text does?
-  For now they do nothing, so they don't count as typing in rule 13, and a y after them is a yes.
-- Should more leftovers count as stray marks? With their brackets dropped, `‘[Anti]-war’ march`,
-  `Breaking: [Nurses]’ strike` and `PM [Starmer]:‘sorry’` give "‘-war’ march", "Breaking:’ strike" and
-  "PM :‘sorry’". For now they're exported, since README.md's list doesn't have them.
-
 ## Rules that must always hold
 1. A headline shown as fitting never exceeds its slot: no line is too wide, summed in whole pixels
    from the table, and there are never too many lines. A missing width is never guessed.
 2. Nothing that I left unbracketed is ever dropped: not a word such as "alleged", nor even a mark.
 3. Choices that I tied together always switch together.
-4. Each slot gets the best wording that fits and obeys its pins. It blames the pins exactly when they
-   rule out every wording that fits, and otherwise says that nothing fits exactly when nothing does.
-5. What's exported is what the preview shows.
-6. An export never overwrites a file that isn't an earlier export.
-7. A wording with stray marks, as README.md defines them, is never exported.
-8. I never replace someone else's newer headline, or their pins, without being shown it and saying yes.
-9. A slot never shows or exports a wording that goes against one of its pins. Rules 1 to 3 hold
-   whatever is pinned.
-10. No edit moves a pin to a different option, or loses it without my being told, short of emptying
-    the headline. Nothing is exported while a pin is lost.
-11. A drop at the start never leaves a headline beginning with a small letter, apart from words such
-    as "iPhone". It's the capital that's measured, so rules 1 and 4 hold of what's shown.
-12. No letter but that first one ever differs from what I typed.
-13. Typing on after Ctrl-S never replaces a colleague's export, unless the first thing that I type
-    after the question appears is y.
-14. Closing up never runs two words together, or moves a quote onto a different word.
+4. Each slot gets the best wording that fits and obeys its pins, and never one that goes against a pin
+   or breaks rules 1 to 3. It blames the pins exactly when they rule out every wording that fits, and
+   otherwise says that nothing fits exactly when nothing does.
+5. No edit moves a pin to a different option, or loses it without my being told, short of emptying the
+   headline.
+6. No letter ever differs from what I typed, except that a drop at the start never leaves a headline
+   beginning with a small letter, apart from words such as "iPhone". It's the capital that's measured.
+7. Closing up never runs two words together, or moves a quote onto a different word.
+8. What's exported is what the preview shows. Nothing is exported while a pin is lost, or while a slot's
+   wording has stray marks, as README.md defines them.
+9. An export never overwrites a file that isn't an earlier export.
+10. I never replace someone else's newer headline, or their pins, without being shown it and saying
+    yes. Typing on after Ctrl-S isn't a yes, unless the first text that I type after the question
+    appears is y.
 
 ## Other rules
 - The wording with the fewest steps down the editor's lists is the best, and a drop is a step.
 - Each slot names its table of widths, and several may name the same one.
 - An export goes ahead when a slot has no fitting version, since the other slots may be urgent. That
   slot is exported without a headline, and the editor is warned.
-- There's no limit on ties that overlap, however slow they make each key.
 - Lines break only at spaces, never at a hyphen or a no-break space. Each takes as many words as fit.
 - A run of spaces, tabs or pasted line breaks counts as one space, and none is measured at a line's end.
 - For closing up:
   - A drop closes up to a closing mark or a possessive ’s that ends a word, and to an opening mark that
     starts one. So `up [0].5%` keeps its space, as does a mark that some option could run on from.
   - Dashes and no-break spaces don't close up. With nothing dropped, the spaces are as they were typed.
-  - One mark still closes up to another, so `‘sorry’ [today], says PM` gives "‘sorry’, says PM".
   - The words that are put back for a drop are its bracket's first option that isn't blank.
   - With those put back, a plain quote opens at the start or after a space, a dash or a colon, unless
     the word plainly ends there, as in `'Wait—' he said`. After a space, even a stop may start a
@@ -83,11 +72,12 @@
 - A y only answers that question once it has been drawn, each time that it's asked. So one that arrives
   along with the Ctrl-S, or while that's busy, is ignored. Ctrl-S during the question looks at the file
   afresh, like any other Ctrl-S.
-- A capital Y or N is text there, and so is any paste, even of a y. An n or Esc leaves no notice.
+- A capital Y or N is text there, and so is any paste, even of a y.
 - Ctrl-S from the question about quitting never quits, even after a y.
 - A headline counts as exported only while the export file matches the screen, pins included, and so
-  never while a pin is lost. If it doesn't, Esc asks first, and however the program ends, it prints
-  the headline's text on standard error, without the pins.
+  never while a pin is lost. If it doesn't, Esc asks first, and as the program ends, it prints the
+  headline's text on standard error, without the pins. After a signal such as SIGTERM, it has five
+  seconds to do so. If a search outlasts those, the program ends without printing the headline.
 - For pins:
   - Options are compared exactly, spaces included, but `[very]` is `[very|]`. A tie's brackets may
     change places, but a tie that a new bracket joins isn't the same one, so its pin is lost.
