@@ -38,6 +38,15 @@ test "Ctrl-C isn't a success, and prints what wasn't exported" {
   expect main() == 130 and Stderr.bytes == "Not exported: [Big] storm\n"
 }
 
+test "Ctrl-C prints an exported headline only if it has been pinned since, and saves no pin" {
+  run_as_written()
+  source = "[Breaking:] snow closes schools"
+  (pinning, printed) = each(("\t\x1b[B", "Not exported: {source}\n"), ("", ""))
+  Stdin.after(1s, "{source}{ctrl_s}{pinning}\x03")
+  expect main() == 130 and Stderr.bytes == printed
+  expect export.load("out.json")?.source == source and not io.read("out.json").contains("pins")
+}
+
 test "a signal prints the headline only if it isn't exported" {
   run_as_written()
   (keys, printed) = each(("storm", "Not exported: storm\n"), ("storm{ctrl_s}", ""))

@@ -547,6 +547,78 @@ test "a mark that still has its word isn't stray" {
   expect_exported_with_drops(typed, banner)
 }
 
+test "a mark closes up to another, and a capital or a possessive goes to whichever word is left" {
+  (typed, banner) = each(
+    ("‘Sorry’ [today], says PM", "‘Sorry’, says PM"),
+    ("PM:'[very] sorry'", "PM:'sorry'"),
+    ("[Sportswear firm] adidas cuts jobs", "Adidas cuts jobs"),
+    ("Police quiz [Starmer]’s aide", "Police quiz’s aide"),
+  )
+
+  expect_exported_with_drops(typed, banner)
+}
+
+test "a leftover that the rule on stray marks doesn't list is exported with no warning" {
+  (typed, banner) = each(
+    ("‘[Anti]-war’ march", "‘-war’ march"),
+    ("Breaking: [Nurses]’ strike ends", "Breaking:’ strike ends"),
+    ("PM [Starmer]:‘sorry’", "PM :‘sorry’"),
+  )
+
+  expect_exported_with_drops(typed, banner)
+}
+
+test "an export goes ahead even if no slot can be measured" {
+  var running = Running.new("Snow closes schools")
+  _ = running.press(ctrl_s)
+  expect running.press(" in Łódź{ctrl_s}")
+    .contains("Exported, but with no headline for: Banner, Phone card, Sidebar.")
+
+  problem = "Can't be measured. The table has no width for “Ł” (U+0141)."
+  expect running.panels() == [[problem], [problem], [problem]]
+  expect json.decode<export.Export>(io.read("out.json")).slots
+    == ["Banner", "Phone card", "Sidebar"].map(name => export.Entry { name, fits: false, problem })
+}
+
+// Returns the first of two copies, after the second has corrected its export.
+fn after_a_correction() -> Running {
+  var mine = Running.new("Minister in fraud probe")
+  _ = mine.press(ctrl_s)
+  var theirs = Running.new()
+  _ = theirs.press("\x15Minister in alleged fraud probe{ctrl_s}")
+  mine
+}
+
+test "a headline that can't be exported is refused before any question about a newer export" {
+  var mine = after_a_correction()
+  screen = mine.press(" [now{ctrl_s}")
+  expect screen.contains("Not exported: mend the brackets first.") and not screen.contains("?")
+  expect export.load("out.json")?.source == "Minister in alleged fraud probe"
+}
+
+test "Backspace does nothing during the question about a newer export, so a y after it is a yes" {
+  var mine = after_a_correction()
+  question = mine.press("s{ctrl_s}")
+  expect question.contains("Replace the newer export?")
+  expect mine.press(backspace) == question and question.contains("│ Minister in fraud probes ")
+  _ = mine.press("y")
+  expect export.load("out.json")?.source == "Minister in fraud probes"
+}
+
+test "a headline that's changed by hand in the file makes Esc ask, but not Ctrl-S" {
+  var running = Running.new("Minister in fraud probe")
+  _ = running.press(ctrl_s)
+  mine = io.read("out.json")
+  var changed = json.decode<export.Export>(mine)
+  changed.slots[0].headline = "Minister in alleged fraud probe"
+  io.save("out.json", json.encode(changed))
+
+  expect running.press(escape).contains("Quit without exporting?")
+  screen = running.press(ctrl_s)
+  expect screen.contains("Exported a headline for every slot.") and not screen.contains("?")
+  expect io.read("out.json") == mine and not running.session.has_quit()
+}
+
 // The rest compares runs of edits and pins with a model of the rules, which tries every wording. It
 // uses none of the program's own code to say what's right.
 table Item  | typed: Str            | options: Str | second_half: Str {

@@ -23,6 +23,10 @@ test "a tie is listed once, where it first appears" {
   ]
 }
 
+test "an option that's just a no-break space is named as a drop, and never names one" {
+  expect choices_in("a [\u{a0}|b|]")[0].names == ["(drop b)", "b", "(drop b)"]
+}
+
 test "a pin stays with its bracket while anything else is edited" {
   expect pin_after_edit("[a] [b|c] d", 1, "[new] [a|e] f [b|c]") == 2
   expect pin_after_edit("[a] [b|c] d", 1, "[b|c] [a]") == 0

@@ -162,6 +162,15 @@ test "a plain quote faces the way that it was typed" {
   )
 }
 
+test "a plain quote between a space and a stop closes an opening mark, but may start a wording" {
+  expect is_stray_with_every_drop("PM drops '[reckless ]'? No")
+  expect not is_stray_with_every_drop("[The ]'?' row")
+}
+
+test "an apostrophe that's typed on to a dropped word closes an opening mark, but may start a wording" {
+  expect is_stray_with_every_drop("‘[The]’90s") and not is_stray_with_every_drop("[The]’90s")
+}
+
 test "a dash that's joined to a word isn't a pause" {
   expect not is_stray_with_every_drop(each("Hits ex-[minister], MP", "a:[b]-c", "a, [b] -[c]d"))
   expect is_stray_with_every_drop(each("Is it over –[ at last]?", "[Anti]-[war] march"))
