@@ -2,8 +2,9 @@
 part proofs/headline
 
 import ./capital { capitalized, is_lead_in, with_capital }
+import ./marks { Tail, has_a_word, tail_of }
 import ./place { letters_in, text_from }
-import ./punctuation { Ahead, Phrase, Seam, Tail, has_a_word, starts_with_closing_mark, tail_of }
+import ./punctuation { Ahead, Phrase, Seam, starts_with_closing_mark }
 
 // `options` is in order of preference, and an empty one drops the words. `choice` says which of the
 // headline's choices decides this bracket. Tied brackets share one, so they can't disagree.

@@ -2,8 +2,8 @@
 import ./capital
 import ./font { NoWidth }
 import ./headline { Headline, without_spaces }
+import ./marks { has_a_word }
 import ./place { letters_in }
-import ./punctuation { has_a_word }
 import ./search
 import ./slot { Line, Overflow, Slot }
 import ./stray

@@ -174,8 +174,3 @@ test "that's so for any two ways to carry on" {
     for takes_second in [false, true] { expect_well_spaced([first, (sequel, takes_second)]) }
   }
 }
-
-test "a word needs more than punctuation and spaces" {
-  expect has_a_word(each("a", "(é)", "7", "£", "中", "💔"))
-  expect not has_a_word(each("", " \t", "?!", "‘’", "[…] – «»", "\u{a0}", "\u{200b}"))
-}

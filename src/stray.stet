@@ -1,9 +1,10 @@
 // Finds the marks that a drop leaves stray, as in "Woman,, charged" or "PM drops ‘’ plan".
 import ./headline { Headline, Piece }
-import ./punctuation {
-  Context, Seam, Tail, context_of, faces_back, is_closing_mark, is_dash, is_opening_mark,
-  makes_a_word, tail_of,
+import ./marks {
+  Facing, context_of, facing, is_closing_mark, is_dash, is_opening_mark, is_plain_quote,
+  makes_a_word, may_be_possessive, may_be_stop, tail_of,
 }
+import ./punctuation { Seam }
 
 // A drop is stood in for by the letters that it leaves out, since they tell which way a plain quote
 // beside it faces. `follows_space` is only set on a piece's first character, and says whether
@@ -84,7 +85,7 @@ fn are_stray(left: Mark?, gap: Gap, right: Mark) -> Bool {
   needs_a_word = right.is_pause_after_drop() or right.is_stop() or right.is_possessive()
   mark = left else return needs_a_word or right.is_closing_quote() or right.is_joining_dash()
   (mark.is_pause_before_drop() and needs_a_word)
-    or (mark.opens() and right.closes())
+    or (mark.may_open() and right.may_close())
     or (gap is :spaced and (mark.is_joining_dash() or right.is_joining_dash()))
     or gap is :stuck
 }
@@ -95,29 +96,24 @@ fn Mark.is_joining_dash(self) -> Bool {
 }
 
 // Returns the letters and numbers that come straight after it in the wording.
-fn Mark.rest_of_word(self) -> Text {
-  var rest = ""
+fn Mark.rest_of_word(self) -> List<Char> {
+  var rest = List<Char>()
   for letter in @after {
     if letter.is_dropped { continue }
     if letter.follows_space or not makes_a_word(letter.char) { break }
-    rest.push_char(letter.char)
+    rest.push(letter.char)
   }
 
   rest
 }
 
-fn Mark.is_possessive(self) -> Bool {
-  @char is '’' | '\'' and @rest_of_word() is "s" | "S" and not @starts_typed_word()
-}
+fn Mark.next_shown(self) -> read Letter? { @after.first_where(letter => not letter.is_dropped) }
 
-// This may also be a possessive's bare apostrophe, but not the one in "’90s".
-fn Mark.is_closing_quote(self) -> Bool {
-  match @char {
-    '”' => true
-    '’' => @rest_of_word().is_empty()
-    '\'' | '"' => @rest_of_word().is_empty() and faces_back(@context(), @tail())
-    else => false
-  }
+fn Mark.is_possessive(self) -> Bool {
+  @next_shown() is some(next)
+    and may_be_possessive(@char, next.char)
+    and @rest_of_word().size == 1
+    and @facing() is :back
 }
 
 // To tell whether a dash stands alone, only its side away from the drop matters. On the other side
@@ -132,11 +128,7 @@ fn Mark.is_pause_before_drop(self) -> Bool {
   is_pause(@char, @before.last_where(letter => not letter.is_dropped))
 }
 
-fn Mark.is_pause_after_drop(self) -> Bool {
-  is_pause(@char, @after.first_where(letter => not letter.is_dropped))
-}
-
-fn may_be_stop(char: Char) -> Bool { char is '.' | '?' | '!' }
+fn Mark.is_pause_after_drop(self) -> Bool { is_pause(@char, @next_shown()) }
 
 // A stop ends a word, unlike the one in ".5".
 fn Mark.is_stop(self) -> Bool {
@@ -144,33 +136,34 @@ fn Mark.is_stop(self) -> Bool {
   may_be_stop(@char) and not (next is some(letter) and makes_a_word(letter.char))
 }
 
-fn Mark.opens(self) -> Bool {
-  @char is '(' | '‘' | '“' or (@char is '\'' | '"' and @starts_typed_word())
+// Whether it could open a pair of quotes or round brackets.
+fn Mark.may_open(self) -> Bool {
+  if is_plain_quote(@char) { @facing().may_open } else { @char is '(' | '‘' | '“' }
 }
 
-// A quote that only starts a word is an opening one, or an apostrophe as in "’90s".
-fn Mark.closes(self) -> Bool {
-  match @char {
-    ')' | '”' => true
-    '’' => not @starts_typed_word() or @ends_typed_word()
-    '\'' | '"' => not @starts_typed_word() or @tail() is :marks | :stops
-    else => false
-  }
+// Whether it could close a pair that has just opened. A ’ that only starts a word, as in "’90s",
+// is an apostrophe.
+fn Mark.may_close(self) -> Bool {
+  if is_plain_quote(@char) { return @facing().may_close }
+  @char is ')' | '”' or (@char == '’' and (@facing() is :back or @ends_typed_word()))
 }
 
-fn Mark.starts_typed_word(self) -> Bool { @context() is not :word }
+// Whether it's a closing quote, or a possessive's bare apostrophe, at the wording's start. This
+// asks more than `may_close` does, since nothing has opened there, and a quote that could start the
+// wording's first word is taken to: "’90s" and "'?' row" are both good beginnings.
+fn Mark.is_closing_quote(self) -> Bool {
+  faces_back = @char == '’' or (is_plain_quote(@char) and @facing().joins_back)
+  @char == '”' or (faces_back and @rest_of_word().is_empty())
+}
 
 fn Mark.ends_typed_word(self) -> Bool {
   is_space_or_edge(@after.first_where(letter => not is_closing_mark(letter.char)))
 }
 
-// These two are with the dropped words put back.
-fn Mark.context(self) -> Context {
-  letter = @before.last_where(earlier => not is_opening_mark(earlier.char)) else return :space
-  context_of(letter.char)
-}
-
-fn Mark.tail(self) -> Tail {
+// The way that it faces with the dropped words put back.
+fn Mark.facing(self) -> Facing {
+  last = @before.last_where(letter => not is_opening_mark(letter.char))
   end = @after.find_where(letter => letter.char.is_space()) else @after.size
-  tail_of(Text.from_chars(@after[..end].map(letter => letter.char))).0
+  (tail, _) = tail_of(Text.from_chars(@after[..end].map(letter => letter.char)))
+  facing(context_of(last?.char else ' '), tail)
 }
