@@ -3,14 +3,9 @@ part proofs/headline
 
 import ./capital { capitalized, is_lead_in, with_capital }
 import ./marks { Tail, has_a_word, tail_of }
+import ./piece { Bracket, Piece }
 import ./place { letters_in, text_from }
 import ./punctuation { Ahead, Phrase, Seam, starts_with_closing_mark }
-
-// `options` is in order of preference, and an empty one drops the words. `choice` says which of the
-// headline's choices decides this bracket. Tied brackets share one, so they can't disagree.
-pub data Bracket { options: List<Text>, tie: Text?, choice: Size }
-
-pub type Piece = fixed(Text) | bracket(Bracket)
 
 pub type Headline {
   pub readonly pieces: List<Piece> = [],
@@ -49,8 +44,6 @@ pub spec fn choice_count(pieces: [Piece]) -> Int {
   if last is :bracket(bracket) { max(earlier, bracket.choice + 1) } else { earlier }
 }
 
-spec fn Bracket.is_tied_to(self, other: Bracket) -> Bool { @tie is not none and @tie == other.tie }
-
 // The earlier brackets of the tie have `expected` options, and this one doesn't.
 pub data UnevenTie { expected: Size }
 
@@ -79,29 +72,6 @@ fn Headline.choice_tied_as(self, name: Str) -> Size? {
   }
 
   none
-}
-
-// The texts that the piece may show.
-pub fn Piece.texts(self) -> List<Text> {
-  match self {
-    :fixed(text) => [text]
-    :bracket(bracket) => bracket.options
-  }
-}
-
-// Returns the text that the piece shows, or if that's a drop, the words that it leaves out.
-pub fn Piece.put_back(self, shown: Str) -> Text {
-  if shown.trim().is_empty()
-      and self is :bracket(bracket)
-      and bracket.options.first_where(option => not option.trim().is_empty()) is some(dropped) {
-    return dropped
-  }
-
-  shown
-}
-
-fn Piece.phrase(self, shown: Str, ahead: Ahead) -> Phrase {
-  Phrase.new(shown, @put_back(shown), is_option: self is :bracket(_), ahead)
 }
 
 pub fn Headline.has_words(self) -> Bool {
@@ -145,11 +115,6 @@ pub spec fn Headline.offers(self, picks: [Size]) -> Bool {
     and every choice, pick in picks { pick < @option_counts[choice] }
 }
 
-// Which of its texts the piece shows.
-pub spec fn Piece.rank_in(self, picks: [Size]) -> Int {
-  if self is :bracket(bracket) { picks.get(bracket.choice) else 0 } else { 0 }
-}
-
 // Whether any of the first `count` pieces shows a word, with these picks.
 pub spec fn Headline.shows_a_word(self, picks: [Size], count: Int) -> Bool {
   any at, piece in @pieces {
@@ -185,14 +150,14 @@ pub fn Headline.phrases(self, at: Size) -> List<Phrase> {
 
   piece = @pieces[at]
   ahead = ahead_of(@pieces[at + 1..])
-  piece.texts().map(text => piece.phrase(text, ahead))
+  piece.texts().map(text => Phrase.new(piece, text, ahead))
 }
 
 // Returns the phrase for the piece at `at`, if it were to show this text.
 pub fn Headline.phrase_at(self, at: Size, shown: Str) -> Phrase {
   require at < @pieces.size
 
-  @pieces[at].phrase(shown, ahead_of(@pieces[at + 1..]))
+  Phrase.new(@pieces[at], shown, ahead_of(@pieces[at + 1..]))
 }
 
 fn ahead_of(later: [Piece]) -> Ahead {

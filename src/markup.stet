@@ -5,7 +5,8 @@
 //     [in north London|in London|] an empty alternative drops the words
 //     [=a Officers|Force]          switches together with every other [=a …]
 //     \[sic\]                      real brackets
-import ./headline { Headline, Piece }
+import ./headline { Headline }
+import ./piece { Piece }
 
 // A range of bytes in what was typed.
 pub data Span { start: Size, end: Size }

@@ -1,4 +1,4 @@
-import ./headline { Bracket, Piece }
+import ./piece { Bracket, Piece }
 
 fn wording(source: Str, picks: [Size]) -> Text { parse(source).words(picks).join(" ") }
 

@@ -3,6 +3,7 @@
 // A pin remembers what its bracket says, and not where it is. So an edit never has to change a pin,
 // and one whose bracket is gone holds again as soon as that comes back.
 import ./headline { Headline }
+import ./piece { dropped_words }
 
 // What makes a bracket, or a tie, the same one. `brackets` has the options of each of a tie's
 // brackets, sorted so that they may change places. Twins are brackets that are just alike.
@@ -71,10 +72,7 @@ fn anchor_of(groups: [Group], choice: Size) -> Anchor {
 // A drop is named after what it leaves out, so that one can be told from another.
 fn name_of(group: Group, rank: Size) -> Text {
   names = group.brackets.map(options => {
-    if not options[rank].is_blank() { return tidied(options[rank]) }
-    dropped =
-      options.first_where(option => not option.is_blank()) else panic("a bracket has some words")
-
+    dropped = dropped_words(options, options[rank], :any_kind) else return tidied(options[rank])
     "(drop {tidied(dropped)})"
   })
 

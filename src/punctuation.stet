@@ -7,6 +7,7 @@ import ./marks {
   Context, Facing, Tail, context_of, facing, has_a_word, is_closing_mark, is_opening_mark,
   is_plain_quote, may_be_possessive, tail_of,
 }
+import ./piece { Piece }
 
 // One of the texts that a piece may show. `text` leaves out the spaces at its two ends.
 pub data Phrase {
@@ -37,18 +38,19 @@ pub data Ahead {
   is_end: Bool,
 }
 
-// `put_back` is the same as `typed`, unless that's a drop.
-pub fn Phrase.new(typed: Str, put_back: Str, is_option: Bool, ahead: Ahead) -> Phrase {
+// `typed` is the text that the piece shows.
+pub fn Phrase.new(piece: Piece, typed: Str, ahead: Ahead) -> Phrase {
   claim result.text == typed.trim() and result.has_a_word == has_a_word(typed)
-  claim result.is_drop == (is_option and typed.trim().is_empty()) and result.is_last == ahead.is_end
+  claim result.is_drop == (piece is :bracket(_) and typed.trim().is_empty())
+    and result.is_last == ahead.is_end
 
-  text = typed.trim()
+  put_back = piece.put_back(typed)
   (tail, is_settled) = tail_of(put_back)
   Phrase {
-    text,
+    text: typed.trim(),
     has_space_before: typed.trim_start() != typed,
     has_space_after: typed.trim_end() != typed,
-    is_drop: is_option and text.is_empty(),
+    is_drop: piece.is_drop(typed),
     has_a_word: has_a_word(typed),
     tail: if is_settled { tail } else { tail.at_least(ahead.tail) },
     context_after: context_after(put_back),

@@ -1,5 +1,5 @@
 // Finds the marks that a drop leaves stray, as in "Woman,, charged" or "PM drops ‘’ plan".
-import ./headline { Headline, Piece }
+import ./headline { Headline }
 import ./marks {
   Facing, context_of, facing, is_closing_mark, is_dash, is_opening_mark, is_plain_quote,
   makes_a_word, may_be_possessive, may_be_stop, tail_of,
@@ -20,15 +20,13 @@ type Gap = closed | spaced | stuck
 
 fn is_no_break_space(char: Char) -> Bool { char.is_space() and Int(char) > 127 }
 
-fn is_drop(piece: Piece, part: Str) -> Bool { piece is :bracket(_) and part.trim().is_empty() }
-
 // Whether the wording with these parts, one for each piece, has stray marks.
 pub fn has_marks(headline: Headline, parts: [Text]) -> Bool {
   require parts.size == headline.pieces.size
 
   // Marks that were simply typed that way are the editor's own business.
   claim if result {
-    any at, piece in headline.pieces { is_drop(piece, parts[at]) }
+    any at, piece in headline.pieces { piece.is_drop(parts[at]) }
   }
 
   letters = letters_of(headline, parts)
@@ -61,12 +59,12 @@ pub fn has_marks(headline: Headline, parts: [Text]) -> Bool {
 fn letters_of(headline: Headline, parts: [Text]) -> List<Letter> {
   require parts.size == headline.pieces.size
   claim if result.any(letter => letter.is_dropped) {
-    any at, piece in headline.pieces { is_drop(piece, parts[at]) }
+    any at, piece in headline.pieces { piece.is_drop(parts[at]) }
   }
 
   var letters = List<Letter>(), seam = Seam {}
   for at, piece in headline.pieces {
-    is_dropped = is_drop(piece, parts[at])
+    is_dropped = piece.is_drop(parts[at])
     ordinary = parts[at].char_list().map(char => if is_no_break_space(char) { ' ' } else { char })
     phrase = headline.phrase_at(at, Text.from_chars(ordinary))
     var follows_space = seam.puts_space_before(phrase)
