@@ -2,10 +2,11 @@
 part proofs/headline
 
 import ./capital { capitalized, is_lead_in, with_capital }
-import ./marks { Tail, has_a_word, tail_of }
+import ./marks { has_a_word }
+import ./phrase { Ahead, Phrase }
 import ./piece { Bracket, Piece }
 import ./place { letters_in, text_from }
-import ./punctuation { Ahead, Phrase, Seam, starts_with_closing_mark }
+import ./punctuation { Seam }
 
 pub type Headline {
   pub readonly pieces: List<Piece> = [],
@@ -149,51 +150,8 @@ pub fn Headline.phrases(self, at: Size) -> List<Phrase> {
   }
 
   piece = @pieces[at]
-  ahead = ahead_of(@pieces[at + 1..])
+  ahead = Ahead.new(@pieces[at + 1..])
   piece.texts().map(text => Phrase.new(piece, text, ahead))
-}
-
-// Returns the phrase for the piece at `at`, if it were to show this text.
-pub fn Headline.phrase_at(self, at: Size, shown: Str) -> Phrase {
-  require at < @pieces.size
-
-  Phrase.new(@pieces[at], shown, ahead_of(@pieces[at + 1..]))
-}
-
-fn ahead_of(later: [Piece]) -> Ahead {
-  Ahead {
-    tail: longest_tail(later),
-    may_be_closing_mark: may_start_closing(later),
-    is_end: later.is_empty(),
-  }
-}
-
-// The most that any picks let these pieces add to the word before them.
-fn longest_tail(pieces: [Piece]) -> Tail {
-  var longest = Tail.marks
-  for piece in pieces {
-    var may_go_on = false
-    for text in piece.texts() {
-      (tail, is_settled) = tail_of(text)
-      longest = longest.at_least(tail)
-      if not is_settled { may_go_on = true }
-    }
-
-    if longest is :runs_on or not may_go_on { break }
-  }
-
-  longest
-}
-
-// Whether some picks put a closing mark first in these pieces, apart from spaces.
-fn may_start_closing(pieces: [Piece]) -> Bool {
-  for piece in pieces {
-    texts = piece.texts()
-    if texts.any(text => starts_with_closing_mark(text)) { return true }
-    if not texts.any(text => text.trim().is_empty()) { return false }
-  }
-
-  false
 }
 
 pub spec fn Headline.phrase_for(self, picks: [Size], at: Int) -> Phrase? {
@@ -271,7 +229,7 @@ pub fn Headline.words(self, picks: [Size]) -> List<Text> {
     invariant is_open == letters_in(text).all(is_lead_in)
     invariant opens_with_drop == @opens_with_drop(picks, at)
 
-    phrase = @phrase_at(at, part)
+    phrase = Phrase.new(@pieces[at], part, Ahead.new(@pieces[at + 1..]))
     prove @phrase_for(picks, at) == phrase
     added = seam.spaced(phrase)
     proof place.letters_are_chars(added)

@@ -3,88 +3,13 @@
 // In `Man held [in Leeds], police say`, a plain drop would leave "Man held , police say". Whether a
 // space is wanted can depend on several brackets, as in `‘[very] [risky]’`. So a wording is put
 // together phrase by phrase, and the space after each is held back until the next one is known.
-import ./marks {
-  Context, Facing, Tail, context_of, facing, has_a_word, is_closing_mark, is_opening_mark,
-  is_plain_quote, may_be_possessive, tail_of,
-}
-import ./piece { Piece }
-
-// One of the texts that a piece may show. `text` leaves out the spaces at its two ends.
-pub data Phrase {
-  text: Text,
-  has_space_before: Bool,
-  has_space_after: Bool,
-  is_drop: Bool,
-  has_a_word: Bool,
-  // These two describe its start and its end. A drop has those of the words that it leaves out.
-  tail: Tail,
-  context_after: Context?,
-  first: EndMark,
-  last: EndMark,
-  // A closing mark may be the next thing after it.
-  may_precede_mark: Bool,
-  is_last: Bool,
-}
-
-// Whether there's a mark that can close up at one end of a phrase. One that's `two_faced` may
-// belong to the word on its other side, as its facing says.
-pub type EndMark = absent | sure | two_faced
-
-// What can come after a piece, whatever is picked.
-pub data Ahead {
-  // The most that can be added to the piece's last word.
-  tail: Tail,
-  may_be_closing_mark: Bool,
-  is_end: Bool,
-}
-
-// `typed` is the text that the piece shows.
-pub fn Phrase.new(piece: Piece, typed: Str, ahead: Ahead) -> Phrase {
-  claim result.text == typed.trim() and result.has_a_word == has_a_word(typed)
-  claim result.is_drop == (piece is :bracket(_) and typed.trim().is_empty())
-    and result.is_last == ahead.is_end
-
-  put_back = piece.put_back(typed)
-  (tail, is_settled) = tail_of(put_back)
-  Phrase {
-    text: typed.trim(),
-    has_space_before: typed.trim_start() != typed,
-    has_space_after: typed.trim_end() != typed,
-    is_drop: piece.is_drop(typed),
-    has_a_word: has_a_word(typed),
-    tail: if is_settled { tail } else { tail.at_least(ahead.tail) },
-    context_after: context_after(put_back),
-    first: closing_mark_at_start(typed),
-    last: opening_mark_at_end(typed),
-    may_precede_mark: ahead.may_be_closing_mark,
-    is_last: ahead.is_end,
-  }
-}
-
-pub fn starts_with_closing_mark(text: Str) -> Bool {
-  text.bytes.decode_char(0) is some((letter, _)) and is_closing_mark(letter)
-}
-
-fn closing_mark_at_start(text: Str) -> EndMark {
-  (mark, size) = text.bytes.decode_char(0) else return :absent
-  if is_plain_quote(mark)
-      or (text.bytes.decode_char(size) is some((next, _)) and may_be_possessive(mark, next)) {
-    return :two_faced
-  }
-
-  if is_closing_mark(mark) { :sure } else { :absent }
-}
-
-fn opening_mark_at_end(text: Str) -> EndMark {
-  mark = text.char_list().last() else return :absent
-  if is_plain_quote(mark) { :two_faced } else if is_opening_mark(mark) { :sure } else { :absent }
-}
-
-// Returns none if the text has nothing but opening marks.
-fn context_after(text: Str) -> Context? {
-  letters = text.char_list()
-  context_of(try letters.last_where(letter => not is_opening_mark(letter)))
-}
+//
+// A `Seam` is all that's remembered of the wording so far. It meets each `Phrase` in turn, says
+// which spaces to put around it, and gives the next seam. Its `Edge` is what becomes of a space
+// there. If that depends on which way a quote faces, the seam has the quote's context and the
+// phrase has its tail, and src/marks.stet decides.
+import ./marks { Context, Facing, facing }
+import ./phrase { EndMark, Phrase }
 
 // What the end of a wording so far does to the spaces around it.
 pub type Edge =

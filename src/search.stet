@@ -8,11 +8,12 @@ part proofs/search
 import ./font { NoWidth }
 import ./headline { Headline, choice_count }
 import ./lead { Lead, Progress, progress_after, shown_up_to }
+import ./phrase { Phrase }
 import ./place {
   Place, after_gap, after_letters, after_text, after_width, fits, can_measure, has_as_much_room,
   is_gap, letters_are_chars, letters_in, top_left,
 }
-import ./punctuation { Phrase, Seam, space_if }
+import ./punctuation { Seam, space_if }
 import ./slot { Slot }
 
 // A stretch of text, reduced to what matters for breaking lines.

@@ -4,6 +4,7 @@ import ./marks {
   Facing, context_of, facing, is_closing_mark, is_dash, is_opening_mark, is_plain_quote,
   makes_a_word, may_be_possessive, may_be_stop, tail_of,
 }
+import ./phrase { Ahead, Phrase }
 import ./punctuation { Seam }
 
 // A drop is stood in for by the letters that it leaves out, since they tell which way a plain quote
@@ -66,7 +67,7 @@ fn letters_of(headline: Headline, parts: [Text]) -> List<Letter> {
   for at, piece in headline.pieces {
     is_dropped = piece.is_drop(parts[at])
     ordinary = parts[at].char_list().map(char => if is_no_break_space(char) { ' ' } else { char })
-    phrase = headline.phrase_at(at, Text.from_chars(ordinary))
+    phrase = Phrase.new(piece, Text.from_chars(ordinary), Ahead.new(headline.pieces[at + 1..]))
     var follows_space = seam.puts_space_before(phrase)
     seam = seam.after(phrase)
     for char in piece.put_back(parts[at]).chars {
