@@ -107,42 +107,42 @@ data Group { options: List<Text>, tie: Text?, span: Span }
 
 type Run = plain(Text) | group(Group)
 
-// What a headline says, with its letters as their codes.
-spec type Mark = letter(Int) | opening(tie: Text?) | end_of_option | closing
+// The smallest part of what a headline says. A letter is given by its code.
+spec type Atom = letter(Int) | opening(tie: Text?) | end_of_option | closing
 
-spec fn text_marks(text: [u8]) -> List<Mark> { utf8_chars(text).map(code => Mark.letter(code)) }
+spec fn text_atoms(text: [u8]) -> List<Atom> { utf8_chars(text).map(code => Atom.letter(code)) }
 
-spec fn option_marks(options: [Text]) -> List<Mark> {
-  options.flat_map(option => text_marks(option) + [Mark.end_of_option])
+spec fn option_atoms(options: [Text]) -> List<Atom> {
+  options.flat_map(option => text_atoms(option) + [Atom.end_of_option])
 }
 
-spec fn piece_marks(piece: Piece) -> List<Mark> {
+spec fn piece_atoms(piece: Piece) -> List<Atom> {
   match piece {
-    :fixed(text) => text_marks(text)
+    :fixed(text) => text_atoms(text)
     :bracket(bracket) =>
-      [Mark.opening(bracket.tie)] + option_marks(bracket.options) + [Mark.closing]
+      [Atom.opening(bracket.tie)] + option_atoms(bracket.options) + [Atom.closing]
   }
 }
 
-spec fn Run.marks(self) -> List<Mark> {
+spec fn Run.atoms(self) -> List<Atom> {
   match self {
-    :plain(text) => text_marks(text)
-    :group(group) => open_marks(group) + [Mark.closing]
+    :plain(text) => text_atoms(text)
+    :group(group) => open_atoms(group) + [Atom.closing]
   }
 }
 
-spec fn run_marks(runs: [Run]) -> List<Mark> { runs.flat_map(run => run.marks()) }
+spec fn run_atoms(runs: [Run]) -> List<Atom> { runs.flat_map(run => run.atoms()) }
 
-// The marks of a bracket that isn't closed yet.
-spec fn open_marks(open: Group?) -> List<Mark> {
+// The atoms of a bracket that isn't closed yet.
+spec fn open_atoms(open: Group?) -> List<Atom> {
   group = open else return []
-  [Mark.opening(group.tie)] + option_marks(group.options)
+  [Atom.opening(group.tie)] + option_atoms(group.options)
 }
 
-spec fn typed_marks(typed: [Token]) -> List<Mark> {
+spec fn typed_atoms(typed: [Token]) -> List<Atom> {
   last = typed.last() else return []
   earlier = typed[..typed.size - 1]
-  added: List<Mark> = match last.symbol {
+  added: List<Atom> = match last.symbol {
     :letter(letter) => [:letter(Int(letter))]
     :open(tie) => [:opening(tie)]
     :bar => [:end_of_option]
@@ -151,7 +151,7 @@ spec fn typed_marks(typed: [Token]) -> List<Mark> {
     :close => [:end_of_option, :closing]
   }
 
-  typed_marks(earlier) + added
+  typed_atoms(earlier) + added
 }
 
 spec fn is_in_first_option(typed: [Token]) -> Bool {
@@ -167,7 +167,7 @@ pub fn parse(source: Str) -> Headline {
   // The headline is what was typed. Each letter and space is in its place, outside the brackets or
   // in its own option, and each bracket has the tie that it was given.
   claim if succeeds {
-    result.pieces.flat_map(piece => piece_marks(piece)) == typed_marks(tokens(source))
+    result.pieces.flat_map(piece => piece_atoms(piece)) == typed_atoms(tokens(source))
   }
 
   runs = read_runs(source)
@@ -175,7 +175,7 @@ pub fn parse(source: Str) -> Headline {
 
   var parsed = Headline.new()
   for at, run in runs {
-    invariant parsed.pieces.flat_map(piece => piece_marks(piece)) == run_marks(runs[..at])
+    invariant parsed.pieces.flat_map(piece => piece_atoms(piece)) == run_atoms(runs[..at])
 
     match run {
       :plain(text) => parsed.add_fixed(text)
@@ -190,12 +190,12 @@ pub fn parse(source: Str) -> Headline {
 }
 
 fn read_runs(source: Str) -> List<Run> {
-  claim if succeeds { run_marks(result) == typed_marks(tokens(source)) }
+  claim if succeeds { run_atoms(result) == typed_atoms(tokens(source)) }
 
   typed = tokens(source)
   var runs = List<Run>(), text = "", open: Group? = none
   for at, token in typed {
-    invariant run_marks(runs) + open_marks(open) + text_marks(text) == typed_marks(typed[..at])
+    invariant run_atoms(runs) + open_atoms(open) + text_atoms(text) == typed_atoms(typed[..at])
     invariant is_in_first_option(typed[..at]) == (open is some(group) and group.options.is_empty())
 
     prove typed[..at + 1][..at] == typed[..at]
@@ -229,13 +229,13 @@ fn read_runs(source: Str) -> List<Run> {
 
 fn Group.closed(take self, take last_option: Text, end: Size) -> Group {
   claim if succeeds {
-    ends: List<Mark> = if (old @options).is_empty() {
+    ends: List<Atom> = if (old @options).is_empty() {
       [:end_of_option, :end_of_option]
     } else {
       [:end_of_option]
     }
 
-    open_marks(result) == open_marks(old self) + text_marks(old last_option) + ends
+    open_atoms(result) == open_atoms(old self) + text_atoms(old last_option) + ends
   }
 
   @span.end = end

@@ -1,4 +1,8 @@
 // Finds the marks that a drop leaves stray, as in "Woman,, charged" or "PM drops ‘’ plan".
+//
+// This reads one finished wording, as a list of `Letter`s with the dropped ones put back. Wherever
+// a drop was, `are_stray` judges the `Spot` on each side of it and the `Gap` that closing up leaves
+// between them. The rule is the one in README.md.
 import ./headline { Headline }
 import ./marks {
   Facing, context_of, facing, is_closing_mark, is_dash, is_opening_mark, is_plain_quote,
@@ -13,9 +17,9 @@ import ./punctuation { Seam }
 data Letter { char: Char, is_dropped: Bool, follows_space: Bool }
 
 // A letter of the wording, and all that's on each side of it.
-data Mark { before: [Letter], char: Char, after: [Letter] }
+data Spot { before: [Letter], char: Char, after: [Letter] }
 
-// What's between two letters of the wording. One that's `stuck` would have closed up, but for a
+// What closing up leaves between two spots. A gap that's `stuck` would have closed, but for a
 // no-break space.
 type Gap = closed | spaced | stuck
 
@@ -31,14 +35,14 @@ pub fn has_marks(headline: Headline, parts: [Text]) -> Bool {
   }
 
   letters = letters_of(headline, parts)
-  var previous: Mark? = none, follows_drop = false, follows_no_break = false
+  var previous: Spot? = none, follows_drop = false, follows_no_break = false
   for at, letter in letters {
     if letter.is_dropped {
       follows_drop = true
     } else if letter.char.is_space() {
       if is_no_break_space(letter.char) { follows_no_break = true }
     } else {
-      mark = Mark { before: letters[..at], char: letter.char, after: letters[at + 1..] }
+      spot = Spot { before: letters[..at], char: letter.char, after: letters[at + 1..] }
       gap: Gap = if letter.follows_space {
         :spaced
       } else if follows_no_break {
@@ -47,8 +51,8 @@ pub fn has_marks(headline: Headline, parts: [Text]) -> Bool {
         :closed
       }
 
-      if follows_drop and are_stray(previous, gap, mark) { return true }
-      (previous, follows_drop, follows_no_break) = (mark, false, false)
+      if follows_drop and are_stray(previous, gap, spot) { return true }
+      (previous, follows_drop, follows_no_break) = (spot, false, false)
     }
   }
 
@@ -79,23 +83,23 @@ fn letters_of(headline: Headline, parts: [Text]) -> List<Letter> {
   letters
 }
 
-// Only drops and spaces lie between the two. `left` is none at the wording's start.
-fn are_stray(left: Mark?, gap: Gap, right: Mark) -> Bool {
+// Only drops and spaces lie between the two. `previous` is none at the wording's start.
+fn are_stray(previous: Spot?, gap: Gap, right: Spot) -> Bool {
   needs_a_word = right.is_pause_after_drop() or right.is_stop() or right.is_possessive()
-  mark = left else return needs_a_word or right.is_closing_quote() or right.is_joining_dash()
-  (mark.is_pause_before_drop() and needs_a_word)
-    or (mark.may_open() and right.may_close())
-    or (gap is :spaced and (mark.is_joining_dash() or right.is_joining_dash()))
+  left = previous else return needs_a_word or right.is_closing_quote() or right.is_joining_dash()
+  (left.is_pause_before_drop() and needs_a_word)
+    or (left.may_open() and right.may_close())
+    or (gap is :spaced and (left.is_joining_dash() or right.is_joining_dash()))
     or gap is :stuck
 }
 
 // Whether it's a dash with no space or end on either side, once the dropped words are put back.
-fn Mark.is_joining_dash(self) -> Bool {
+fn Spot.is_joining_dash(self) -> Bool {
   is_dash(@char) and not is_space_or_edge(@before.last()) and not is_space_or_edge(@after.first())
 }
 
 // Returns the letters and numbers that come straight after it in the wording.
-fn Mark.rest_of_word(self) -> List<Char> {
+fn Spot.rest_of_word(self) -> List<Char> {
   var rest = List<Char>()
   for letter in @after {
     if letter.is_dropped { continue }
@@ -106,9 +110,9 @@ fn Mark.rest_of_word(self) -> List<Char> {
   rest
 }
 
-fn Mark.next_shown(self) -> read Letter? { @after.first_where(letter => not letter.is_dropped) }
+fn Spot.next_shown(self) -> read Letter? { @after.first_where(letter => not letter.is_dropped) }
 
-fn Mark.is_possessive(self) -> Bool {
+fn Spot.is_possessive(self) -> Bool {
   @next_shown() is some(next)
     and may_be_possessive(@char, next.char)
     and @rest_of_word().size == 1
@@ -123,44 +127,44 @@ fn is_pause(char: Char, beyond: read Letter?) -> Bool {
 
 fn is_space_or_edge(letter: read Letter?) -> Bool { letter?.char.is_space() else true }
 
-fn Mark.is_pause_before_drop(self) -> Bool {
+fn Spot.is_pause_before_drop(self) -> Bool {
   is_pause(@char, @before.last_where(letter => not letter.is_dropped))
 }
 
-fn Mark.is_pause_after_drop(self) -> Bool { is_pause(@char, @next_shown()) }
+fn Spot.is_pause_after_drop(self) -> Bool { is_pause(@char, @next_shown()) }
 
 // A stop ends a word, unlike the one in ".5".
-fn Mark.is_stop(self) -> Bool {
+fn Spot.is_stop(self) -> Bool {
   next = @after.first_where(letter => not letter.is_dropped and not may_be_stop(letter.char))
   may_be_stop(@char) and not (next is some(letter) and makes_a_word(letter.char))
 }
 
 // Whether it could open a pair of quotes or round brackets.
-fn Mark.may_open(self) -> Bool {
+fn Spot.may_open(self) -> Bool {
   if is_plain_quote(@char) { @facing().may_open } else { @char is '(' | '‘' | '“' }
 }
 
 // Whether it could close a pair that has just opened. A ’ that only starts a word, as in "’90s",
 // is an apostrophe.
-fn Mark.may_close(self) -> Bool {
+fn Spot.may_close(self) -> Bool {
   if is_plain_quote(@char) { return @facing().may_close }
   @char is ')' | '”' or (@char == '’' and (@facing() is :back or @ends_typed_word()))
 }
 
-// Whether it's a closing quote, or a possessive's bare apostrophe, at the wording's start. This
-// asks more than `may_close` does, since nothing has opened there, and a quote that could start the
-// wording's first word is taken to: "’90s" and "'?' row" are both good beginnings.
-fn Mark.is_closing_quote(self) -> Bool {
+// Whether it's a closing quote, or a possessive's bare apostrophe, at the wording's start. Nothing
+// has opened there, so this needs more evidence than `may_close` does: "’90s" and "'?' row" are
+// both good ways to begin.
+fn Spot.is_closing_quote(self) -> Bool {
   faces_back = @char == '’' or (is_plain_quote(@char) and @facing().joins_back)
   @char == '”' or (faces_back and @rest_of_word().is_empty())
 }
 
-fn Mark.ends_typed_word(self) -> Bool {
+fn Spot.ends_typed_word(self) -> Bool {
   is_space_or_edge(@after.first_where(letter => not is_closing_mark(letter.char)))
 }
 
 // The way that it faces with the dropped words put back.
-fn Mark.facing(self) -> Facing {
+fn Spot.facing(self) -> Facing {
   last = @before.last_where(letter => not is_opening_mark(letter.char))
   end = @after.find_where(letter => letter.char.is_space()) else @after.size
   (tail, _) = tail_of(Text.from_chars(@after[..end].map(letter => letter.char)))
