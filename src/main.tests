@@ -3,14 +3,11 @@ import file_details
 import sockets { FakeSignals }
 import system { FakeDisk, FakeEnv, FakeLog, FakeStdin, FakeStdout }
 import unix { FakeStderr, FakeTerminal }
-
-const example: [u8] = embed "../examples/homepage.json"
-const ctrl_s = "\x13"
-const escape = "\x1b"
+import ./running { Running, ctrl_c, ctrl_s, down, escape, example_homepage, exported_source, tab }
 
 fn disk_with_homepage() -> FakeDisk {
   var disk = FakeDisk.new()
-  disk.files["homepage.json"] = copy example
+  disk.files["homepage.json"] = copy example_homepage
   disk
 }
 
@@ -34,17 +31,17 @@ test "Esc quits, and the terminal is put back" {
 
 test "Ctrl-C isn't a success, and prints what wasn't exported" {
   run_as_written()
-  Stdin.after(1s, "[Big] storm\x03")
+  Stdin.after(1s, "[Big] storm{ctrl_c}")
   expect main() == 130 and Stderr.bytes == "Not exported: [Big] storm\n"
 }
 
 test "Ctrl-C prints an exported headline only if it has been pinned since, and saves no pin" {
   run_as_written()
   source = "[Breaking:] snow closes schools"
-  (pinning, printed) = each(("\t\x1b[B", "Not exported: {source}\n"), ("", ""))
-  Stdin.after(1s, "{source}{ctrl_s}{pinning}\x03")
+  (pinning, printed) = each(("{tab}{down}", "Not exported: {source}\n"), ("", ""))
+  Stdin.after(1s, "{source}{ctrl_s}{pinning}{ctrl_c}")
   expect main() == 130 and Stderr.bytes == printed
-  expect export.load("out.json")?.source == source and not io.read("out.json").contains("pins")
+  expect exported_source() == source and not io.read("out.json").contains("pins")
 }
 
 test "a signal prints the headline only if it isn't exported" {
@@ -88,7 +85,7 @@ test "a headline is exported, and carried on with at the next start" {
 
   Stdin.after(1s, " nears{ctrl_s}")
   Stdin.after(2s, escape)
-  expect main() == 0 and export.load("out.json")?.source == "[Big] storm nears"
+  expect main() == 0 and exported_source() == "[Big] storm nears"
 }
 
 test "it won't start if the export would replace some other file" {
@@ -123,13 +120,10 @@ test "such a thing is never written to or waited for, if the export turns into o
   run_as_written()
   path = each(NotAFile.all).make(is_linked: each(false, true))
   before = io.stat(path)
-  var app = App.new(none, homepage.read_slots(example)), session = ui.Session.new((120, 24))
+  var running = Running.new()
+  running.export_path = path
   for (keys, shown) in [("storm{ctrl_s}", "Not exported: "), (escape, "Quit without exporting?")] {
-    session.send_keys(keys)
-    frame =
-      session.render((edit provider) => with ui.View = edit provider { view.show(edit app, path) })
-
-    expect frame.text().contains(shown) and io.stat(path) == before
+    expect running.press(keys).contains(shown) and io.stat(path) == before
   }
 }
 

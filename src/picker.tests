@@ -3,67 +3,25 @@ import io
 import json
 import random
 import system { FakeDisk }
-import extra/tui
 import ./export
-import ./homepage
+import ./running {
+  Running, backspace, ctrl_c, ctrl_r, ctrl_s, ctrl_u, down, end, enter, escape, exported,
+  exported_source, home, left, page_down, paste, right, shift_tab, tab, up,
+}
 import ./samples { sample_slot }
 import ./view { App }
 
 with Fs, Disk, FileInfo, FileControl = FakeDisk.new()
 
-const example: [u8] = embed "../examples/homepage.json"
-
 // This was written before drops gave capitals.
 const export_without_capital: Str = embed "../test/export_without_capital.json"
 const storm = "[Breaking:] Storm [Éowyn] closes [hundreds of] schools [across Scotland and Northern Ireland|in Scotland|]"
-
-const tab = "\t"
-const shift_tab = "\x1b[Z"
-const up = "\x1b[A"
-const down = "\x1b[B"
-const left = "\x1b[D"
-const right = "\x1b[C"
-const enter = "\r"
-const backspace = "\x7f"
-const ctrl_s = "\x13"
-const escape = "\x1b"
-
-// One running copy of the program. Every copy has the same export file.
-type Running { app: App, session: ui.Session }
-
-fn Running.new(typed: Str = "") -> Running {
-  var running = Running {
-    app: App.new(export.load("out.json"), homepage.read_slots(example)),
-    session: ui.Session.new((80, 24)),
-  }
-
-  _ = running.press("\x1b[200~{typed}\x1b[201~")
-  running
-}
-
-fn Running.frame(edit self) -> tui.Frame {
-  @session.render((edit provider) => with ui.View = edit provider {
-    view.show(edit @app, "out.json")
-  })
-}
-
-// Types the keys all at once, and returns the text on the screen once any question has been drawn.
-fn Running.press(edit self, keys: Str) -> Text {
-  @session.advance(1ms)
-  @session.send_keys(keys)
-  screen = @frame().text()
-  if @session.next_timeout() is none { return screen }
-  @session.advance(1ms)
-  @frame().text()
-}
 
 // Returns the name of the slot that's marked as the current one.
 fn current_on(screen: Str) -> Text? {
   title = try screen.lines().first_where(row => row.contains("◀ pinning"))
   copy title.trim_prefix("╭ ").cut_text(" ·").0
 }
-
-fn Running.selected(edit self) -> Text { copy ui.highlighted_text(@frame()).trim() }
 
 test "Tab goes from the headline through the slots and back, and Shift-Tab the other way" {
   var running = Running.new(each(storm, "No brackets", ""))
@@ -124,12 +82,12 @@ test "Esc or a click returns to the headline, and doesn't quit" {
   _ = running.press(tab)
   screen = running.press(each(escape, "\x1b[<0;20;2M\x1b[<0;20;2m"))
   expect current_on(screen) is none and not screen.contains("Quit without")
-  expect running.press("\x7f").contains("│ Stor ")
+  expect running.press(backspace).contains("│ Stor ")
 }
 
 test "typed or pasted text returns to the headline, and is entered as it would be there" {
   pasted = each("a", "a\n", "a\r\n", "a\r", "a\n\n", "a\nb\n", "\n", "\na", "a\tb")
-  keys = each("É", " [b", "\x1b[200~{pasted}\x1b[201~")
+  keys = each("É", " [b", paste(pasted))
   var direct = Running.new("Storm"), from_slot = Running.new("Storm")
   expect from_slot.press("{left}{tab}{keys}!") == direct.press("{left}{keys}!")
 }
@@ -137,39 +95,20 @@ test "typed or pasted text returns to the headline, and is entered as it would b
 test "a slot keeps the other editing keys from the headline" {
   var running = Running.new("Storm hits")
   before = running.press("{left}{tab}")
-  expect running.press(each("\x7f", "\x1b[3~", "\x15", "\x17", "\x0b", "\n", "\x1f", "\x12"))
+  expect running.press(each(backspace, "\x1b[3~", ctrl_u, "\x17", "\x0b", "\n", "\x1f", ctrl_r))
     == before
 }
 
 test "the slots still scroll, and a key brings the current one back" {
   var running = Running.new(storm)
-  expect current_on(running.press("{tab}\x1b[6~")) is none
+  expect current_on(running.press("{tab}{page_down}")) is none
   expect current_on(running.press(right)) == "Banner"
 }
 
 test "Ctrl-C still quits" {
   var running = Running.new(storm)
-  _ = running.press("{tab}\x03")
+  _ = running.press("{tab}{ctrl_c}")
   expect running.session.has_quit()
-}
-
-// Returns the rows of each slot's panel, on a screen that's large enough for them all.
-fn Running.panels(edit self) -> List<List<Text>> {
-  @session.resize((120, 60))
-  screen = @press("")
-  @session.resize((80, 24))
-  screen.split_text("╭").list()[2..].map(panel => {
-    rows = panel.cut_text("╰").0.lines()[1..]
-    rows.map(row => copy row.trim().trim_prefix("│").trim_suffix("│").trim())
-  })
-}
-
-// Returns the wording that each slot shows, which is empty if it has none.
-fn Running.wordings(edit self) -> List<Text> {
-  @panels().map(rows => {
-    lines = rows.filter(row => row.ends_with(" px")).map(row => row.words().list())
-    lines.map(words => words[1..words.size - 3].join(" ")).join(" ")
-  })
 }
 
 fn Running.sidebar_after(edit self, keys: Str) -> Text {
@@ -177,19 +116,12 @@ fn Running.sidebar_after(edit self, keys: Str) -> Text {
   @wordings()[2]
 }
 
-fn Running.red_text(edit self) -> Text {
-  runs = @frame().runs().flat_map(row => row)
-  runs.filter(run => run.style.color is :red).map(run => copy run.text).join("")
-}
-
 fn exported_pins() -> List<Text?> {
-  json.decode<export.Export>(io.read("out.json")).slots
-    .map(entry => entry.pins.map(listed => json.encode(listed)))
+  exported().slots.map(entry => entry.pins.map(listed => json.encode(listed)))
 }
 
 const in_scotland = "Breaking: Storm closes schools in Scotland"
 const roomy = "Breaking: Storm Éowyn closes hundreds of schools in Scotland"
-const home = "\x01"
 
 // The sidebar is current, with its first bracket selected and its fourth pinned to "in Scotland".
 fn pinned_storm() -> Running {
@@ -239,7 +171,7 @@ test "a pin stays while another bracket is typed, and waits while that's unclose
   }
 
   expect running.sidebar_after("] ") == in_scotland
-  expect running.panels()[2].has("Pinned: #5 in Scotland")
+  expect running.rows("Sidebar").has("Pinned: #5 in Scotland")
   expect running.wordings()[0] == "Breaking: Storm Éowyn closes hundreds of primary schools"
 }
 
@@ -259,7 +191,7 @@ fn storm_with_lost_pin() -> Running {
 
 test "a lost pin is shown in red and stops the export, until its bracket is back" {
   var running = storm_with_lost_pin()
-  expect running.panels()[2].has("Lost pin: in Scotland")
+  expect running.rows("Sidebar").has("Lost pin: in Scotland")
   expect running.red_text().contains("Lost pin: in Scotland")
   expect running.press(ctrl_s).contains("Not exported: lost pins in Sidebar.")
   expect not io.exists("out.json")
@@ -290,7 +222,8 @@ test "pins are exported and restored, and Esc asks if they differ from the file'
   expect exported_pins() == [none, none, `[{"bracket":4,"option":2}]`]
 
   var running = Running.new()
-  expect running.wordings()[2] == in_scotland and running.panels()[2].has("Pinned: #4 in Scotland")
+  expect running.wordings()[2] == in_scotland
+    and running.rows("Sidebar").has("Pinned: #4 in Scotland")
   is_repinned = each(false, true)
   if is_repinned {
     _ = running.press("{tab}{enter}")
@@ -354,7 +287,7 @@ test "removing either of two identical brackets loses the pin, and emptying the 
   var running = Running.new("A [very] wet and [very] windy day")
   expect running.sidebar_after("{shift_tab}{right}{down}{escape}") == "A very wet and windy day"
   _ = running.press("{home}{right.repeat(each(9, 24))}{backspace.repeat(7)}")
-  expect running.panels()[2].has("Lost pin: (drop very)")
+  expect running.rows("Sidebar").has("Lost pin: (drop very)")
 
   screen = running.press("{home}\x0bMan, [35], held")
   expect not screen.contains("Pinned") and not screen.contains("Lost")
@@ -405,9 +338,9 @@ test "a slot that drops the opening words starts with a capital, on the screen a
   expect running.wordings() == [former, former, health]
   expect running.press(ctrl_s).contains("Exported a headline for every slot.")
 
-  exported = json.decode<export.Export>(io.read("out.json"))
-  expect exported.source == minister and exported.slots[2].headline == health
-  expect exported.slots[2].lines[0].text == "Health minister"
+  file = exported()
+  expect file.source == minister and file.slots[2].headline == health
+  expect file.slots[2].lines[0].text == "Health minister"
 }
 
 test "a pinned drop gives a capital too, and the slot's list and notes keep my spelling" {
@@ -451,7 +384,7 @@ test "that's so with no pins too" {
   var running = Running.new("[Restaurant owners warn] à la carte menus are dying out")
   whole = "Restaurant owners warn à la carte menus are dying out"
   expect running.wordings() == [whole, whole, ""]
-  expect running.panels()[2] == ["Can't be measured. The table has no width for “À” (U+00C0)."]
+  expect running.rows("Sidebar") == ["Can't be measured. The table has no width for “À” (U+00C0)."]
 }
 
 test "an earlier export that lacks a capital opens with its pins, and no longer matches" {
@@ -466,7 +399,7 @@ test "an earlier export that lacks a capital opens with its pins, and no longer 
   )
   var running = Running.new()
   expect running.wordings()[2].starts_with("Health minister")
-  expect running.panels()[0].has("Pinned: #1 Former") == is_pinned
+  expect running.rows("Banner").has("Pinned: #1 Former") == is_pinned
   expect running.press(escape).contains("Quit without exporting?")
   _ = running.press("n")
   expect running.press(ctrl_s).contains("Exported a headline for every slot.")
@@ -478,7 +411,7 @@ test "a tie that a new bracket joins loses its pin" {
   var running = Running.new("[=a Officers|Force] face[=a |s] inquiry")
   expect running.press("{tab}{down}{escape}").contains("Pinned: #1 Force")
   _ = running.press(" [=a today|now]")
-  expect running.panels()[0].any(row => row.starts_with("Lost pin:"))
+  expect running.rows("Banner").any(row => row.starts_with("Lost pin:"))
   expect running.press(ctrl_s).contains("Not exported: lost pins in Banner.")
 }
 
@@ -492,7 +425,7 @@ fn after_exporting_drops(typed: Str) -> Running {
 fn expect_exported_with_drops(typed: Str, banner: Str) {
   var running = after_exporting_drops(typed)
   expect running.wordings()[0] == banner and running.red_text() == ""
-  expect json.decode<export.Export>(io.read("out.json")).slots[0].headline == banner
+  expect exported().slots[0].headline == banner
 }
 
 test "a mark closes up beside a dash, a colon or a no-break space" {
@@ -529,7 +462,7 @@ test "what's left of a dropped word is warned of, and isn't exported" {
     )
   )
 
-  expect running.panels()[0].has("A drop leaves stray marks. Put them inside its bracket.")
+  expect running.rows("Banner").has("A drop leaves stray marks. Put them inside its bracket.")
   expect running.red_text().contains("Not exported: stray marks in Banner.")
   expect not io.exists("out.json")
 }
@@ -575,8 +508,8 @@ test "an export goes ahead even if no slot can be measured" {
     .contains("Exported, but with no headline for: Banner, Phone card, Sidebar.")
 
   problem = "Can't be measured. The table has no width for “Ł” (U+0141)."
-  expect running.panels() == [[problem], [problem], [problem]]
-  expect json.decode<export.Export>(io.read("out.json")).slots
+  expect running.panels().values() == [[problem], [problem], [problem]]
+  expect exported().slots
     == ["Banner", "Phone card", "Sidebar"].map(name => export.Entry { name, fits: false, problem })
 }
 
@@ -585,7 +518,7 @@ fn after_a_correction() -> Running {
   var mine = Running.new("Minister in fraud probe")
   _ = mine.press(ctrl_s)
   var theirs = Running.new()
-  _ = theirs.press("\x15Minister in alleged fraud probe{ctrl_s}")
+  _ = theirs.press("{ctrl_u}Minister in alleged fraud probe{ctrl_s}")
   mine
 }
 
@@ -593,7 +526,7 @@ test "a headline that can't be exported is refused before any question about a n
   var mine = after_a_correction()
   screen = mine.press(" [now{ctrl_s}")
   expect screen.contains("Not exported: mend the brackets first.") and not screen.contains("?")
-  expect export.load("out.json")?.source == "Minister in alleged fraud probe"
+  expect exported_source() == "Minister in alleged fraud probe"
 }
 
 test "Backspace does nothing during the question about a newer export, so a y after it is a yes" {
@@ -602,7 +535,7 @@ test "Backspace does nothing during the question about a newer export, so a y af
   expect question.contains("Replace the newer export?")
   expect mine.press(backspace) == question and question.contains("│ Minister in fraud probes ")
   _ = mine.press("y")
-  expect export.load("out.json")?.source == "Minister in fraud probes"
+  expect exported_source() == "Minister in fraud probes"
 }
 
 test "a headline that's changed by hand in the file makes Esc ask, but not Ctrl-S" {
@@ -717,7 +650,7 @@ fn Model.press(edit self, slot: Int, selected: Int, key: Str) {
 // Adds an item or removes one, a key at a time.
 fn edit_at_random(edit running: Running, edit model: Model, edit rng: random.Rng) {
   at = rng.below(model.items.size + 1)
-  _ = running.press("\x05{left.repeat(Size(model.items[at..].sum(item => item.typed.size + 1)))}")
+  _ = running.press("{end}{left.repeat(Size(model.items[at..].sum(item => item.typed.size + 1)))}")
   item = Item.all[rng.below(Item.all.size)]
   if at > 0 and (model.items.size == 4 or rng.below(3) == 0) {
     _ = running.press(backspace.repeat(model.items.remove(at - 1).typed.size + 1))
@@ -747,7 +680,7 @@ test "whatever is edited and pinned, the screen and the export agree with the mo
   run_as_written()
   set_time_limit(120s)
   slots = [sample_slot(110, 1, "Narrow"), sample_slot(170, 1, "Wide")]
-  var running = Running { app: App.new(none, slots), session: ui.Session.new((80, 24)) }
+  var running = Running.new(slots: slots)
   var model = Model {}, rng = random.new(seed)
   _ = running.press("news")
   for turn in 0..12 {
@@ -760,14 +693,14 @@ test "whatever is edited and pinned, the screen and the export agree with the mo
     best =
       [0, 1].map(slot => model.fitting(slot).first().map(ranks => model.wording(ranks)) else "")
     expect running.wordings() == best
-    expect running.panels().map(rows => rows.count(row => row.starts_with("Lost pin:")))
+    expect running.panels().map((_, rows) => rows.count(row => row.starts_with("Lost pin:")))
       == [0, 1].map(slot => model.lost(slot).size)
   }
 
   _ = running.press(ctrl_s)
   expect io.exists("out.json") == (model.lost(0).is_empty() and model.lost(1).is_empty())
   opened = export.load("out.json") else return
-  for slot, entry in json.decode<export.Export>(io.read("out.json")).slots {
+  for slot, entry in exported().slots {
     listed = (entry.pins else []).map(pin => (some(pin.bracket - 1), pin.option - 1))
     expect listed == model.pins[slot]
       .map(pin => (model.bracket_of(pin), pin.rank))
