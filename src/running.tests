@@ -6,6 +6,7 @@ import extra/term_ui as ui
 import extra/tui
 import ./export { Export, Version }
 import ./homepage
+import ./samples { two_slots }
 import ./slot { Slot }
 import ./view { App }
 
@@ -72,6 +73,9 @@ pub fn Running.one_round(edit self, keys: Str) -> Text {
   @frame().text()
 }
 
+// Replaces the headline with this one, and presses Ctrl-S.
+pub fn Running.export_as(edit self, source: Str) -> Text { @press("{ctrl_u}{source}{ctrl_s}") }
+
 pub fn Running.selected(edit self) -> Text { copy ui.highlighted_text(@frame()).trim() }
 
 pub fn Running.red_text(edit self) -> Text {
@@ -116,6 +120,18 @@ fn words_of_lines(rows: [Text]) -> List<List<Text>> {
   })
 }
 
+// Types the keys into a new headline, and returns the text on the screen.
+pub fn screen_after(keys: Str, slots: [Slot] = two_slots(), size: (Int, Int) = (80, 24)) -> Text {
+  var running = Running.opening(none, slots, size)
+  running.press(keys)
+}
+
 pub fn exported() -> Export { json.decode<Export>(io.read("out.json")) }
 
 pub fn exported_source() -> Text? { export.load("out.json")?.source }
+
+// Returns the lines that the screen should have for an exported slot.
+pub fn lines_of(entry: export.Entry) -> List<Text> {
+  lines = entry.lines
+  List.filled_by(lines.size, at => "{at + 1} {lines[at].text} {lines[at].width} px")
+}

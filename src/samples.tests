@@ -15,3 +15,7 @@ pub fn sample_font() -> Font {
 pub fn sample_slot(width: Width, max_lines: LineCount = 1, name: Str = "Slot") -> Slot {
   Slot { name, width, max_lines, font: sample_font() }
 }
+
+pub fn two_slots() -> List<Slot> {
+  [sample_slot(400, 1, "Banner"), sample_slot(125, 3, "Sidebar")]
+}

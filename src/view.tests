@@ -1,44 +1,16 @@
-// A Session runs the view with no terminal.
 import io
 import json
 import system { FakeDisk }
 import extra/tui { Key, Mods }
-import ./homepage
-import ./samples { sample_slot }
+import ./running {
+  Running, backspace, ctrl_r, ctrl_s, ctrl_u, enter, escape, example_slots, exported,
+  exported_source, left, lines_of, page_down, paste, screen_after, tab,
+}
+import ./samples { sample_slot, two_slots }
 
 with Fs, Disk, FileInfo, FileControl = FakeDisk.new()
 
 const story = "[=a Officers|Force] face[=a |s] [new] alleged [corruption|fraud] case"
-const ctrl_r = "\x12"
-const ctrl_s = "\x13"
-const escape = "\x1b"
-const page_down = "\x1b[6~"
-
-fn two_slots() -> List<Slot> {
-  [sample_slot(400, 1, "Banner"), sample_slot(125, 3, "Sidebar")]
-}
-
-// Types the keys all at once, and returns the text on the screen once any question has been drawn.
-fn press(edit app: App, edit session: ui.Session, keys: Str) -> Text {
-  screen = one_round(edit app, edit session, keys)
-  if session.next_timeout() is none { screen } else { one_round(edit app, edit session, "") }
-}
-
-// The next keys after these were typed while the program was still busy with them.
-fn one_round(edit app: App, edit session: ui.Session, keys: Str) -> Text {
-  session.advance(1ms)
-  session.send_keys(keys)
-  frame =
-    session.render((edit provider) => with ui.View = edit provider { show(edit app, "out.json") })
-
-  frame.text()
-}
-
-// The same, for a new headline.
-fn screen_after(keys: Str, slots: [Slot] = two_slots(), size: (Int, Int) = (80, 16)) -> Text {
-  var app = App.new(none, slots), session = ui.Session.new(size)
-  press(edit app, edit session, keys)
-}
 
 test "the screen shows each slot's wording, line by line" {
   expect screen_after(story).contains("""
@@ -55,19 +27,17 @@ test "the screen shows each slot's wording, line by line" {
 }
 
 test "the preview follows each key" {
-  expect screen_after("abc\x7f").contains("1 ab ")
-  expect screen_after("ac\x1b[Db").contains("1 abc ")
+  expect screen_after("abc{backspace}").contains("1 ab ")
+  expect screen_after("ac{left}b").contains("1 abc ")
 }
 
-test "a pasted line break is a space" {
-  expect screen_after("\x1b[200~a\r\nb\x1b[201~").contains("1 a b ")
-}
+test "a pasted line break is a space" { expect screen_after(paste("a\r\nb")).contains("1 a b ") }
 
 test "Ctrl-R does nothing" {
-  var app = App.new(none, two_slots()), session = ui.Session.new((80, 16))
-  before = press(edit app, edit session, "Storm")
-  expect press(edit app, edit session, ctrl_r) == before
-  expect press(edit app, edit session, " hits") == screen_after("Storm hits")
+  var running = Running.new(slots: two_slots())
+  before = running.press("Storm")
+  expect running.press(ctrl_r) == before
+  expect running.press(" hits") == screen_after("Storm hits")
 }
 
 // These leave out Esc, which asks about quitting.
@@ -98,11 +68,11 @@ test "no key hides the headline, or swallows what's typed next" {
   mods = each(Mods.plain, :shift, :ctrl, :alt, :ctrl_alt, :ctrl_shift)
   if key is :char('c' | 'z') and mods is :ctrl { return }  // These end or suspend the program.
 
-  var app = App.new(Version { source: "Storm" }, []), session = ui.Session.new((30, 7))
-  session.send_event(:key(key, mods))
-  screen = press(edit app, edit session, "7")
-  expect app.editor.text().has('7')
-  expect app.editor.text().lines().all(line => screen.contains(line))
+  var running = Running.opening(Version { source: "Storm" }, [], (30, 7))
+  running.session.send_event(:key(key, mods))
+  screen = running.press("7")
+  expect running.app.editor.text().has('7')
+  expect running.app.editor.text().lines().all(line => screen.contains(line))
 }
 
 test "a slot with no fitting version says so, and why" {
@@ -139,19 +109,19 @@ test "every kind of mistake has its own explanation" {
 
 test "slots that don't fit on the screen can be scrolled to" {
   slots = List.filled_by(6, at => sample_slot(100, 1, "Slot {at + 1}"))
-  expect not screen_after("a", slots).contains("Slot 6")
-  expect screen_after("a{page_down}", slots).contains("Slot 6")
+  expect not screen_after("a", slots, (80, 16)).contains("Slot 6")
+  expect screen_after("a{page_down}", slots, (80, 16)).contains("Slot 6")
 }
 
 test "a tiny terminal is survived" {
-  expect screen_after(story + each("", "\t"), size: (each(0, 1, 12), each(0, 1, 5))) succeeds
+  expect screen_after(story + each("", tab), size: (each(0, 1, 12), each(0, 1, 5))) succeeds
 }
 
 test "Ctrl-S exports the headline as it is at that key" {
-  var running = Running.new()
+  var running = Running.new(slots: two_slots())
   expect running.export_as("ab").contains("Exported a headline for every slot.")
-  expect not running.press("\x15cd{ctrl_s}e").contains("Exported")
-  expect export.load("out.json")?.source == "cd"
+  expect not running.press("{ctrl_u}cd{ctrl_s}e").contains("Exported")
+  expect exported_source() == "cd"
 }
 
 table Stroke | keys: Str {
@@ -161,45 +131,27 @@ table Stroke | keys: Str {
   tie        | "[=a Officers|Force] face[=a |s] "
   pasted     | "\x1b[200~[fraud|con]\n\x1b[201~"
   comma      | ","
-  backspace  | "\x7f"
-  left       | "\x1b[D"
-  enter      | "\r"
-  clear      | "\x15"
+  backspace  | backspace
+  left       | left
+  enter      | enter
+  clear      | ctrl_u
   save       | ctrl_s
 }
 
 type Strokes = List<Stroke> where it.size <= 6
 
-// Returns the numbered rows of a slot's panel, without their gauges.
-fn rows_on(screen: Str, slot_name: Str) -> List<Text> {
-  (_, some(below)) = screen.cut_text("╭ {slot_name} ·") else panic("the slot isn't on the screen")
-  rows = below.cut_text("╰").0.lines().filter(row => row.ends_with(" px │"))
-  rows.map(
-    row => row.words()
-      .filter(word => not word.char_list().any(letter => letter is '│' | '█' | '░'))
-      .join(" ")
-  )
-}
-
-// Returns the rows that an exported slot should have there.
-fn rows_of(entry: export.Entry) -> List<Text> {
-  lines = entry.lines
-  List.filled_by(lines.size, at => "{at + 1} {lines[at].text} {lines[at].width} px")
-}
-
 test "after any editing, the file has just the lines that are on the screen" (strokes: Strokes) {
   run_as_written()
   keys = strokes.map(stroke => stroke.keys).join("")
-  screen = screen_after("{keys}{ctrl_s}", size: (100, 30))
-  if screen.contains("Not exported") {
-    expect rows_on(screen, each("Banner", "Sidebar")).is_empty()
+  var running = Running.new(slots: two_slots())
+  if running.press("{keys}{ctrl_s}").contains("Not exported") {
+    expect running.lines(each("Banner", "Sidebar")).is_empty()
     return
   }
 
-  exported = json.decode<export.Export>(io.read("out.json"))
-  expect exported.slots.map(entry => copy entry.name) == ["Banner", "Sidebar"]
-  for entry in exported.slots {
-    expect rows_on(screen, entry.name) == rows_of(entry)
+  expect exported().slots.map(entry => copy entry.name) == ["Banner", "Sidebar"]
+  for entry in exported().slots {
+    expect running.lines(entry.name) == lines_of(entry)
     expect entry.fits == not entry.lines.is_empty()
   }
 }
@@ -230,7 +182,7 @@ test "an export names the slots that got no headline" {
 test "a broken or empty headline doesn't replace an export" {
   _ = screen_after("kept{ctrl_s}")
   expect screen_after("{each("a [b", " ")}{ctrl_s}").contains("Not exported")
-  expect export.load("out.json")?.source == "kept"
+  expect exported_source() == "kept"
 }
 
 test "an export that fails says so" {
@@ -244,9 +196,9 @@ fn export_resumed() {
 
 // Sends each group of keys in turn, and returns whether the view has quit.
 fn quits_after(groups: [Str]) -> Bool {
-  var app = App.new(Version { source: "resumed" }, two_slots()), session = ui.Session.new((80, 16))
-  for keys in groups { _ = press(edit app, edit session, keys) }
-  session.has_quit()
+  var running = Running.opening(Version { source: "resumed" }, two_slots())
+  for keys in groups { _ = running.press(keys) }
+  running.session.has_quit()
 }
 
 test "Esc quits at once if nothing would be lost" {
@@ -269,84 +221,79 @@ test "a failed export doesn't count" {
 }
 
 fn export_as_rival() {
-  var rival = Running.new()
+  var rival = Running.new(slots: two_slots())
   _ = rival.export_as("theirs")
 }
 
 test "it asks if another editor's export has replaced this one" {
-  var app = App.new(none, two_slots()), session = ui.Session.new((80, 16))
-  _ = press(edit app, edit session, "mine{ctrl_s}")
+  var running = Running.new(slots: two_slots())
+  _ = running.press("mine{ctrl_s}")
   export_as_rival()
-  expect press(edit app, edit session, escape).contains("Quit without exporting?")
+  expect running.press(escape).contains("Quit without exporting?")
 }
 
 test "it asks if a slot has shrunk since the export" {
   _ = screen_after("[new] alleged leak{ctrl_s}", [sample_slot(400)])
-  var app = App.new(export.load("out.json"), [sample_slot(120)])
-  var session = ui.Session.new((80, 16))
-  expect press(edit app, edit session, escape).contains("Quit without exporting?")
+  var running = Running.new(slots: [sample_slot(120)])
+  expect running.press(escape).contains("Quit without exporting?")
 }
 
 type Happening = typing | exporting | rival_export | file_removed | restart(is_narrower: Bool)
 type Happenings = List<Happening> where it.size <= 5
 
-// Whether the file has this source, and the lines that are on the screen.
-fn file_matches(screen: Str, source: Str) -> Bool {
-  contents = Fs.files.get("out.json") else return false
-  exported = json.decode<export.Export>(contents)
-  exported.source == source
-    and exported.slots.all(entry => rows_on(screen, entry.name) == rows_of(entry))
+// Whether the file has the source and the lines that are on the screen.
+fn file_matches(edit running: Running) -> Bool {
+  io.exists("out.json")
+    and exported().source == running.app.editor.text()
+    and exported().slots.all(entry => running.lines(entry.name) == lines_of(entry))
 }
 
 test "whatever has happened, Esc quits at once exactly when the file matches the screen" (
   happenings: Happenings,
 ) {
   run_as_written()
-  var app = App.new(none, two_slots()), session = ui.Session.new((100, 30))
-  _ = press(edit app, edit session, story)
+  var running = Running.new(slots: two_slots())
+  _ = running.press(story)
   for happening in happenings {
     match happening {
-      :typing => _ = press(edit app, edit session, " a")
-      :exporting => if press(edit app, edit session, ctrl_s).contains("Replace the newer export?") {
-        _ = press(edit app, edit session, "y")
+      :typing => _ = running.press(" a")
+      :exporting => if running.press(ctrl_s).contains("Replace the newer export?") {
+        _ = running.press("y")
       }
       :rival_export => export_as_rival()
       :file_removed => Fs.files.clear()
       :restart(is_narrower) => {
         var slots = two_slots()
         if is_narrower { slots[0].width = 280 }
-        app = App.new(export.load("out.json"), slots)
-        session = ui.Session.new((100, 30))
+        running = Running.new(slots: slots)
       }
     }
   }
 
-  screen = press(edit app, edit session, "")
-  source = app.editor.text()
-  _ = press(edit app, edit session, escape)
-  expect session.has_quit() == (source == "" or file_matches(screen, source))
+  has_nothing_to_lose = running.app.editor.text() == "" or file_matches(edit running)
+  _ = running.press(escape)
+  expect running.session.has_quit() == has_nothing_to_lose
 }
 
-const example: [u8] = embed "../examples/homepage.json"
 const stray_warning = "A drop leaves stray marks. Put them inside its bracket."
 
 // Types the headline for the example homepage, presses Ctrl-S, and returns the screen.
 fn screen_after_exporting(source: Str) -> Text {
-  screen_after("\x1b[200~{source}\x1b[201~{ctrl_s}", homepage.read_slots(example), (100, 30))
+  screen_after("{paste(source)}{ctrl_s}", example_slots(), (100, 30))
 }
 
-fn exported_headlines() -> List<Text> {
-  json.decode<export.Export>(io.read("out.json")).slots.filter_map(entry => entry.headline)
-}
+fn exported_headlines() -> List<Text> { exported().slots.filter_map(entry => entry.headline) }
 
 test "a wording with stray marks is shown with a warning, and isn't exported" {
   _ = screen_after("kept{ctrl_s}")
   before = io.read("out.json")
-  screen = screen_after_exporting("Woman, [35], charged with murder after Leeds stabbing")
+  var running = Running.new()
+  screen = running.export_as("Woman, [35], charged with murder after Leeds stabbing")
   expect screen.contains("Not exported: stray marks in Sidebar.") and io.read("out.json") == before
-  expect screen.contains("1 Woman, 35, charged with murder after Leeds stabbing")
-  expect rows_on(screen, "Phone card")[0].starts_with("1 Woman, 35, charged")
-  expect rows_on(screen, "Sidebar")
+  expect running.lines("Banner")[0]
+    .starts_with("1 Woman, 35, charged with murder after Leeds stabbing")
+  expect running.lines("Phone card")[0].starts_with("1 Woman, 35, charged")
+  expect running.lines("Sidebar")
     == ["1 Woman,, charged 146 px", "2 with murder after 146 px", "3 Leeds stabbing 128 px"]
 
   Fs.files.clear()
@@ -403,19 +350,16 @@ test "every slot with stray marks is named, even if another has no fit" {
     sample_slot(9),
     sample_slot(55, 1, "C"),
   ]
-  screen = screen_after("[Storm]: shut{ctrl_s}", slots, (80, 24))
+  screen = screen_after("[Storm]: shut{ctrl_s}", slots)
   expect screen.contains("Not exported: stray marks in B, C.") and not io.exists("out.json")
 }
 
 test "a wording with stray marks is red, and the others aren't" {
-  var app =
-    App.new(Version { source: "[Unprecedented]: rain" }, [sample_slot(400), sample_slot(60)])
-  var session = ui.Session.new((80, 16))
-  frame =
-    session.render((edit provider) => with ui.View = edit provider { show(edit app, "out.json") })
-
-  runs = frame.runs().flat_map(row => row)
-  red = runs.filter(run => run.style.color is :red).map(run => copy run.text).join("")
+  var running = Running.opening(Version { source: "[Unprecedented]: rain" }, [
+    sample_slot(400),
+    sample_slot(60),
+  ])
+  red = running.red_text()
   expect red.contains(": rain") and red.contains("Slot · 60 px") and red.contains(stray_warning)
   expect not red.contains("Unprecedented") and not red.contains("Slot · 400 px")
 }
@@ -429,23 +373,11 @@ test "an earlier export with stray marks still opens, and matches the screen" {
   }
 
   io.save("out.json", json.encode(export.Export { source: "[Storm]: rain", slots: [entry] }))
-  var app = App.new(export.load("out.json"), [sample_slot(60)])
-  var session = ui.Session.new((80, 16))
-  expect press(edit app, edit session, ctrl_s).contains("Not exported: stray marks in Slot.")
-  _ = press(edit app, edit session, escape)
-  expect session.has_quit()
+  var running = Running.new(slots: [sample_slot(60)])
+  expect running.press(ctrl_s).contains("Not exported: stray marks in Slot.")
+  _ = running.press(escape)
+  expect running.session.has_quit()
 }
-
-// One running copy of the program. Every copy has the same export file.
-type Running { app: App, session: ui.Session }
-
-fn Running.new() -> Running {
-  Running { app: App.new(export.load("out.json"), two_slots()), session: ui.Session.new((80, 16)) }
-}
-
-fn Running.press(edit self, keys: Str) -> Text { press(edit @app, edit @session, keys) }
-
-fn Running.export_as(edit self, source: Str) -> Text { @press("\x15{source}{ctrl_s}") }
 
 // Whether the screen asks about replacing an export, and shows this source in the question.
 fn asks_about(screen: Str, source: Str) -> Bool {
@@ -454,9 +386,9 @@ fn asks_about(screen: Str, source: Str) -> Bool {
 
 // Returns two copies, of which the second has corrected the first one's export.
 fn after_a_correction() -> (Running, Running) {
-  var first = Running.new()
+  var first = Running.new(slots: two_slots())
   _ = first.export_as("Minister in fraud probe")
-  var second = Running.new()
+  var second = Running.new(slots: two_slots())
   expect second.export_as("Minister in alleged fraud probe").contains("Exported a headline")
   (first, second)
 }
@@ -464,16 +396,16 @@ fn after_a_correction() -> (Running, Running) {
 test "Ctrl-S asks before it replaces a colleague's correction" {
   var mine = after_a_correction().0
   expect asks_about(mine.press("s{ctrl_s}"), "Minister in alleged fraud probe")
-  expect asks_about(mine.press(each(ctrl_s, "\r")), "Minister in alleged fraud probe")
+  expect asks_about(mine.press(each(ctrl_s, enter)), "Minister in alleged fraud probe")
   screen = mine.press(each("n", escape))
   expect screen.contains("│ Minister in fraud probes ") and not screen.contains("?")
-  expect export.load("out.json")?.source == "Minister in alleged fraud probe"
+  expect exported_source() == "Minister in alleged fraud probe"
 
   expect asks_about(mine.press(ctrl_s), "Minister in alleged fraud probe")
   expect mine.press("y").contains("Exported a headline for every slot.")
-  expect export.load("out.json")?.source == "Minister in fraud probes"
+  expect exported_source() == "Minister in fraud probes"
   expect mine.press("!{ctrl_s}").contains("Exported a headline for every slot.")
-  expect export.load("out.json")?.source == "Minister in fraud probes!"
+  expect exported_source() == "Minister in fraud probes!"
 }
 
 test "it asks again if the export changes while it's asking" {
@@ -482,9 +414,9 @@ test "it asks again if the export changes while it's asking" {
   _ = mine.press("s{ctrl_s}")
   _ = theirs.export_as("Minister cleared")
   expect asks_about(mine.press("y"), "Minister cleared")
-  expect export.load("out.json")?.source == "Minister cleared"
+  expect exported_source() == "Minister cleared"
   _ = mine.press("y")
-  expect export.load("out.json")?.source == "Minister in fraud probes"
+  expect exported_source() == "Minister in fraud probes"
 }
 
 test "it asks from the question about quitting too" {
@@ -493,18 +425,17 @@ test "it asks from the question about quitting too" {
   screen = mine.press(ctrl_s)
   expect asks_about(screen, "Minister in alleged fraud probe") and not screen.contains("Quit with")
   _ = mine.press("y")
-  expect export.load("out.json")?.source == "Minister in fraud probe"
-    and not mine.session.has_quit()
+  expect exported_source() == "Minister in fraud probe" and not mine.session.has_quit()
 }
 
 test "it asks about an export that was made since it started with no file" {
-  var mine = Running.new(), theirs = Running.new()
+  var mine = Running.new(slots: two_slots()), theirs = Running.new(slots: two_slots())
   _ = theirs.export_as("Storm hits")
   expect asks_about(mine.export_as("Storm nears"), "Storm hits")
 }
 
 test "it doesn't ask if the file has my headline, or is missing or empty" {
-  var mine = Running.new(), theirs = Running.new()
+  var mine = Running.new(slots: two_slots()), theirs = Running.new(slots: two_slots())
   _ = theirs.export_as("Storm hits")
   expect mine.export_as("Storm hits").contains("Exported a headline for every slot.")
 
@@ -519,7 +450,7 @@ test "a y that was typed before the question was on the screen isn't an answer" 
   expect asks_about(mine.press("{ctrl_s}y"), "Minister in alleged fraud probe")
   _ = theirs.export_as("Minister cleared")
   expect asks_about(mine.press("yy"), "Minister cleared")
-  expect export.load("out.json")?.source == "Minister cleared"
+  expect exported_source() == "Minister cleared"
 }
 
 test "nor is one that arrives along with Ctrl-S, if that export was asked about before" {
@@ -527,16 +458,16 @@ test "nor is one that arrives along with Ctrl-S, if that export was asked about 
   _ = mine.press("s{ctrl_s}")
   _ = mine.press(each("n", escape, ""))
   expect asks_about(mine.press("{ctrl_s}y"), "Minister in alleged fraud probe")
-  expect export.load("out.json")?.source == "Minister in alleged fraud probe"
+  expect exported_source() == "Minister in alleged fraud probe"
   _ = mine.press("y")
-  expect export.load("out.json")?.source == "Minister in fraud probes"
+  expect exported_source() == "Minister in fraud probes"
 }
 
 test "nor is one that was typed while Ctrl-S waited for the file" {
   var mine = after_a_correction().0
-  expect not one_round(edit mine.app, edit mine.session, "s{ctrl_s}").contains("alleged")
+  expect not mine.one_round("s{ctrl_s}").contains("alleged")
   expect asks_about(mine.press("y"), "Minister in alleged fraud probe")
-  expect export.load("out.json")?.source == "Minister in alleged fraud probe"
+  expect exported_source() == "Minister in alleged fraud probe"
 }
 
 const not_replaced = "Not exported: there's a newer export."
@@ -544,14 +475,14 @@ const not_replaced = "Not exported: there's a newer export."
 test "typing on after Ctrl-S answers no, and is entered in the headline" {
   var mine = after_a_correction().0
   expect asks_about(mine.press("s{ctrl_s}"), "Minister in alleged fraud probe")
-  screen = mine.press(each(" today", "\x1b[200~ today\n\x1b[201~"))
+  screen = mine.press(each(" today", paste(" today\n")))
   expect screen.contains("│ Minister in fraud probes today ") and not screen.contains("?")
   expect screen.contains(not_replaced)
-  expect export.load("out.json")?.source == "Minister in alleged fraud probe"
+  expect exported_source() == "Minister in alleged fraud probe"
 
   expect asks_about(mine.press(ctrl_s), "Minister in alleged fraud probe")
   expect not mine.press("y").contains(not_replaced)
-  expect export.load("out.json")?.source == "Minister in fraud probes today"
+  expect exported_source() == "Minister in fraud probes today"
 }
 
 type Story = fire | flood | storm  // None has a y or an n, which the question would take.
@@ -570,7 +501,9 @@ fn Desk.export(edit self, edit file: Text?, agreed: Text?) {
 
 test "whatever two editors do, a headline is only replaced by one who has seen it" (deeds: Deeds) {
   run_as_written()
-  var copies = [Running.new(), Running.new()], desks = [Desk {}, Desk {}], file: Text? = none
+  var copies = [Running.new(slots: two_slots()), Running.new(slots: two_slots())]
+  var desks = [Desk {}, Desk {}]
+  var file: Text? = none
   for (is_second, deed) in deeds {
     who = if is_second { 1 } else { 0 }
     edit running = copies[who]
@@ -588,7 +521,8 @@ test "whatever two editors do, a headline is only replaced by one who has seen i
         desk.export(edit file, copy desk.asked)
       }
       :declining => if desk.asked.take() is not none { _ = running.press("n") }
-      :restarting => (running, desk) = (Running.new(), Desk { typed: file, known: file })
+      :restarting =>
+        (running, desk) = (Running.new(slots: two_slots()), Desk { typed: file, known: file })
       :emptying_file => (Fs.files["out.json"], file) = ([], none)
     }
 
@@ -608,7 +542,7 @@ table Press | keys: Str             | text: Str {
   capital   | "Y"                   | "Y"
   space     | " "                   | " "
   pasted    | "\x1b[200~y\x1b[201~" | "y"
-  enter     | "\r"                  | ""
+  enter     | enter                 | ""
 }
 
 type Presses = List<Press> where it.size <= 3
@@ -622,9 +556,9 @@ test "whatever is typed and however fast, only a y that's first after the questi
   bursts: Bursts,
 ) {
   run_as_written()
-  var mine = Running.new(), file: Text? = none
+  var mine = Running.new(slots: two_slots()), file: Text? = none
   var desk = Desk { typed: "mine" }, is_warned = false
-  _ = mine.press(if is_in_slot { "mine\t" } else { "mine" })
+  _ = mine.press(if is_in_slot { "mine{tab}" } else { "mine" })
   for at, burst in [Burst { follows_rival: true, together: [:save], meanwhile: [] }] + bursts {
     if burst.follows_rival {
       file = "theirs {at}"
@@ -645,9 +579,9 @@ test "whatever is typed and however fast, only a y that's first after the questi
       }
     }
 
-    _ = one_round(edit mine.app, edit mine.session, burst.together.map(key => key.keys).join(""))
+    _ = mine.one_round(burst.together.map(key => key.keys).join(""))
     screen = mine.press(burst.meanwhile.map(key => key.keys).join(""))
-    expect export.load("out.json")?.source == file and mine.app.editor.text() == desk.typed
+    expect exported_source() == file and mine.app.editor.text() == desk.typed
     expect screen.contains("Replace the newer export?") == (desk.asked is not none)
     expect screen.contains(not_replaced) == is_warned
   }
