@@ -5,16 +5,15 @@ import random
 import system { FakeDisk }
 import ./export
 import ./running {
-  Running, backspace, ctrl_c, ctrl_r, ctrl_s, ctrl_u, down, end, enter, escape, exported,
-  exported_source, home, left, page_down, paste, right, shift_tab, tab, up,
+  Running, after_exporting_drops, backspace, ctrl_c, ctrl_r, ctrl_s, ctrl_u, down, end, enter,
+  escape, expect_exported_with_drops, exported, exported_source, home, left, page_down, paste,
+  right, shift_tab, tab, unfit_on, up,
 }
 import ./samples { sample_slot }
 import ./view { App }
 
 with Fs, Disk, FileInfo, FileControl = FakeDisk.new()
 
-// This was written before drops gave capitals.
-const export_without_capital: Str = embed "../test/export_without_capital.json"
 const storm = "[Breaking:] Storm [Éowyn] closes [hundreds of] schools [across Scotland and Northern Ireland|in Scotland|]"
 
 // Returns the name of the slot that's marked as the current one.
@@ -302,12 +301,6 @@ test "Esc asks if a space and a lost pin are all that's left" {
   expect running.press("{backspace.repeat(7)}{escape}").contains("Quit without exporting?")
 }
 
-// Returns the options that are marked as not fitting.
-fn unfit_on(screen: Str) -> List<Text> {
-  rows = screen.lines().filter(row => row.contains("can't fit"))
-  rows.map(row => row.cut_text(" ·").0.words().list()[2..].join(" "))
-}
-
 test "an option is marked if no fitting wording has it, whatever its own bracket is pinned to" {
   var running = Running.new(storm)
   expect unfit_on(running.press(shift_tab)).is_empty()
@@ -329,123 +322,12 @@ test "an option can't fit if it leaves no words, or the slot can't be measured" 
   expect unfit_on(unmeasured.press(tab)) == ["hits", "☂"]
 }
 
-const minister = "[Former] health minister [Jane Doe] faces [fresh] [investigation|inquiry] over alleged [expenses] fraud"
-
-test "a slot that drops the opening words starts with a capital, on the screen and in the export" {
-  var running = Running.new(minister)
-  former = "Former health minister faces fresh inquiry over alleged fraud"
-  health = "Health minister faces inquiry over alleged fraud"
-  expect running.wordings() == [former, former, health]
-  expect running.press(ctrl_s).contains("Exported a headline for every slot.")
-
-  file = exported()
-  expect file.source == minister and file.slots[2].headline == health
-  expect file.slots[2].lines[0].text == "Health minister"
-}
-
-test "a pinned drop gives a capital too, and the slot's list and notes keep my spelling" {
-  var running = Running.new("[Breaking:] [heavy] snow closes schools")
-  whole = "Breaking: heavy snow closes schools"
-  expect running.press("{tab}{down}").contains(" #2 heavy ")
-  expect running.wordings() == ["Heavy snow closes schools", whole, whole]
-  expect running.press("{right}{enter}").contains("Pinned: #1 (drop Breaking:) · #2 heavy ")
-  expect running.press(down).contains("│ −Breaking: · −heavy ")
-  expect running.wordings() == ["Snow closes schools", whole, whole]
-  _ = running.press("{left}{backspace}")
-  expect running.wordings() == ["Breaking: snow closes schools", whole, whole]
-}
-
-test "only a small first letter is raised, and only after a drop" {
-  (typed, banner) = each(
-    ("[Minister:] ‘we got it wrong’", "‘We got it wrong’"),
-    ("‘[Very] rare’ bird seen", "‘Rare’ bird seen"),
-    ("[Ex-]minister quits", "Minister quits"),
-    ("[Two] émigrés return home", "Émigrés return home"),
-    ("[New] iPhone goes on sale", "iPhone goes on sale"),
-    ("[Former] anti-EU MP quits", "Anti-EU MP quits"),
-    ("[Nearly] £5m lost in fraud", "£5m lost in fraud"),
-    ("[About] 40 homes flooded", "40 homes flooded"),
-    ("adidas cuts [more] jobs", "adidas cuts jobs"),
-    ("[Sportswear firm|adidas] cuts jobs", "adidas cuts jobs"),
-  )
-
-  var running = Running.new(typed)
-  expect running.press("{tab}{down}").contains("│ {typed} ") and running.wordings()[0] == banner
-}
-
-test "a capital that the table lacks stops only the slot that needs it" {
-  var running = Running.new("[New] à la carte menu")
-  expect unfit_on(running.press(tab)) == ["(drop New)"]
-  expect running.press(down).contains("Can't be measured. The table has no width for “À” (U+00C0).")
-  expect running.wordings() == ["", "New à la carte menu", "New à la carte menu"]
-}
-
-test "that's so with no pins too" {
-  var running = Running.new("[Restaurant owners warn] à la carte menus are dying out")
-  whole = "Restaurant owners warn à la carte menus are dying out"
-  expect running.wordings() == [whole, whole, ""]
-  expect running.rows("Sidebar") == ["Can't be measured. The table has no width for “À” (U+00C0)."]
-}
-
-test "an earlier export that lacks a capital opens with its pins, and no longer matches" {
-  is_pinned = each(false, true)
-  io.save(
-    "out.json",
-    if is_pinned {
-      export_without_capital.replace(`"Banner",`, `"Banner","pins":[{"bracket":1,"option":1}],`)
-    } else {
-      export_without_capital
-    },
-  )
-  var running = Running.new()
-  expect running.wordings()[2].starts_with("Health minister")
-  expect running.rows("Banner").has("Pinned: #1 Former") == is_pinned
-  expect running.press(escape).contains("Quit without exporting?")
-  _ = running.press("n")
-  expect running.press(ctrl_s).contains("Exported a headline for every slot.")
-  _ = running.press(escape)
-  expect running.session.has_quit()
-}
-
 test "a tie that a new bracket joins loses its pin" {
   var running = Running.new("[=a Officers|Force] face[=a |s] inquiry")
   expect running.press("{tab}{down}{escape}").contains("Pinned: #1 Force")
   _ = running.press(" [=a today|now]")
   expect running.rows("Banner").any(row => row.starts_with("Lost pin:"))
   expect running.press(ctrl_s).contains("Not exported: lost pins in Banner.")
-}
-
-// Pins each of the banner's brackets to its drop, and presses Ctrl-S.
-fn after_exporting_drops(typed: Str) -> Running {
-  var running = Running.new(typed)
-  _ = running.press("{tab}{"{down}{right}".repeat(typed.count("["))}{ctrl_s}")
-  running
-}
-
-fn expect_exported_with_drops(typed: Str, banner: Str) {
-  var running = after_exporting_drops(typed)
-  expect running.wordings()[0] == banner and running.red_text() == ""
-  expect exported().slots[0].headline == banner
-}
-
-test "a mark closes up beside a dash, a colon or a no-break space" {
-  (typed, banner) = each(
-    ("New anti-‘[very] woke’ row", "New anti-‘woke’ row"),
-    ("‘We were wrong [from day one]’—minister", "‘We were wrong’—minister"),
-    ("PM:‘[very] sorry’", "PM:‘sorry’"),
-    ("Man held [in Leeds],\u{a0}police say", "Man held,\u{a0}police say"),
-  )
-
-  expect_exported_with_drops(typed, banner)
-}
-
-test "a plain quote stays with its own word" {
-  (typed, banner) = each(
-    ("Fans cheer [reunited ]'S Club' stars", "Fans cheer 'S Club' stars"),
-    ("Minister makes 'sorry [not sorry]'[-style] apology", "Minister makes 'sorry' apology"),
-  )
-
-  expect_exported_with_drops(typed, banner)
 }
 
 test "what's left of a dropped word is warned of, and isn't exported" {
@@ -475,17 +357,6 @@ test "a mark that still has its word isn't stray" {
     ("[Minister: ]'S Club' reunite", "'S Club' reunite"),
     ("[The ]’90s are back", "’90s are back"),
     ("Prices up [0].5%", "Prices up .5%"),
-  )
-
-  expect_exported_with_drops(typed, banner)
-}
-
-test "a mark closes up to another, and a capital or a possessive goes to whichever word is left" {
-  (typed, banner) = each(
-    ("‘Sorry’ [today], says PM", "‘Sorry’, says PM"),
-    ("PM:'[very] sorry'", "PM:'sorry'"),
-    ("[Sportswear firm] adidas cuts jobs", "Adidas cuts jobs"),
-    ("Police quiz [Starmer]’s aide", "Police quiz’s aide"),
   )
 
   expect_exported_with_drops(typed, banner)

@@ -1,4 +1,8 @@
+import system { FakeDisk }
 import ./markup
+import ./running { expect_exported_with_drops }
+
+with Fs, Disk, FileInfo, FileControl = FakeDisk.new()
 
 fn wording(source: Str, picks: [Size]) -> Text { markup.parse(source).words(picks).join(" ") }
 
@@ -10,27 +14,27 @@ test "punctuation closes up when the words beside it are dropped" {
   expect wording("Plan is ‘[very] risky [indeed]’", [1, 1]) == "Plan is ‘risky’"
 }
 
-test "it closes up across several brackets" {
+test "punctuation closes up across several brackets" {
   source = "Man [held] [in Leeds], jailed [again]."
   expect wording(source, [1, 1, 1]) == "Man, jailed."
   expect wording(source, [1, 0, 0]) == "Man in Leeds, jailed again."
   expect wording(source, [0, 1, 0]) == "Man held, jailed again."
 }
 
-test "it closes up after an opening mark when the next bracket comes before a closing one" {
+test "punctuation closes up after an opening mark when the next bracket comes before a closing one" {
   expect wording("Plan is ‘[very] [risky|bad]’", [1, 0]) == "Plan is ‘risky’"
   expect wording("Plan is ‘[very] [risky|bad]’", [0, 1]) == "Plan is ‘very bad’"
   expect wording("Plan is ‘[very] [risky|bad] [indeed]’", [1, 1, 1]) == "Plan is ‘bad’"
 }
 
-test "it closes up when the mark is in another bracket, or touches one" {
+test "punctuation closes up when the mark is in another bracket, or touches one" {
   expect wording("Man held [in Leeds][, police say]", [1, 0]) == "Man held, police say"
   expect wording("Man held [in Leeds],[ police say]", [1, 0]) == "Man held, police say"
   expect wording("Plan ‘risky [for now]’[, says MP]", [1, 1]) == "Plan ‘risky’"
   expect wording("[Minister: ]‘[Very] risky plan’", [0, 1]) == "Minister: ‘risky plan’"
 }
 
-test "it closes up when all that's between two marks may be dropped" {
+test "punctuation closes up when all that's between two marks may be dropped" {
   expect wording("Plan is ‘[very] [risky]’", [1, 0]) == "Plan is ‘risky’"
   expect wording("Plan is ‘[very] [risky]’", [0, 1]) == "Plan is ‘very’"
 }
@@ -168,9 +172,38 @@ test "whatever is dropped from a well-spaced sentence, it stays well spaced" (
   expect_well_spaced(sequels)
 }
 
-test "that's so for any two ways to carry on" {
+test "a sentence stays well spaced for any two ways to carry it on" {
   first = (each(Sequel.all), each(false, true))
   for sequel in Sequel.all {
     for takes_second in [false, true] { expect_well_spaced([first, (sequel, takes_second)]) }
   }
+}
+
+test "a mark closes up beside a dash, a colon or a no-break space" {
+  (typed, banner) = each(
+    ("New anti-‘[very] woke’ row", "New anti-‘woke’ row"),
+    ("‘We were wrong [from day one]’—minister", "‘We were wrong’—minister"),
+    ("PM:‘[very] sorry’", "PM:‘sorry’"),
+    ("PM:'[very] sorry'", "PM:'sorry'"),
+    ("Man held [in Leeds],\u{a0}police say", "Man held,\u{a0}police say"),
+  )
+
+  expect_exported_with_drops(typed, banner)
+}
+
+test "a plain quote stays with its own word" {
+  (typed, banner) = each(
+    ("Fans cheer [reunited ]'S Club' stars", "Fans cheer 'S Club' stars"),
+    ("Minister makes 'sorry [not sorry]'[-style] apology", "Minister makes 'sorry' apology"),
+  )
+
+  expect_exported_with_drops(typed, banner)
+}
+
+test "one mark closes up to another" {
+  expect_exported_with_drops("‘Sorry’ [today], says PM", "‘Sorry’, says PM")
+}
+
+test "a possessive closes up to whichever word is left, with no warning" {
+  expect_exported_with_drops("Police quiz [Starmer]’s aide", "Police quiz’s aide")
 }

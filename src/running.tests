@@ -135,3 +135,22 @@ pub fn lines_of(entry: export.Entry) -> List<Text> {
   lines = entry.lines
   List.filled_by(lines.size, at => "{at + 1} {lines[at].text} {lines[at].width} px")
 }
+
+// Pins each of the banner's brackets to its drop, and presses Ctrl-S.
+pub fn after_exporting_drops(typed: Str) -> Running {
+  var running = Running.new(typed)
+  _ = running.press("{tab}{"{down}{right}".repeat(typed.count("["))}{ctrl_s}")
+  running
+}
+
+pub fn expect_exported_with_drops(typed: Str, banner: Str) {
+  var running = after_exporting_drops(typed)
+  expect running.wordings()[0] == banner and running.red_text() == ""
+  expect exported().slots[0].headline == banner
+}
+
+// Returns the options that are marked as not fitting.
+pub fn unfit_on(screen: Str) -> List<Text> {
+  rows = screen.lines().filter(row => row.contains("can't fit"))
+  rows.map(row => row.cut_text(" ·").0.words().list()[2..].join(" "))
+}
