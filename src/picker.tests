@@ -330,48 +330,6 @@ test "a tie that a new bracket joins loses its pin" {
   expect running.press(ctrl_s).contains("Not exported: lost pins in Banner.")
 }
 
-test "what's left of a dropped word is warned of, and isn't exported" {
-  var running = after_exporting_drops(
-    each(
-      "[Starmer]’s plan fails",
-      "[Starmer]'s plan fails",
-      "Breaking: [Starmer]’s plan fails",
-      "[Nurses]’ strike ends",
-      "[Anti]-war march ends",
-      "Anti-[vaccine] protest ends",
-      "PM [Starmer]—again",
-      "Man held\u{a0}[in Leeds], police say",
-    )
-  )
-
-  expect running.rows("Banner").has("A drop leaves stray marks. Put them inside its bracket.")
-  expect running.red_text().contains("Not exported: stray marks in Banner.")
-  expect not io.exists("out.json")
-}
-
-test "a mark that still has its word isn't stray" {
-  (typed, banner) = each(
-    ("PM[ Starmer]—again", "PM—again"),
-    ("Prince William [of Wales]’s visit", "Prince William’s visit"),
-    ("Lows of [about ]-5C", "Lows of -5C"),
-    ("[Minister: ]'S Club' reunite", "'S Club' reunite"),
-    ("[The ]’90s are back", "’90s are back"),
-    ("Prices up [0].5%", "Prices up .5%"),
-  )
-
-  expect_exported_with_drops(typed, banner)
-}
-
-test "a leftover that the rule on stray marks doesn't list is exported with no warning" {
-  (typed, banner) = each(
-    ("‘[Anti]-war’ march", "‘-war’ march"),
-    ("Breaking: [Nurses]’ strike ends", "Breaking:’ strike ends"),
-    ("PM [Starmer]:‘sorry’", "PM :‘sorry’"),
-  )
-
-  expect_exported_with_drops(typed, banner)
-}
-
 test "an export goes ahead even if no slot can be measured" {
   var running = Running.new("Snow closes schools")
   _ = running.press(ctrl_s)

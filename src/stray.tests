@@ -1,10 +1,20 @@
 // Types headlines from fragments whose roles are known, and compares what can be exported with the
 // rule for stray marks. For dashes and no-break spaces the model reads the wording, once it has
 // closed up. Otherwise it never looks at a letter, and uses none of the program's code.
+import io
+import json
+import system { FakeDisk }
 import ./draft { Draft }
-import ./export
+import ./export { Version }
 import ./markup
+import ./running {
+  Running, after_exporting_drops, ctrl_s, escape, example_slots, expect_exported_with_drops,
+  exported, paste, screen_after,
+}
 import ./samples { sample_slot }
+import ./slot { Line }
+
+with Fs, Disk, FileInfo, FileControl = FakeDisk.new()
 
 // A narrow slot has no room for a W, so there a bracket that starts with one takes its next option.
 // The roles are w for a word, p for a pause, s for a stop, _ for a drop, ( for an opening mark,
@@ -125,7 +135,7 @@ test "a headline is refused exactly when its wording has stray marks" (
   expect_same_as_model(before + [Fragment.word] + after)
 }
 
-test "that's so for whatever is on the two sides of a drop" {
+test "stray marks are refused by the rule, whatever is on the two sides of a drop" {
   left = each(Fragment.all)
   expect_same_as_model([left, :optional, :word])
   expect_same_as_model([:word, :optional, left])
@@ -199,4 +209,151 @@ test "a no-break space is only stray where it keeps a mark from closing up" {
   expect not is_stray_with_every_drop(
     each("[Sir]\u{a0}Keir", "up\u{a0}[0].5%", "held [in Leeds]\u{a0}?", "‘\u{a0}[very] woke’")
   )
+}
+
+// The rest see the warning on the screen, and try to export.
+const stray_warning = "A drop leaves stray marks. Put them inside its bracket."
+
+// Types the headline for the example homepage, presses Ctrl-S, and returns the screen.
+fn screen_after_exporting(source: Str) -> Text {
+  screen_after("{paste(source)}{ctrl_s}", example_slots(), (100, 30))
+}
+
+fn exported_headlines() -> List<Text> { exported().slots.filter_map(entry => entry.headline) }
+
+test "a wording with stray marks is shown with a warning, and isn't exported" {
+  _ = screen_after("kept{ctrl_s}")
+  before = io.read("out.json")
+  var running = Running.new()
+  screen = running.export_as("Woman, [35], charged with murder after Leeds stabbing")
+  expect screen.contains("Not exported: stray marks in Sidebar.") and io.read("out.json") == before
+  expect running.lines("Banner")[0]
+    .starts_with("1 Woman, 35, charged with murder after Leeds stabbing")
+  expect running.lines("Phone card")[0].starts_with("1 Woman, 35, charged")
+  expect running.lines("Sidebar")
+    == ["1 Woman,, charged 146 px", "2 with murder after 146 px", "3 Leeds stabbing 128 px"]
+
+  Fs.files.clear()
+  _ = screen_after_exporting("Woman[, 35,] charged with murder after Leeds stabbing")
+  expect exported_headlines()[2] == "Woman charged with murder after Leeds stabbing"
+}
+
+test "only the slot with stray marks is warned of" {
+  source = each(
+    "Woman, [35], charged with murder after Leeds stabbing",
+    "Man charged with murder after Leeds stabbing, [police confirm]",
+    "[Storm latest]: Schools shut across Northern Ireland",
+    "Schools shut across Northern Ireland – [live updates]",
+    "PM drops ‘[reckless]’ plan to sell off the nation’s forests",
+  )
+
+  screen = screen_after_exporting(source)
+  (above, some(sidebar)) = screen.cut_text("╭ Sidebar") else panic("it isn't on the screen")
+  expect sidebar.contains(stray_warning) and not above.contains(stray_warning)
+  expect screen.contains("Not exported: stray marks in Sidebar.") and not io.exists("out.json")
+}
+
+test "marks that no drop has left stray are exported with no warning" {
+  (source, sidebar) = each(
+    ("Man, [35], held", "Man, 35, held"),
+    ("Man,, held", "Man,, held"),
+    (
+      "Schools shut across Northern Ireland [at] –5C today",
+      "Schools shut across Northern Ireland –5C today",
+    ),
+    (
+      "PM drops 'risky' [and] 'rash' plan to sell off the forests",
+      "PM drops 'risky' 'rash' plan to sell off the forests",
+    ),
+    (
+      "[Inflation slows down to 0].5% as food prices fall in Northern Ireland",
+      ".5% as food prices fall in Northern Ireland",
+    ),
+    (
+      "PM says “[very] sorry [indeed]”; Labour members cheer [loudly]!",
+      "PM says “very sorry”; Labour members cheer!",
+    ),
+  )
+
+  screen = screen_after_exporting(source)
+  expect screen.contains("Exported a headline for every slot.")
+  expect not screen.contains(stray_warning) and exported_headlines()[2] == sidebar
+}
+
+test "every slot with stray marks is named, even if another has no fit" {
+  slots = [
+    sample_slot(400, 1, "A"),
+    sample_slot(60, 1, "B"),
+    sample_slot(9),
+    sample_slot(55, 1, "C"),
+  ]
+  screen = screen_after("[Storm]: shut{ctrl_s}", slots)
+  expect screen.contains("Not exported: stray marks in B, C.") and not io.exists("out.json")
+}
+
+test "a wording with stray marks is red, and the others aren't" {
+  var running = Running.opening(Version { source: "[Unprecedented]: rain" }, [
+    sample_slot(400),
+    sample_slot(60),
+  ])
+  red = running.red_text()
+  expect red.contains(": rain") and red.contains("Slot · 60 px") and red.contains(stray_warning)
+  expect not red.contains("Unprecedented") and not red.contains("Slot · 400 px")
+}
+
+test "an earlier export with stray marks still opens, and matches the screen" {
+  entry = export.Entry {
+    name: "Slot",
+    fits: true,
+    headline: ": rain",
+    lines: [Line { text: ": rain", width: 50 }],
+  }
+
+  io.save("out.json", json.encode(export.Export { source: "[Storm]: rain", slots: [entry] }))
+  var running = Running.new(slots: [sample_slot(60)])
+  expect running.press(ctrl_s).contains("Not exported: stray marks in Slot.")
+  _ = running.press(escape)
+  expect running.session.has_quit()
+}
+
+test "what's left of a dropped word is warned of, and isn't exported" {
+  var running = after_exporting_drops(
+    each(
+      "[Starmer]’s plan fails",
+      "[Starmer]'s plan fails",
+      "Breaking: [Starmer]’s plan fails",
+      "[Nurses]’ strike ends",
+      "[Anti]-war march ends",
+      "Anti-[vaccine] protest ends",
+      "PM [Starmer]—again",
+      "Man held\u{a0}[in Leeds], police say",
+    )
+  )
+
+  expect running.rows("Banner").has(stray_warning)
+  expect running.red_text().contains("Not exported: stray marks in Banner.")
+  expect not io.exists("out.json")
+}
+
+test "a mark that still has its word isn't stray" {
+  (typed, banner) = each(
+    ("PM[ Starmer]—again", "PM—again"),
+    ("Prince William [of Wales]’s visit", "Prince William’s visit"),
+    ("Lows of [about ]-5C", "Lows of -5C"),
+    ("[Minister: ]'S Club' reunite", "'S Club' reunite"),
+    ("[The ]’90s are back", "’90s are back"),
+    ("Prices up [0].5%", "Prices up .5%"),
+  )
+
+  expect_exported_with_drops(typed, banner)
+}
+
+test "a leftover that the rule on stray marks doesn't list is exported with no warning" {
+  (typed, banner) = each(
+    ("‘[Anti]-war’ march", "‘-war’ march"),
+    ("Breaking: [Nurses]’ strike ends", "Breaking:’ strike ends"),
+    ("PM [Starmer]:‘sorry’", "PM :‘sorry’"),
+  )
+
+  expect_exported_with_drops(typed, banner)
 }

@@ -275,110 +275,6 @@ test "whatever has happened, Esc quits at once exactly when the file matches the
   expect running.session.has_quit() == has_nothing_to_lose
 }
 
-const stray_warning = "A drop leaves stray marks. Put them inside its bracket."
-
-// Types the headline for the example homepage, presses Ctrl-S, and returns the screen.
-fn screen_after_exporting(source: Str) -> Text {
-  screen_after("{paste(source)}{ctrl_s}", example_slots(), (100, 30))
-}
-
-fn exported_headlines() -> List<Text> { exported().slots.filter_map(entry => entry.headline) }
-
-test "a wording with stray marks is shown with a warning, and isn't exported" {
-  _ = screen_after("kept{ctrl_s}")
-  before = io.read("out.json")
-  var running = Running.new()
-  screen = running.export_as("Woman, [35], charged with murder after Leeds stabbing")
-  expect screen.contains("Not exported: stray marks in Sidebar.") and io.read("out.json") == before
-  expect running.lines("Banner")[0]
-    .starts_with("1 Woman, 35, charged with murder after Leeds stabbing")
-  expect running.lines("Phone card")[0].starts_with("1 Woman, 35, charged")
-  expect running.lines("Sidebar")
-    == ["1 Woman,, charged 146 px", "2 with murder after 146 px", "3 Leeds stabbing 128 px"]
-
-  Fs.files.clear()
-  _ = screen_after_exporting("Woman[, 35,] charged with murder after Leeds stabbing")
-  expect exported_headlines()[2] == "Woman charged with murder after Leeds stabbing"
-}
-
-test "only the slot with stray marks is warned of" {
-  source = each(
-    "Woman, [35], charged with murder after Leeds stabbing",
-    "Man charged with murder after Leeds stabbing, [police confirm]",
-    "[Storm latest]: Schools shut across Northern Ireland",
-    "Schools shut across Northern Ireland – [live updates]",
-    "PM drops ‘[reckless]’ plan to sell off the nation’s forests",
-  )
-
-  screen = screen_after_exporting(source)
-  (above, some(sidebar)) = screen.cut_text("╭ Sidebar") else panic("it isn't on the screen")
-  expect sidebar.contains(stray_warning) and not above.contains(stray_warning)
-  expect screen.contains("Not exported: stray marks in Sidebar.") and not io.exists("out.json")
-}
-
-test "marks that no drop has left stray are exported with no warning" {
-  (source, sidebar) = each(
-    ("Man, [35], held", "Man, 35, held"),
-    ("Man,, held", "Man,, held"),
-    (
-      "Schools shut across Northern Ireland [at] –5C today",
-      "Schools shut across Northern Ireland –5C today",
-    ),
-    (
-      "PM drops 'risky' [and] 'rash' plan to sell off the forests",
-      "PM drops 'risky' 'rash' plan to sell off the forests",
-    ),
-    (
-      "[Inflation slows down to 0].5% as food prices fall in Northern Ireland",
-      ".5% as food prices fall in Northern Ireland",
-    ),
-    (
-      "PM says “[very] sorry [indeed]”; Labour members cheer [loudly]!",
-      "PM says “very sorry”; Labour members cheer!",
-    ),
-  )
-
-  screen = screen_after_exporting(source)
-  expect screen.contains("Exported a headline for every slot.")
-  expect not screen.contains(stray_warning) and exported_headlines()[2] == sidebar
-}
-
-test "every slot with stray marks is named, even if another has no fit" {
-  slots = [
-    sample_slot(400, 1, "A"),
-    sample_slot(60, 1, "B"),
-    sample_slot(9),
-    sample_slot(55, 1, "C"),
-  ]
-  screen = screen_after("[Storm]: shut{ctrl_s}", slots)
-  expect screen.contains("Not exported: stray marks in B, C.") and not io.exists("out.json")
-}
-
-test "a wording with stray marks is red, and the others aren't" {
-  var running = Running.opening(Version { source: "[Unprecedented]: rain" }, [
-    sample_slot(400),
-    sample_slot(60),
-  ])
-  red = running.red_text()
-  expect red.contains(": rain") and red.contains("Slot · 60 px") and red.contains(stray_warning)
-  expect not red.contains("Unprecedented") and not red.contains("Slot · 400 px")
-}
-
-test "an earlier export with stray marks still opens, and matches the screen" {
-  entry = export.Entry {
-    name: "Slot",
-    fits: true,
-    headline: ": rain",
-    lines: [Line { text: ": rain", width: 50 }],
-  }
-
-  io.save("out.json", json.encode(export.Export { source: "[Storm]: rain", slots: [entry] }))
-  var running = Running.new(slots: [sample_slot(60)])
-  expect running.press(ctrl_s).contains("Not exported: stray marks in Slot.")
-  _ = running.press(escape)
-  expect running.session.has_quit()
-}
-
 // Whether the screen asks about replacing an export, and shows this source in the question.
 fn asks_about(screen: Str, source: Str) -> Bool {
   screen.cut_text("Replace the newer export?").1 is some(below) and below.contains("│ {source} ")
