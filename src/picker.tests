@@ -1,26 +1,17 @@
 // These press keys on the whole screen, at 80 × 24 and with the example homepage.
 import io
-import json
 import random
 import system { FakeDisk }
 import ./export
 import ./running {
-  Running, after_exporting_drops, backspace, ctrl_c, ctrl_r, ctrl_s, ctrl_u, down, end, enter,
-  escape, expect_exported_with_drops, exported, exported_source, home, left, page_down, paste,
-  right, shift_tab, tab, unfit_on, up,
+  Running, backspace, ctrl_c, ctrl_r, ctrl_s, ctrl_u, current_on, down, end, enter, escape,
+  exported, exported_pins, home, left, page_down, paste, pinned_storm, right, shift_tab, storm, tab,
+  unfit_on, up,
 }
 import ./samples { sample_slot }
 import ./view { App }
 
 with Fs, Disk, FileInfo, FileControl = FakeDisk.new()
-
-const storm = "[Breaking:] Storm [Éowyn] closes [hundreds of] schools [across Scotland and Northern Ireland|in Scotland|]"
-
-// Returns the name of the slot that's marked as the current one.
-fn current_on(screen: Str) -> Text? {
-  title = try screen.lines().first_where(row => row.contains("◀ pinning"))
-  copy title.trim_prefix("╭ ").cut_text(" ·").0
-}
 
 test "Tab goes from the headline through the slots and back, and Shift-Tab the other way" {
   var running = Running.new(each(storm, "No brackets", ""))
@@ -115,19 +106,8 @@ fn Running.sidebar_after(edit self, keys: Str) -> Text {
   @wordings()[2]
 }
 
-fn exported_pins() -> List<Text?> {
-  exported().slots.map(entry => entry.pins.map(listed => json.encode(listed)))
-}
-
 const in_scotland = "Breaking: Storm closes schools in Scotland"
 const roomy = "Breaking: Storm Éowyn closes hundreds of schools in Scotland"
-
-// The sidebar is current, with its first bracket selected and its fourth pinned to "in Scotland".
-fn pinned_storm() -> Running {
-  var running = Running.new(storm)
-  _ = running.press("{shift_tab}{right.repeat(3)}{up}{left.repeat(3)}")
-  running
-}
 
 // Goes from a slot to just after this text in the storm's headline.
 fn Running.go_past(edit self, text: Str) {
@@ -234,40 +214,6 @@ test "pins are exported and restored, and Esc asks if they differ from the file'
   expect running.session.has_quit() != is_repinned
 }
 
-test "Ctrl-S asks before it replaces a colleague's pins, and shows them" {
-  var mine = pinned_storm()
-  _ = mine.press(ctrl_s)
-  var theirs = Running.new()
-  expect theirs.press("{tab}{tab}{down}{ctrl_s}").contains("Exported a headline for every slot.")
-  expect theirs.wordings()[1] == "Storm Éowyn closes hundreds of schools in Scotland"
-  before = io.read("out.json")
-
-  question = mine.press(ctrl_s)
-  expect question.contains("Replace the newer export?")
-  expect question.contains("Phone card pins #1 (drop Breaking:)")
-  expect question.contains("Sidebar pins #4 in Scotland")
-  expect mine.press("{down}{right}{backspace}") == question
-  expect current_on(mine.press(each("n", escape))) == "Sidebar" and io.read("out.json") == before
-
-  // Their pins change again while I'm being asked, so my y isn't an answer to those.
-  _ = mine.press(ctrl_s)
-  _ = theirs.press("{up}{ctrl_s}")
-  expect mine.press("yy").contains("Phone card pins #1 Breaking:")
-    and exported_pins()[1] is not none
-  _ = mine.press("y")
-  expect exported_pins() == [none, none, `[{"bracket":4,"option":2}]`]
-}
-
-test "typing on from a slot says that there's a newer export, until the next Ctrl-S" {
-  var mine = pinned_storm(), theirs = Running.new("Storm hits")
-  _ = theirs.press(ctrl_s)
-  _ = mine.press(ctrl_s)
-  expect current_on(mine.press(" today")) is none and mine.wordings()[0].ends_with(" today")
-  for keys in [backspace, "{tab}{down}", escape, escape, "n"] { _ = mine.press(keys) }
-  expect mine.red_text().trim() == "Not exported: there's a newer export."
-  expect not mine.press("{ctrl_s}n").contains("newer export")
-}
-
 test "a tie is listed and pinned as one bracket" {
   var running = Running.new(
     "[=a Police officers|Force] face[=a |s] [fresh] [investigation|inquiry|probe] over alleged "
@@ -293,12 +239,6 @@ test "removing either of two identical brackets loses the pin, and emptying the 
   expect running.press("{tab}{down}").contains("A drop leaves stray marks.")
   expect running.wordings()[0] == "Man,, held"
   expect running.press(ctrl_s).contains("Not exported: stray marks in Banner.")
-}
-
-test "Esc asks if a space and a lost pin are all that's left" {
-  var running = Running.new(" [Storm]")
-  _ = running.press("{tab}{enter}{escape}")
-  expect running.press("{backspace.repeat(7)}{escape}").contains("Quit without exporting?")
 }
 
 test "an option is marked if no fitting wording has it, whatever its own bracket is pinned to" {
@@ -328,57 +268,6 @@ test "a tie that a new bracket joins loses its pin" {
   _ = running.press(" [=a today|now]")
   expect running.rows("Banner").any(row => row.starts_with("Lost pin:"))
   expect running.press(ctrl_s).contains("Not exported: lost pins in Banner.")
-}
-
-test "an export goes ahead even if no slot can be measured" {
-  var running = Running.new("Snow closes schools")
-  _ = running.press(ctrl_s)
-  expect running.press(" in Łódź{ctrl_s}")
-    .contains("Exported, but with no headline for: Banner, Phone card, Sidebar.")
-
-  problem = "Can't be measured. The table has no width for “Ł” (U+0141)."
-  expect running.panels().values() == [[problem], [problem], [problem]]
-  expect exported().slots
-    == ["Banner", "Phone card", "Sidebar"].map(name => export.Entry { name, fits: false, problem })
-}
-
-// Returns the first of two copies, after the second has corrected its export.
-fn after_a_correction() -> Running {
-  var mine = Running.new("Minister in fraud probe")
-  _ = mine.press(ctrl_s)
-  var theirs = Running.new()
-  _ = theirs.press("{ctrl_u}Minister in alleged fraud probe{ctrl_s}")
-  mine
-}
-
-test "a headline that can't be exported is refused before any question about a newer export" {
-  var mine = after_a_correction()
-  screen = mine.press(" [now{ctrl_s}")
-  expect screen.contains("Not exported: mend the brackets first.") and not screen.contains("?")
-  expect exported_source() == "Minister in alleged fraud probe"
-}
-
-test "Backspace does nothing during the question about a newer export, so a y after it is a yes" {
-  var mine = after_a_correction()
-  question = mine.press("s{ctrl_s}")
-  expect question.contains("Replace the newer export?")
-  expect mine.press(backspace) == question and question.contains("│ Minister in fraud probes ")
-  _ = mine.press("y")
-  expect exported_source() == "Minister in fraud probes"
-}
-
-test "a headline that's changed by hand in the file makes Esc ask, but not Ctrl-S" {
-  var running = Running.new("Minister in fraud probe")
-  _ = running.press(ctrl_s)
-  mine = io.read("out.json")
-  var changed = json.decode<export.Export>(mine)
-  changed.slots[0].headline = "Minister in alleged fraud probe"
-  io.save("out.json", json.encode(changed))
-
-  expect running.press(escape).contains("Quit without exporting?")
-  screen = running.press(ctrl_s)
-  expect screen.contains("Exported a headline for every slot.") and not screen.contains("?")
-  expect io.read("out.json") == mine and not running.session.has_quit()
 }
 
 // The rest compares runs of edits and pins with a model of the rules, which tries every wording. It

@@ -154,3 +154,22 @@ pub fn unfit_on(screen: Str) -> List<Text> {
   rows = screen.lines().filter(row => row.contains("can't fit"))
   rows.map(row => row.cut_text(" ·").0.words().list()[2..].join(" "))
 }
+
+// Returns the name of the slot that's marked as the current one.
+pub fn current_on(screen: Str) -> Text? {
+  title = try screen.lines().first_where(row => row.contains("◀ pinning"))
+  copy title.trim_prefix("╭ ").cut_text(" ·").0
+}
+
+pub fn exported_pins() -> List<Text?> {
+  exported().slots.map(entry => entry.pins.map(listed => json.encode(listed)))
+}
+
+pub const storm = "[Breaking:] Storm [Éowyn] closes [hundreds of] schools [across Scotland and Northern Ireland|in Scotland|]"
+
+// The sidebar is current, with its first bracket selected and its fourth pinned to "in Scotland".
+pub fn pinned_storm() -> Running {
+  var running = Running.new(storm)
+  _ = running.press("{shift_tab}{right.repeat(3)}{up}{left.repeat(3)}")
+  running
+}

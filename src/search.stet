@@ -11,7 +11,7 @@ import ./lead { Lead, Progress, progress_after, shown_up_to }
 import ./phrase { Phrase }
 import ./place {
   Place, after_gap, after_letters, after_text, after_width, fits, can_measure, has_as_much_room,
-  is_gap, letters_are_chars, letters_in, top_left,
+  is_gap, letters_in, top_left,
 }
 import ./punctuation { Seam, space_if }
 import ./slot { Slot }

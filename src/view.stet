@@ -19,7 +19,7 @@ type Question = quit | replace(newer: Version, asked_in_round: Int)
 const rounds_before_drawing = 1
 
 pub type App {
-  editor: Editor,
+  pub readonly editor: Editor,
   draft: Draft,
   // The current slot, or none while the keys go to the headline.
   current: Picker? = none,

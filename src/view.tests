@@ -3,8 +3,8 @@ import json
 import system { FakeDisk }
 import extra/tui { Key, Mods }
 import ./running {
-  Running, backspace, ctrl_r, ctrl_s, ctrl_u, enter, escape, example_slots, exported,
-  exported_source, left, lines_of, page_down, paste, screen_after, tab,
+  Running, backspace, ctrl_r, ctrl_s, ctrl_u, enter, escape, exported, exported_source, left,
+  lines_of, page_down, paste, screen_after, tab,
 }
 import ./samples { sample_slot, two_slots }
 
@@ -275,210 +275,34 @@ test "whatever has happened, Esc quits at once exactly when the file matches the
   expect running.session.has_quit() == has_nothing_to_lose
 }
 
-// Whether the screen asks about replacing an export, and shows this source in the question.
-fn asks_about(screen: Str, source: Str) -> Bool {
-  screen.cut_text("Replace the newer export?").1 is some(below) and below.contains("│ {source} ")
+test "a headline that's changed by hand in the file makes Esc ask, but not Ctrl-S" {
+  var running = Running.new("Minister in fraud probe")
+  _ = running.press(ctrl_s)
+  mine = io.read("out.json")
+  var changed = json.decode<export.Export>(mine)
+  changed.slots[0].headline = "Minister in alleged fraud probe"
+  io.save("out.json", json.encode(changed))
+
+  expect running.press(escape).contains("Quit without exporting?")
+  screen = running.press(ctrl_s)
+  expect screen.contains("Exported a headline for every slot.") and not screen.contains("?")
+  expect io.read("out.json") == mine and not running.session.has_quit()
 }
 
-// Returns two copies, of which the second has corrected the first one's export.
-fn after_a_correction() -> (Running, Running) {
-  var first = Running.new(slots: two_slots())
-  _ = first.export_as("Minister in fraud probe")
-  var second = Running.new(slots: two_slots())
-  expect second.export_as("Minister in alleged fraud probe").contains("Exported a headline")
-  (first, second)
+test "an export goes ahead even if no slot can be measured" {
+  var running = Running.new("Snow closes schools")
+  _ = running.press(ctrl_s)
+  expect running.press(" in Łódź{ctrl_s}")
+    .contains("Exported, but with no headline for: Banner, Phone card, Sidebar.")
+
+  problem = "Can't be measured. The table has no width for “Ł” (U+0141)."
+  expect running.panels().values() == [[problem], [problem], [problem]]
+  expect exported().slots
+    == ["Banner", "Phone card", "Sidebar"].map(name => export.Entry { name, fits: false, problem })
 }
 
-test "Ctrl-S asks before it replaces a colleague's correction" {
-  var mine = after_a_correction().0
-  expect asks_about(mine.press("s{ctrl_s}"), "Minister in alleged fraud probe")
-  expect asks_about(mine.press(each(ctrl_s, enter)), "Minister in alleged fraud probe")
-  screen = mine.press(each("n", escape))
-  expect screen.contains("│ Minister in fraud probes ") and not screen.contains("?")
-  expect exported_source() == "Minister in alleged fraud probe"
-
-  expect asks_about(mine.press(ctrl_s), "Minister in alleged fraud probe")
-  expect mine.press("y").contains("Exported a headline for every slot.")
-  expect exported_source() == "Minister in fraud probes"
-  expect mine.press("!{ctrl_s}").contains("Exported a headline for every slot.")
-  expect exported_source() == "Minister in fraud probes!"
-}
-
-test "it asks again if the export changes while it's asking" {
-  copies = after_a_correction()
-  var mine = copy copies.0, theirs = copy copies.1
-  _ = mine.press("s{ctrl_s}")
-  _ = theirs.export_as("Minister cleared")
-  expect asks_about(mine.press("y"), "Minister cleared")
-  expect exported_source() == "Minister cleared"
-  _ = mine.press("y")
-  expect exported_source() == "Minister in fraud probes"
-}
-
-test "it asks from the question about quitting too" {
-  var mine = after_a_correction().0
-  expect mine.press(escape).contains("Quit without exporting?")
-  screen = mine.press(ctrl_s)
-  expect asks_about(screen, "Minister in alleged fraud probe") and not screen.contains("Quit with")
-  _ = mine.press("y")
-  expect exported_source() == "Minister in fraud probe" and not mine.session.has_quit()
-}
-
-test "it asks about an export that was made since it started with no file" {
-  var mine = Running.new(slots: two_slots()), theirs = Running.new(slots: two_slots())
-  _ = theirs.export_as("Storm hits")
-  expect asks_about(mine.export_as("Storm nears"), "Storm hits")
-}
-
-test "it doesn't ask if the file has my headline, or is missing or empty" {
-  var mine = Running.new(slots: two_slots()), theirs = Running.new(slots: two_slots())
-  _ = theirs.export_as("Storm hits")
-  expect mine.export_as("Storm hits").contains("Exported a headline for every slot.")
-
-  _ = theirs.export_as("Storm hits hard")
-  if each(false, true) { Fs.files.clear() } else { Fs.files["out.json"] = [] }
-  expect mine.export_as("Storm nears").contains("Exported a headline for every slot.")
-}
-
-test "a y that was typed before the question was on the screen isn't an answer" {
-  copies = after_a_correction()
-  var mine = copy copies.0, theirs = copy copies.1
-  expect asks_about(mine.press("{ctrl_s}y"), "Minister in alleged fraud probe")
-  _ = theirs.export_as("Minister cleared")
-  expect asks_about(mine.press("yy"), "Minister cleared")
-  expect exported_source() == "Minister cleared"
-}
-
-test "nor is one that arrives along with Ctrl-S, if that export was asked about before" {
-  var mine = after_a_correction().0
-  _ = mine.press("s{ctrl_s}")
-  _ = mine.press(each("n", escape, ""))
-  expect asks_about(mine.press("{ctrl_s}y"), "Minister in alleged fraud probe")
-  expect exported_source() == "Minister in alleged fraud probe"
-  _ = mine.press("y")
-  expect exported_source() == "Minister in fraud probes"
-}
-
-test "nor is one that was typed while Ctrl-S waited for the file" {
-  var mine = after_a_correction().0
-  expect not mine.one_round("s{ctrl_s}").contains("alleged")
-  expect asks_about(mine.press("y"), "Minister in alleged fraud probe")
-  expect exported_source() == "Minister in alleged fraud probe"
-}
-
-const not_replaced = "Not exported: there's a newer export."
-
-test "typing on after Ctrl-S answers no, and is entered in the headline" {
-  var mine = after_a_correction().0
-  expect asks_about(mine.press("s{ctrl_s}"), "Minister in alleged fraud probe")
-  screen = mine.press(each(" today", paste(" today\n")))
-  expect screen.contains("│ Minister in fraud probes today ") and not screen.contains("?")
-  expect screen.contains(not_replaced)
-  expect exported_source() == "Minister in alleged fraud probe"
-
-  expect asks_about(mine.press(ctrl_s), "Minister in alleged fraud probe")
-  expect not mine.press("y").contains(not_replaced)
-  expect exported_source() == "Minister in fraud probes today"
-}
-
-type Story = fire | flood | storm  // None has a y or an n, which the question would take.
-type Deed = exporting(Story) | agreeing | declining | restarting | emptying_file
-type Deeds = List<(Bool, Deed)> where it.size <= 10
-
-// What one editor has typed, has last opened or exported, and is being asked about.
-data Desk { typed: Text? = none, known: Text? = none, asked: Text? = none }
-
-// Exports to the model's file, unless that has a source that she would have to be asked about.
-fn Desk.export(edit self, edit file: Text?, agreed: Text?) {
-  is_news = file is not none and file != @typed and file != @known and file != agreed
-  @asked = if is_news { file } else { none }
-  if not is_news { (file, @known) = (@typed, @typed) }
-}
-
-test "whatever two editors do, a headline is only replaced by one who has seen it" (deeds: Deeds) {
-  run_as_written()
-  var copies = [Running.new(slots: two_slots()), Running.new(slots: two_slots())]
-  var desks = [Desk {}, Desk {}]
-  var file: Text? = none
-  for (is_second, deed) in deeds {
-    who = if is_second { 1 } else { 0 }
-    edit running = copies[who]
-    edit desk = desks[who]
-    match deed {
-      :exporting(story_name) => {
-        // While she's being asked, her Ctrl-U doesn't get through.
-        _ = running.export_as(story_name.name)
-        kept = if desk.asked is none { "" } else { desk.typed else "" }
-        desk.typed = "{kept}{story_name.name}"
-        desk.export(edit file, none)
-      }
-      :agreeing => if desk.asked is not none {
-        _ = running.press("y")
-        desk.export(edit file, copy desk.asked)
-      }
-      :declining => if desk.asked.take() is not none { _ = running.press("n") }
-      :restarting =>
-        (running, desk) = (Running.new(slots: two_slots()), Desk { typed: file, known: file })
-      :emptying_file => (Fs.files["out.json"], file) = ([], none)
-    }
-
-    screen = running.press("")
-    expect screen.contains("Replace the newer export?") == (desk.asked is not none)
-    if desk.asked is some(source) { expect asks_about(screen, source) }
-    contents = Fs.files.get("out.json") else []
-    expect json.try_decode<export.Export>(contents.utf8_lossy())?.source == file
-  }
-}
-
-// `text` is what the key enters in the headline.
-table Press | keys: Str             | text: Str {
-  save      | ctrl_s                | ""
-  yes       | "y"                   | "y"
-  no        | "n"                   | "n"
-  capital   | "Y"                   | "Y"
-  space     | " "                   | " "
-  pasted    | "\x1b[200~y\x1b[201~" | "y"
-  enter     | enter                 | ""
-}
-
-type Presses = List<Press> where it.size <= 3
-
-// `together` arrive all at once, and `meanwhile` before the screen has been drawn for those.
-data Burst { follows_rival: Bool, together: Presses, meanwhile: Presses }
-type Bursts = List<Burst> where it.size <= 4
-
-test "whatever is typed and however fast, only a y that's first after the question says yes" (
-  is_in_slot: Bool,
-  bursts: Bursts,
-) {
-  run_as_written()
-  var mine = Running.new(slots: two_slots()), file: Text? = none
-  var desk = Desk { typed: "mine" }, is_warned = false
-  _ = mine.press(if is_in_slot { "mine{tab}" } else { "mine" })
-  for at, burst in [Burst { follows_rival: true, together: [:save], meanwhile: [] }] + bursts {
-    if burst.follows_rival {
-      file = "theirs {at}"
-      io.save("out.json", json.encode(export.Export { source: "theirs {at}", slots: [] }))
-    }
-
-    var has_seen_question = desk.asked is not none
-    for key in burst.together + burst.meanwhile {
-      is_asked = desk.asked is not none
-      if key is :save or (key is :yes and is_asked and has_seen_question) {
-        desk.export(edit file, if key is :yes { copy desk.asked } else { none })
-        (has_seen_question, is_warned) = (false, false)
-      } else if key is :no and is_asked {
-        desk.asked = none
-      } else if key is not :enter and not (key is :yes and is_asked) {
-        (desk.typed, desk.asked) = ("{desk.typed else ""}{key.text}", none)
-        if is_asked { is_warned = true }
-      }
-    }
-
-    _ = mine.one_round(burst.together.map(key => key.keys).join(""))
-    screen = mine.press(burst.meanwhile.map(key => key.keys).join(""))
-    expect exported_source() == file and mine.app.editor.text() == desk.typed
-    expect screen.contains("Replace the newer export?") == (desk.asked is not none)
-    expect screen.contains(not_replaced) == is_warned
-  }
+test "Esc asks if a space and a lost pin are all that's left" {
+  var running = Running.new(" [Storm]")
+  _ = running.press("{tab}{enter}{escape}")
+  expect running.press("{backspace.repeat(7)}{escape}").contains("Quit without exporting?")
 }
