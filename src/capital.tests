@@ -16,7 +16,7 @@ test "a small first letter becomes its capital" {
   expect raised("anti-EU MP") == "Anti-EU MP" and raised("a") == "A"
 }
 
-test "it's looked for past spaces, opening quotes and opening round brackets" {
+test "the first letter is looked for past spaces, opening quotes and opening round brackets" {
   lead_in = each(" ", "\t", "\u{a0}", "‘", "“", "'", "\"", "(", " (“ ‘")
   expect raised("{lead_in}we did") == "{lead_in}We did"
 }

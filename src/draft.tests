@@ -234,7 +234,7 @@ fn drawn_spot(edit rng: random.Rng) -> Spot {
 }
 
 // Generated values lean to the small and the extreme, where most slots are roomy or hopeless.
-test "it does so for full-length headlines in tight slots" (seed: u32) {
+test "tight slots show the best wording of a full-length headline" (seed: u32) {
   var rng = random.new(seed), spots = List<Spot>()
   for _ in 0..6 { spots.push(drawn_spot(edit rng)) }
   var slots = List<Slot>()

@@ -60,18 +60,18 @@ test "the terminal is put back after SIGTERM" {
   expect Terminal.mode is :normal and Signals.exit_signal == :term
 }
 
-test "it says so if there's no terminal" {
+test "the program says so if there's no terminal" {
   Terminal.attached = false
   expect main() == 1 and has_logged("can't use the terminal")
 }
 
-test "it says so if the homepage is missing" {
+test "the program says so if the homepage is missing" {
   run_as_written()
   Fs.files.clear()
   expect main() == 1 and has_logged("can't read the homepage")
 }
 
-test "it says what's wrong with a homepage" {
+test "the program says what's wrong with a homepage" {
   run_as_written()
   Fs.files["homepage.json"] = copy `{"slots": [], "fonts": {}}`.bytes
   expect main() == 1 and has_logged("homepage.json isn't a valid homepage: it has no slots")
@@ -88,7 +88,7 @@ test "a headline is exported, and carried on with at the next start" {
   expect main() == 0 and exported_source() == "[Big] storm nears"
 }
 
-test "it won't start if the export would replace some other file" {
+test "the program won't start if the export would replace some other file" {
   run_as_written()
   Env.arguments = ["homepage.json", "homepage.json"]
   expect main() == 1 and has_logged("can't export to homepage.json: the file is already there")
@@ -106,7 +106,7 @@ fn NotAFile.make(self, is_linked: Bool) -> Path {
   "link"
 }
 
-test "it won't start if the export is anything but an ordinary file, or a link to one" {
+test "the program won't start if the export is anything but an ordinary file, or a link to one" {
   run_as_written()
   path = each(NotAFile.all).make(is_linked: each(false, true))
   before = io.stat(path)
@@ -116,7 +116,7 @@ test "it won't start if the export is anything but an ordinary file, or a link t
   expect Stdout.out.is_empty() and io.stat(path) == before
 }
 
-test "such a thing is never written to or waited for, if the export turns into one" {
+test "an export that turns into a folder, a pipe or a device is never written to or waited for" {
   run_as_written()
   path = each(NotAFile.all).make(is_linked: each(false, true))
   before = io.stat(path)

@@ -21,7 +21,7 @@ test "Tab goes from the headline through the slots and back, and Shift-Tab the o
   for name in backward { expect current_on(running.press(shift_tab)) == name }
 }
 
-test "neither does anything while the brackets have a mistake" {
+test "Tab and Shift-Tab do nothing while the brackets have a mistake" {
   var running = Running.new("Storm [Éowyn")
   before = running.press("")
   expect running.press(each(tab, shift_tab)) == before
@@ -89,13 +89,13 @@ test "a slot keeps the other editing keys from the headline" {
     == before
 }
 
-test "the slots still scroll, and a key brings the current one back" {
+test "the slots scroll while one is current, and a key brings it back" {
   var running = Running.new(storm)
   expect current_on(running.press("{tab}{page_down}")) is none
   expect current_on(running.press(right)) == "Banner"
 }
 
-test "Ctrl-C still quits" {
+test "Ctrl-C quits from a slot" {
   var running = Running.new(storm)
   _ = running.press("{tab}{ctrl_c}")
   expect running.session.has_quit()
@@ -249,7 +249,7 @@ test "an option is marked if no fitting wording has it, whatever its own bracket
   }
 }
 
-test "the marks go by the slot's other pins" {
+test "whether an option can fit goes by the slot's other pins" {
   var running = pinned_storm()
   expect unfit_on(running.press(right)).is_empty()
   expect unfit_on(running.press("{left}{enter}{right}")) == ["Éowyn"]

@@ -33,7 +33,7 @@ test "a pin stays with its bracket while anything else is edited" {
   expect pin_after_edit("[a]", 0, "[a|]") == 0
 }
 
-test "it's lost if its bracket's options or tie name change" {
+test "a pin is lost if its bracket's options or tie name change" {
   after = each("a", "[a|c]", "[b|a]", "[a|b|]", "[a |b]", "[=t a|b] [=t c|d]")
   expect pin_after_edit("[a|b]", 0, after) is none
 }

@@ -132,7 +132,7 @@ test "a capital's missing width is never guessed, and no worse wording is shown 
   expect without_capital("[aaaa] [éa|ba]", 30) == :no_width('É')
 }
 
-test "it doesn't matter to a slot whose wording can't need it" {
+test "a capital's missing width doesn't matter to a slot whose wording can't need it" {
   expect without_capital("[aaaa] éa", 65) is :fits(fit) and fit.text() == "aaaa éa"
   expect without_capital("[aaaa] éA", 20) is :fits(fit) and fit.text() == "éA"
   expect without_capital("[aaaa] [éaaaa|ba]", 30) is :fits(fit) and fit.text() == "Ba"

@@ -39,7 +39,7 @@ test "Ctrl-S asks before it replaces a colleague's correction" {
   expect exported_source() == "Minister in fraud probes!"
 }
 
-test "it asks again if the export changes while it's asking" {
+test "a y is asked for again if the export changes during the question" {
   copies = after_a_correction()
   var mine = copy copies.0, theirs = copy copies.1
   _ = mine.press("s{ctrl_s}")
@@ -50,7 +50,7 @@ test "it asks again if the export changes while it's asking" {
   expect exported_source() == "Minister in fraud probes"
 }
 
-test "it asks from the question about quitting too" {
+test "Ctrl-S from the question about quitting asks about a newer export, and doesn't quit" {
   var mine = after_a_correction().0
   expect mine.press(escape).contains("Quit without exporting?")
   screen = mine.press(ctrl_s)
@@ -59,13 +59,13 @@ test "it asks from the question about quitting too" {
   expect exported_source() == "Minister in fraud probe" and not mine.session.has_quit()
 }
 
-test "it asks about an export that was made since it started with no file" {
+test "Ctrl-S asks about an export that was made since the program started with no file" {
   var mine = Running.new(), theirs = Running.new()
   _ = theirs.export_as("Storm hits")
   expect asks_about(mine.export_as("Storm nears"), "Storm hits")
 }
 
-test "it doesn't ask if the file has my headline, or is missing or empty" {
+test "Ctrl-S doesn't ask if the file has my headline, or is missing or empty" {
   var mine = Running.new(), theirs = Running.new()
   _ = theirs.export_as("Storm hits")
   expect mine.export_as("Storm hits").contains("Exported a headline for every slot.")
@@ -84,7 +84,7 @@ test "a y that was typed before the question was on the screen isn't an answer" 
   expect exported_source() == "Minister cleared"
 }
 
-test "nor is one that arrives along with Ctrl-S, if that export was asked about before" {
+test "a y that arrives along with Ctrl-S isn't an answer, even about an export that was declined" {
   var mine = after_a_correction().0
   _ = mine.press("s{ctrl_s}")
   _ = mine.press(each("n", escape, ""))
@@ -94,7 +94,7 @@ test "nor is one that arrives along with Ctrl-S, if that export was asked about 
   expect exported_source() == "Minister in fraud probes"
 }
 
-test "nor is one that was typed while Ctrl-S waited for the file" {
+test "a y that was typed while Ctrl-S waited for the file isn't an answer" {
   var mine = after_a_correction().0
   expect not mine.one_round("s{ctrl_s}").contains("alleged")
   expect asks_about(mine.press("y"), "Minister in alleged fraud probe")

@@ -157,7 +157,7 @@ test "the search agrees with trying every wording" (
 }
 
 // Generated values lean to the small and the extreme, where most slots are roomy or hopeless.
-test "it also agrees on full-length headlines in tight slots" {
+test "the search agrees with trying every wording of full-length headlines in tight slots" {
   var rng = random.new(2027)
   for _ in 0..400 {
     var typed = List<Typed>()

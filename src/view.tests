@@ -207,14 +207,14 @@ test "Esc quits at once if nothing would be lost" {
   expect quits_after(["s", ctrl_s, escape])
 }
 
-test "otherwise it asks" {
+test "Esc asks first if the headline has changed since the export" {
   export_resumed()
   expect screen_after("a{escape}").contains("Quit without exporting?")
   expect quits_after(["s", escape, "y"])
   expect not quits_after(["s", escape, each("n", escape, ctrl_s), "y"])
 }
 
-test "a failed export doesn't count" {
+test "Esc doesn't quit at once after an export that failed" {
   export_resumed()
   Fs.free_bytes = 0
   expect not quits_after(["s", ctrl_s, escape])
@@ -225,14 +225,14 @@ fn export_as_rival() {
   _ = rival.export_as("theirs")
 }
 
-test "it asks if another editor's export has replaced this one" {
+test "Esc asks if another editor's export has replaced this one" {
   var running = Running.new(slots: two_slots())
   _ = running.press("mine{ctrl_s}")
   export_as_rival()
   expect running.press(escape).contains("Quit without exporting?")
 }
 
-test "it asks if a slot has shrunk since the export" {
+test "Esc asks if a slot has shrunk since the export" {
   _ = screen_after("[new] alleged leak{ctrl_s}", [sample_slot(400)])
   var running = Running.new(slots: [sample_slot(120)])
   expect running.press(escape).contains("Quit without exporting?")
