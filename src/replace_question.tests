@@ -101,6 +101,15 @@ test "a y that was typed while Ctrl-S waited for the file isn't an answer" {
   expect exported_source() == "Minister in alleged fraud probe"
 }
 
+test "a question that's asked again just as it appears is still drawn, and can be answered" {
+  var mine = after_a_correction().0
+  _ = mine.one_round("s{ctrl_s}")
+  expect asks_about(mine.press("{each("", "n")}{ctrl_s}y"), "Minister in alleged fraud probe")
+  expect exported_source() == "Minister in alleged fraud probe"
+  _ = mine.press("y")
+  expect exported_source() == "Minister in fraud probes"
+}
+
 const not_replaced = "Not exported: there's a newer export."
 
 test "typing on after Ctrl-S answers no, and is entered in the headline" {

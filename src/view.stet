@@ -6,17 +6,13 @@ import ./export { Version }
 import ./highlight
 import ./picker { Picker }
 import ./preview { Preview }
+import ./replace_question { ReplaceQuestion }
 import ./slot { Line, Slot }
 
 // What came of the last Ctrl-S. Most are only shown until the headline or a pin is changed.
 data Notice { text: Text, style: Style, outlasts_edits: Bool = false }
 
-type Question = quit | replace(newer: Version, asked_in_round: Int)
-
-// The program works in rounds: it fires its timers, handles the keys that have arrived, and draws.
-// Keys that are typed while Ctrl-S is busy only arrive in the next round. So its question is drawn
-// at the end of that one, and any y from then on was typed after the question appeared.
-const rounds_before_drawing = 1
+type Question = quit | replace(ReplaceQuestion)
 
 pub type App {
   pub readonly editor: Editor,
@@ -27,8 +23,6 @@ pub type App {
   question: Question? = none,
   // The version that was most recently opened or exported.
   known_version: Version?,
-  // Rounds are only counted while a question waits for them.
-  round: Int = 0,
 }
 
 // `opened` is the version in the export file, if it has one.
@@ -62,12 +56,12 @@ const syntax_help = "[may be dropped]   [best|shorter|shortest]   [=a tied|…] 
 // This runs several times for every key, so it changes the state only in a handler, or when the
 // input's text has changed.
 pub fn show(edit app: App, export_path: Path) {
+  ui.intercept_keys(event => app.takes_as_answer(event, export_path))
   ui.intercept_keys(event => {
     match event {
       // The input would take these two keys for a search of its history.
       :key(:char('r'), :ctrl) => {}
       :key(:char('s'), :ctrl) => app.export_to(export_path)
-      _ if app.question is some(:replace(_, _)) and is_typing_on(event) => app.type_on(event)
       else => if app.question is not none or not app.takes_for_slots(event) { return false }
     }
 
@@ -119,12 +113,8 @@ pub fn show(edit app: App, export_path: Path) {
     if app.unexported_source(export_path) is none { ui.quit() } else { app.question = :quit }
   }
 
-  match copy app.question {
-    some(:quit) => quit_dialog(edit app)
-    some(:replace(newer, asked_in_round)) =>
-      replace_dialog(edit app, newer, asked_in_round, export_path)
-    none => {}
-  }
+  if app.question is some(:quit) { quit_dialog(edit app) }
+  if edit app.question is some(:replace(question)) { question.show() }
 }
 
 // Handles Tab, and the keys of the current slot. Returns false to pass the event on.
@@ -177,41 +167,22 @@ fn quit_dialog(edit app: App) {
   })
 }
 
-// Whether it's text, and not an answer to the question about a newer export.
-fn is_typing_on(event: Event) -> Bool {
-  event is :paste(_) or (event is :key(:char(letter), :plain) and letter is not 'y' | 'n')
-}
-
-// The editor may not have looked up, so the notice has to be there when she does.
-fn App.type_on(edit self, event: Event) {
-  @question = none
-  @notice = Notice {
-    text: "Not exported: there's a newer export.",
-    style: bad,
-    outlasts_edits: true,
+// Acts on an answer to the question about a newer export. Returns false to pass the event on.
+fn App.takes_as_answer(edit self, event: Event, export_path: Path) -> Bool {
+  some(:replace(question)) = @question else return false
+  answer = question.answer_to(event) else return false
+  match answer {
+    :yes => @export_to(export_path, agreed: question.newer)
+    :no => @question = none
+    :typing_on => {
+      // The editor may not have looked up, so the notice has to be there when she does.
+      text = "Not exported: there's a newer export."
+      (@question, @notice) = (none, Notice { text, style: bad, outlasts_edits: true })
+      @type_in_headline(event)
+    }
   }
 
-  @type_in_headline(event)
-}
-
-fn replace_dialog(edit app: App, newer: Version, asked_in_round: Int, export_path: Path) {
-  rounds = app.round - asked_in_round
-
-  // It takes the keys even before it's drawn.
-  width: ui.Length = :fixed(if rounds < rounds_before_drawing { 0 } else { 50 })
-  ui.dialog("replace", "Replace the newer export?", width, () => {
-    ui.text(newer.source, style: Style { bold: true })
-    ui.text(newer.pins_text())
-    ui.label("y replace it   n keep editing")
-
-    if rounds <= rounds_before_drawing {
-      if ui.after("round {app.round}", 1us) { app.round += 1 }
-    } else if ui.is_pressed(:char('y')) {
-      app.export_to(export_path, newer)
-    }
-
-    if ui.is_pressed(:char('n')) or ui.is_pressed(:escape) { app.question = none }
-  })
+  true
 }
 
 // `agreed` is a newer export's version that the editor has just said yes to replacing.
@@ -247,7 +218,7 @@ fn App.export_to(edit self, path: Path, agreed: Version? = none) {
   replaceable = [@known_version, agreed].filter_map(version => version)
   export.save(path, exported, replaceable) catch e {
     match e {
-      export.NewerExport(newer) => @question = :replace(newer.version, @round)
+      export.NewerExport(newer) => @question = :replace(ReplaceQuestion.new(newer.version))
       else => @notice = Notice { text: "Not exported: {e}", style: bad }
     }
 
