@@ -4,6 +4,7 @@ import extra/term_ui as ui
 import extra/tui { Color, Key, Run, Style }
 import ./draft { Draft }
 import ./pins { Pins }
+import ./styles { muted }
 
 // However many brackets there are, their list leaves room for the wording on a screen of 24 rows.
 const max_list_rows = 3
@@ -12,7 +13,6 @@ const max_list_rows = 3
 const max_option_rows = 5
 
 const selection = Style { reverse: true }
-const muted = Style { dim: true }
 
 // The headline can't be edited while a slot is current, so its brackets stay as they are. Its
 // lost pins are listed after them.

@@ -19,3 +19,5 @@ pub fn sample_slot(width: Width, max_lines: LineCount = 1, name: Str = "Slot") -
 pub fn two_slots() -> List<Slot> {
   [sample_slot(400, 1, "Banner"), sample_slot(125, 3, "Sidebar")]
 }
+
+pub const story = "[=a Officers|Force] face[=a |s] [new] alleged [corruption|fraud] case"
