@@ -5,6 +5,7 @@ import ./draft { Draft }
 import ./markup
 import ./pins { Pins, choices_of }
 import ./preview { Preview }
+import ./refusal
 import ./slot { Line, Slot }
 
 // The screen is frozen while an export waits for another copy of the program to finish its own.
@@ -93,55 +94,12 @@ pub spec fn Export.has_stray_marks(self, slots: [Slot], slot_pins: [Pins]) -> Bo
   }
 }
 
-pub type Refusal =
-  | has_mistake
-  | has_lost_pins(slot_names: List<Text>)
-  | has_no_words
-  | has_stray_marks(slot_names: List<Text>)
-
-// Returns what to export, unless the draft isn't fit to publish.
+// Returns what the draft shows. `refusal.of` says whether that may be published.
 pub fn of(draft: Draft) -> Export {
-  claim if succeeds {
-    result.source == draft.source
-      and result.is_right_for(draft.slots, draft.pins)
-      and not result.has_stray_marks(draft.slots, draft.pins)
-  }
+  require draft.reading is :read(_)
+  claim result.source == draft.source and result.is_right_for(draft.slots, draft.pins)
 
-  claim succeeds
-    == (draft.reading is :read(previews)
-      and draft.has_every_pin_held()
-      and not previews.has(:blank)
-      and not previews.any(shown => shown.has_stray_marks()))
-
-  record = record_of(draft)
-  :read(previews) = draft.reading else fail Refusal.has_mistake
-  var slot_names = List<Text>()
-  for at, shown in previews {
-    if shown.has_stray_marks() { slot_names.push(draft.slots[at].name) }
-  }
-
-  if not slot_names.is_empty() { fail Refusal.has_stray_marks(slot_names) }
-  record
-}
-
-fn record_of(draft: Draft) -> Export {
-  claim if succeeds {
-    result.source == draft.source and result.is_right_for(draft.slots, draft.pins)
-  }
-
-  claim succeeds
-    == (draft.reading is :read(previews)
-      and draft.has_every_pin_held()
-      and not previews.has(:blank))
-
-  :read(previews) = draft.reading else fail Refusal.has_mistake
-  var slot_names = List<Text>()
-  for at, slot in draft.slots {
-    if draft.has_lost_pins(at) { slot_names.push(slot.name) }
-  }
-
-  if not slot_names.is_empty() { fail Refusal.has_lost_pins(slot_names) }
-  if previews.has(:blank) { fail Refusal.has_no_words }
+  :read(previews) = draft.reading else panic("that's required")
   Export {
     source: draft.source,
     slots: List.filled_by(previews.size, at => {
@@ -257,7 +215,7 @@ pub fn is_up_to_date(path: Path, draft: Draft) -> Bool {
     if not listed.is_empty() { entry.pins = listed.sorted() }
   }
 
-  (earlier == record_of(draft)) catch _ { false }
+  refusal.of(draft) is none | some(:has_stray_marks(_)) and earlier == of(draft)
 }
 
 // Replaces the file whole, or else leaves it as it was. `replaceable` has the other versions whose

@@ -1,12 +1,8 @@
 import system { FakeDisk }
 import tasks
-import ./samples { sample_slot }
+import ./samples { draft_of, sample_slot, with_pin }
 
 with Fs, Disk, FileInfo, FileControl = FakeDisk.new()
-
-fn draft_of(source: Str) -> Draft {
-  Draft.new(source, [sample_slot(80, 2, "Card"), sample_slot(40, 1, "Ticker")])
-}
 
 fn export_of(source: Str) -> Export { of(draft_of(source)) }
 
@@ -114,17 +110,6 @@ test "of several editors who pin the same headline differently at once, just one
   })
 }
 
-test "an export is refused for a mistake, or for having no words" {
-  expect export_of("a [b") fails Refusal.has_mistake
-  expect export_of(" ") fails Refusal.has_no_words
-}
-
-fn with_pin(draft: Draft, slot: Size, choice: Size, rank: Size) -> Draft {
-  var slot_pins = copy draft.pins[slot]
-  slot_pins.pin(draft.choices[choice], rank)
-  draft.repinned(slot, slot_pins)
-}
-
 test "a slot's pins are exported in bracket order, even if they leave it no fit" {
   exported = of(with_pin(with_pin(draft_of("[=t a|b] [=t c|d] [e] [long]"), 1, 2, 0), 1, 0, 1))
   expect not json.encode(exported.slots[0]).contains("pins")
@@ -133,19 +118,17 @@ test "a slot's pins are exported in bracket order, even if they leave it no fit"
       + `"pins":[{"bracket":1,"option":2},{"bracket":3,"option":1}]}`
 }
 
-test "lost pins are refused after a mistake, and ahead of stray marks or having no words" {
-  draft = with_pin(with_pin(draft_of("[a] b"), 0, 0, 0), 1, 0, 1)
-  expect of(draft.retyped("[a")) fails Refusal.has_mistake
-  expect of(draft.retyped(each("b", "[Storm]: b", " "))) fails Refusal.has_lost_pins(names)
-    and names == ["Card", "Ticker"]
-}
-
 test "the file doesn't match a draft with other pins, or with a lost one" {
   draft = with_pin(draft_of("[a] b"), 0, 0, 0)
   save("out.json", of(draft))
   expect is_up_to_date("out.json", draft) and not is_up_to_date("out.json", draft_of("[a] b"))
   with_lost_pin = with_pin(draft.retyped("[c] b"), 1, 0, 0).retyped("[a] b")
   expect not is_up_to_date("out.json", with_lost_pin)
+}
+
+test "the file doesn't match a draft with no words, even if it says that there are none" {
+  save("out.json", of(draft_of("?")))
+  expect not is_up_to_date("out.json", draft_of("?"))
 }
 
 test "pins are restored by slot name, and those of a slot that's gone are forgotten" {

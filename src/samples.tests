@@ -1,4 +1,5 @@
-// Slots for tests, with widths that are easy to add up.
+// Slots and drafts for tests, with widths that are easy to add up.
+import ./draft { Draft }
 import ./font { Font, Pixels }
 import ./slot { LineCount, Slot, Width }
 
@@ -21,3 +22,13 @@ pub fn two_slots() -> List<Slot> {
 }
 
 pub const story = "[=a Officers|Force] face[=a |s] [new] alleged [corruption|fraud] case"
+
+pub fn draft_of(source: Str) -> Draft {
+  Draft.new(source, [sample_slot(80, 2, "Card"), sample_slot(40, 1, "Ticker")])
+}
+
+pub fn with_pin(draft: Draft, slot: Size, choice: Size, rank: Size) -> Draft {
+  var slot_pins = copy draft.pins[slot]
+  slot_pins.pin(draft.choices[choice], rank)
+  draft.repinned(slot, slot_pins)
+}

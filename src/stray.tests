@@ -7,6 +7,7 @@ import system { FakeDisk }
 import ./draft { Draft }
 import ./export { Version }
 import ./markup
+import ./refusal
 import ./running {
   Running, after_exporting_drops, ctrl_s, escape, example_slots, expect_exported_with_drops,
   exported, paste, screen_after,
@@ -121,7 +122,7 @@ fn expect_same_as_model(fragments: [Fragment]) {
       or List.filled_by(are_loose.size, at => are_loose[at] and not were_loose[at]).has(true)
       or wording != wording_in(draft_of(source.replace("\u{a0}", " "), is_narrow))
 
-    is_exported = export.of(draft).slots[0].fits catch _ { false }
+    is_exported = refusal.of(draft) is none and export.of(draft).slots[0].fits
     expect is_exported == not is_stray
   }
 }

@@ -7,6 +7,7 @@ import ./draft { Draft }
 import ./export { Version }
 import ./highlight
 import ./picker { Picker }
+import ./refusal
 import ./replace_question { ReplaceQuestion }
 import ./slot { Slot }
 import ./slot_panel

@@ -26,18 +26,12 @@ fn App.export_to(edit self, path: Path, agreed: Version? = none) {
   }
 
   (@question, @notice) = (none, none)
-  exported = export.of(@draft) catch refusal {
-    reason: Text = match refusal {
-      :has_mistake => "mend the brackets first"
-      :has_lost_pins(slot_names) => "lost pins in {slot_names.join(", ")}"
-      :has_no_words => "there are no words yet"
-      :has_stray_marks(slot_names) => "stray marks in {slot_names.join(", ")}"
-    }
-
-    @notice = Notice { text: "Not exported: {reason}.", style: bad }
+  if refusal.of(@draft) is some(refused) {
+    @notice = Notice { text: "Not exported: {refused.reason()}.", style: bad }
     return
   }
 
+  exported = export.of(@draft)
   replaceable = [@known_version, agreed].filter_map(version => version)
   export.save(path, exported, replaceable) catch e {
     match e {
