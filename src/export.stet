@@ -7,6 +7,7 @@ import ./pins { Pins, choices_of }
 import ./preview { Preview }
 import ./refusal
 import ./slot { Line, Slot }
+import ./version { Version }
 
 // The screen is frozen while an export waits for another copy of the program to finish its own.
 const lock_wait = 5s
@@ -30,10 +31,6 @@ pub data Entry is Json {
 pub data Export { source: Text, slots: List<Entry> }
 
 pub Export is Json { is_saved = true }
-
-// What the editor decided in an export: its source, and each pin with the name of its slot. They're
-// sorted, so that the order in the file doesn't count.
-pub data Version { source: Text, pins: List<(Text, SavedPin)> = [] }
 
 pub data NotAnExport {}
 
@@ -129,60 +126,16 @@ fn saved_pins(ranks: [Size?]) -> List<SavedPin>? {
   if saved.is_empty() { none } else { saved }
 }
 
-pub fn Export.version(self) -> Version {
-  var named = List<(Text, SavedPin)>()
-  for entry in @slots {
-    for pin in entry.pins else [] { named.push((entry.name, pin)) }
-  }
-
-  Version { source: @source, pins: named.sorted() }
-}
-
-// Whether each pin names a bracket and an option of the source, and no slot pins a bracket twice.
-fn Version.has_valid_pins(self) -> Bool {
-  if @pins.is_empty() { return true }
-  counts = markup.parse(@source).option_counts catch _ { return false }
-  var seen = Set<(Text, Int)>()
-  for (slot_name, pin) in @pins {
-    is_offered = 1 <= pin.bracket <= counts.size and 1 <= pin.option <= counts[pin.bracket - 1]
-    if not is_offered or seen.has((slot_name, pin.bracket)) { return false }
-    seen.add((slot_name, pin.bracket))
-  }
-
-  true
-}
-
-// Returns the draft that carries on from a version that was loaded. The pins of any other slots are
-// forgotten.
-pub fn Version.draft_for(self, slots: [Slot]) -> Draft {
-  parsed = markup.parse(@source) catch _ { return Draft.new(@source, slots) }
-  choices = choices_of(parsed)
-  var all_pins = List.filled(slots.size, Pins.new())
-  for (slot_name, pin) in @pins {
-    at = slots.find_where(slot => slot.name == slot_name) else continue
-    all_pins[at].pin(choices[pin.bracket - 1], Size(pin.option - 1))
-  }
-
-  Draft.with_pins(@source, slots, all_pins)
-}
-
-// Says what a version that was loaded has pinned, with a line for each pin.
-pub fn Version.pins_text(self) -> Text {
-  if @pins.is_empty() { return "No pins." }
-  choices = choices_of(markup.parse(@source)) catch _ { panic("its pins name brackets") }
-  lines = @pins.map(((slot_name, pin)) => {
-    at = pin.bracket - 1
-    "{slot_name} pins {choices[at].label(at, pin.option - 1)}"
-  })
-
-  lines.join("\n")
+pub fn Export.without_pins(take self) -> Export {
+  for edit entry in @slots { entry.pins = none }
+  self
 }
 
 // An empty file has nothing to lose, so it has no version.
 fn version_in(contents: [u8]) -> Version? {
   if contents.is_empty() { return none }
   earlier = json.decode_strict<Export>(contents) catch _ { fail NotAnExport {} }
-  version = earlier.version()
+  version = Version.of(earlier)
   if not version.has_valid_pins() { fail NotAnExport {} }
   version
 }
@@ -209,13 +162,12 @@ pub fn load(path: Path) -> Version? {
 // Whether the file holds just what this draft shows, even if that has stray marks and couldn't be
 // exported now. One that can't be read doesn't, as far as anyone can tell.
 pub fn is_up_to_date(path: Path, draft: Draft) -> Bool {
-  var earlier = json.decode_strict<Export>(contents_of(path)) catch _ { return false }
-  for edit entry in earlier.slots {
-    listed = entry.pins.take() else continue
-    if not listed.is_empty() { entry.pins = listed.sorted() }
-  }
+  earlier = json.decode_strict<Export>(contents_of(path)) catch _ { return false }
+  if refusal.of(draft) is not none | some(:has_stray_marks(_)) { return false }
 
-  refusal.of(draft) is none | some(:has_stray_marks(_)) and earlier == of(draft)
+  // The versions have the pins, in an order that doesn't depend on the file's.
+  shown = of(draft)
+  Version.of(earlier) == Version.of(shown) and earlier.without_pins() == shown.without_pins()
 }
 
 // Replaces the file whole, or else leaves it as it was. `replaceable` has the other versions whose
@@ -231,17 +183,17 @@ pub fn save(path: Path, exported: Export, replaceable: [Version] = []) {
     claim if succeeds and before is some(contents) {
       contents.is_empty()
         or (json.decode_strict<Export>(contents) returns earlier
-          and earlier.version().has_valid_pins())
+          and Version.of(earlier).has_valid_pins())
     }
 
     // No headline or pin is lost, apart from those.
     claim if succeeds and before is some(contents) and not contents.is_empty() {
       json.decode_strict<Export>(contents) returns earlier
-        and (earlier.version() == exported.version() or replaceable.has(earlier.version()))
+        and (Version.of(earlier) == Version.of(exported) or replaceable.has(Version.of(earlier)))
     }
 
     if before is some(contents) and version_in(contents) is some(version) {
-      if version != exported.version() and not replaceable.has(version) {
+      if version != Version.of(exported) and not replaceable.has(version) {
         fail NewerExport { version }
       }
     }

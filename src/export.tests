@@ -106,7 +106,8 @@ test "of several editors who pin the same headline differently at once, just one
     })
 
     winner = saved.find(true) else panic("one of them gets there first")
-    expect saved.count(is_saved => is_saved) == 1 and load("out.json") == exports[winner].version()
+    expect saved.count(is_saved => is_saved) == 1
+      and load("out.json") == Version.of(exports[winner])
   })
 }
 
@@ -135,7 +136,7 @@ test "pins are restored by slot name, and those of a slot that's gone are forgot
   save("out.json", of(with_pin(with_pin(draft_of("[a] [b] c"), 0, 0, 0), 1, 1, 1)))
   opened = load("out.json") else panic("it was just saved")
   draft = opened.draft_for([sample_slot(90, 1, "Ticker"), sample_slot(90, 1, "New")])
-  expect of(draft).version().pins == [("Ticker", SavedPin { bracket: 2, option: 2 })]
+  expect Version.of(of(draft)).pins == [("Ticker", SavedPin { bracket: 2, option: 2 })]
   expect of(draft).slots.map(entry => copy entry.headline) == ["a c", "a b c"]
 }
 
@@ -167,7 +168,7 @@ test "the order of a file's pins doesn't count, and nor does an empty list" {
   shuffled.slots[0].pins = shuffled.slots[0].pins?.reversed()
   shuffled.slots[1].pins = []
   save("out.json", shuffled)
-  expect is_up_to_date("out.json", draft) and load("out.json") == of(draft).version()
+  expect is_up_to_date("out.json", draft) and load("out.json") == Version.of(of(draft))
 }
 
 test "an export with my source but other pins is a newer one" {
@@ -183,6 +184,6 @@ test "an export with my source but other pins is a newer one" {
   expect save("out.json", mine, [Version { source: "[a] b" }]) fails NewerExport(newer)
     and newer.version.pins_text() == "Card pins #1 (drop a)"
 
-  save("out.json", mine, [theirs.version()])
-  expect load("out.json") == mine.version()
+  save("out.json", mine, [Version.of(theirs)])
+  expect load("out.json") == Version.of(mine)
 }

@@ -4,7 +4,7 @@
 // only counts if it was typed after the question appeared, and any other text counts as a no.
 import extra/term_ui as ui
 import extra/tui { Event, Style }
-import ./export { Version }
+import ./version { Version }
 
 // The program works in rounds: it fires its timers, handles the keys that have arrived, and draws.
 // A question moves on by one stage in each round, and the stage says when that round's keys were

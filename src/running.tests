@@ -4,10 +4,11 @@ import io
 import json
 import extra/term_ui as ui
 import extra/tui
-import ./export { Export, Version }
+import ./export { Export }
 import ./homepage
 import ./samples { two_slots }
 import ./slot { Slot }
+import ./version { Version }
 import ./view { App }
 
 pub const tab = "\t"

@@ -5,7 +5,7 @@ import io
 import json
 import system { FakeDisk }
 import ./draft { Draft }
-import ./export { Version }
+import ./export
 import ./markup
 import ./refusal
 import ./running {
@@ -14,6 +14,7 @@ import ./running {
 }
 import ./samples { sample_slot }
 import ./slot { Line }
+import ./version { Version }
 
 with Fs, Disk, FileInfo, FileControl = FakeDisk.new()
 

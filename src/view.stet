@@ -4,7 +4,7 @@ part view/keys, view/exporting, view/quitting
 import extra/term_ui as ui
 import extra/tui { Editor, Event, Key, Style }
 import ./draft { Draft }
-import ./export { Version }
+import ./export
 import ./highlight
 import ./picker { Picker }
 import ./refusal
@@ -12,6 +12,7 @@ import ./replace_question { ReplaceQuestion }
 import ./slot { Slot }
 import ./slot_panel
 import ./styles { bad, good, muted }
+import ./version { Version }
 
 type Question = quit | replace(ReplaceQuestion)
 

@@ -42,7 +42,7 @@ fn App.export_to(edit self, path: Path, agreed: Version? = none) {
     return
   }
 
-  @known_version = exported.version()
+  @known_version = Version.of(exported)
   unfilled = exported.slots.filter(entry => not entry.fits).map(entry => copy entry.name)
   @notice = if unfilled.is_empty() {
     Notice { text: "Exported a headline for every slot.", style: good }
