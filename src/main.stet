@@ -8,14 +8,14 @@ import screen_io { ScreenIo }
 import system
 import terminal
 import extra/term_ui as ui
-import ./export
+import ./export_file
 import ./homepage
 import ./slot { Slot }
 import ./view { App }
 
 // The only file that's written is the export, and only from the draft that's on the screen.
-claim never uses files except [files.read, export.save]
-claim never uses export.save except [view.App.export_to]
+claim never uses files except [files.read, export_file.save]
+claim never uses export_file.save except [view.App.export_to]
 
 // Fits one headline to every slot of a homepage.
 data Options {
@@ -55,7 +55,7 @@ fn run_on_screen(edit app: App, export_path: Path) -> ui.Ending {
 fn run(options: Options) -> ui.Ending {
   slots = load_slots(options.homepage)
   export_path = options.export.path()
-  opened = export.load(export_path) catch e {
+  opened = export_file.load(export_path) catch e {
     fail Failure { message: "can't export to {options.export.text()}: {e}" }
   }
 

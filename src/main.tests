@@ -136,7 +136,7 @@ test "a link is followed to an earlier export, or to where there's none yet" {
     expect main() == 0
   }
 
-  expect export.load("real.json")?.source == "Storm nears"
+  expect export_file.load("real.json")?.source == "Storm nears"
 }
 
 test "a wrong command line exits with 2" {

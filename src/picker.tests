@@ -2,7 +2,7 @@
 import io
 import random
 import system { FakeDisk }
-import ./export
+import ./export_file
 import ./running {
   Running, backspace, ctrl_c, ctrl_r, ctrl_s, ctrl_u, current_on, down, end, enter, escape,
   exported, exported_pins, home, left, page_down, paste, pinned_storm, right, shift_tab, storm, tab,
@@ -417,7 +417,7 @@ test "whatever is edited and pinned, the screen and the export agree with the mo
 
   _ = running.press(ctrl_s)
   expect io.exists("out.json") == (model.lost(0).is_empty() and model.lost(1).is_empty())
-  opened = export.load("out.json") else return
+  opened = export_file.load("out.json") else return
   for slot, entry in exported().slots {
     listed = (entry.pins else []).map(pin => (some(pin.bracket - 1), pin.option - 1))
     expect listed == model.pins[slot]

@@ -5,6 +5,7 @@ import json
 import extra/term_ui as ui
 import extra/tui
 import ./export { Export }
+import ./export_file
 import ./homepage
 import ./samples { two_slots }
 import ./slot { Slot }
@@ -40,7 +41,7 @@ pub data Running { app: App, session: ui.Session, size: (Int, Int), export_path:
 
 // Starts a copy as main does, and adds this text to its headline.
 pub fn Running.new(typed: Str = "", slots: [Slot] = example_slots()) -> Running {
-  var running = Running.opening(export.load("out.json"), slots)
+  var running = Running.opening(export_file.load("out.json"), slots)
   if not typed.is_empty() { _ = running.press(paste(typed)) }
   running
 }
@@ -129,7 +130,7 @@ pub fn screen_after(keys: Str, slots: [Slot] = two_slots(), size: (Int, Int) = (
 
 pub fn exported() -> Export { json.decode<Export>(io.read("out.json")) }
 
-pub fn exported_source() -> Text? { export.load("out.json")?.source }
+pub fn exported_source() -> Text? { export_file.load("out.json")?.source }
 
 // Returns the lines that the screen should have for an exported slot.
 pub fn lines_of(entry: export.Entry) -> List<Text> {

@@ -5,6 +5,7 @@ import extra/term_ui as ui
 import extra/tui { Editor, Event, Key, Style }
 import ./draft { Draft }
 import ./export
+import ./export_file
 import ./highlight
 import ./picker { Picker }
 import ./refusal

@@ -11,17 +11,17 @@ fn App.clear_notice_after_edit(edit self) {
 // `agreed` is a newer export's version that the editor has just said yes to replacing.
 fn App.export_to(edit self, path: Path, agreed: Version? = none) {
   // What's saved is the draft that's on the screen.
-  claim before export.save(_, exported, _) {
+  claim before export_file.save(_, exported, _) {
     exported.source == (old @draft).source
       and exported.is_right_for((old @draft).slots, (old @draft).pins)
   }
 
-  claim before export.save(_, exported, _) {
+  claim before export_file.save(_, exported, _) {
     (old @draft).has_every_pin_held()
       and not exported.has_stray_marks((old @draft).slots, (old @draft).pins)
   }
 
-  claim before export.save(_, _, replaceable) {
+  claim before export_file.save(_, _, replaceable) {
     every version in replaceable { version == old @known_version or version == agreed }
   }
 
@@ -33,9 +33,9 @@ fn App.export_to(edit self, path: Path, agreed: Version? = none) {
 
   exported = export.of(@draft)
   replaceable = [@known_version, agreed].filter_map(version => version)
-  export.save(path, exported, replaceable) catch e {
+  export_file.save(path, exported, replaceable) catch e {
     match e {
-      export.NewerExport(newer) => @question = :replace(ReplaceQuestion.new(newer.version))
+      export_file.NewerExport(newer) => @question = :replace(ReplaceQuestion.new(newer.version))
       else => @notice = Notice { text: "Not exported: {e}", style: bad }
     }
 

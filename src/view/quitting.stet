@@ -5,7 +5,7 @@ part of view
 // may have been replaced since the last export, or have been made for other slots.
 pub fn App.unexported_source(self, export_path: Path) -> Text? {
   is_blank = @draft.source.is_blank() and @draft.pins.all(held => held.by_anchor.is_empty())
-  if is_blank or export.is_up_to_date(export_path, @draft) { return none }
+  if is_blank or export_file.is_up_to_date(export_path, @draft) { return none }
   @draft.source
 }
 

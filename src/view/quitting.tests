@@ -9,7 +9,7 @@ import ../samples { sample_slot, story, two_slots }
 with Fs, Disk, FileInfo, FileControl = FakeDisk.new()
 
 fn export_resumed() {
-  export.save("out.json", export.of(Draft.new("resumed", two_slots())))
+  export_file.save("out.json", export.of(Draft.new("resumed", two_slots())))
 }
 
 // Sends each group of keys in turn, and returns whether the view has quit.
