@@ -30,12 +30,11 @@ table past_space(edge: Edge) -> Edge {
   else               => :space
 }
 
-// `quote` is the way that a plain quote just before the drop faces, if there is one.
-fn past_drop(edge: Edge, quote: Facing) -> Edge {
+fn Seam.past_drop(self, edge: Edge, drop: Phrase) -> Edge {
   match edge {
     :space | :space_then_drop => :space_then_drop
     :opening | :opening_then_drop => :opening_then_drop
-    :plain_quote => if quote.joins_forward { :opening_then_drop } else { :word }
+    :plain_quote => if @facing(drop).joins_forward { :opening_then_drop } else { :word }
     :word | :joint => edge
   }
 }
@@ -53,9 +52,8 @@ fn Seam.facing(self, phrase: Phrase) -> Facing { facing(@context, phrase.tail) }
 // Returns the edge that the phrase's own text meets.
 fn Seam.up_to(self, phrase: Phrase) -> Edge {
   if phrase.is_drop {
-    quote = @facing(phrase)
-    edge = past_drop(@edge, quote)
-    return if phrase.has_space_before { past_drop(past_space(edge), quote) } else { edge }
+    edge = @past_drop(@edge, phrase)
+    return if phrase.has_space_before { @past_drop(past_space(edge), phrase) } else { edge }
   }
 
   if phrase.has_space_before { past_space(@edge) } else { @edge }
