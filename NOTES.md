@@ -21,17 +21,17 @@
     appears is y.
 
 ## Other rules
-- The wording with the fewest steps down the editor's lists is the best, and a drop is a step.
-- Each slot names its table of widths, and several may name the same one.
-- An export goes ahead when a slot has no fitting version, since the other slots may be urgent. That
-  slot is exported without a headline, and the editor is warned.
-- Lines break only at spaces, never at a hyphen or a no-break space. Each takes as many words as fit.
+- Lines break only at spaces, never at a hyphen or a no-break space.
 - A run of spaces, tabs or pasted line breaks counts as one space, and none is measured at a line's end.
 - For closing up:
   - A drop closes up to a closing mark or a possessive ’s that ends a word, and to an opening mark that
     starts one. So `up [0].5%` keeps its space, as does a mark that some option could run on from.
+  - A word can start after a space, a no-break space, a dash or a colon, as in `anti-‘[very] woke’`. It
+    can end before a space, a no-break space or a dash, as in `wrong [today]’—minister`. A closing mark
+    closes up to another mark as it does to a word.
   - Dashes and no-break spaces don't close up. With nothing dropped, the spaces are as they were typed.
-  - The words that are put back for a drop are its bracket's first option that isn't blank.
+  - A plain quote faces the way that it does with the dropped words put back, which are the bracket's
+    first option that isn't a drop. So `cheer [reunited ]'S Club'` can become "cheer 'S Club'".
   - With those put back, a plain quote opens at the start or after a space, a dash or a colon, unless
     the word plainly ends there, as in `'Wait—' he said`. After a space, even a stop may start a
     quotation, as in `'?'`. In any of those places, a ’s starts a word and isn't a possessive.
@@ -42,8 +42,8 @@
   - A no-break space is a space. A bracket that shows only ordinary spaces is a drop.
   - A dash stands alone if the wording has a space, or an end, on its side away from the drop.
   - A stop ends a word unless a letter, a number or a symbol follows it, past any other stops.
-  - A plain quote faces the way that it does with the dropped words put back. It opens at the start,
-    or after a space, a dash or a colon. A ’ that only starts a word, as in ’90s, doesn't close.
+  - With the dropped words put back, a plain quote may open at the start, or after a space, a dash or a
+    colon. A ’ that only starts a word, as in ’90s, doesn't close.
   - A ’s or 's is a possessive if it's typed on to a word, and no letter or number follows it.
   - The spaces beside a dash are those that are left after closing up.
   - A no-break space is beside a drop if only drops and spaces lie between them.
@@ -51,10 +51,13 @@
 - An earlier export with stray marks opens with its warning, and counts as exported until it's changed.
 - A wording with no words doesn't count as fitting. Punctuation and spaces alone aren't words, but a
   number or a symbol is.
-- If a slot's table lacks any character of the headline, even in an alternative that wouldn't be
-  used, that slot can't be measured and gets no headline. An accent that's typed as a separate
-  character needs its own width.
+- A slot's table needs even the characters of an alternative that wouldn't be used. An accent that's
+  typed as a separate character needs its own width.
 - For the capital after a drop:
+  - A small letter is raised if it's the wording's first character, past any spaces, opening quotes and
+    opening round brackets, and a drop comes before it. One with a capital straight after it stays.
+  - The headline, the slot's lists and notes, and the export's `source` keep my spelling. An earlier
+    export that lacks a capital opens, but doesn't match the screen.
   - The opening quotes are ‘, “, and any ' or " before the first character. A no-break space is a
     space, and a real [ is a first character.
   - A first option that's empty is a drop too, so `[|Big] storm` gives "Storm".
@@ -67,7 +70,6 @@
     "can't fit" if pinning it would stop the slot.
 - A tie's name that's used only once is a mistake, since it's probably misspelled.
 - A `|` outside brackets is ordinary text, and so is a backslash that isn't before one of `[]|=\`.
-- A headline with a mistake in its brackets, or with no words, can't be exported.
 - A headline that can't be exported is refused before any question about a newer export.
 - A y only answers that question once it has been drawn, each time that it's asked. So one that arrives
   along with the Ctrl-S, or while that's busy, is ignored. Ctrl-S during the question looks at the file
@@ -79,8 +81,12 @@
   headline's text on standard error, without the pins. After a signal such as SIGTERM, it has five
   seconds to do so. If a search outlasts those, the program ends without printing the headline.
 - For pins:
-  - Options are compared exactly, spaces included, but `[very]` is `[very|]`. A tie's brackets may
+  - A bracket is the same one while its options and tie name are. Options are compared exactly, spaces
+    included, but `[very]` is `[very|]`. A tie is the same one while all its brackets are. They may
     change places, but a tie that a new bracket joins isn't the same one, so its pin is lost.
+  - Identical brackets are told apart by their order, and count as gone while their number differs from
+    when I pinned.
+  - An option that's just a no-break space is listed as a drop, though in a wording it isn't one.
   - A headline that still has a space isn't empty, so its pins are lost and not removed.
   - Lost pins are refused ahead of having no words. Enter, Up and Down do nothing on one.
   - In a slot that can't be measured, every option is marked "can't fit". Stray marks don't stop an

@@ -1,35 +1,64 @@
 # One Headline, Every Slot
 
-Type a headline once, bracketing what may be dropped or shortened. As you type, each slot on the
-homepage shows the best wording that fits, measured by real letter widths, and where its lines break.
+This is a full-screen terminal program for a homepage editor whose headline has to work in several
+spaces, such as a banner, a phone card and a narrow sidebar. You type the headline once, and bracket
+the words that may be dropped or shortened. As you type, each of those *slots* shows the best wording
+that fits, measured by real letter widths, and where its lines break. You then export them all to one
+file.
+
+Start with the example below. [Limits](#limits) says what to watch for, and the last two sections say
+[what's proved](#whats-proved) and [what's only tested](#whats-only-tested).
+
+## From typing to export
+Build the program, and start it with a homepage's description and the name of the file to export to.
 
     stet build -o tmp/headline
     tmp/headline examples/homepage.json tmp/export.json
 
-Then try this:
+Type or paste this headline.
 
     [=a Police officers|Force] face[=a |s] [fresh] [investigation|inquiry|probe] over alleged [expenses] fraud [in north London|in London|]
 
-It shows:
+Each slot shows its lines, how wide they are and what it had to give up.
 
-    ╭ Banner · 960 px × 1 line ─────────────────────────────────────────────────────────────────╮
-    │ 1 Police officers face fresh investigation over alleged fraud            ███████░  870 px │
-    │ −expenses · −in north London                                                              │
-    ╰───────────────────────────────────────────────────────────────────────────────────────────╯
-    ╭ Phone card · 343 px × 2 lines ────────────────────────────────────────────────────────────╮
-    │ 1 Police officers face fresh                                             ██████░░  265 px │
-    │ 2 investigation over alleged fraud                                       ████████  343 px │
-    │ −expenses · −in north London                                                              │
-    ╰───────────────────────────────────────────────────────────────────────────────────────────╯
-    ╭ Sidebar · 150 px × 3 lines ───────────────────────────────────────────────────────────────╮
-    │ 1 Police officers                                                        ██████░░  119 px │
-    │ 2 face inquiry over                                                      ███████░  141 px │
-    │ 3 alleged fraud                                                          █████░░░  112 px │
-    │ −fresh · investigation → inquiry · −expenses · −in north London                           │
-    ╰───────────────────────────────────────────────────────────────────────────────────────────╯
+    ╭ Banner · 960 px × 1 line ───────────────────────────────────────────────────╮
+    │ 1 Police officers face fresh investigation over alleged    ███████░  870 px │
+    │   fraud                                                                     │
+    │ −expenses · −in north London                                                │
+    ╰─────────────────────────────────────────────────────────────────────────────╯
+    ╭ Phone card · 343 px × 2 lines ──────────────────────────────────────────────╮
+    │ 1 Police officers face fresh                               ██████░░  265 px │
+    │ 2 investigation over alleged fraud                         ████████  343 px │
+    │ −expenses · −in north London                                                │
+    ╰─────────────────────────────────────────────────────────────────────────────╯
+    ╭ Sidebar · 150 px × 3 lines ─────────────────────────────────────────────────╮
+    │ 1 Police officers                                          ██████░░  119 px │
+    │ 2 face inquiry over                                        ███████░  141 px │
+    │ 3 alleged fraud                                            █████░░░  112 px │
+    │ −fresh · investigation → inquiry · −expenses · −in north London             │
+    ╰─────────────────────────────────────────────────────────────────────────────╯
 
-**Ctrl-S** exports, **Tab** goes to a slot to pin its brackets, **Page Up** and **Page Down** scroll
-the slots, and **Esc** quits. It asks first if the export file doesn't match the screen.
+Suppose that the sidebar has to keep "expenses". Press **Shift-Tab** to go to it, **Right** three times
+to select that bracket, and **Up** to pin the word. The rest is fitted around it, and the sidebar now
+reads "Force faces probe over alleged expenses fraud".
+
+Press **Ctrl-S**, and the screen says "Exported a headline for every slot." In tmp/export.json, the
+sidebar's entry has these values.
+
+    {
+      "name": "Sidebar",
+      "fits": true,
+      "headline": "Force faces probe over alleged expenses fraud",
+      "lines": [
+        { "text": "Force faces probe", "width": 150 },
+        { "text": "over alleged", "width": 104 },
+        { "text": "expenses fraud", "width": 129 }
+      ],
+      "pins": [{ "bracket": 4, "option": 1 }]
+    }
+
+Press **Esc** to go back to the headline, and again to quit. To carry on later, start the program with
+the same export file.
 
 ## Writing a headline
 | Type | To say |
@@ -40,69 +69,25 @@ the slots, and **Esc** quits. It asks first if the export file doesn't match the
 | `[=a Officers\|Force] face[=a \|s]` | Brackets with the same name after `=` switch together. Each needs as many options. |
 | `\[sic\]` | Show real brackets. |
 
-The best wording is the one that takes the fewest steps down your lists, where a tie steps as one.
-Between equals, the earlier bracket keeps its words.
+Words outside the brackets are never dropped, and brackets don't nest. A bracket that shows nothing is
+called a *drop*.
 
-Brackets don't nest.
+The best wording is the one that takes the fewest steps down your lists. A drop is a step, and a tie
+steps as one. Between equals, the earlier bracket keeps its words.
 
-### Closing up
-Punctuation closes up after a drop, so `held [in Leeds], police say` can become "held, police say". An
-opening mark does so after a space, a no-break space, a dash or a colon, as in `anti-‘[very] woke’`. A
-closing mark does so before a space, a no-break space or a dash, as in `wrong [today]’—minister`.
+Punctuation closes up after a drop, so `held [in Leeds], police say` can become "held, police say". A
+drop at the start gives the next word a capital, so `[Former] health minister` can become "Health
+minister", though "iPhone" stays as it is.
 
-A plain quote faces the way that it does with the dropped words put back, and stays with its own word.
-So `cheer [reunited ]'S Club'` can become "cheer 'S Club'".
-
-A possessive closes up to whichever word is left before it. The program can't know whether that makes
-sense, so `Prince William [of Wales]’s visit` can become "Prince William’s visit", but `Police quiz
-[Starmer]’s aide` can become "Police quiz’s aide", with no warning.
-
-### The opening capital
-If a drop comes before a wording's first character, past any spaces, opening quotes and opening round
-brackets, a small letter there becomes its capital. So `[Former] health minister` can become "Health
-minister". A letter with a capital straight after it stays, as in "iPhone", and no later letter is ever
-changed. Your headline, the slot's lists and notes, and the export's `source` keep your spelling.
-
-The program can't know which other names want a small letter, so `[Sportswear firm] adidas` can become
-"Adidas". To keep one, use an alternative and not a drop: `[Sportswear firm adidas|adidas]`.
-
-It's the capital that's measured, so the table needs its width. If that's missing, a slot whose wording
-may need it says "Can't be measured". An earlier export that lacks a capital still opens, but no longer
-matches the screen, so Esc asks first.
-
-### Stray marks
 A mark outside the brackets is never removed, so `Woman, [35], charged` can become "Woman,, charged".
-The slot still shows that wording, but in red and with a warning, and Ctrl-S writes nothing until
-it's mended. Put the marks inside the bracket, as in `Woman[, 35,] charged`.
+The slot then shows that wording in red, and warns of *stray marks*. To mend it, put the marks inside
+the bracket, as in `Woman[, 35,] charged`.
 
-A *pause* is a comma, a colon, a semicolon or a dash that stands alone (-, – or —). A *stop* is a
-full stop, ? or ! that ends a word. A *drop* is a bracket that shows nothing. A wording has stray
-marks when only drops and spaces, with at least one drop, lie between:
-- the wording's start, or a pause, and a following pause, stop or possessive ’s or 's;
-- the wording's start and a closing quote or a possessive's bare apostrophe, as in `[Nurses]’ strike`;
-- a pause and the wording's end; or
-- an opening quote or round bracket and a closing one.
-
-It also has them when a drop leaves:
-- a space or an end beside a dash that has neither on either side with the dropped words put back, as
-  in `[Anti]-war march` or `PM [Starmer]—again`; or
-- a mark that would have closed up, had a no-break space beside the drop been an ordinary one.
-
-This catches no other bad punctuation, so `Man,, held` is exported as you typed it, and `‘[Anti]-war’`
-can become "‘-war’". Wordings that no slot shows don't matter.
-
-### Pins
-To overrule one slot, pin a bracket's option there, and the rest is fitted around it. **Tab** goes
-from the headline through the slots and back, and **Shift-Tab** the other way. The current slot
-lists its brackets, each with its option in use. A tie counts as one, where it first appears.
-
-    ╭ Sidebar · 150 px × 3 lines ◀ pinning ───────────────────────────────────────╮
-    │  #1 Breaking:  #2 (drop Éowyn)  #3 (drop hundreds of) ▸#4 in Scotland       │
-    │   ○ across Scotland and Northern Ireland · can't fit                        │
-    │   ● in Scotland · pinned                                                    │
-    │   ○ (drop across Scotland and Northern Ireland)                             │
-    │ ─────────────────────────────────────────────────────────────────────────── │
-    │ Pinned: #4 in Scotland                                                      │
+## Pinning
+To overrule one slot, pin a bracket's option there. **Tab** goes from the headline through the slots
+and back, and **Shift-Tab** goes the other way. **Page Up** and **Page Down** scroll the slots. The
+current slot lists its brackets, each with its option in use. A tie counts as one, where it first
+appears.
 
 | Key | In a slot |
 |-|-|
@@ -112,29 +97,41 @@ lists its brackets, each with its option in use. A tie counts as one, where it f
 | **Backspace** | Unpin it. |
 | **Esc**, or any text | Return to the headline, where the text is entered. |
 
-If the pins rule out every wording that fits, the slot says "No version fits with your pins.", and is
-exported like any slot with no fit.
+If the pins rule out every wording that fits, the slot says "No version fits with your pins."
 
-A pin stays with its bracket while you edit anything else. A bracket is the same one while its options
-and tie name are, and a tie while all its brackets are. Identical brackets are told apart by their
-order, and count as gone while their number differs from when you pinned. A pin whose bracket is gone
-is *lost*: it has no effect, its slot says so in red, and Ctrl-S writes nothing. It holds again if the
-bracket comes back. Or select it, after the slot's brackets, and press Backspace.
+A pin stays with its bracket while you edit anything else. A pin whose bracket is changed or gone is
+*lost*: it has no effect, and its slot says so in red. It holds again if the bracket comes back. To
+remove it, select it after the slot's brackets, and press Backspace.
 
 While the brackets have a mistake, pins just wait, and Tab does nothing. Emptying the headline removes
 all pins.
 
-### Speed
-A hundred brackets take about a tenth of a second for each key, or a few seconds if they can all be
-dropped and a closing mark comes straight after them. Ties cost more if they overlap, by all starting
-before any of them ends. Each such tie multiplies the work by its number of options. With two options
-each, 16 take about a second and 20 about twenty seconds. With three, 12 take about six seconds.
-Selecting a bracket searches its slot once for each of its options.
+## Exporting and quitting
+**Ctrl-S** exports what the slots show. It writes nothing, and says why, if the brackets have a
+mistake, a pin is lost, the headline has no words or a slot's wording has stray marks.
+
+A slot with no wording to show doesn't stop the export, since the others may be urgent. It's exported
+without a headline, and the screen warns you of that afterwards, even if no slot has one.
+
+**Esc** quits, but asks first if the export file doesn't match the screen. **Ctrl-C** quits without
+asking, and prints a headline that isn't exported, so that you can copy it.
+
+### When a colleague has exported
+If the file holds an export whose source and pins are neither those on your screen nor those that you
+most recently opened or exported, Ctrl-S shows them and asks "Replace the newer export?". **y**
+exports, and **n** or **Esc** goes back to editing, with no notice. If the file has changed again by
+the time you press y, the same rule applies to what it holds then. A missing or empty file needs no
+question.
+
+Any other text that you type or paste answers no, and is entered in the headline. The screen then says
+"Not exported: there's a newer export." until your next Ctrl-S. A y that's typed first is still a yes,
+even if you meant it as the start of "yesterday". Keys that aren't text, such as Backspace, do nothing
+during the question, so a y after them is a yes too.
 
 ## The files
-The homepage file gives each slot's width in pixels, its number of lines and its table of widths. A
-table has a whole number of pixels for each character, including the space. There's no kerning. The
-example's tables are for DejaVu Sans Bold, rounded up.
+The homepage file gives each slot's width in pixels, its number of lines and the name of its table of
+widths, which slots may share. A table has a whole number of pixels for each character, including the
+space. The example's tables are for DejaVu Sans Bold, rounded up.
 
     {
       "slots": [{ "name": "Sidebar", "width": 150, "lines": 3, "font": "small" }],
@@ -146,24 +143,54 @@ and whether it `fits`. One that fits has its `headline` and its `lines`, each wi
 `width`. One that doesn't has a `problem`. One with pins has `pins`, a list of
 `{"bracket": 4, "option": 2}` in bracket order, both counted from 1.
 
-Start again with the same export file to carry on editing. Its pins are restored by slot name, and
-those of slots that are gone are forgotten. A file that isn't an export is never overwritten. That
-includes one whose pins name a bracket or an option that its source lacks, or one bracket twice in a
-slot.
+When you start with an earlier export, its pins are restored by slot name, and those of slots that are
+gone are forgotten. A file that isn't an export is never overwritten. That includes one whose pins name
+a bracket or an option that its source lacks, or one bracket twice in a slot.
 
 The export has to be an ordinary file, a link to one, or missing. Anything else, such as a folder or a
 named pipe, is refused at the start. If it turns into such a thing later, Ctrl-S says so and writes
 nothing.
 
-If the file holds an export whose source and pins are neither those on your screen nor those that you
-most recently opened or exported, Ctrl-S shows them and asks "Replace the newer export?". **y**
-exports, and **n** or **Esc** goes back to editing. If they have changed again by the time you press
-y, the same rule applies to the new ones. A missing or empty file needs no question.
+## Limits
+- **Widths are simply added up.** There's no kerning, and a slot says "Can't be measured" if its table
+  lacks a character of the headline, or a capital that its wording may need.
+- **Only the stray marks that are listed below are caught.** `Man,, held` is exported as you typed it.
+  These three leftovers aren't stray marks either, and are exported with no warning:
+  `‘[Anti]-war’ march` can become "‘-war’ march", `Breaking: [Nurses]’ strike` can become "Breaking:’
+  strike", and `PM [Starmer]:‘sorry’` can become "PM :‘sorry’".
+- **A possessive closes up to whichever word is left.** That suits `Prince William [of Wales]’s visit`,
+  but `Police quiz [Starmer]’s aide` can become "Police quiz’s aide", with no warning.
+- **A name can get a capital that it doesn't want.** `[Sportswear firm] adidas` can become "Adidas". To
+  keep the small letter, use an alternative and not a drop: `[Sportswear firm adidas|adidas]`.
+- **A headline that's corrected by hand in the export isn't asked about.** Ctrl-S only compares the
+  source and the pins, so it replaces that correction.
+- **A hundred brackets can be slow.** With the example homepage, each key takes under a tenth of a
+  second if the spaces are outside the brackets. If each option starts with its space, or if they can
+  all be dropped and a closing mark comes straight after them, it depends on the words. A few words
+  that repeat take up to 0.2 seconds, varied ones about half a second, and two or three varied
+  alternatives in every bracket up to seven seconds. Selecting a bracket searches its slot once for
+  each of its options.
+- **Ties that overlap are slower still,** and the program sets no limit on them. They overlap if they
+  all start before any of them ends, and each multiplies the work by its number of options. With two
+  options each, 16 take about a second and 20 about fifteen seconds. With three, 12 take about six
+  seconds.
 
-Any other text that you type or paste answers no, and is entered in the headline. The screen then says
-"Not exported: there's a newer export." until your next Ctrl-S. A y that's typed first is still a yes,
-even if you meant it as the start of "yesterday". Keys that aren't text, such as Backspace, do nothing
-during the question, so a y after them is a yes too.
+## What counts as stray marks
+A *pause* is a comma, a colon, a semicolon or a dash that stands alone (-, – or —). A *stop* is a full
+stop, ? or ! that ends a word. A wording has stray marks when only drops and spaces, with at least one
+drop, lie between:
+- the wording's start, or a pause, and a following pause, stop or possessive ’s or 's;
+- the wording's start and a closing quote or a possessive's bare apostrophe, as in `[Nurses]’ strike`;
+- a pause and the wording's end; or
+- an opening quote or round bracket and a closing one.
+
+It also has them when a drop leaves:
+- a space or an end beside a dash that has neither on either side with the dropped words put back, as
+  in `[Anti]-war march` or `PM [Starmer]—again`; or
+- a mark that would have closed up, had a no-break space beside the drop been an ordinary one.
+
+Wordings that no slot shows don't matter. NOTES.md has the finer rules for this, and for closing up,
+capitals and pins.
 
 ## What's proved
 These rules are about what the program works out. Handling keys, drawing the screen, and reading and
@@ -215,6 +242,7 @@ right bracket, as among identical ones, is only tested.
   file, are only tested.
 
 ## What's only tested
+These jobs have tests, but no proof.
 - **Which spaces go** as punctuation closes up, and so that this step joins or splits no words and
   moves no quote. Generated sentences have to stay well spaced, whatever is dropped.
 - **Which wordings have stray marks,** against a model of the rule above, and the warning.

@@ -1,6 +1,9 @@
 import system { FakeDisk }
 import extra/tui { Key, Mods }
-import ./running { Running, backspace, ctrl_r, enter, left, page_down, paste, screen_after, tab }
+import ./running {
+  Running, backspace, ctrl_r, ctrl_s, enter, escape, exported, exported_pins, left, lines_of,
+  page_down, paste, right, screen_after, shift_tab, tab, up,
+}
 import ./samples { sample_slot, story, two_slots }
 
 with Fs, Disk, FileInfo, FileControl = FakeDisk.new()
@@ -80,4 +83,21 @@ test "slots that don't fit on the screen can be scrolled to" {
 
 test "a tiny terminal is survived" {
   expect screen_after(story + each("", tab), size: (each(0, 1, 12), each(0, 1, 5))) succeeds
+}
+
+test "the README's example runs as shown, from typing to export" {
+  var running = Running.new(
+    "[=a Police officers|Force] face[=a |s] [fresh] [investigation|inquiry|probe] over alleged "
+      + "[expenses] fraud [in north London|in London|]"
+  )
+
+  whole = "Police officers face fresh investigation over alleged fraud"
+  expect running.wordings() == [whole, whole, "Police officers face inquiry over alleged fraud"]
+  screen = running.press("{shift_tab}{right.repeat(3)}{up}{ctrl_s}")
+  expect screen.contains("Exported a headline for every slot.")
+  expect lines_of(exported().slots[2])
+    == ["1 Force faces probe 150 px", "2 over alleged 104 px", "3 expenses fraud 129 px"]
+  expect exported_pins() == [none, none, `[{"bracket":4,"option":1}]`]
+  for _ in 0..2 { _ = running.press(escape) }
+  expect running.session.has_quit()
 }
